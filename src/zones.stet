@@ -1,0 +1,39 @@
+// What the caller says about each zone, and how much of a zone's capacity may be used.
+
+// A quantity of demand or capacity, in any one unit, such as requests per second.
+pub type Amount = Int where it >= 0
+
+pub type Percent = Int where 0 <= it <= 100
+
+// How many of a zone's hosts pass their health checks.
+pub data Hosts { healthy: Amount, total: Amount } where healthy <= total
+
+pub type Health = up | partly_up(Hosts) | down
+
+pub data Zone {
+  name: Text,
+  demand: Amount,
+  // What the zone can serve when it's fully healthy.
+  capacity: Amount,
+  health: Health = :up,
+  // The part of its healthy capacity that must stay free.
+  headroom_percent: Percent = 0,
+  // The names of the zones that its excess may go to, in tiers, with the most preferred tier first.
+  fallbacks: List<List<Text>> = [],
+}
+
+// Returns the capacity that's left after the health report, and then the headroom. Each of the two
+// steps rounds down, so that rounding never overloads a zone.
+pub fn Zone.usable_capacity(self) -> Amount {
+  healthy = @healthy_capacity()
+  healthy.mul_div(100 - @headroom_percent, 100, :floor) else never
+}
+
+fn Zone.healthy_capacity(self) -> Amount {
+  match @health {
+    :up => @capacity
+    :partly_up(hosts) if hosts.total > 0 =>
+      @capacity.mul_div(hosts.healthy, hosts.total, :floor) else never
+    :partly_up(_) | :down => 0
+  }
+}

@@ -1,0 +1,53 @@
+fn links_of(pairs: [(Size, Size)]) -> List<Link> {
+  pairs.map(((origin, destination)) => Link { origin, destination })
+}
+
+fn amounts(pairs: [(Size, Size)], supply: [Amount], room: [Amount]) -> List<Amount> {
+  (routing, _) = route(links_of(pairs), supply, room)
+  routing.flows.map(flow => flow.amount)
+}
+
+test "origins are spread over their destinations in proportion to room" {
+  pairs: List<(Size, Size)> = [(0, 2), (0, 3), (1, 2), (1, 3)]
+  expect amounts(pairs, [40, 80, 0, 0], [0, 0, 90, 30]) == [30, 10, 60, 20]
+}
+
+test "a chain of origins makes way for one that has no choice" {
+  pairs: List<(Size, Size)> = [(0, 3), (0, 4), (1, 4), (1, 5), (2, 3)]
+  expect amounts(pairs, [10, 10, 10, 0, 0, 0], [0, 0, 0, 10, 10, 10]) == [0, 10, 0, 10, 10]
+}
+
+test "only the zones in a bottleneck are in reach at the end" {
+  (routing, reach) = route(links_of([(0, 2), (1, 2), (1, 3)]), [9, 5, 0, 0], [0, 0, 4, 8])
+  expect routing.unsent == [5, 0, 0, 0] and routing.room == [0, 0, 0, 3]
+  expect reach.origins == [0]
+  expect reach.destination_depth == [none, none, 0, none]
+}
+
+type Position = Int where 0 <= it < 5
+
+// No routing can send more than the origins outside some set have, plus the room that's linked to
+// that set. The least such bound is the maximum flow.
+test "it sends as much as any routing could" (
+  pairs: Set<(Position, Position)>,
+  supply: [u8; 5],
+  room: [u8; 5],
+) {
+  links = pairs.map(((origin, destination)) => Link { origin, destination })
+  (routing, _) = route(links, supply.map(n => Amount(n)), room.map(n => Amount(n)))
+
+  var least = Int.max_value()
+  for set in 0..32 {
+    var bound = 0
+    for zone in 0..5 {
+      if (set >> zone) & 1 == 0 { bound += supply[zone] }
+      if links.any(link => link.destination == zone and (set >> link.origin) & 1 == 1) {
+        bound += room[zone]
+      }
+    }
+
+    least = min(least, bound)
+  }
+
+  expect routing.flows.sum(flow => Int(flow.amount)) == least
+}

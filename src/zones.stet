@@ -37,3 +37,6 @@ fn Zone.healthy_capacity(self) -> Amount {
     :partly_up(_) | :down => 0
   }
 }
+
+// Traffic going from one zone to another, in that direction only.
+pub data Crossing { from: Text, to: Text }

@@ -48,6 +48,9 @@ pub fn Network.of(given: [Zone], forbidden: [Crossing]) -> Network fails Problem
   Network { zones, tiers }
 }
 
+// Returns how many tiers the zone with the most has.
+pub fn Network.rank_count(self) -> Size { @tiers.map(tiers => tiers.size).max() else 0 }
+
 fn positions_of(zones: [Zone]) -> Map<Text, Size> fails Problem {
   var positions = Map<Text, Size>()
   for at, zone in zones {

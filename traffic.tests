@@ -1,0 +1,83 @@
+fn zone(name: Str, demand: Amount, capacity: Amount, fallbacks: List<List<Text>> = []) -> Zone {
+  Zone { name, demand, capacity, fallbacks }
+}
+
+fn Plan.table(self) -> List<Text> {
+  @flows.map(flow => "{flow.from}>{flow.to} {flow.amount} in tier {flow.tier}")
+}
+
+test "no zones make an empty plan" { expect plan([]) == Plan { flows: [], outcomes: [] } }
+
+test "demand that fits stays home" {
+  result = plan([zone("a", 70, 100, [["b"]]), zone("b", 0, 500)])
+  expect result.table() == ["a>a 70 in tier 0"]
+  expect result.unserved() == 0
+}
+
+test "the excess spills tier by tier, and the rest is unserved" {
+  result = plan([zone("a", 200, 100, [["c"], ["b"]]), zone("b", 0, 50), zone("c", 10, 40)])
+  expect result.table()
+    == ["a>a 100 in tier 0", "a>c 30 in tier 1", "a>b 50 in tier 2", "c>c 10 in tier 0"]
+  expect result.outcomes.map(each => (each.served, each.unserved, each.load, each.spare))
+    == [(180, 20, 100, 0), (0, 0, 50, 0), (10, 0, 40, 0)]
+  expect result.unserved() == 20
+  expect result.outcome("a")?.unserved == 20 and result.outcome("x") is none
+}
+
+test "a later tier isn't used while an earlier one has room" {
+  result = plan([zone("a", 30, 0, [["b"], ["c"]]), zone("b", 0, 30), zone("c", 0, 900)])
+  expect result.table() == ["a>b 30 in tier 1"]
+}
+
+test "visitors only get what the locals leave" {
+  result = plan([zone("a", 1000, 0, [["b"]]), zone("b", 95, 100)])
+  expect result.table() == ["a>b 5 in tier 1", "b>b 95 in tier 0"]
+}
+
+test "contested capacity is divided by the need that's left, and not by demand" {
+  result = plan([zone("a", 160, 100, [["c"]]), zone("b", 530, 500, [["c"]]), zone("c", 0, 30)])
+  expect result.outcomes.map(each => each.unserved) == [40, 20, 0]
+}
+
+test "one zone's first tier comes before another's second" {
+  result = plan([zone("a", 900, 0, [[], ["c"]]), zone("b", 40, 0, [["c"]]), zone("c", 0, 50)])
+  expect result.table() == ["a>c 10 in tier 2", "b>c 40 in tier 1"]
+}
+
+test "a zone that's down spills everything, and takes no visitors" {
+  down = Zone { ..zone("a", 50, 100, [["b"]]), health: :down }
+  result = plan([down, zone("b", 10, 100), zone("c", 5, 0, [["a"]])])
+  expect result.table() == ["a>b 50 in tier 1", "b>b 10 in tier 0"]
+}
+
+test "headroom is kept from locals and visitors alike" {
+  a = Zone { ..zone("a", 100, 100, [["b"]]), headroom_percent: 20 }
+  b = Zone { ..zone("b", 80, 100), headroom_percent: 10 }
+  expect plan([a, b]).table() == ["a>a 80 in tier 0", "a>b 10 in tier 1", "b>b 80 in tier 0"]
+}
+
+test "a forbidden crossing isn't used, even if demand goes unserved" {
+  zones = [zone("a", 50, 0, [["b", "c"], ["b"]]), zone("b", 0, 100), zone("c", 0, 20)]
+  expect plan(zones, [Crossing { from: "a", to: "b" }]).table() == ["a>c 20 in tier 1"]
+}
+
+test "spilled demand doesn't travel on through its destination's fallbacks" {
+  result = plan([zone("a", 50, 0, [["b"]]), zone("b", 10, 10, [["c"]]), zone("c", 0, 99)])
+  expect result.table() == ["b>b 10 in tier 0"]
+}
+
+test "listing a zone twice, or as its own fallback, changes nothing" {
+  others = [zone("b", 0, 30), zone("c", 0, 30)]
+  expect plan([zone("a", 50, 10, [["a", "b", "b", "c"], ["b"]])] + others)
+    == plan([zone("a", 50, 10, [["b", "c"]])] + others)
+}
+
+test "the largest Int works as a demand, and as any number of capacities" {
+  most = Int.max_value()
+  result = plan([zone("a", most, 1, [["b", "c"]]), zone("b", 0, most), zone("c", 0, most)])
+  expect result.flows.map(flow => flow.amount) == [1, most / 2, most / 2]
+}
+
+test "bad input is refused" {
+  expect plan([zone("a", 1, 1, [["x"]])]) fails :unknown_fallback(_)
+}

@@ -4,6 +4,7 @@ pub module
 
 import ./src/ledger
 import ./src/network { Network }
+import ./src/weights
 import ./src/zones
 
 pub type Amount = zones.Amount
@@ -14,6 +15,9 @@ pub type Zone = zones.Zone
 pub type Crossing = zones.Crossing
 pub type Problem = network.Problem
 pub type Flow = ledger.Flow
+pub type Route = weights.Route
+pub type Weights = weights.Weights
+pub type WeightTotal = weights.WeightTotal
 
 // How one zone fares, as an origin and as a destination.
 pub data Outcome {
@@ -24,6 +28,7 @@ pub data Outcome {
   // How much it serves, for itself and for visitors, and how much more it could.
   load: Amount,
   spare: Amount,
+  weights: Weights,
 }
 
 // The flows are ordered by origin, then tier, then destination, and none is for 0. There's an
@@ -31,10 +36,13 @@ pub data Outcome {
 pub data Plan { flows: List<Flow>, outcomes: List<Outcome> }
 
 // Serves each zone's demand at home first, and then spills the excess tier by tier, dividing
-// contested spare capacity in proportion to need.
-pub fn plan(zones: [Zone], forbidden: [Crossing] = []) -> Plan fails Problem {
+// contested spare capacity in proportion to need. Each zone's weights add up to `weight_total`.
+pub fn plan(zones: [Zone], forbidden: [Crossing] = [], weight_total: WeightTotal = 10_000) -> Plan
+    fails Problem {
   network = Network.of(zones, forbidden)
   settled = ledger.settle(network)
+  flows = settled.flows.sorted_by(flow => (flow.from[..], flow.tier, flow.to[..]))
+  flows_from = flows.group_by(flow => flow.from)
 
   var outcomes = List<Outcome>()
   for at, zone in network.zones {
@@ -44,10 +52,15 @@ pub fn plan(zones: [Zone], forbidden: [Crossing] = []) -> Plan fails Problem {
       unserved: settled.need[at],
       load: zone.usable_capacity() - settled.spare[at],
       spare: settled.spare[at],
+      weights: if zone.demand == 0 {
+        weights.of_idle_zone(network, at, settled.spare, weight_total)
+      } else {
+        weights.of_flows(flows_from.get(zone.name) else [], settled.need[at], weight_total)
+      },
     })
   }
 
-  Plan { flows: settled.flows.sorted_by(flow => (flow.from[..], flow.tier, flow.to[..])), outcomes }
+  Plan { flows, outcomes }
 }
 
 // Returns a zone's outcome, or none if no zone has that name.

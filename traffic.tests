@@ -81,3 +81,39 @@ test "the largest Int works as a demand, and as any number of capacities" {
 test "bad input is refused" {
   expect plan([zone("a", 1, 1, [["x"]])]) fails :unknown_fallback(_)
 }
+
+fn Plan.weights_text(self, name: Str) -> Text {
+  outcome = @outcome(name) else panic("the test names a zone")
+  routes = outcome.weights.routes.map(route => "{route.to} {route.weight}")
+  (routes + ["rejected {outcome.weights.rejected}"]).join(", ")
+}
+
+test "weights follow the flows, and include the demand to turn away" {
+  result = plan([zone("m", 200, 100, [["c"], ["b"]]), zone("b", 0, 50), zone("c", 10, 40)])
+  expect result.weights_text("m") == "m 5000, c 1500, b 2500, rejected 1000"
+  expect result.weights_text("c") == "c 10000, rejected 0"
+  expect plan([zone("a", 5, 0)]).weights_text("a") == "rejected 10000"
+}
+
+test "weights add up to the caller's total, and a route that rounds to nothing is left out" {
+  thirds = [zone("a", 3, 1, [["b", "c"]]), zone("b", 0, 1), zone("c", 0, 1)]
+  expect plan(thirds, weight_total: 100).weights_text("a") == "a 34, b 33, c 33, rejected 0"
+  expect plan(thirds, weight_total: 2).weights_text("a") == "a 1, b 1, rejected 0"
+}
+
+test "an idle zone's weights say where a stray request should go" {
+  zones = [
+    zone("usable", 0, 5, [["big"]]),
+    zone("unusable", 0, 0, [["full", "barred"], ["big", "small"], ["usable"]]),
+    zone("stranded", 0, 0, [["full"]]),
+    zone("full", 9, 9),
+    zone("barred", 0, 9),
+    zone("big", 10, 40),
+    zone("small", 0, 10),
+  ]
+
+  result = plan(zones, [Crossing { from: "unusable", to: "barred" }], 100)
+  expect result.weights_text("usable") == "usable 100, rejected 0"
+  expect result.weights_text("unusable") == "big 75, small 25, rejected 0"
+  expect result.weights_text("stranded") == "rejected 100"
+}

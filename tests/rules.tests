@@ -1,0 +1,156 @@
+// Tries the rules of NOTES.md on random networks, through the public interface alone.
+
+import random
+import traffic { Amount, Crossing, Hosts, Percent, Plan, Zone }
+
+data World { zones: List<Zone>, forbidden: List<Crossing> }
+
+// Makes up to 9 zones, whose tiers may be empty, repeat a zone or name their own.
+fn World.random(seed: Int, largest: Int) -> World {
+  var rng = random.new(seed)
+  names = List.filled_by(1 + rng.below(9), at => "zone {at}")
+  var world = World { zones: [], forbidden: [] }
+  for name in names {
+    var zone = Zone { name, demand: rng.below(largest), capacity: rng.below(largest) }
+    match rng.below(8) {
+      0 => zone.health = :down
+      1 => zone.health = :partly_up(Hosts { healthy: rng.below(4), total: 3 })
+      2 => zone.headroom_percent = Percent(rng.below(101))
+      3 => zone.demand = 0
+      else => {}
+    }
+
+    for _ in 0..rng.below(4) {
+      zone.fallbacks.push(List.filled_by(rng.below(5), _ => names[rng.below(names.size)]))
+    }
+
+    other = names[rng.below(names.size)]
+    if other != name { world.forbidden.push(Crossing { from: name, to: other }) }
+    world.zones.push(zone)
+  }
+
+  world
+}
+
+fn usable(zone: Zone) -> Int {
+  healthy = match zone.health {
+    :up => zone.capacity
+    :partly_up(hosts) => zone.capacity * hosts.healthy / hosts.total
+    :down => 0
+  }
+
+  Int(i128(healthy) * (100 - zone.headroom_percent) / 100)
+}
+
+// What a zone has sent, and what it has received, once the tiers up to `last` are settled.
+fn sent(plan: Plan, name: Str, last: Int = 9) -> Int {
+  plan.flows.filter(flow => flow.from == name and flow.tier <= last).sum(flow => flow.amount)
+}
+
+fn received(plan: Plan, name: Str, last: Int = 9) -> Int {
+  plan.flows.filter(flow => flow.to == name and flow.tier <= last).sum(flow => flow.amount)
+}
+
+fn World.zone(self, name: Str) -> Zone {
+  @zones.first_where(zone => zone.name == name) else panic("a plan only names given zones")
+}
+
+fn World.allows(self, from: Str, to: Str, tier: Int) -> Bool {
+  if tier == 0 { return from == to }
+  names = @zone(from).fallbacks.get(tier - 1) else return false
+  names.has(to) and not @forbidden.has(Crossing { from, to })
+}
+
+// With small amounts there are many ties, and with large ones products need more than 64 bits.
+fn world_of(seed: u32) -> World { World.random(seed, each(6, 1000, Int.max_value() / 9)) }
+
+test "the outcomes agree with the flows, and nothing is lost or overloaded" (seed: u32) {
+  world = world_of(seed)
+  plan = traffic.plan(world.zones, world.forbidden)
+  expect plan.outcomes.map(each => each.name) == world.zones.map(zone => zone.name)
+  for at, zone in world.zones {
+    outcome = plan.outcomes[at]
+    expect outcome.served == sent(plan, zone.name) and outcome.load == received(plan, zone.name)
+    expect outcome.served + outcome.unserved == zone.demand
+    expect outcome.load + outcome.spare == usable(zone)
+    expect sent(plan, zone.name, 0) == min(zone.demand, usable(zone))
+  }
+}
+
+test "the table has only allowed flows, in order, and one for each pair at most" (seed: u32) {
+  world = world_of(seed)
+  flows = traffic.plan(world.zones, world.forbidden).flows
+  expect flows.all(flow => flow.amount > 0 and world.allows(flow.from, flow.to, flow.tier))
+  expect flows.map(flow => (flow.from, flow.tier, flow.to)).is_sorted()
+  expect Set.of(flows.map(flow => (flow.from, flow.to))).size == flows.size
+}
+
+test "a zone that's still short after a tier found all of that tier full" (seed: u32) {
+  world = world_of(seed)
+  plan = traffic.plan(world.zones, world.forbidden)
+  for tier in 0..=3 {
+    for from in world.zones {
+      if sent(plan, from.name, tier) == from.demand { continue }
+      for to in world.zones {
+        if world.allows(from.name, to.name, tier) {
+          expect received(plan, to.name, tier) == usable(to)
+        }
+      }
+    }
+  }
+}
+
+// If a rival could use the same destination, giving it one of our units mustn't be any fairer.
+test "no zone holds contested capacity beyond its share of the need" (seed: u32) {
+  world = world_of(seed)
+  plan = traffic.plan(world.zones, world.forbidden)
+  for flow in plan.flows.filter(flow => flow.tier > 0) {
+    before = sent(plan, flow.from, flow.tier - 1)
+    need = world.zone(flow.from).demand - before
+    got = i128(sent(plan, flow.from, flow.tier) - before)
+    for rival in world.zones.filter(rival => world.allows(rival.name, flow.to, flow.tier)) {
+      rival_before = sent(plan, rival.name, flow.tier - 1)
+      rival_got = i128(sent(plan, rival.name, flow.tier) - rival_before)
+      expect (2 * got - 1) * (rival.demand - rival_before) <= (2 * rival_got + 1) * need
+    }
+  }
+}
+
+test "the order of the zones, and of the names in a tier, makes no difference" (seed: u32) {
+  world = world_of(seed)
+  var rng = random.new(seed), shuffled = copy world
+  rng.shuffle(edit shuffled.zones)
+  rng.shuffle(edit shuffled.forbidden)
+  for edit zone in shuffled.zones {
+    for edit tier in zone.fallbacks { rng.shuffle(edit tier) }
+  }
+
+  expect traffic.plan(shuffled.zones, shuffled.forbidden)
+    == traffic.plan(world.zones, world.forbidden)
+}
+
+test "weights add up, only use allowed routes, and only reject for a reason" (seed: u32) {
+  world = world_of(seed)
+  for outcome in traffic.plan(world.zones, world.forbidden).outcomes {
+    weights = outcome.weights
+    expect weights.routes.sum(route => route.weight) + weights.rejected == 10_000
+    for route in weights.routes {
+      expect [0, 1, 2, 3].any(tier => world.allows(outcome.name, route.to, tier))
+      expect route.weight > 0 and usable(world.zone(route.to)) > 0
+    }
+
+    if outcome.served > 0 and outcome.unserved == 0 { expect weights.rejected == 0 }
+  }
+}
+
+test "weights that add up to a zone's demand are exactly its flows" (seed: u32) {
+  world = world_of(seed)
+  for at, zone in world.zones {
+    if zone.demand == 0 { continue }
+    plan = traffic.plan(world.zones, world.forbidden, weight_total: zone.demand)
+    outcome = plan.outcomes[at]
+    expect outcome.weights.rejected == outcome.unserved
+    expect outcome.weights.routes.map(route => (route.to, route.weight))
+      == plan.flows.filter(flow => flow.from == zone.name).map(flow => (flow.to, flow.amount))
+  }
+}

@@ -1,0 +1,60 @@
+// Plans large networks of several shapes, checks each plan's totals, and prints how long it took.
+
+import random
+import traffic { Plan, Zone }
+
+table Shape         | zone_count: Size {
+  one_tier_of_all   | 1000
+  a_tier_for_each   | 1000
+  ring              | 3000
+  random_neighbors  | 10_000
+  separate_pairs    | 10_000
+  nested_first_tier | 1000
+}
+
+fn name_of(at: Int) -> Text { "zone {at.zero_pad(5)}" }
+
+fn fallbacks(shape: Shape, at: Size, edit rng: random.Rng) -> List<List<Text>> {
+  count = shape.zone_count
+  match shape {
+    :one_tier_of_all => [List.filled_by(count, other => name_of(other))]
+    :a_tier_for_each => List.filled_by(count, step => [name_of((at + step) % count)])
+    :ring => [List.filled_by(21, step => name_of((at + step - 10).floor_mod(count)))]
+    :random_neighbors => List.filled_by(3, _ => List.filled_by(8, _ => name_of(rng.below(count))))
+    :separate_pairs => [[name_of(at ^ 1)]]
+    :nested_first_tier => [List.filled_by(at, other => name_of(other))]
+  }
+}
+
+fn is_sound(zones: [Zone], plan: Plan) -> Bool {
+  var sent = Map<Text, Int>(), received = Map<Text, Int>()
+  for flow in plan.flows {
+    sent.get_or_insert(flow.from, 0) += flow.amount
+    received.get_or_insert(flow.to, 0) += flow.amount
+  }
+
+  every at, zone in zones {
+    (sent.get(zone.name) else 0) + plan.outcomes[at].unserved == zone.demand
+      and (received.get(zone.name) else 0) + plan.outcomes[at].spare == zone.capacity
+  }
+}
+
+fn main() -> u8 {
+  var rng = random.new(1)
+  for shape in Shape.all {
+    zones = List.filled_by(shape.zone_count, at => Zone {
+      name: name_of(at),
+      demand: rng.below(1_000_000_000),
+      capacity: rng.below(1_000_000_000),
+      fallbacks: fallbacks(shape, at, edit rng),
+    })
+
+    start = Clock.monotonic()
+    plan = traffic.plan(zones)
+    took = Clock.monotonic() - start
+    Console.print("{shape.name}: {zones.size} zones, {plan.flows.size} flows, {took.ms()} ms")
+    if not is_sound(zones, plan) { return 1 }
+  }
+
+  0
+}

@@ -1,5 +1,7 @@
 // What the caller says about each zone, and how much of a zone's capacity may be used.
 
+must only panic explicitly
+
 // A quantity of demand or capacity, in any one unit, such as requests per second.
 pub type Amount = Int where it >= 0
 
@@ -25,11 +27,21 @@ pub data Zone {
 // Returns the capacity that's left after the health report, and then the headroom. Each of the two
 // steps rounds down, so that rounding never overloads a zone.
 pub fn Zone.usable_capacity(self) -> Amount {
+  claim result <= @capacity
+  claim result == @healthy_capacity() * (100 - @headroom_percent) / 100
+
   healthy = @healthy_capacity()
   healthy.mul_div(100 - @headroom_percent, 100, :floor) else never
 }
 
 fn Zone.healthy_capacity(self) -> Amount {
+  claim result <= @capacity
+  claim if @health is :up { result == @capacity }
+  claim if @health is :down { result == 0 }
+  claim if @health is :partly_up(hosts) {
+    result == if hosts.healthy == 0 { 0 } else { @capacity * hosts.healthy / hosts.total }
+  }
+
   match @health {
     :up => @capacity
     :partly_up(hosts) if hosts.total > 0 =>

@@ -15,7 +15,7 @@ data Claimant { at: Size, share: Amount, weight: Amount } where weight > 0
 // The largest remainder method wouldn't do here. With Webster's, how two claimants divide what they
 // get doesn't depend on who else is in the list, so unrelated zones can't move each other's shares.
 pub fn apportion(total: Amount, weights: [Amount]) -> List<Amount> {
-  require total == 0 or weights.any(weight => weight > 0)
+  proved require total == 0 or weights.any(weight => weight > 0)
   claim result.sum() == total and is_proportional(result, weights)
   claim every at, share in result {
     if weights[at] == 0 or total <= weights.sum() { share <= weights[at] }

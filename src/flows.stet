@@ -6,3 +6,38 @@ import ./zones { Amount }
 pub data Link { origin: Size, destination: Size }
 
 pub data Flow { link: Link, amount: Amount }
+
+// What follows is only for claims. It treats a link's two ends alike, so that each lemma serves
+// origins and destinations both.
+
+pub type End = origin | destination
+
+pub spec fn Link.zone_at(self, end: End) -> Int {
+  if end is :origin { @origin } else { @destination }
+}
+
+pub spec fn are_within(links: [Link], zone_count: Int) -> Bool {
+  every link in links { link.origin < zone_count and link.destination < zone_count }
+}
+
+// How much a zone sends, or how much it receives.
+pub spec fn through(flows: [Flow], end: End, zone: Int) -> Int {
+  claim result >= 0
+
+  flows.sum(flow => if flow.link.zone_at(end) == zone { flow.amount } else { 0 })
+}
+
+// At one end, each zone's flows and what it has left add up to its limit.
+pub spec fn is_balanced(flows: [Flow], end: End, left: [Amount], limits: [Amount]) -> Bool {
+  left.size == limits.size
+    and every zone in 0..limits.size { through(flows, end, zone) + left[zone] == limits[zone] }
+}
+
+pub spec fn total(flows: [Flow]) -> Int { flows.sum(flow => flow.amount) }
+
+// The flows only use these links, and no zone sends more than its need or gets more than its spare.
+pub spec fn fits(flows: [Flow], links: [Link], need: [Amount], spare: [Amount]) -> Bool {
+  (every flow in flows { links.has(flow.link) })
+    and (every zone in 0..need.size { through(flows, :origin, zone) <= need[zone] })
+    and every zone in 0..spare.size { through(flows, :destination, zone) <= spare[zone] }
+}

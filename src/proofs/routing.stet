@@ -1,0 +1,67 @@
+part of routing
+
+// Each zone's list has the links, of the first `count`, that have the zone at this end.
+spec fn lists_links(
+  lists: [List<Size>],
+  end: End,
+  links: [Link],
+  count: Int,
+  zone_count: Int,
+) -> Bool {
+  lists.size == zone_count
+    and count <= links.size
+    and are_within(links, zone_count)
+    and (every zone in 0..zone_count {
+      every at in lists[zone] { at < count and links[at].zone_at(end) == zone }
+    })
+    and every at in 0..count {
+      any listed in lists[links[at].zone_at(end)] { listed == at }
+    }
+}
+
+spec fn Index.is_of(self, links: [Link], zone_count: Int) -> Bool {
+  lists_links(@outgoing, :origin, links, links.size, zone_count)
+    and lists_links(@incoming, :destination, links, links.size, zone_count)
+}
+
+// The list of origins has just those that have a depth.
+spec fn Reach.is_sound(self, zone_count: Int) -> Bool {
+  @origin_depth.size == zone_count
+    and @destination_depth.size == zone_count
+    and (every origin in @origins { @has(:origin, origin) })
+    and every zone in 0..zone_count {
+      if @has(:origin, zone) {
+        any origin in @origins { origin == zone }
+      }
+    }
+}
+
+spec fn Reach.has_unsent(self, unsent: [Amount]) -> Bool {
+  every zone in 0..unsent.size {
+    if unsent[zone] > 0 { @has(:origin, zone) }
+  }
+}
+
+spec fn Reach.has_senders(self, flows: [Flow]) -> Bool {
+  every flow in flows {
+    if flow.amount > 0 and @has(:destination, flow.link.destination) {
+      @has(:origin, flow.link.origin)
+    }
+  }
+}
+
+spec fn Reach.has_destinations_of(self, origin: Int, links: [Link]) -> Bool {
+  every link in links {
+    if link.origin == origin { @has(:destination, link.destination) }
+  }
+}
+
+spec fn Reach.extends(self, earlier: Reach) -> Bool {
+  earlier.origins.is_prefix_of(@origins)
+    and (every zone in 0..earlier.origin_depth.size {
+      if earlier.has(:origin, zone) { @has(:origin, zone) }
+    })
+    and every zone in 0..earlier.destination_depth.size {
+      if earlier.has(:destination, zone) { @has(:destination, zone) }
+    }
+}

@@ -1,0 +1,355 @@
+part of tier
+
+// Only linked zones have a share, and none is over its limit.
+spec fn is_capped(shares: [Amount], end: End, links: [Link], limits: [Amount]) -> Bool {
+  shares.size == limits.size and every zone in 0..shares.size {
+    shares[zone] <= limits[zone]
+      and (shares[zone] == 0 or any link in links { link.zone_at(end) == zone })
+  }
+}
+
+spec fn is_at_limit(shares: [Amount], end: End, links: [Link], limits: [Amount]) -> Bool {
+  every link in links {
+    shares.get(link.zone_at(end)) == limits.get(link.zone_at(end))
+  }
+}
+
+spec fn are_even_shares(
+  supply: [Amount],
+  room: [Amount],
+  links: [Link],
+  need: [Amount],
+  spare: [Amount],
+) -> Bool {
+  supply.sum() == room.sum()
+    and is_capped(supply, :origin, links, need)
+    and is_capped(room, :destination, links, spare)
+    and (is_at_limit(supply, :origin, links, need) or is_at_limit(room, :destination, links, spare))
+}
+
+// What's known once the even shares have been routed as far as they go.
+spec fn is_attempt(
+  routing: Routing,
+  crowded: Reach,
+  links: [Link],
+  need: [Amount],
+  spare: [Amount],
+) -> Bool {
+  is_tier(links, need, spare)
+    and routing.links == links
+    and are_even_shares(routing.supply, routing.first_room, links, need, spare)
+    and routing.is_enclosed_by(crowded)
+    and every zone in 0..routing.room.size {
+      if crowded.has(:destination, zone) { routing.room[zone] == 0 }
+    }
+}
+
+spec fn is_split(crowded: Reach, links: [Link], inside: [Link], outside: [Link]) -> Bool {
+  inside == links.filter(link => crowded.has(:origin, link.origin))
+    and outside == links.filter(link => not crowded.has(:destination, link.destination))
+}
+
+// The total of the flows whose zone at one end is in reach, or of those where it isn't.
+spec fn side(flows: [Flow], end: End, reach: Reach, is_in: Bool) -> Int {
+  flows.sum(flow => if reach.has(end, flow.link.zone_at(end)) == is_in { flow.amount } else { 0 })
+}
+
+spec fn side_below(flows: [Flow], end: End, reach: Reach, is_in: Bool, count: Int) -> Int {
+  flows.sum(
+    flow => if flow.link.zone_at(end) < count and reach.has(end, flow.link.zone_at(end)) == is_in {
+      flow.amount
+    } else {
+      0
+    }
+  )
+}
+
+proof fn side_grows(flows: [Flow], end: End, reach: Reach, is_in: Bool, zone: Int) {
+  claim side_below(flows, end, reach, is_in, zone + 1)
+    == side_below(flows, end, reach, is_in, zone)
+      + if reach.has(end, zone) == is_in { through(flows, end, zone) } else { 0 }
+}
+
+proof fn sides_compare_below(
+  low: [Flow],
+  high: [Flow],
+  end: End,
+  reach: Reach,
+  is_in: Bool,
+  count: Int,
+) {
+  require count >= 0
+  require every zone in 0..count {
+    if reach.has(end, zone) == is_in { through(low, end, zone) <= through(high, end, zone) }
+  }
+
+  claim side_below(low, end, reach, is_in, count) <= side_below(high, end, reach, is_in, count)
+  decreases count
+
+  if count > 0 {
+    sides_compare_below(low, high, end, reach, is_in, count - 1)
+    side_grows(low, end, reach, is_in, count - 1)
+    side_grows(high, end, reach, is_in, count - 1)
+  }
+}
+
+// If the attempt takes every linked zone on one side to its limit, no rival does more on that side.
+proof fn full_side_is_best(
+  rival: [Flow],
+  flows: [Flow],
+  links: [Link],
+  limits: [Amount],
+  end: End,
+  reach: Reach,
+  is_in: Bool,
+) {
+  require are_within(links, limits.size)
+  require every flow in rival { links.has(flow.link) }
+  require every flow in flows { links.has(flow.link) }
+  require every zone in 0..limits.size { through(rival, end, zone) <= limits[zone] }
+  require every link in links {
+    if reach.has(end, link.zone_at(end)) == is_in {
+      through(flows, end, link.zone_at(end)) == limits[link.zone_at(end)]
+    }
+  }
+
+  claim side(rival, end, reach, is_in) <= side(flows, end, reach, is_in)
+
+  prove every zone in 0..limits.size {
+    if reach.has(end, zone) == is_in { through(rival, end, zone) <= through(flows, end, zone) }
+  } by {
+    cases any flow in rival { flow.link.zone_at(end) == zone }
+  }
+
+  sides_compare_below(rival, flows, end, reach, is_in, limits.size)
+  prove side(rival, end, reach, is_in) == side_below(rival, end, reach, is_in, limits.size)
+  prove side(flows, end, reach, is_in) == side_below(flows, end, reach, is_in, limits.size)
+}
+
+proof fn sides_add_up(flows: [Flow], end: End, reach: Reach) {
+  claim total(flows) == side(flows, end, reach, true) + side(flows, end, reach, false)
+}
+
+spec fn total_below(flows: [Flow], end: End, count: Int) -> Int {
+  flows.sum(flow => if flow.link.zone_at(end) < count { flow.amount } else { 0 })
+}
+
+proof fn balances_add_up(flows: [Flow], end: End, left: [Amount], limits: [Amount], count: Int) {
+  require is_balanced(flows, end, left, limits), 0 <= count <= limits.size
+  claim total_below(flows, end, count) + left[..count].sum() == limits[..count].sum()
+  decreases count
+
+  if count > 0 {
+    balances_add_up(flows, end, left, limits, count - 1)
+    prove total_below(flows, end, count)
+      == total_below(flows, end, count - 1) + through(flows, end, count - 1)
+  }
+}
+
+proof fn attempt_fits(
+  routing: Routing,
+  crowded: Reach,
+  links: [Link],
+  need: [Amount],
+  spare: [Amount],
+) {
+  require is_attempt(routing, crowded, links, need, spare)
+  claim fits(routing.flows, links, need, spare)
+  claim routing.unsent.sum() == routing.room.sum()
+
+  prove every flow in routing.flows { links.has(flow.link) }
+
+  balances_add_up(routing.flows, :origin, routing.unsent, routing.supply, need.size)
+  balances_add_up(routing.flows, :destination, routing.room, routing.first_room, need.size)
+  prove total_below(routing.flows, :origin, need.size) == total(routing.flows)
+  prove total_below(routing.flows, :destination, need.size) == total(routing.flows)
+}
+
+// If every origin has sent its share, then every destination has got its own.
+proof fn even_shares_are_best(
+  routing: Routing,
+  crowded: Reach,
+  links: [Link],
+  need: [Amount],
+  spare: [Amount],
+) {
+  require is_attempt(routing, crowded, links, need, spare),
+    every unsent in routing.unsent { unsent == 0 }
+  claim fits(routing.flows, links, need, spare) and is_maximum(routing.flows, links, need, spare)
+
+  attempt_fits(routing, crowded, links, need, spare)
+  prove every unsent in routing.unsent { unsent == 0 }
+  prove routing.room.sum() == 0
+  prove every room in routing.room { room == 0 }
+  prove every rival: Rival {
+    if fits(rival.flows, links, need, spare) { total(rival.flows) <= total(routing.flows) }
+  } by {
+    if is_at_limit(routing.supply, :origin, links, need) {
+      full_side_is_best(rival.flows, routing.flows, links, need, :origin, crowded, true)
+      full_side_is_best(rival.flows, routing.flows, links, need, :origin, crowded, false)
+      sides_add_up(rival.flows, :origin, crowded)
+      sides_add_up(routing.flows, :origin, crowded)
+    } else {
+      full_side_is_best(rival.flows, routing.flows, links, spare, :destination, crowded, true)
+      full_side_is_best(rival.flows, routing.flows, links, spare, :destination, crowded, false)
+      sides_add_up(rival.flows, :destination, crowded)
+      sides_add_up(routing.flows, :destination, crowded)
+    }
+  }
+}
+
+// An origin with something unsent has a link inside. There's as much room left, and that's outside.
+proof fn split_is_proper(
+  routing: Routing,
+  crowded: Reach,
+  links: [Link],
+  need: [Amount],
+  spare: [Amount],
+  inside: [Link],
+  outside: [Link],
+) {
+  require is_attempt(routing, crowded, links, need, spare),
+    is_split(crowded, links, inside, outside)
+  require any unsent in routing.unsent { unsent > 0 }
+  claim inside.size < links.size and outside.size < links.size
+  claim is_tier(inside, need, spare) and is_tier(outside, need, spare)
+
+  attempt_fits(routing, crowded, links, need, spare)
+  prove routing.room.sum() > 0
+  prove any room in routing.room { room > 0 }
+  if routing.unsent.find_where(unsent => unsent > 0) is some(zone) {
+    prove routing.supply[zone] > 0
+    prove any link in links { crowded.has(:destination, link.destination) }
+  }
+
+  if routing.room.find_where(room => room > 0) is some(zone) {
+    prove routing.first_room[zone] > 0
+    prove any link in links { not crowded.has(:origin, link.origin) }
+  }
+}
+
+// No zone is on both sides, so neither side uses up what the other was given.
+proof fn parts_fit(
+  routing: Routing,
+  crowded: Reach,
+  links: [Link],
+  need: [Amount],
+  spare: [Amount],
+  inside: [Link],
+  outside: [Link],
+  inner: [Flow],
+  outer: [Flow],
+) {
+  require is_attempt(routing, crowded, links, need, spare),
+    is_split(crowded, links, inside, outside)
+  require fits(inner, inside, need, spare), fits(outer, outside, need, spare)
+  claim fits(inner + outer, links, need, spare)
+
+  prove every flow in inner {
+    links.has(flow.link)
+      and crowded.has(:origin, flow.link.origin)
+      and crowded.has(:destination, flow.link.destination)
+  }
+
+  prove every flow in outer {
+    links.has(flow.link)
+      and not crowded.has(:origin, flow.link.origin)
+      and not crowded.has(:destination, flow.link.destination)
+  }
+
+  prove every zone in 0..need.size { through(inner + outer, :origin, zone) <= need[zone] } by {
+    apart(inner, outer, :origin, crowded, zone)
+  }
+
+  prove every zone in 0..spare.size {
+    through(inner + outer, :destination, zone) <= spare[zone]
+  } by {
+    apart(inner, outer, :destination, crowded, zone)
+  }
+}
+
+proof fn apart(inner: [Flow], outer: [Flow], end: End, reach: Reach, zone: Int) {
+  require every flow in inner { reach.has(end, flow.link.zone_at(end)) }
+  require every flow in outer { not reach.has(end, flow.link.zone_at(end)) }
+  claim through(inner + outer, end, zone)
+    == if reach.has(end, zone) { through(inner, end, zone) } else { through(outer, end, zone) }
+}
+
+// Some of a list's flows, taken alone, are a rival to the best division of their links.
+proof fn side_is_a_rival(
+  flows: [Flow],
+  links: [Link],
+  need: [Amount],
+  spare: [Amount],
+  end: End,
+  reach: Reach,
+  is_in: Bool,
+  part_links: [Link],
+  best: [Flow],
+) {
+  require fits(flows, links, need, spare), is_maximum(best, part_links, need, spare)
+  require every link in links {
+    if reach.has(end, link.zone_at(end)) == is_in { part_links.has(link) }
+  }
+
+  claim side(flows, end, reach, is_in) <= total(best)
+
+  rival = Rival { flows: flows.filter(flow => reach.has(end, flow.link.zone_at(end)) == is_in) }
+  prove every zone in 0..need.size {
+    through(rival.flows, :origin, zone) <= through(flows, :origin, zone)
+  }
+
+  prove every zone in 0..spare.size {
+    through(rival.flows, :destination, zone) <= through(flows, :destination, zone)
+  }
+
+  prove fits(rival.flows, part_links, need, spare)
+  prove total(rival.flows) == side(flows, end, reach, is_in)
+}
+
+// The links that were dropped go from outside into the crowd, and nothing is lost with them. Either
+// the origins outside can all be served out there, or the crowd can fill its destinations by
+// itself.
+proof fn parts_are_best(
+  routing: Routing,
+  crowded: Reach,
+  links: [Link],
+  need: [Amount],
+  spare: [Amount],
+  inside: [Link],
+  outside: [Link],
+  inner: [Flow],
+  outer: [Flow],
+) {
+  require is_attempt(routing, crowded, links, need, spare),
+    is_split(crowded, links, inside, outside)
+  require is_maximum(inner, inside, need, spare), is_maximum(outer, outside, need, spare)
+  claim is_maximum(inner + outer, links, need, spare)
+
+  attempt_fits(routing, crowded, links, need, spare)
+  side_is_a_rival(routing.flows, links, need, spare, :origin, crowded, true, inside, inner)
+  side_is_a_rival(routing.flows, links, need, spare, :destination, crowded, false, outside, outer)
+  prove every flow in routing.flows {
+    flow.amount == 0
+      or crowded.has(:origin, flow.link.origin) == crowded.has(:destination, flow.link.destination)
+  }
+
+  prove side(routing.flows, :origin, crowded, true)
+    == side(routing.flows, :destination, crowded, true)
+  prove side(routing.flows, :origin, crowded, false)
+    == side(routing.flows, :destination, crowded, false)
+  prove total(inner + outer) == total(inner) + total(outer)
+  prove every rival: Rival {
+    if fits(rival.flows, links, need, spare) { total(rival.flows) <= total(inner) + total(outer) }
+  } by {
+    if is_at_limit(routing.supply, :origin, links, need) {
+      side_is_a_rival(rival.flows, links, need, spare, :origin, crowded, true, inside, inner)
+      full_side_is_best(rival.flows, routing.flows, links, need, :origin, crowded, false)
+      sides_add_up(rival.flows, :origin, crowded)
+    } else {
+      side_is_a_rival(rival.flows, links, need, spare, :destination, crowded, false, outside, outer)
+      full_side_is_best(rival.flows, routing.flows, links, spare, :destination, crowded, true)
+      sides_add_up(rival.flows, :destination, crowded)
+    }
+  }
+}

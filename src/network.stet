@@ -1,7 +1,11 @@
 // Checks the caller's zones, and works out where each one may send its excess.
 
+part proofs/network
+
 import ./apportion { sum_of }
 import ./zones { Crossing, Zone }
+
+must only panic explicitly
 
 pub type Problem =
   | duplicate_zone(Text)
@@ -26,9 +30,23 @@ Problem is Shown {
 
 // Everything here is in order of name, so that no answer depends on how the caller's lists were
 // ordered. `tiers[origin][rank]` has the positions of the zones that an origin may use at a rank.
-pub type Network { pub readonly zones: List<Zone>, pub readonly tiers: List<List<List<Size>>> }
+pub type Network {
+  pub readonly zones: List<Zone>,
+  pub readonly tiers: List<List<List<Size>>>,
+  pub readonly forbidden: ProofOnly<List<Crossing>>,
+}
+  claim have_distinct_names(@zones) and @zones.sum(zone => zone.demand) <= Int.max_value()
+  claim @tiers.size == @zones.size
+  claim every origin in 0..@zones.size {
+    are_tiers_of(@zones[origin], @tiers[origin], @zones, @forbidden)
+  }
 
 pub fn Network.of(given: [Zone], forbidden: [Crossing]) -> Network fails Problem {
+  claim succeeds == is_valid(given, forbidden)
+  claim if succeeds {
+    is_permutation(result.zones, given) and result.forbidden == forbidden
+  }
+
   if sum_of(given.map(zone => zone.demand)) > Int.max_value() { fail :too_much_demand }
 
   zones = given.sorted_by(zone => zone.name[..])
@@ -44,16 +62,33 @@ pub fn Network.of(given: [Zone], forbidden: [Crossing]) -> Network fails Problem
 
   barred = Set.of(forbidden)
   var tiers = List<List<List<Size>>>()
-  for zone in zones { tiers.push(allowed_tiers(zone, positions, barred)) }
-  Network { zones, tiers }
+  for at, zone in zones {
+    invariant tiers.size == at
+    invariant every origin in 0..at { are_tiers_of(zones[origin], tiers[origin], zones, forbidden) }
+    invariant every origin in 0..at { has_known_fallbacks(zones[origin], zones) }
+
+    tiers.push(allowed_tiers(zone, positions, barred, proof_only(zones), proof_only(forbidden)))
+  }
+
+  Network { zones, tiers, forbidden: proof_only(forbidden) }
 }
 
 // Returns how many tiers the zone with the most has.
-pub fn Network.rank_count(self) -> Size { @tiers.map(tiers => tiers.size).max() else 0 }
+pub fn Network.rank_count(self) -> Size {
+  claim every tiers in @tiers { tiers.size <= result }
+  claim result == 0 or any tiers in @tiers { tiers.size == result }
+
+  @tiers.map(tiers => tiers.size).max() else 0
+}
 
 fn positions_of(zones: [Zone]) -> Map<Text, Size> fails Problem {
+  claim succeeds == have_distinct_names(zones)
+  claim if succeeds { are_positions(result, zones) }
+
   var positions = Map<Text, Size>()
   for at, zone in zones {
+    invariant are_positions(positions, zones[..at])
+
     if positions.has(zone.name) { fail :duplicate_zone(zone.name) }
     positions[zone.name] = at
   }
@@ -62,11 +97,28 @@ fn positions_of(zones: [Zone]) -> Map<Text, Size> fails Problem {
 }
 
 // A tier that's left empty keeps its place, so that a ban never raises the rank of a later tier.
-fn allowed_tiers(zone: Zone, positions: Map<Text, Size>, barred: Set<Crossing>) -> List<List<Size>>
-    fails Problem {
+fn allowed_tiers(
+  zone: Zone,
+  positions: Map<Text, Size>,
+  barred: Set<Crossing>,
+  zones: ProofOnly<List<Zone>>,
+  forbidden: ProofOnly<List<Crossing>>,
+) -> List<List<Size>> fails Problem {
+  proved require are_positions(positions, zones)
+  proved require every crossing: Crossing { barred.has(crossing) == forbidden.has(crossing) }
+  claim succeeds == has_known_fallbacks(zone, zones)
+  claim if succeeds { are_tiers_of(zone, result, zones, forbidden) }
+
   var tiers = List<List<Size>>()
-  for names in zone.fallbacks {
+  for rank, names in zone.fallbacks {
+    invariant tiers.size == rank
+    invariant every done in 0..rank { is_tier_of(zone, done + 1, tiers[done], zones, forbidden) }
+    invariant every done in 0..rank {
+      every name in zone.fallbacks[done] { has_zone(zones, name) }
+    }
+
     tiers.push(allowed_tier(zone.name, names, positions, barred))
+    prove is_tier_of(zone, rank + 1, tiers[rank], zones, forbidden)
   }
 
   tiers
@@ -78,8 +130,13 @@ fn allowed_tier(
   positions: Map<Text, Size>,
   barred: Set<Crossing>,
 ) -> List<Size> fails Problem {
+  claim succeeds == every to in names { positions.has(to) }
+  claim if succeeds { are_positions_of(result, from, names, positions, barred) }
+
   var tier = List<Size>()
-  for to in names {
+  for at, to in names {
+    invariant are_positions_of(tier, from, names[..at], positions, barred)
+
     crossing = Crossing { from, to }
     position = positions.get(to) else fail :unknown_fallback(crossing)
     if not barred.has(crossing) { tier.push(position) }
@@ -88,4 +145,60 @@ fn allowed_tier(
   tier.sort()
   tier.dedup()
   tier
+}
+
+// The input that has to be accepted.
+pub spec fn is_valid(zones: [Zone], forbidden: [Crossing]) -> Bool {
+  have_distinct_names(zones)
+    and zones.sum(zone => zone.demand) <= Int.max_value()
+    and (every zone in zones { has_known_fallbacks(zone, zones) })
+    and every crossing in forbidden {
+      crossing.from != crossing.to
+        and has_zone(zones, crossing.from)
+        and has_zone(zones, crossing.to)
+    }
+}
+
+pub spec fn have_distinct_names(zones: [Zone]) -> Bool {
+  every j in 0..zones.size {
+    every i in 0..j { zones[i].name != zones[j].name }
+  }
+}
+
+spec fn has_known_fallbacks(zone: Zone, zones: [Zone]) -> Bool {
+  every names in zone.fallbacks {
+    every name in names { has_zone(zones, name) }
+  }
+}
+
+spec fn has_zone(zones: [Zone], name: Text) -> Bool {
+  any zone in zones { zone.name == name }
+}
+
+// Each tier has the positions of exactly the zones that are allowed in it.
+pub spec fn are_tiers_of(
+  zone: Zone,
+  tiers: [List<Size>],
+  zones: [Zone],
+  forbidden: [Crossing],
+) -> Bool {
+  tiers.size == zone.fallbacks.size
+    and every rank in 0..tiers.size { is_tier_of(zone, rank + 1, tiers[rank], zones, forbidden) }
+}
+
+pub spec fn is_tier_of(
+  zone: Zone,
+  tier: Int,
+  positions: [Size],
+  zones: [Zone],
+  forbidden: [Crossing],
+) -> Bool {
+  (every at in positions {
+    at < zones.size and zone.allows(zones[at].name, tier, forbidden)
+  })
+    and every at in 0..zones.size {
+      if zone.allows(zones[at].name, tier, forbidden) {
+        any listed in positions { listed == at }
+      }
+    }
 }

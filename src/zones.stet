@@ -52,3 +52,11 @@ fn Zone.healthy_capacity(self) -> Amount {
 
 // Traffic going from one zone to another, in that direction only.
 pub data Crossing { from: Text, to: Text }
+
+// For claims: whether this zone may send to the one called `to` in a tier. Tier 0 is its home.
+pub spec fn Zone.allows(self, to: Text, tier: Int, forbidden: [Crossing]) -> Bool {
+  if tier == 0 { return to == @name }
+  1 <= tier <= @fallbacks.size
+    and @fallbacks[tier - 1].has(to)
+    and not forbidden.has(Crossing { from: @name, to })
+}

@@ -1,9 +1,13 @@
 // Serves local demand, and then spills the excess tier by tier.
 
-import ./flows { Link }
-import ./network { Network }
-import ./tier { divide }
+part proofs/ledger
+
+import ./flows { Link, are_within, fits, through, total }
+import ./network { Network, have_distinct_names, is_tier_of }
+import ./tier { Rival, divide, is_maximum }
 import ./zones { Amount, Zone }
+
+must only panic explicitly
 
 // Demand from one zone that's served in another. Tier 1 is the origin's first tier of fallbacks,
 // and tier 0 is the demand that stays home.
@@ -13,32 +17,93 @@ pub data Flow { from: Text, to: Text, tier: Size, amount: Amount }
 pub data Ledger { flows: List<Flow>, need: List<Amount>, spare: List<Amount> }
 
 pub fn settle(network: Network) -> Ledger {
-  var ledger = Ledger {
-    flows: [],
-    need: network.zones.map(zone => zone.demand),
-    spare: network.zones.map(zone => zone.usable_capacity()),
+  claim result.is_kept_for(network)
+  claim every origin in 0..network.zones.size {
+    result.need[origin] == 0
+      or result.are_full_before(network, origin, network.zones[origin].fallbacks.size + 1)
   }
 
-  for at in 0..network.zones.size {
-    home = Link { origin: at, destination: at }
-    ledger.record(network.zones, home, 0, min(ledger.need[at], ledger.spare[at]))
-  }
-
+  var ledger = Ledger.at_home(network)
   for rank in 0..network.rank_count() {
-    for flow in divide(ledger.open_links(network, rank), ledger.need, ledger.spare) {
-      ledger.record(network.zones, flow.link, rank + 1, flow.amount)
-    }
+    invariant ledger.is_kept_for(network) and ledger.is_settled_before(network, rank + 1)
+
+    ledger.spill(network, rank)
   }
 
   ledger
 }
 
+fn Ledger.at_home(network: Network) -> Ledger {
+  claim result.is_kept_for(network) and result.is_settled_before(network, 1)
+
+  var ledger = Ledger { flows: [], need: [], spare: [] }
+  for at, zone in network.zones {
+    invariant ledger.need.size == at and ledger.spare.size == at
+    invariant every done in 0..at { ledger.is_balanced_at(done, network.zones[done]) }
+    invariant every flow in ledger.flows {
+      flow.tier == 0
+        and flow.amount > 0
+        and flow.from == flow.to
+        and any done in 0..at { network.zones[done].name == flow.from }
+    }
+
+    usable = zone.usable_capacity()
+    amount = min(zone.demand, usable)
+    prove every flow in ledger.flows { flow.from != zone.name and flow.to != zone.name }
+    prove sent(ledger.flows, zone.name) == 0
+      and received(ledger.flows, zone.name) == 0
+      and kept_home(ledger.flows, zone.name) == 0
+    if amount > 0 {
+      ledger.flows.push(Flow { from: zone.name, to: zone.name, tier: 0, amount })
+    }
+
+    ledger.need.push(zone.demand - amount)
+    ledger.spare.push(usable - amount)
+  }
+
+  ledger
+}
+
+// Settles the tier that every zone has at one rank, where the first tier of fallbacks has rank 0.
+fn Ledger.spill(edit self, network: Network, rank: Size) {
+  proved require @is_kept_for(network) and @is_settled_before(network, rank + 1)
+  proved require any tiers in network.tiers { rank < tiers.size }
+  claim @is_kept_for(network) and @is_settled_before(network, rank + 2)
+
+  links = @open_links(network, rank)
+  proof need_fits(self, network)
+  shares = divide(links, @need, @spare)
+  spec start = self
+  for at, share in shares {
+    invariant @is_kept_for(network) and @is_after(start, shares[..at])
+
+    proof next_share_fits(self, start, shares, at, links)
+    prove links.has(share.link)
+    spec before = self
+    @record(network, share.link, rank + 1, share.amount)
+    proof share_is_counted(self, before, start, shares, at)
+  }
+
+  proof tier_is_settled(self, start, network, rank, links, shares)
+}
+
 // Returns the links at one rank that go from a zone with need to a zone with spare capacity.
 fn Ledger.open_links(self, network: Network, rank: Size) -> List<Link> {
+  proved require @need.size == network.zones.size and @spare.size == network.zones.size
+  claim @are_open_links(result, network, rank, network.zones.size)
+
   var links = List<Link>()
   for origin, tiers in network.tiers {
+    invariant @are_open_links(links, network, rank, origin)
+
     if @need[origin] == 0 or rank >= tiers.size { continue }
-    for destination in tiers[rank] {
+    prove is_tier_of(network.zones[origin], rank + 1, tiers[rank], network.zones, network.forbidden)
+    for at, destination in tiers[rank] {
+      invariant @are_open_links(links, network, rank, origin)
+      invariant every done in 0..at {
+        @spare[tiers[rank][done]] == 0 or links.has(Link { origin, destination: tiers[rank][done] })
+      }
+
       if @spare[destination] > 0 { links.push(Link { origin, destination }) }
     }
   }
@@ -46,15 +111,38 @@ fn Ledger.open_links(self, network: Network, rank: Size) -> List<Link> {
   links
 }
 
-fn Ledger.record(edit self, zones: [Zone], link: Link, tier: Size, amount: Amount) {
-  if amount == 0 { return }
-  @flows.push(Flow {
-    from: zones[link.origin].name,
-    to: zones[link.destination].name,
-    tier,
-    amount,
-  })
+fn Ledger.record(edit self, network: Network, link: Link, tier: Size, amount: Amount) {
+  proved require @is_kept_for(network) and allows(network, link, tier)
+  proved require amount <= @need[link.origin] and amount <= @spare[link.destination]
+  proved require amount == 0 or @are_full_before(network, link.origin, tier)
+  claim @is_kept_for(network)
+  claim @need == (old @need).with_item_at(link.origin, (old @need)[link.origin] - amount)
+  claim @spare
+    == (old @spare).with_item_at(link.destination, (old @spare)[link.destination] - amount)
 
+  if amount == 0 { return }
+  from = network.zones[link.origin].name
+  to = network.zones[link.destination].name
+  @flows.push(Flow { from, to, tier, amount })
   @need[link.origin] -= amount
   @spare[link.destination] -= amount
+  proof recording_keeps(self, old self, network, link, Flow { from, to, tier, amount })
+}
+
+// These three read a table of flows, for claims.
+
+pub spec fn sent(flows: [Flow], zone: Text) -> Int {
+  claim result >= 0
+
+  flows.sum(flow => if flow.from == zone { flow.amount } else { 0 })
+}
+
+pub spec fn received(flows: [Flow], zone: Text) -> Int {
+  claim result >= 0
+
+  flows.sum(flow => if flow.to == zone { flow.amount } else { 0 })
+}
+
+pub spec fn kept_home(flows: [Flow], zone: Text) -> Int {
+  flows.sum(flow => if flow.from == zone and flow.to == zone { flow.amount } else { 0 })
 }

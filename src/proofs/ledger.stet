@@ -1,0 +1,231 @@
+part of ledger
+
+pub spec fn allows(network: Network, link: Link, tier: Int) -> Bool {
+  link.origin < network.zones.size
+    and link.destination < network.zones.size
+    and network.zones[link.origin].allows(
+      network.zones[link.destination].name,
+      tier,
+      network.forbidden,
+    )
+}
+
+// What's true of a ledger from the time that local demand has been served.
+pub spec fn Ledger.is_kept_for(self, network: Network) -> Bool {
+  @need.size == network.zones.size
+    and @spare.size == network.zones.size
+    and (every at in 0..network.zones.size { @is_balanced_at(at, network.zones[at]) })
+    and every flow in @flows { @is_justified(flow, network) }
+}
+
+pub spec fn Ledger.is_balanced_at(self, at: Int, zone: Zone) -> Bool {
+  0 <= at < @need.size
+    and at < @spare.size
+    and sent(@flows, zone.name) + @need[at] == zone.demand
+    and received(@flows, zone.name) + @spare[at] == zone.usable_capacity()
+    and kept_home(@flows, zone.name) == min(zone.demand, zone.usable_capacity())
+    and (@need[at] == 0 or @spare[at] == 0)
+}
+
+pub spec fn Ledger.is_justified(self, flow: Flow, network: Network) -> Bool {
+  flow.amount > 0 and any origin in 0..network.zones.size {
+    network.zones[origin].name == flow.from
+      and network.zones[origin].allows(flow.to, flow.tier, network.forbidden)
+      and @are_full_before(network, origin, flow.tier)
+  }
+}
+
+// Every zone that an origin may use in an earlier tier, including its home, has nothing to spare.
+pub spec fn Ledger.are_full_before(self, network: Network, origin: Int, tier: Int) -> Bool {
+  0 <= origin < network.zones.size
+    and @spare.size == network.zones.size
+    and every at in 0..network.zones.size {
+      every earlier in 0..tier {
+        if network.zones[origin].allows(network.zones[at].name, earlier, network.forbidden) {
+          @spare[at] == 0
+        }
+      }
+    }
+}
+
+spec fn Ledger.is_settled_before(self, network: Network, tier: Int) -> Bool {
+  every origin in 0..@need.size {
+    @need[origin] == 0 or @are_full_before(network, origin, tier)
+  }
+}
+
+// The links are all allowed, and they include every open one from the first `count` origins.
+spec fn Ledger.are_open_links(
+  self,
+  links: [Link],
+  network: Network,
+  rank: Int,
+  count: Int,
+) -> Bool {
+  count <= network.zones.size
+    and @need.size == network.zones.size
+    and @spare.size == network.zones.size
+    and (every link in links { allows(network, link, rank + 1) })
+    and every origin in 0..count {
+      every destination in 0..network.zones.size {
+        if @need[origin] > 0
+            and @spare[destination] > 0
+            and network.zones[origin].allows(
+              network.zones[destination].name,
+              rank + 1,
+              network.forbidden,
+            ) {
+          any link in links { link.origin == origin and link.destination == destination }
+        }
+      }
+    }
+}
+
+spec fn Ledger.is_after(self, start: Ledger, shares: [flows.Flow]) -> Bool {
+  flows.is_balanced(shares, :origin, @need, start.need)
+    and flows.is_balanced(shares, :destination, @spare, start.spare)
+}
+
+pub proof fn need_fits(ledger: Ledger, network: Network) {
+  require ledger.is_kept_for(network)
+  claim ledger.need.sum() <= Int.max_value()
+
+  prove every at in 0..network.zones.size { ledger.need[at] <= network.zones[at].demand }
+  prove ledger.need.sum() <= network.zones.sum(zone => zone.demand)
+}
+
+proof fn next_share_fits(
+  ledger: Ledger,
+  start: Ledger,
+  shares: [flows.Flow],
+  at: Int,
+  links: [Link],
+) {
+  require 0 <= at < shares.size, ledger.is_after(start, shares[..at])
+  require fits(shares, links, start.need, start.spare)
+  require are_within(links, start.need.size), start.need.size == start.spare.size
+  claim shares[at].amount <= ledger.need[shares[at].link.origin]
+  claim shares[at].amount <= ledger.spare[shares[at].link.destination]
+  claim every zone in 0..start.need.size {
+    ledger.need[zone] <= start.need[zone] and ledger.spare[zone] <= start.spare[zone]
+  }
+
+  link = shares[at].link
+  prove links.has(link)
+  prove through(shares[..at], :origin, link.origin) + shares[at].amount
+    <= through(shares, :origin, link.origin)
+  prove through(shares[..at], :destination, link.destination) + shares[at].amount
+    <= through(shares, :destination, link.destination)
+}
+
+proof fn share_is_counted(
+  after: Ledger,
+  before: Ledger,
+  start: Ledger,
+  shares: [flows.Flow],
+  at: Int,
+) {
+  require 0 <= at < shares.size, before.is_after(start, shares[..at])
+  require shares[at].link.origin < before.need.size, shares[at].link.destination < before.spare.size
+  require after.need == before.need.with_item_at(
+    shares[at].link.origin,
+    before.need[shares[at].link.origin] - shares[at].amount,
+  )
+  require after.spare == before.spare.with_item_at(
+    shares[at].link.destination,
+    before.spare[shares[at].link.destination] - shares[at].amount,
+  )
+  claim after.is_after(start, shares[..at + 1])
+}
+
+proof fn stays_full(after: Ledger, before: Ledger, network: Network, origin: Int, tier: Int) {
+  require before.are_full_before(network, origin, tier), after.spare.size == before.spare.size
+  require every at in 0..after.spare.size { after.spare[at] <= before.spare[at] }
+  claim after.are_full_before(network, origin, tier)
+}
+
+proof fn recording_keeps(after: Ledger, before: Ledger, network: Network, link: Link, flow: Flow) {
+  require before.is_kept_for(network), allows(network, link, flow.tier), flow.amount > 0
+  require before.are_full_before(network, link.origin, flow.tier)
+  require flow.from == network.zones[link.origin].name,
+    flow.to == network.zones[link.destination].name
+  require after.flows == before.flows + [flow]
+  require after.need
+    == before.need.with_item_at(link.origin, before.need[link.origin] - flow.amount)
+  require after.spare
+    == before.spare.with_item_at(link.destination, before.spare[link.destination] - flow.amount)
+  claim after.is_kept_for(network)
+
+  prove before.is_balanced_at(link.origin, network.zones[link.origin])
+  prove link.origin != link.destination
+  prove every at in 0..network.zones.size { after.is_balanced_at(at, network.zones[at]) } by {
+    prove before.is_balanced_at(at, network.zones[at])
+    prove (network.zones[at].name == flow.from) == (at == link.origin)
+    prove (network.zones[at].name == flow.to) == (at == link.destination)
+  }
+
+  stays_full(after, before, network, link.origin, flow.tier)
+  prove after.is_justified(flow, network)
+  prove every earlier in before.flows { after.is_justified(earlier, network) } by {
+    prove every origin in 0..network.zones.size {
+      if before.are_full_before(network, origin, earlier.tier) {
+        after.are_full_before(network, origin, earlier.tier)
+      }
+    } by {
+      stays_full(after, before, network, origin, earlier.tier)
+    }
+  }
+}
+
+// If a link still had need at one end and spare at the other, one more unit on it would beat the
+// maximum.
+proof fn link_is_closed(
+  after: Ledger,
+  start: Ledger,
+  links: [Link],
+  shares: [flows.Flow],
+  link: Link,
+) {
+  require after.is_after(start, shares), links.has(link)
+  require link.origin < after.need.size, link.destination < after.spare.size
+  require fits(shares, links, start.need, start.spare),
+    is_maximum(shares, links, start.need, start.spare)
+  claim after.need[link.origin] == 0 or after.spare[link.destination] == 0
+
+  if after.need[link.origin] > 0 and after.spare[link.destination] > 0 {
+    rival = Rival { flows: shares + [flows.Flow { link, amount: 1 }] }
+    prove fits(rival.flows, links, start.need, start.spare)
+    prove total(rival.flows) == total(shares) + 1
+  }
+}
+
+proof fn tier_is_settled(
+  after: Ledger,
+  start: Ledger,
+  network: Network,
+  rank: Int,
+  links: [Link],
+  shares: [flows.Flow],
+) {
+  require rank >= 0, start.is_settled_before(network, rank + 1), after.is_after(start, shares)
+  require start.are_open_links(links, network, rank, network.zones.size)
+  require fits(shares, links, start.need, start.spare),
+    is_maximum(shares, links, start.need, start.spare)
+  claim after.is_settled_before(network, rank + 2)
+
+  prove every at in 0..after.need.size {
+    after.need[at] <= start.need[at] and after.spare[at] <= start.spare[at]
+  }
+
+  prove every link in links {
+    after.need[link.origin] == 0 or after.spare[link.destination] == 0
+  } by {
+    link_is_closed(after, start, links, shares, link)
+  }
+
+  prove every origin in 0..after.need.size {
+    if after.need[origin] > 0 { after.are_full_before(network, origin, rank + 2) }
+  } by {
+    stays_full(after, start, network, origin, rank + 1)
+  }
+}

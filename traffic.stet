@@ -2,10 +2,15 @@
 
 pub module
 
-import ./src/ledger
-import ./src/network { Network }
+part src/proofs/traffic
+
+import ./src/apportion { sum_of }
+import ./src/ledger { Ledger, kept_home, received, sent }
+import ./src/network { Network, is_valid }
 import ./src/weights
 import ./src/zones
+
+must only panic explicitly
 
 pub type Amount = zones.Amount
 pub type Percent = zones.Percent
@@ -32,35 +37,123 @@ pub data Outcome {
 }
 
 // The flows are ordered by origin, then tier, then destination, and none is for 0. There's an
-// outcome for each zone, in order of name.
-pub data Plan { flows: List<Flow>, outcomes: List<Outcome> }
+// outcome for each zone, in order of name. `unserved` is the total for all of them.
+pub data Plan { flows: List<Flow>, outcomes: List<Outcome>, unserved: Amount }
 
 // Serves each zone's demand at home first, and then spills the excess tier by tier, dividing
 // contested spare capacity in proportion to need. Each zone's weights add up to `weight_total`.
 pub fn plan(zones: [Zone], forbidden: [Crossing] = [], weight_total: WeightTotal = 10_000) -> Plan
     fails Problem {
+  claim succeeds == is_valid(zones, forbidden)
+
+  // Each zone's served and unserved demand add up to what it asked for, and it's given no more than
+  // its usable capacity. Its outcome agrees with the table of flows.
+  claim if succeeds {
+    every zone in zones {
+      result.outcome(zone.name) is some(outcome) and outcome.accounts_for(zone, result.flows)
+    }
+  }
+
+  claim if succeeds {
+    result.outcomes.size == zones.size
+      and result.unserved == result.outcomes.sum(outcome => outcome.unserved)
+  }
+
+  // Visitors never displace local demand.
+  claim if succeeds {
+    every zone in zones {
+      kept_home(result.flows, zone.name) == min(zone.demand, zone.usable_capacity())
+    }
+  }
+
+  // Demand goes unserved only when every destination allowed to it is full.
+  claim if succeeds {
+    every zone in zones {
+      sent(result.flows, zone.name) == zone.demand
+        or result.has_filled(zone, zone.fallbacks.size + 1, zones, forbidden)
+    }
+  }
+
+  // Traffic only goes where its origin allows, and only once its earlier tiers are full.
+  claim if succeeds {
+    every flow in result.flows {
+      any zone in zones {
+        zone.name == flow.from
+          and zone.allows(flow.to, flow.tier, forbidden)
+          and result.has_filled(zone, flow.tier, zones, forbidden)
+      }
+    }
+  }
+
+  // Nothing takes a forbidden crossing.
+  claim if succeeds {
+    every flow in result.flows { not forbidden.has(Crossing { from: flow.from, to: flow.to }) }
+  }
+
+  // Each zone's weights add up to the total, and only lead where it's allowed to go.
+  claim if succeeds {
+    every zone in zones {
+      result.outcome(zone.name) is some(outcome)
+        and outcome.weights.is_sound_for(zone, forbidden, weight_total)
+    }
+  }
+
   network = Network.of(zones, forbidden)
   settled = ledger.settle(network)
   flows = settled.flows.sorted_by(flow => (flow.from[..], flow.tier, flow.to[..]))
-  flows_from = flows.group_by(flow => flow.from)
+  outcomes = outcomes_of(network, settled, flows, weight_total)
 
+  proof ledger.need_fits(settled, network)
+  finished = Plan { flows, outcomes, unserved: Amount(sum_of(settled.need)) }
+  proof totals_carry_over(finished, settled, network, zones, weight_total)
+  proof fullness_carries_over(finished, settled, network, zones)
+  finished
+}
+
+// `flows` is the ledger's flows in the order that routes should have.
+fn outcomes_of(
+  network: Network,
+  settled: Ledger,
+  flows: [Flow],
+  weight_total: WeightTotal,
+) -> List<Outcome> {
+  proved require settled.is_kept_for(network) and is_permutation(flows, settled.flows)
+  claim result.size == network.zones.size
+    and result.sum(outcome => outcome.unserved) == settled.need.sum()
+  claim every at in 0..result.size {
+    result[at].accounts_for(network.zones[at], settled.flows)
+      and result[at].weights.is_sound_for(network.zones[at], network.forbidden, weight_total)
+  }
+
+  flows_from = flows.group_by(flow => flow.from)
   var outcomes = List<Outcome>()
   for at, zone in network.zones {
+    invariant outcomes.size == at
+      and outcomes.sum(outcome => outcome.unserved) == settled.need[..at].sum()
+    invariant every done in 0..at {
+      outcomes[done].accounts_for(network.zones[done], settled.flows)
+        and outcomes[done].weights.is_sound_for(
+          network.zones[done],
+          network.forbidden,
+          weight_total,
+        )
+    }
+
+    prove settled.is_balanced_at(at, zone)
+    own_flows = flows_from.get(zone.name) else []
+    prove every flow in own_flows { flow.from == zone.name and flows.has(flow) }
+    prove every flow in own_flows { settled.flows.has(flow) }
     outcomes.push(Outcome {
       name: zone.name,
       served: zone.demand - settled.need[at],
       unserved: settled.need[at],
       load: zone.usable_capacity() - settled.spare[at],
       spare: settled.spare[at],
-      weights: if zone.demand == 0 {
-        weights.of_idle_zone(network, at, settled.spare, weight_total)
-      } else {
-        weights.of_flows(flows_from.get(zone.name) else [], settled.need[at], weight_total)
-      },
+      weights: weights.of_zone(network, at, own_flows, settled, weight_total),
     })
   }
 
-  Plan { flows, outcomes }
+  outcomes
 }
 
 // Returns a zone's outcome, or none if no zone has that name.
@@ -68,5 +161,30 @@ pub fn Plan.outcome(self, name: Str) -> read Outcome? {
   @outcomes.first_where(outcome => outcome.name == name)
 }
 
-// Returns the unserved demand of all the zones together.
-pub fn Plan.unserved(self) -> Int { @outcomes.sum(outcome => outcome.unserved) }
+// The claims above use these definitions. No amount is negative, so `load` is at most the usable
+// capacity.
+
+pub spec fn Outcome.accounts_for(self, zone: Zone, flows: [Flow]) -> Bool {
+  @name == zone.name
+    and @served == sent(flows, zone.name)
+    and @served + @unserved == zone.demand
+    and @load == received(flows, zone.name)
+    and @load + @spare == zone.usable_capacity()
+}
+
+// Every zone that `origin` may use before a tier, including its home, is at its usable capacity.
+pub spec fn Plan.has_filled(
+  self,
+  origin: Zone,
+  tier: Int,
+  zones: [Zone],
+  forbidden: [Crossing],
+) -> Bool {
+  every zone in zones {
+    every earlier in 0..tier {
+      if origin.allows(zone.name, earlier, forbidden) {
+        received(@flows, zone.name) == zone.usable_capacity()
+      }
+    }
+  }
+}

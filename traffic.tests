@@ -6,12 +6,14 @@ fn Plan.table(self) -> List<Text> {
   @flows.map(flow => "{flow.from}>{flow.to} {flow.amount} in tier {flow.tier}")
 }
 
-test "no zones make an empty plan" { expect plan([]) == Plan { flows: [], outcomes: [] } }
+test "no zones make an empty plan" {
+  expect plan([]) == Plan { flows: [], outcomes: [], unserved: 0 }
+}
 
 test "demand that fits stays home" {
   result = plan([zone("a", 70, 100, [["b"]]), zone("b", 0, 500)])
   expect result.table() == ["a>a 70 in tier 0"]
-  expect result.unserved() == 0
+  expect result.unserved == 0
 }
 
 test "the excess spills tier by tier, and the rest is unserved" {
@@ -20,7 +22,7 @@ test "the excess spills tier by tier, and the rest is unserved" {
     == ["a>a 100 in tier 0", "a>c 30 in tier 1", "a>b 50 in tier 2", "c>c 10 in tier 0"]
   expect result.outcomes.map(each => (each.served, each.unserved, each.load, each.spare))
     == [(180, 20, 100, 0), (0, 0, 50, 0), (10, 0, 40, 0)]
-  expect result.unserved() == 20
+  expect result.unserved == 20
   expect result.outcome("a")?.unserved == 20 and result.outcome("x") is none
 }
 

@@ -3,7 +3,7 @@
 import traffic { Crossing, Hosts, Plan, Zone }
 
 fn print_plan(title: Str, plan: Plan) {
-  Console.print("{title}: {plan.unserved()} unserved")
+  Console.print("{title}: {plan.unserved} unserved")
   for flow in plan.flows {
     Console.print("  {flow.from} -> {flow.to}: {flow.amount} in tier {flow.tier}")
   }

@@ -1,0 +1,115 @@
+part of traffic
+
+// These lemmas restate the ledger's facts for the caller's order of zones, and the sorted flows.
+
+proof fn sorting_keeps_totals(sorted: [Flow], flows: [Flow], name: Text) {
+  require is_permutation(sorted, flows)
+  claim sent(sorted, name) == sent(flows, name) and received(sorted, name) == received(flows, name)
+  claim kept_home(sorted, name) == kept_home(flows, name)
+}
+
+spec fn is_made_from(finished: Plan, settled: Ledger, network: Network, zones: [Zone]) -> Bool {
+  settled.is_kept_for(network)
+    and is_permutation(finished.flows, settled.flows)
+    and is_permutation(network.zones, zones)
+}
+
+proof fn totals_carry_over(
+  finished: Plan,
+  settled: Ledger,
+  network: Network,
+  zones: [Zone],
+  weight_total: Int,
+) {
+  require is_made_from(finished, settled, network, zones), finished.outcomes.size == zones.size
+  require every at in 0..zones.size {
+    finished.outcomes[at].accounts_for(network.zones[at], settled.flows)
+      and finished.outcomes[at].weights.is_sound_for(
+        network.zones[at],
+        network.forbidden,
+        weight_total,
+      )
+  }
+
+  claim every zone in zones {
+    finished.outcome(zone.name) is some(outcome)
+      and outcome.accounts_for(zone, finished.flows)
+      and outcome.weights.is_sound_for(zone, network.forbidden, weight_total)
+      and kept_home(finished.flows, zone.name) == min(zone.demand, zone.usable_capacity())
+  } by {
+    sorting_keeps_totals(finished.flows, settled.flows, zone.name)
+    prove network.zones.has(zone)
+    if network.zones.find(zone) is some(at) {
+      prove settled.is_balanced_at(at, network.zones[at])
+      prove every other in 0..zones.size {
+        (finished.outcomes[other].name == zone.name) == (other == at)
+      }
+
+      prove finished.outcome(zone.name) == finished.outcomes[at]
+    }
+  }
+}
+
+proof fn is_full_in_plan(
+  finished: Plan,
+  settled: Ledger,
+  network: Network,
+  zones: [Zone],
+  origin: Int,
+  tier: Int,
+) {
+  require is_made_from(finished, settled, network, zones),
+    settled.are_full_before(network, origin, tier)
+  claim finished.has_filled(network.zones[origin], tier, zones, network.forbidden)
+
+  prove every at in 0..zones.size {
+    received(finished.flows, network.zones[at].name) + settled.spare[at]
+      == network.zones[at].usable_capacity()
+  } by {
+    sorting_keeps_totals(finished.flows, settled.flows, network.zones[at].name)
+    prove settled.is_balanced_at(at, network.zones[at])
+  }
+
+  prove every zone in zones { network.zones.has(zone) }
+}
+
+proof fn fullness_carries_over(finished: Plan, settled: Ledger, network: Network, zones: [Zone]) {
+  require is_made_from(finished, settled, network, zones)
+  require every origin in 0..network.zones.size {
+    settled.need[origin] == 0
+      or settled.are_full_before(network, origin, network.zones[origin].fallbacks.size + 1)
+  }
+
+  claim every zone in zones {
+    sent(finished.flows, zone.name) == zone.demand
+      or finished.has_filled(zone, zone.fallbacks.size + 1, zones, network.forbidden)
+  } by {
+    sorting_keeps_totals(finished.flows, settled.flows, zone.name)
+    prove network.zones.has(zone)
+    if network.zones.find(zone) is some(at) {
+      prove settled.is_balanced_at(at, network.zones[at])
+      if settled.need[at] > 0 {
+        is_full_in_plan(finished, settled, network, zones, at, zone.fallbacks.size + 1)
+      }
+    }
+  }
+
+  claim every flow in finished.flows {
+    any zone in zones {
+      zone.name == flow.from
+        and zone.allows(flow.to, flow.tier, network.forbidden)
+        and finished.has_filled(zone, flow.tier, zones, network.forbidden)
+    }
+  } by {
+    prove settled.flows.has(flow)
+    prove settled.is_justified(flow, network)
+    prove every origin in 0..zones.size {
+      if settled.are_full_before(network, origin, flow.tier) {
+        zones.has(network.zones[origin])
+          and finished.has_filled(network.zones[origin], flow.tier, zones, network.forbidden)
+      }
+    } by {
+      is_full_in_plan(finished, settled, network, zones, origin, flow.tier)
+    }
+  }
+}

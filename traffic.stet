@@ -130,19 +130,9 @@ fn outcomes_of(
   for at, zone in network.zones {
     invariant outcomes.size == at
       and outcomes.sum(outcome => outcome.unserved) == settled.need[..at].sum()
-    invariant every done in 0..at {
-      outcomes[done].accounts_for(network.zones[done], settled.flows)
-        and outcomes[done].weights.is_sound_for(
-          network.zones[done],
-          network.forbidden,
-          weight_total,
-        )
-    }
 
-    prove settled.is_balanced_at(at, zone)
     own_flows = flows_from.get(zone.name) else []
     prove every flow in own_flows { flow.from == zone.name and flows.has(flow) }
-    prove every flow in own_flows { settled.flows.has(flow) }
     outcomes.push(Outcome {
       name: zone.name,
       served: zone.demand - settled.need[at],

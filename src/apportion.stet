@@ -37,7 +37,6 @@ pub fn apportion(total: Amount, weights: [Amount]) -> List<Amount> {
 
   for given in Amount(sum_of(shares))..total {
     invariant shares.sum() == given and is_proportional(shares, weights)
-    invariant is_queue(waiting.items(), shares, weights)
 
     spec before = waiting.items()
     proof order_is_valid(before)
@@ -72,10 +71,7 @@ fn first_shares(total: Amount, weights: [Amount]) -> List<Amount> {
   whole = sum_of(weights)
   start = max(total - weights.size.ceil_div(2), 0)
   var shares = List<Amount>()
-  for at, weight in weights {
-    invariant shares.size == at
-    invariant every i in 0..at { is_rounded(shares[i], weights[i], start, whole) }
-
+  for weight in weights {
     shares.push(Amount(i128(start).mul_div(weight, whole, :half_up) else never))
   }
 

@@ -25,6 +25,7 @@ pub fn settle(network: Network) -> Ledger {
 
   var ledger = Ledger.at_home(network)
   for rank in 0..network.rank_count() {
+    // Any zone that still has need has found all the tiers so far full.
     invariant ledger.is_kept_for(network) and ledger.is_settled_before(network, rank + 1)
 
     ledger.spill(network, rank)
@@ -78,10 +79,7 @@ fn Ledger.spill(edit self, network: Network, rank: Size) {
     invariant @is_kept_for(network) and @is_after(start, shares[..at])
 
     proof next_share_fits(self, start, shares, at, links)
-    prove links.has(share.link)
-    spec before = self
     @record(network, share.link, rank + 1, share.amount)
-    proof share_is_counted(self, before, start, shares, at)
   }
 
   proof tier_is_settled(self, start, network, rank, links, shares)
@@ -94,10 +92,7 @@ fn Ledger.open_links(self, network: Network, rank: Size) -> List<Link> {
 
   var links = List<Link>()
   for origin, tiers in network.tiers {
-    invariant @are_open_links(links, network, rank, origin)
-
     if @need[origin] == 0 or rank >= tiers.size { continue }
-    prove is_tier_of(network.zones[origin], rank + 1, tiers[rank], network.zones, network.forbidden)
     for at, destination in tiers[rank] {
       invariant @are_open_links(links, network, rank, origin)
       invariant every done in 0..at {
@@ -126,7 +121,6 @@ fn Ledger.record(edit self, network: Network, link: Link, tier: Size, amount: Am
   @flows.push(Flow { from, to, tier, amount })
   @need[link.origin] -= amount
   @spare[link.destination] -= amount
-  proof recording_keeps(self, old self, network, link, Flow { from, to, tier, amount })
 }
 
 // These three read a table of flows, for claims.

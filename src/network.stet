@@ -110,15 +110,8 @@ fn allowed_tiers(
   claim if succeeds { are_tiers_of(zone, result, zones, forbidden) }
 
   var tiers = List<List<Size>>()
-  for rank, names in zone.fallbacks {
-    invariant tiers.size == rank
-    invariant every done in 0..rank { is_tier_of(zone, done + 1, tiers[done], zones, forbidden) }
-    invariant every done in 0..rank {
-      every name in zone.fallbacks[done] { has_zone(zones, name) }
-    }
-
+  for names in zone.fallbacks {
     tiers.push(allowed_tier(zone.name, names, positions, barred))
-    prove is_tier_of(zone, rank + 1, tiers[rank], zones, forbidden)
   }
 
   tiers

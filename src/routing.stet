@@ -77,9 +77,6 @@ fn Index.of(links: [Link], zone_count: Size) -> Index {
   var outgoing = List.filled(zone_count, List<Size>())
   var incoming = List.filled(zone_count, List<Size>())
   for at, link in links {
-    invariant lists_links(outgoing, :origin, links, at, zone_count)
-    invariant lists_links(incoming, :destination, links, at, zone_count)
-
     outgoing[link.origin].push(at)
     incoming[link.destination].push(at)
   }
@@ -99,7 +96,6 @@ fn Routing.search(self, index: Index) -> Reach {
   }
 
   for origin, unsent in @unsent {
-    invariant reach.is_sound(@unsent.size)
     invariant every zone in 0..origin {
       if @unsent[zone] > 0 { reach.has(:origin, zone) }
     }
@@ -109,7 +105,6 @@ fn Routing.search(self, index: Index) -> Reach {
 
   var next = 0
   while next < reach.origins.size {
-    invariant 0 <= next <= reach.origins.size and reach.is_sound(@unsent.size)
     invariant reach.has_unsent(@unsent) and reach.has_senders(@flows)
     invariant every i in 0..next { reach.has_destinations_of(reach.origins[i], @links) }
 
@@ -125,7 +120,6 @@ fn Routing.search(self, index: Index) -> Reach {
       reach.add_destination(@flows[at].link.destination, depth, self, index)
     }
 
-    prove reach.has_destinations_of(origin, @links)
     next += 1
   }
 
@@ -150,7 +144,6 @@ fn Reach.add_destination(
   @destination_depth[destination] = depth
   deeper = Size.of(depth + 1) else panic("no depth is more than the number of zones")
   for done, at in index.incoming[destination] {
-    invariant @is_sound(routing.unsent.size) and @extends(old self)
     invariant every i in 0..done {
       if routing.flows[index.incoming[destination][i]].amount > 0 {
         @has(:origin, routing.links[index.incoming[destination][i]].origin)
@@ -187,7 +180,6 @@ fn Routing.advance(edit self, origin: Size, outgoing: [Size], reach: Reach) {
   var behind = List<Size>(), sent_behind: i128 = 0
   for at in outgoing {
     invariant every each in ahead { each < @links.size and @links[each].origin == origin }
-    invariant every each in behind { each < @links.size }
 
     destination = @flows[at].link.destination
     if reach.destination_depth[destination] == reach.origin_depth[origin] {
@@ -230,7 +222,6 @@ fn Routing.send(edit self, at: Size, amount: Amount) {
   proved require amount <= @unsent[@links[at].origin] and amount <= @room[@links[at].destination]
 
   link = @flows[at].link
-  prove @flows[at].amount <= through(@flows, :origin, link.origin)
   @flows[at].amount += amount
   @unsent[link.origin] -= amount
   @room[link.destination] -= amount
@@ -240,8 +231,6 @@ fn Routing.take_back(edit self, at: Size, amount: Amount) {
   proved require at < @flows.size and amount <= @flows[at].amount
 
   link = @flows[at].link
-  prove @flows[at].amount <= through(@flows, :origin, link.origin)
-  prove @flows[at].amount <= through(@flows, :destination, link.destination)
   @flows[at].amount -= amount
   @unsent[link.origin] += amount
   @room[link.destination] += amount

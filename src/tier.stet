@@ -27,9 +27,11 @@ pub fn divide(links: [Link], need: [Amount], spare: [Amount]) -> List<Flow> {
 
   inside = links.filter(link => crowded.origin_depth[link.origin] is not none)
   outside = links.filter(link => crowded.destination_depth[link.destination] is none)
+
+  // Each side has fewer links than the whole, so the recursion ends.
   proof split_is_proper(routing, crowded, links, need, spare, inside, outside)
 
-  // allow(may-not-terminate): `split_is_proper` proves that each side has fewer links.
+  // allow(may-not-terminate): see the step above.
   inner = divide(inside, need, spare)
   outer = divide(outside, need, spare)
   proof parts_fit(routing, crowded, links, need, spare, inside, outside, inner, outer)

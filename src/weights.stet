@@ -35,14 +35,7 @@ pub fn of_zone(
   }
 
   routes = flows.map(flow => Route { to: flow.to, weight: flow.amount })
-  prove every flow in flows {
-    flow.amount > 0 and network.zones[at].allows(flow.to, flow.tier, network.forbidden)
-  } by {
-    prove ledger.is_justified(flow, network)
-  }
 
-  prove every route in routes { may_use(network.zones[at], route.to, network.forbidden) }
-  prove flows.is_empty() or routes[0].weight > 0
   scaled(routes, ledger.need[at], total)
 }
 
@@ -53,7 +46,6 @@ fn of_idle_zone(network: Network, at: Size, spare: [Amount], total: WeightTotal)
   claim result.is_sound_for(network.zones[at], network.forbidden, total)
 
   zone = network.zones[at]
-  prove zone.allows(zone.name, 0, network.forbidden)
   if zone.usable_capacity() > 0 {
     return scaled([Route { to: zone.name, weight: 1 }], 0, total)
   }
@@ -61,7 +53,6 @@ fn of_idle_zone(network: Network, at: Size, spare: [Amount], total: WeightTotal)
   for rank, tier in network.tiers[at] {
     prove is_tier_of(zone, rank + 1, tier, network.zones, network.forbidden)
     routes = tier.map(to => Route { to: network.zones[to].name, weight: spare[to] })
-    prove every route in routes { zone.allows(route.to, rank + 1, network.forbidden) }
     if routes.any(route => route.weight > 0) { return scaled(routes, 0, total) }
   }
 
@@ -77,16 +68,9 @@ fn scaled(routes: [Route], rejected: Amount, total: WeightTotal) -> Weights {
   }
 
   weights = routes.map(route => route.weight) + [rejected]
-  prove weights[routes.size] == rejected
-    and every at in 0..routes.size { weights[at] == routes[at].weight }
   shares = apportion(total, weights)
   var kept = List<Route>()
   for at, route in routes {
-    invariant kept.sum(each => each.weight) == shares[..at].sum()
-    invariant every each in kept {
-      any given in routes { given.to == each.to }
-    }
-
     if shares[at] > 0 { kept.push(Route { to: route.to, weight: shares[at] }) }
   }
 

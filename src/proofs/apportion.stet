@@ -5,27 +5,13 @@ spec fn is_rounded(share: Int, weight: Int, start: Int, whole: Int) -> Bool {
   (2 * share - 1) * whole <= 2 * start * weight < (2 * share + 1) * whole
 }
 
-proof fn rounded_pair(a: Int, wa: Int, b: Int, wb: Int, start: Int, whole: Int) {
-  require wa >= 0, wb >= 0, whole > 0
-  require is_rounded(a, wa, start, whole), is_rounded(b, wb, start, whole)
-  claim is_fair(a, wa, b, wb)
-
-  prove (2 * a - 1) * whole * wb <= 2 * start * wa * wb
-  prove 2 * start * wb * wa <= (2 * b + 1) * whole * wa
-}
-
 proof fn rounded_sum(shares: [Amount], weights: [Amount], start: Int, whole: Int, n: Int) {
   require 0 <= n <= shares.size, shares.size == weights.size
   require every i in 0..shares.size { is_rounded(shares[i], weights[i], start, whole) }
   claim (2 * shares[..n].sum() - n) * whole <= 2 * start * weights[..n].sum()
   decreases n
 
-  if n > 0 {
-    rounded_sum(shares, weights, start, whole, n - 1)
-    prove is_rounded(shares[n - 1], weights[n - 1], start, whole)
-    prove shares[..n].sum() == shares[..n - 1].sum() + shares[n - 1]
-    prove weights[..n].sum() == weights[..n - 1].sum() + weights[n - 1]
-  }
+  if n > 0 { rounded_sum(shares, weights, start, whole, n - 1) }
 }
 
 proof fn rounded_shares(shares: [Amount], weights: [Amount], start: Int) {
@@ -36,15 +22,6 @@ proof fn rounded_shares(shares: [Amount], weights: [Amount], start: Int) {
   claim if start == 0 { shares.sum() == 0 }
 
   rounded_sum(shares, weights, start, weights.sum(), shares.size)
-  prove if start == 0 {
-    every share in shares { share == 0 }
-  }
-
-  prove every i in 0..shares.size {
-    every j in 0..shares.size { is_fair(shares[i], weights[i], shares[j], weights[j]) }
-  } by {
-    rounded_pair(shares[i], weights[i], shares[j], weights[j], start, weights.sum())
-  }
 }
 
 // The heap has one claimant for each positive weight, with its share so far.
@@ -57,56 +34,7 @@ spec fn is_queue(items: [Claimant], shares: [Amount], weights: [Amount]) -> Bool
     and every at in 0..weights.size { items.count(c => c.at == at) == min(weights[at], 1) }
 }
 
-proof fn ratios_are_ordered(a: Int, wa: Int, b: Int, wb: Int, c: Int, wc: Int) {
-  require wa > 0, wb > 0, wc > 0, a * wb <= b * wa, b * wc <= c * wb
-  claim a * wc <= c * wa
-  claim if a * wb < b * wa or b * wc < c * wb { a * wc < c * wa }
-
-  prove a * wb * wc <= b * wa * wc
-  prove b * wc * wa <= c * wb * wa
-}
-
-proof fn owed_is_transitive(a: Claimant, b: Claimant, c: Claimant) {
-  claim if is_owed_more(a, b) and is_owed_more(b, c) { is_owed_more(a, c) }
-  claim if not is_owed_more(a, b) and not is_owed_more(b, c) { not is_owed_more(a, c) }
-
-  if is_owed_more(a, b) and is_owed_more(b, c) {
-    ratios_are_ordered(
-      2 * a.share + 1,
-      a.weight,
-      2 * b.share + 1,
-      b.weight,
-      2 * c.share + 1,
-      c.weight,
-    )
-  }
-
-  if not is_owed_more(a, b) and not is_owed_more(b, c) {
-    ratios_are_ordered(
-      2 * c.share + 1,
-      c.weight,
-      2 * b.share + 1,
-      b.weight,
-      2 * a.share + 1,
-      a.weight,
-    )
-  }
-}
-
-proof fn order_is_valid(items: [Claimant]) {
-  claim is_strict_weak_order(items, is_owed_more)
-
-  prove every a in items {
-    every b in items {
-      every c in items {
-        (if is_owed_more(a, b) and is_owed_more(b, c) { is_owed_more(a, c) })
-          and (if not is_owed_more(a, b) and not is_owed_more(b, c) { not is_owed_more(a, c) })
-      }
-    }
-  } by {
-    owed_is_transitive(a, b, c)
-  }
-}
+proof fn order_is_valid(items: [Claimant]) { claim is_strict_weak_order(items, is_owed_more) }
 
 proof fn next_unit_is_proportional(
   items: [Claimant],
@@ -118,21 +46,6 @@ proof fn next_unit_is_proportional(
   require items.has(next), is_minimum(next, items, is_owed_more)
   claim every j in 0..shares.size { is_fair(next.share + 1, next.weight, shares[j], weights[j]) }
   claim every j in 0..shares.size { is_fair(shares[j], weights[j], next.share + 1, next.weight) }
-
-  prove every j in 0..shares.size {
-    is_fair(next.share + 1, next.weight, shares[j], weights[j])
-  } by {
-    if weights[j] > 0 {
-      prove items.count(c => c.at == j) == 1
-      if items.first_where(c => c.at == j) is some(c) { prove not is_owed_more(c, next) }
-    }
-  }
-
-  prove every j in 0..shares.size {
-    is_fair(shares[j], weights[j], next.share + 1, next.weight)
-  } by {
-    prove is_fair(shares[j], weights[j], shares[next.at], weights[next.at])
-  }
 }
 
 proof fn queue_is_kept(

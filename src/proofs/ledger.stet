@@ -90,7 +90,6 @@ pub proof fn need_fits(ledger: Ledger, network: Network) {
   require ledger.is_kept_for(network)
   claim ledger.need.sum() <= Int.max_value()
 
-  prove every at in 0..network.zones.size { ledger.need[at] <= network.zones[at].demand }
   prove ledger.need.sum() <= network.zones.sum(zone => zone.demand)
 }
 
@@ -108,72 +107,6 @@ proof fn next_share_fits(
   claim shares[at].amount <= ledger.spare[shares[at].link.destination]
   claim every zone in 0..start.need.size {
     ledger.need[zone] <= start.need[zone] and ledger.spare[zone] <= start.spare[zone]
-  }
-
-  link = shares[at].link
-  prove links.has(link)
-  prove through(shares[..at], :origin, link.origin) + shares[at].amount
-    <= through(shares, :origin, link.origin)
-  prove through(shares[..at], :destination, link.destination) + shares[at].amount
-    <= through(shares, :destination, link.destination)
-}
-
-proof fn share_is_counted(
-  after: Ledger,
-  before: Ledger,
-  start: Ledger,
-  shares: [flows.Flow],
-  at: Int,
-) {
-  require 0 <= at < shares.size, before.is_after(start, shares[..at])
-  require shares[at].link.origin < before.need.size, shares[at].link.destination < before.spare.size
-  require after.need == before.need.with_item_at(
-    shares[at].link.origin,
-    before.need[shares[at].link.origin] - shares[at].amount,
-  )
-  require after.spare == before.spare.with_item_at(
-    shares[at].link.destination,
-    before.spare[shares[at].link.destination] - shares[at].amount,
-  )
-  claim after.is_after(start, shares[..at + 1])
-}
-
-proof fn stays_full(after: Ledger, before: Ledger, network: Network, origin: Int, tier: Int) {
-  require before.are_full_before(network, origin, tier), after.spare.size == before.spare.size
-  require every at in 0..after.spare.size { after.spare[at] <= before.spare[at] }
-  claim after.are_full_before(network, origin, tier)
-}
-
-proof fn recording_keeps(after: Ledger, before: Ledger, network: Network, link: Link, flow: Flow) {
-  require before.is_kept_for(network), allows(network, link, flow.tier), flow.amount > 0
-  require before.are_full_before(network, link.origin, flow.tier)
-  require flow.from == network.zones[link.origin].name,
-    flow.to == network.zones[link.destination].name
-  require after.flows == before.flows + [flow]
-  require after.need
-    == before.need.with_item_at(link.origin, before.need[link.origin] - flow.amount)
-  require after.spare
-    == before.spare.with_item_at(link.destination, before.spare[link.destination] - flow.amount)
-  claim after.is_kept_for(network)
-
-  prove before.is_balanced_at(link.origin, network.zones[link.origin])
-  prove link.origin != link.destination
-  prove every at in 0..network.zones.size { after.is_balanced_at(at, network.zones[at]) } by {
-    prove before.is_balanced_at(at, network.zones[at])
-    prove (network.zones[at].name == flow.from) == (at == link.origin)
-    prove (network.zones[at].name == flow.to) == (at == link.destination)
-  }
-
-  stays_full(after, before, network, link.origin, flow.tier)
-  prove after.is_justified(flow, network)
-  prove every earlier in before.flows { after.is_justified(earlier, network) } by {
-    prove every origin in 0..network.zones.size {
-      if before.are_full_before(network, origin, earlier.tier) {
-        after.are_full_before(network, origin, earlier.tier)
-      }
-    } by {
-      stays_full(after, before, network, origin, earlier.tier)
-    }
   }
 }
 
@@ -213,19 +146,9 @@ proof fn tier_is_settled(
     is_maximum(shares, links, start.need, start.spare)
   claim after.is_settled_before(network, rank + 2)
 
-  prove every at in 0..after.need.size {
-    after.need[at] <= start.need[at] and after.spare[at] <= start.spare[at]
-  }
-
   prove every link in links {
     after.need[link.origin] == 0 or after.spare[link.destination] == 0
   } by {
     link_is_closed(after, start, links, shares, link)
-  }
-
-  prove every origin in 0..after.need.size {
-    if after.need[origin] > 0 { after.are_full_before(network, origin, rank + 2) }
-  } by {
-    stays_full(after, start, network, origin, rank + 1)
   }
 }

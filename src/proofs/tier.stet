@@ -89,7 +89,6 @@ proof fn sides_compare_below(
   if count > 0 {
     sides_compare_below(low, high, end, reach, is_in, count - 1)
     side_grows(low, end, reach, is_in, count - 1)
-    side_grows(high, end, reach, is_in, count - 1)
   }
 }
 
@@ -115,15 +114,7 @@ proof fn full_side_is_best(
 
   claim side(rival, end, reach, is_in) <= side(flows, end, reach, is_in)
 
-  prove every zone in 0..limits.size {
-    if reach.has(end, zone) == is_in { through(rival, end, zone) <= through(flows, end, zone) }
-  } by {
-    cases any flow in rival { flow.link.zone_at(end) == zone }
-  }
-
   sides_compare_below(rival, flows, end, reach, is_in, limits.size)
-  prove side(rival, end, reach, is_in) == side_below(rival, end, reach, is_in, limits.size)
-  prove side(flows, end, reach, is_in) == side_below(flows, end, reach, is_in, limits.size)
 }
 
 proof fn sides_add_up(flows: [Flow], end: End, reach: Reach) {
@@ -139,11 +130,7 @@ proof fn balances_add_up(flows: [Flow], end: End, left: [Amount], limits: [Amoun
   claim total_below(flows, end, count) + left[..count].sum() == limits[..count].sum()
   decreases count
 
-  if count > 0 {
-    balances_add_up(flows, end, left, limits, count - 1)
-    prove total_below(flows, end, count)
-      == total_below(flows, end, count - 1) + through(flows, end, count - 1)
-  }
+  if count > 0 { balances_add_up(flows, end, left, limits, count - 1) }
 }
 
 proof fn attempt_fits(
@@ -157,12 +144,8 @@ proof fn attempt_fits(
   claim fits(routing.flows, links, need, spare)
   claim routing.unsent.sum() == routing.room.sum()
 
-  prove every flow in routing.flows { links.has(flow.link) }
-
   balances_add_up(routing.flows, :origin, routing.unsent, routing.supply, need.size)
   balances_add_up(routing.flows, :destination, routing.room, routing.first_room, need.size)
-  prove total_below(routing.flows, :origin, need.size) == total(routing.flows)
-  prove total_below(routing.flows, :destination, need.size) == total(routing.flows)
 }
 
 // If every origin has sent its share, then every destination has got its own.
@@ -178,9 +161,7 @@ proof fn even_shares_are_best(
   claim fits(routing.flows, links, need, spare) and is_maximum(routing.flows, links, need, spare)
 
   attempt_fits(routing, crowded, links, need, spare)
-  prove every unsent in routing.unsent { unsent == 0 }
   prove routing.room.sum() == 0
-  prove every room in routing.room { room == 0 }
   prove every rival: Rival {
     if fits(rival.flows, links, need, spare) { total(rival.flows) <= total(routing.flows) }
   } by {
@@ -188,12 +169,10 @@ proof fn even_shares_are_best(
       full_side_is_best(rival.flows, routing.flows, links, need, :origin, crowded, true)
       full_side_is_best(rival.flows, routing.flows, links, need, :origin, crowded, false)
       sides_add_up(rival.flows, :origin, crowded)
-      sides_add_up(routing.flows, :origin, crowded)
     } else {
       full_side_is_best(rival.flows, routing.flows, links, spare, :destination, crowded, true)
       full_side_is_best(rival.flows, routing.flows, links, spare, :destination, crowded, false)
       sides_add_up(rival.flows, :destination, crowded)
-      sides_add_up(routing.flows, :destination, crowded)
     }
   }
 }
@@ -256,23 +235,6 @@ proof fn parts_fit(
       and not crowded.has(:origin, flow.link.origin)
       and not crowded.has(:destination, flow.link.destination)
   }
-
-  prove every zone in 0..need.size { through(inner + outer, :origin, zone) <= need[zone] } by {
-    apart(inner, outer, :origin, crowded, zone)
-  }
-
-  prove every zone in 0..spare.size {
-    through(inner + outer, :destination, zone) <= spare[zone]
-  } by {
-    apart(inner, outer, :destination, crowded, zone)
-  }
-}
-
-proof fn apart(inner: [Flow], outer: [Flow], end: End, reach: Reach, zone: Int) {
-  require every flow in inner { reach.has(end, flow.link.zone_at(end)) }
-  require every flow in outer { not reach.has(end, flow.link.zone_at(end)) }
-  claim through(inner + outer, end, zone)
-    == if reach.has(end, zone) { through(inner, end, zone) } else { through(outer, end, zone) }
 }
 
 // Some of a list's flows, taken alone, are a rival to the best division of their links.
@@ -295,16 +257,8 @@ proof fn side_is_a_rival(
   claim side(flows, end, reach, is_in) <= total(best)
 
   rival = Rival { flows: flows.filter(flow => reach.has(end, flow.link.zone_at(end)) == is_in) }
-  prove every zone in 0..need.size {
-    through(rival.flows, :origin, zone) <= through(flows, :origin, zone)
-  }
-
-  prove every zone in 0..spare.size {
-    through(rival.flows, :destination, zone) <= through(flows, :destination, zone)
-  }
 
   prove fits(rival.flows, part_links, need, spare)
-  prove total(rival.flows) == side(flows, end, reach, is_in)
 }
 
 // The links that were dropped go from outside into the crowd, and nothing is lost with them. Either
@@ -326,19 +280,13 @@ proof fn parts_are_best(
   require is_maximum(inner, inside, need, spare), is_maximum(outer, outside, need, spare)
   claim is_maximum(inner + outer, links, need, spare)
 
-  attempt_fits(routing, crowded, links, need, spare)
   side_is_a_rival(routing.flows, links, need, spare, :origin, crowded, true, inside, inner)
   side_is_a_rival(routing.flows, links, need, spare, :destination, crowded, false, outside, outer)
-  prove every flow in routing.flows {
-    flow.amount == 0
-      or crowded.has(:origin, flow.link.origin) == crowded.has(:destination, flow.link.destination)
-  }
 
   prove side(routing.flows, :origin, crowded, true)
     == side(routing.flows, :destination, crowded, true)
   prove side(routing.flows, :origin, crowded, false)
     == side(routing.flows, :destination, crowded, false)
-  prove total(inner + outer) == total(inner) + total(outer)
   prove every rival: Rival {
     if fits(rival.flows, links, need, spare) { total(rival.flows) <= total(inner) + total(outer) }
   } by {

@@ -36,17 +36,6 @@ proof fn totals_carry_over(
       and outcome.accounts_for(zone, finished.flows)
       and outcome.weights.is_sound_for(zone, network.forbidden, weight_total)
       and kept_home(finished.flows, zone.name) == min(zone.demand, zone.usable_capacity())
-  } by {
-    sorting_keeps_totals(finished.flows, settled.flows, zone.name)
-    prove network.zones.has(zone)
-    if network.zones.find(zone) is some(at) {
-      prove settled.is_balanced_at(at, network.zones[at])
-      prove every other in 0..zones.size {
-        (finished.outcomes[other].name == zone.name) == (other == at)
-      }
-
-      prove finished.outcome(zone.name) == finished.outcomes[at]
-    }
   }
 }
 
@@ -61,16 +50,6 @@ proof fn is_full_in_plan(
   require is_made_from(finished, settled, network, zones),
     settled.are_full_before(network, origin, tier)
   claim finished.has_filled(network.zones[origin], tier, zones, network.forbidden)
-
-  prove every at in 0..zones.size {
-    received(finished.flows, network.zones[at].name) + settled.spare[at]
-      == network.zones[at].usable_capacity()
-  } by {
-    sorting_keeps_totals(finished.flows, settled.flows, network.zones[at].name)
-    prove settled.is_balanced_at(at, network.zones[at])
-  }
-
-  prove every zone in zones { network.zones.has(zone) }
 }
 
 proof fn fullness_carries_over(finished: Plan, settled: Ledger, network: Network, zones: [Zone]) {
@@ -85,13 +64,6 @@ proof fn fullness_carries_over(finished: Plan, settled: Ledger, network: Network
       or finished.has_filled(zone, zone.fallbacks.size + 1, zones, network.forbidden)
   } by {
     sorting_keeps_totals(finished.flows, settled.flows, zone.name)
-    prove network.zones.has(zone)
-    if network.zones.find(zone) is some(at) {
-      prove settled.is_balanced_at(at, network.zones[at])
-      if settled.need[at] > 0 {
-        is_full_in_plan(finished, settled, network, zones, at, zone.fallbacks.size + 1)
-      }
-    }
   }
 
   claim every flow in finished.flows {
@@ -101,8 +73,6 @@ proof fn fullness_carries_over(finished: Plan, settled: Ledger, network: Network
         and finished.has_filled(zone, flow.tier, zones, network.forbidden)
     }
   } by {
-    prove settled.flows.has(flow)
-    prove settled.is_justified(flow, network)
     prove every origin in 0..zones.size {
       if settled.are_full_before(network, origin, flow.tier) {
         zones.has(network.zones[origin])

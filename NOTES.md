@@ -15,3 +15,14 @@ SPEC.md is a brief, so these were decided here. The owner may want them otherwis
 5. My traffic only goes to zones that I listed, and never over a forbidden crossing.
 6. My traffic only goes to a later tier when my earlier tiers are full.
 7. When we compete for spare capacity in the same tier, we share it in proportion to need.
+
+## Other rules
+- Shares are rounded by Webster's method: each is the need times one common rate, rounded to the nearest unit. A tie goes to the name that sorts first, by bytes.
+- Traffic makes one hop. What spills to a zone never goes on through that zone's fallbacks.
+- A tier that's empty, or whose zones are all forbidden or full, keeps its place, so the tiers after it don't move up.
+- Listing a fallback twice, or listing a zone as its own fallback, changes nothing.
+- A zone that reports 0 healthy hosts out of 0 is down.
+- A zone that's down still has its demand, and all of it spills.
+- A zone with no demand still gets weights, for requests that arrive before the next plan. They lead home if it has any usable capacity, or else to its first tier with spare capacity, in proportion to that. If there's none, they reject everything.
+- A route whose weight rounds to 0 is left out of the weights, though its flow is in the table.
+- The plan's outcomes are in order of name. Its flows are ordered by origin, then tier, then destination, and none is for 0.

@@ -119,3 +119,20 @@ test "an idle zone's weights say where a stray request should go" {
   expect result.weights_text("unusable") == "big 75, small 25, rejected 0"
   expect result.weights_text("stranded") == "rejected 100"
 }
+
+test "even a small part of the demand that's unserved is rejected" {
+  expect plan([zone("a", 100, 99)]).weights_text("a") == "a 9900, rejected 100"
+  expect plan([zone("a", 10_000, 9999)]).weights_text("a") == "a 9999, rejected 1"
+}
+
+test "a tie between weights goes to the more preferred route, and to rejecting last" {
+  thirds = [zone("m", 3, 1, [["b"]]), zone("b", 0, 1)]
+  expect plan(thirds, weight_total: 1).weights_text("m") == "m 1, rejected 0"
+  expect plan(thirds, weight_total: 2).weights_text("m") == "m 1, b 1, rejected 0"
+}
+
+test "an idle zone's weights lead home even when visitors have filled it" {
+  result = plan([zone("a", 0, 50), zone("b", 80, 0, [["a"]])])
+  expect result.outcome("a")?.spare == 0
+  expect result.weights_text("a") == "a 10000, rejected 0"
+}

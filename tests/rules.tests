@@ -1,7 +1,7 @@
 // Tries the rules of NOTES.md on random networks, through the public interface alone.
 
 import random
-import traffic { Amount, Crossing, Hosts, Percent, Plan, Zone }
+import traffic { Amount, Crossing, Hosts, Percent, Plan, Route, Weights, Zone }
 
 data World { zones: List<Zone>, forbidden: List<Crossing> }
 
@@ -152,5 +152,60 @@ test "weights that add up to a zone's demand are exactly its flows" (seed: u32) 
     expect outcome.weights.rejected == outcome.unserved
     expect outcome.weights.routes.map(route => (route.to, route.weight))
       == plan.flows.filter(flow => flow.from == zone.name).map(flow => (flow.to, flow.amount))
+  }
+}
+
+// Returns the amounts that a zone's weights should be in proportion to, before they're scaled.
+fn World.unscaled_weights(self, plan: Plan, zone: Zone) -> Weights {
+  if zone.demand > 0 {
+    own = plan.flows.filter(flow => flow.from == zone.name)
+    routes = own.map(flow => Route { to: flow.to, weight: flow.amount })
+    return Weights { routes, rejected: zone.demand - sent(plan, zone.name) }
+  }
+
+  if usable(zone) > 0 {
+    return Weights { routes: [Route { to: zone.name, weight: 1 }], rejected: 0 }
+  }
+
+  for tier in 1..=zone.fallbacks.size {
+    allowed = @zones.filter(to => @allows(zone.name, to.name, tier))
+    routes = allowed.map(to => Route { to: to.name, weight: usable(to) - received(plan, to.name) })
+    if routes.any(route => route.weight > 0) { return Weights { routes, rejected: 0 } }
+  }
+
+  Weights { routes: [], rejected: 1 }
+}
+
+// Only one set of shares passes: the one where no unit has a better right to be in another share.
+fn expect_rounded(shares: [Amount], amounts: [Amount], total: Int) {
+  expect shares.sum() == total
+  for i, share in shares {
+    for j, other in shares {
+      if i == j or share == 0 { continue }
+      last_unit = (2 * i128(share) - 1) * amounts[j]
+      next_unit = (2 * i128(other) + 1) * amounts[i]
+      expect last_unit < next_unit or (last_unit == next_unit and (i < j or amounts[j] == 0))
+    }
+  }
+}
+
+test "at any total, weights are the flows or an idle zone's choices, rounded" (seed: u32) {
+  world = world_of(seed)
+  total = each(1, 7, 10_000, Int.max_value())
+  plan = traffic.plan(world.zones, world.forbidden, total)
+  for at, zone in world.zones {
+    weights = plan.outcomes[at].weights
+    unscaled = world.unscaled_weights(plan, zone)
+    routes = unscaled.routes.map(route => Route {
+      to: route.to,
+      weight: weights.routes.first_where(given => given.to == route.to)?.weight else 0,
+    })
+
+    expect weights.routes == routes.filter(route => route.weight > 0)
+    expect_rounded(
+      routes.map(route => route.weight) + [weights.rejected],
+      unscaled.routes.map(route => route.weight) + [unscaled.rejected],
+      total,
+    )
   }
 }

@@ -44,4 +44,6 @@ test "a problem's message says what to mend" {
     == "a falls back to x, but there's no zone with that name"
   expect "{Problem.unknown_crossing(crossing)}"
     == "the forbidden crossing from a to x names an unknown zone"
+  expect "{Problem.forbidden_home("a")}" == "a can't be forbidden to serve its own demand"
+  expect "{Problem.too_much_demand}" == "the zones' demands add up to more than 9223372036854775807"
 }

@@ -116,6 +116,69 @@ test "no zone holds contested capacity beyond its share of the need" (seed: u32)
   }
 }
 
+// Hall's condition: the amounts can be placed if no set of zones has more than its links lead to.
+fn can_place(amounts: [Int], linked: [List<Int>], limits: [Int]) -> Bool {
+  placing = List.filled_by(amounts.size, at => at).filter(at => amounts[at] > 0)
+  for set in 1..(1 << placing.size) {
+    var excess = 0, reached = List.filled(limits.size, false)
+    for bit, at in placing {
+      if (set >> bit) & 1 == 0 { continue }
+      excess += amounts[at]
+      for other in linked[at] {
+        if not replace(edit reached[other], true) { excess -= limits[other] }
+      }
+    }
+
+    if excess > 0 { return false }
+  }
+
+  true
+}
+
+// Each unit goes to the zone that has the least for its weight, of those that can place one more.
+fn unit_by_unit(weights: [Int], linked: [List<Int>], limits: [Int]) -> List<Int> {
+  var got = List.filled(weights.size, 0), open = weights.map(weight => weight > 0)
+  loop {
+    var best: Int? = none
+    for at, weight in weights {
+      if not open[at] { continue }
+      if best is some(b) and (2 * got[b] + 1) * weight <= (2 * got[at] + 1) * weights[b] {
+        continue
+      }
+
+      best = at
+    }
+
+    winner = best else return got
+    got[winner] += 1
+    if got[winner] > weights[winner] or not can_place(got, linked, limits) {
+      got[winner] -= 1
+      open[winner] = false
+    }
+  }
+}
+
+test "in each tier, every zone sends and receives what a plain model says" (seed: u32) {
+  world = World.random(seed, each(6, 40))
+  plan = traffic.plan(world.zones, world.forbidden)
+  names = world.zones.map(zone => zone.name)
+  positions = List.filled_by(names.size, at => at)
+  var need = world.zones.map(zone => Int(zone.demand))
+  var spare = world.zones.map(zone => usable(zone))
+  for tier in 0..=3 {
+    targets = names.map(from => positions.filter(at => world.allows(from, names[at], tier)))
+    sources = names.map(to => positions.filter(at => world.allows(names[at], to, tier)))
+    sends = unit_by_unit(need, targets, spare)
+    receives = unit_by_unit(spare, sources, need)
+    for at, zone in world.zones {
+      need[at] -= sends[at]
+      spare[at] -= receives[at]
+      expect sent(plan, zone.name, tier) == zone.demand - need[at]
+      expect received(plan, zone.name, tier) == usable(zone) - spare[at]
+    }
+  }
+}
+
 test "the order of the zones, and of the names in a tier, makes no difference" (seed: u32) {
   world = world_of(seed)
   var rng = random.new(seed), shuffled = copy world

@@ -61,6 +61,7 @@ A thousand zones that all list each other take about 0.2 s. Ten thousand with a 
 ## What's proved
 For every input, `plan` refuses it only for the reasons above, and any plan that it returns keeps these rules:
 - Each zone's served and unserved demand add up exactly to what it asked for, and its outcome agrees with the table of flows.
+- The table has one row at most for each origin and destination, and none is for 0.
 - The flows give no zone more than its usable capacity, which follows the formula above.
 - Each zone serves as much of its own demand as its usable capacity allows, so visitors never displace it.
 - A zone has unserved demand only if it, and every destination allowed to it, is full.

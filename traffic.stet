@@ -5,7 +5,7 @@ pub module
 part src/proofs/traffic
 
 import ./src/apportion { sum_of }
-import ./src/ledger { Ledger, kept_home, received, sent }
+import ./src/ledger { Ledger, has_one_row_per_pair, kept_home, received, sent }
 import ./src/network { Network, is_valid }
 import ./src/weights
 import ./src/zones
@@ -57,6 +57,11 @@ pub fn plan(zones: [Zone], forbidden: [Crossing] = [], weight_total: WeightTotal
   claim if succeeds {
     result.outcomes.size == zones.size
       and result.unserved == result.outcomes.sum(outcome => outcome.unserved)
+  }
+
+  // The table has one row at most for each origin and destination, and none is for 0.
+  claim if succeeds {
+    has_one_row_per_pair(result.flows) and every flow in result.flows { flow.amount > 0 }
   }
 
   // Visitors never displace local demand.

@@ -20,6 +20,8 @@ pub spec fn are_within(links: [Link], zone_count: Int) -> Bool {
   every link in links { link.origin < zone_count and link.destination < zone_count }
 }
 
+pub spec fn are_distinct(links: [Link]) -> Bool { links.all_distinct(link => link) }
+
 // How much a zone sends, or how much it receives.
 pub spec fn through(flows: [Flow], end: End, zone: Int) -> Int {
   claim result >= 0

@@ -2,7 +2,7 @@
 
 part proofs/ledger
 
-import ./flows { Link, are_within, fits, through, total }
+import ./flows { Link, are_distinct, are_within, fits, through, total }
 import ./network { Network, have_distinct_names, is_tier_of }
 import ./tier { Rival, divide, is_maximum }
 import ./zones { Amount, Zone }
@@ -27,6 +27,7 @@ pub fn settle(network: Network) -> Ledger {
   for rank in 0..network.rank_count() {
     // Any zone that still has need has found all the tiers so far full.
     invariant ledger.is_kept_for(network) and ledger.is_settled_before(network, rank + 1)
+    invariant ledger.has_only_tiers_before(rank + 1)
 
     ledger.spill(network, rank)
   }
@@ -36,10 +37,12 @@ pub fn settle(network: Network) -> Ledger {
 
 fn Ledger.at_home(network: Network) -> Ledger {
   claim result.is_kept_for(network) and result.is_settled_before(network, 1)
+  claim result.has_only_tiers_before(1)
 
   var ledger = Ledger { flows: [], need: [], spare: [] }
   for at, zone in network.zones {
     invariant ledger.need.size == at and ledger.spare.size == at
+    invariant has_one_row_per_pair(ledger.flows)
     invariant every done in 0..at { ledger.is_balanced_at(done, network.zones[done]) }
     invariant every flow in ledger.flows {
       flow.tier == 0
@@ -69,7 +72,9 @@ fn Ledger.at_home(network: Network) -> Ledger {
 fn Ledger.spill(edit self, network: Network, rank: Size) {
   proved require @is_kept_for(network) and @is_settled_before(network, rank + 1)
   proved require any tiers in network.tiers { rank < tiers.size }
+  proved require @has_only_tiers_before(rank + 1)
   claim @is_kept_for(network) and @is_settled_before(network, rank + 2)
+  claim @has_only_tiers_before(rank + 2)
 
   links = @open_links(network, rank)
   proof need_fits(self, network)
@@ -77,8 +82,10 @@ fn Ledger.spill(edit self, network: Network, rank: Size) {
   spec start = self
   for at, share in shares {
     invariant @is_kept_for(network) and @is_after(start, shares[..at])
+    invariant @has_rows_for(shares[..at], start, network, rank + 1)
 
     proof next_share_fits(self, start, shares, at, links)
+    proof next_share_is_new(self, start, network, rank + 1, shares, at)
     @record(network, share.link, rank + 1, share.amount)
   }
 
@@ -88,13 +95,21 @@ fn Ledger.spill(edit self, network: Network, rank: Size) {
 // Returns the links at one rank that go from a zone with need to a zone with spare capacity.
 fn Ledger.open_links(self, network: Network, rank: Size) -> List<Link> {
   proved require @need.size == network.zones.size and @spare.size == network.zones.size
-  claim @are_open_links(result, network, rank, network.zones.size)
+  claim @are_open_links(result, network, rank, network.zones.size) and are_distinct(result)
 
   var links = List<Link>()
   for origin, tiers in network.tiers {
+    invariant are_distinct(links) and every link in links { link.origin < origin }
+
     if @need[origin] == 0 or rank >= tiers.size { continue }
+    prove is_tier_of(network.zones[origin], rank + 1, tiers[rank], network.zones, network.forbidden)
     for at, destination in tiers[rank] {
       invariant @are_open_links(links, network, rank, origin)
+      invariant are_distinct(links) and every link in links {
+        link.origin < origin
+          or (link.origin == origin and any done in 0..at { tiers[rank][done] == link.destination })
+      }
+
       invariant every done in 0..at {
         @spare[tiers[rank][done]] == 0 or links.has(Link { origin, destination: tiers[rank][done] })
       }
@@ -110,7 +125,22 @@ fn Ledger.record(edit self, network: Network, link: Link, tier: Size, amount: Am
   proved require @is_kept_for(network) and allows(network, link, tier)
   proved require amount <= @need[link.origin] and amount <= @spare[link.destination]
   proved require amount == 0 or @are_full_before(network, link.origin, tier)
+  proved require amount == 0 or every flow in @flows { not flow.follows(link, network) }
   claim @is_kept_for(network)
+  claim if amount == 0 {
+    @flows == old @flows
+  } else {
+    @flows
+      == old @flows + [
+        Flow {
+          from: network.zones[link.origin].name,
+          to: network.zones[link.destination].name,
+          tier,
+          amount,
+        },
+      ]
+  }
+
   claim @need == (old @need).with_item_at(link.origin, (old @need)[link.origin] - amount)
   claim @spare
     == (old @spare).with_item_at(link.destination, (old @spare)[link.destination] - amount)
@@ -123,7 +153,11 @@ fn Ledger.record(edit self, network: Network, link: Link, tier: Size, amount: Am
   @spare[link.destination] -= amount
 }
 
-// These three read a table of flows, for claims.
+// These read a table of flows, for claims.
+
+pub spec fn has_one_row_per_pair(flows: [Flow]) -> Bool {
+  flows.all_distinct(flow => (flow.from, flow.to))
+}
 
 pub spec fn sent(flows: [Flow], zone: Text) -> Int {
   claim result >= 0

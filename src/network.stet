@@ -125,6 +125,7 @@ fn allowed_tier(
 ) -> List<Size> fails Problem {
   claim succeeds == every to in names { positions.has(to) }
   claim if succeeds { are_positions_of(result, from, names, positions, barred) }
+  claim if succeeds { result.all_distinct(at => at) }
 
   var tier = List<Size>()
   for at, to in names {
@@ -168,7 +169,7 @@ spec fn has_zone(zones: [Zone], name: Text) -> Bool {
   any zone in zones { zone.name == name }
 }
 
-// Each tier has the positions of exactly the zones that are allowed in it.
+// Each tier has the positions of exactly the zones that are allowed in it, once each.
 pub spec fn are_tiers_of(
   zone: Zone,
   tiers: [List<Size>],
@@ -186,9 +187,10 @@ pub spec fn is_tier_of(
   zones: [Zone],
   forbidden: [Crossing],
 ) -> Bool {
-  (every at in positions {
-    at < zones.size and zone.allows(zones[at].name, tier, forbidden)
-  })
+  positions.all_distinct(at => at)
+    and (every at in positions {
+      at < zones.size and zone.allows(zones[at].name, tier, forbidden)
+    })
     and every at in 0..zones.size {
       if zone.allows(zones[at].name, tier, forbidden) {
         any listed in positions { listed == at }

@@ -3,7 +3,7 @@
 part proofs/tier
 
 import ./apportion { apportion, sum_of }
-import ./flows { End, Flow, Link, are_within, fits, is_balanced, through, total }
+import ./flows { End, Flow, Link, are_distinct, are_within, fits, is_balanced, through, total }
 import ./routing { Reach, Routing, route }
 import ./zones { Amount }
 
@@ -17,6 +17,7 @@ must only panic explicitly
 pub fn divide(links: [Link], need: [Amount], spare: [Amount]) -> List<Flow> {
   proved require is_tier(links, need, spare)
   claim fits(result, links, need, spare) and is_maximum(result, links, need, spare)
+  claim result.all_distinct(flow => flow.link)
 
   (supply, room) = even_shares(links, need, spare)
   (routing, crowded) = route(links, supply, room)
@@ -66,7 +67,10 @@ fn even_shares(links: [Link], need: [Amount], spare: [Amount]) -> (List<Amount>,
 }
 
 pub spec fn is_tier(links: [Link], need: [Amount], spare: [Amount]) -> Bool {
-  need.size == spare.size and are_within(links, need.size) and need.sum() <= Int.max_value()
+  need.size == spare.size
+    and are_within(links, need.size)
+    and are_distinct(links)
+    and need.sum() <= Int.max_value()
 }
 
 // Any list of flows, with no limit on its size.

@@ -15,6 +15,7 @@ pub spec fn Ledger.is_kept_for(self, network: Network) -> Bool {
   @need.size == network.zones.size
     and @spare.size == network.zones.size
     and (every at in 0..network.zones.size { @is_balanced_at(at, network.zones[at]) })
+    and has_one_row_per_pair(@flows)
     and every flow in @flows { @is_justified(flow, network) }
 }
 
@@ -84,6 +85,51 @@ spec fn Ledger.are_open_links(
 spec fn Ledger.is_after(self, start: Ledger, shares: [flows.Flow]) -> Bool {
   flows.is_balanced(shares, :origin, @need, start.need)
     and flows.is_balanced(shares, :destination, @spare, start.spare)
+}
+
+spec fn Ledger.has_only_tiers_before(self, tier: Int) -> Bool {
+  every flow in @flows { flow.tier < tier }
+}
+
+spec fn Flow.follows(self, link: Link, network: Network) -> Bool {
+  link.origin < network.zones.size
+    and link.destination < network.zones.size
+    and @from == network.zones[link.origin].name
+    and @to == network.zones[link.destination].name
+}
+
+// Each flow was there at the start, or is the row for one of the shares.
+spec fn Ledger.has_rows_for(
+  self,
+  shares: [flows.Flow],
+  start: Ledger,
+  network: Network,
+  tier: Int,
+) -> Bool {
+  every flow in @flows {
+    start.flows.has(flow)
+      or (flow.tier == tier
+        and any share in shares { share.amount > 0 and flow.follows(share.link, network) })
+  }
+}
+
+// A pair that had a row in an earlier tier was left with no need, or with nothing to spare.
+proof fn next_share_is_new(
+  ledger: Ledger,
+  start: Ledger,
+  network: Network,
+  tier: Int,
+  shares: [flows.Flow],
+  at: Int,
+) {
+  require 0 <= at < shares.size, shares.all_distinct(share => share.link)
+  require start.is_kept_for(network), start.is_settled_before(network, tier)
+  require start.has_only_tiers_before(tier), ledger.has_rows_for(shares[..at], start, network, tier)
+  require allows(network, shares[at].link, tier)
+  require shares[at].amount <= start.need[shares[at].link.origin]
+  require shares[at].amount <= start.spare[shares[at].link.destination]
+  claim shares[at].amount == 0
+    or every flow in ledger.flows { not flow.follows(shares[at].link, network) }
 }
 
 pub proof fn need_fits(ledger: Ledger, network: Network) {

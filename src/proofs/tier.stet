@@ -222,7 +222,8 @@ proof fn parts_fit(
   require is_attempt(routing, crowded, links, need, spare),
     is_split(crowded, links, inside, outside)
   require fits(inner, inside, need, spare), fits(outer, outside, need, spare)
-  claim fits(inner + outer, links, need, spare)
+  require inner.all_distinct(flow => flow.link), outer.all_distinct(flow => flow.link)
+  claim fits(inner + outer, links, need, spare) and (inner + outer).all_distinct(flow => flow.link)
 
   prove every flow in inner {
     links.has(flow.link)

@@ -88,6 +88,7 @@ fn Index.of(links: [Link], zone_count: Size) -> Index {
 fn Routing.search(self, index: Index) -> Reach {
   proved require index.is_of(@links, @unsent.size)
   claim @is_enclosed_by(result)
+  claim terminates
 
   var reach = Reach {
     origin_depth: List.filled(@unsent.size, none),
@@ -105,9 +106,12 @@ fn Routing.search(self, index: Index) -> Reach {
 
   var next = 0
   while next < reach.origins.size {
+    decreases @unsent.size - next
+    invariant reach.is_sound(@unsent.size)
     invariant reach.has_unsent(@unsent) and reach.has_senders(@flows)
     invariant every i in 0..next { reach.has_destinations_of(reach.origins[i], @links) }
 
+    proof origins_are_few(reach, @unsent.size)
     origin = reach.origins[next]
     depth = reach.origin_depth[origin] else never
     spec before = reach
@@ -137,12 +141,12 @@ fn Reach.add_destination(
   proved require @is_sound(routing.unsent.size) and @has_senders(routing.flows)
   proved require index.is_of(routing.links, routing.unsent.size)
     and destination < routing.unsent.size
+  proved require depth < @origins.size
   claim @is_sound(routing.unsent.size) and @has_senders(routing.flows)
   claim @extends(old self) and @has(:destination, destination)
 
   if @destination_depth[destination] is not none { return }
   @destination_depth[destination] = depth
-  deeper = Size.of(depth + 1) else panic("no depth is more than the number of zones")
   for done, at in index.incoming[destination] {
     invariant every i in 0..done {
       if routing.flows[index.incoming[destination][i]].amount > 0 {
@@ -151,12 +155,13 @@ fn Reach.add_destination(
     }
 
     flow = routing.flows[at]
-    if flow.amount > 0 { @add_origin(flow.link.origin, deeper) }
+    if flow.amount > 0 { @add_origin(flow.link.origin, depth + 1) }
   }
 }
 
 fn Reach.add_origin(edit self, origin: Size, depth: Size) {
   proved require @is_sound(@origin_depth.size) and origin < @origin_depth.size
+  proved require depth <= @origins.size
   claim @is_sound(old @origin_depth.size) and @extends(old self) and @has(:origin, origin)
 
   if @origin_depth[origin] is not none { return }

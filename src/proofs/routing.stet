@@ -24,16 +24,27 @@ spec fn Index.is_of(self, links: [Link], zone_count: Int) -> Bool {
     and lists_links(@incoming, :destination, links, links.size, zone_count)
 }
 
-// The list of origins has just those that have a depth.
+// The list of origins has just those that have a depth, once each, and is longer than any depth.
 spec fn Reach.is_sound(self, zone_count: Int) -> Bool {
   @origin_depth.size == zone_count
     and @destination_depth.size == zone_count
+    and @origins.all_distinct(origin => origin)
     and (every origin in @origins { @has(:origin, origin) })
+    and (every depth in @origin_depth {
+      if depth is some(known) { known < @origins.size }
+    })
     and every zone in 0..zone_count {
       if @has(:origin, zone) {
         any origin in @origins { origin == zone }
       }
     }
+}
+
+proof fn origins_are_few(reach: Reach, zone_count: Int) {
+  require reach.is_sound(zone_count)
+  claim reach.origins.size <= zone_count
+
+  pigeonhole_in_range(reach.origins, origin => origin, 0, zone_count)
 }
 
 spec fn Reach.has_unsent(self, unsent: [Amount]) -> Bool {

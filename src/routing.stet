@@ -3,9 +3,9 @@
 // This is a maximum flow. Unlike the graph library's, it spreads each origin over its destinations,
 // where that one would fill them one at a time, and its amounts aren't limited to 32 bits.
 
-part proofs/routing
+part proofs/routing, proofs/progress
 
-import ./flows { End, Flow, Link, are_within, is_balanced, through }
+import ./flows { End, Flow, Link, are_distinct, are_within, is_balanced, through }
 import ./zones { Amount }
 
 must only panic explicitly
@@ -19,7 +19,7 @@ pub type Routing {
   pub readonly supply: ProofOnly<List<Amount>>,
   pub readonly first_room: ProofOnly<List<Amount>>,
 }
-  claim @room.size == @unsent.size and are_within(@links, @unsent.size)
+  claim @room.size == @unsent.size and are_within(@links, @unsent.size) and are_distinct(@links)
   claim @flows.size == @links.size and every at in 0..@flows.size { @flows[at].link == @links[at] }
   claim is_balanced(@flows, :origin, @unsent, @supply)
   claim is_balanced(@flows, :destination, @room, @first_room)
@@ -39,7 +39,8 @@ pub fn route(
   take supply: List<Amount>,
   take room: List<Amount>,
 ) -> (Routing, Reach) {
-  proved require room.size == supply.size and are_within(links, supply.size)
+  proved require room.size == supply.size and are_within(links, supply.size) and are_distinct(links)
+  claim terminates
   claim result.0.links == links
     and result.0.supply == old supply
     and result.0.first_room == old room
@@ -59,14 +60,13 @@ pub fn route(
   }
 
   // In each round, the origins in reach either fill all the room ahead of them, or one of them runs
-  // out of traffic to move and gets deeper. No zone's depth ever falls, so the rounds come to an
-  // end.
+  // out of traffic to move and gets deeper. No zone's depth ever falls, which limits the rounds.
   loop {
+    decreases routing.unsent.sum()
+
     reach = routing.search(index)
     if not routing.has_room_in(reach) { return (routing, reach) }
-
-    // The deepest origins move first, so that the room they leave is passed on toward depth 0.
-    for origin in reverse reach.origins { routing.advance(origin, index.outgoing[origin], reach) }
+    routing.advance_all(index, reach)
   }
 }
 
@@ -77,6 +77,9 @@ fn Index.of(links: [Link], zone_count: Size) -> Index {
   var outgoing = List.filled(zone_count, List<Size>())
   var incoming = List.filled(zone_count, List<Size>())
   for at, link in links {
+    invariant lists_links(outgoing, :origin, links, at, zone_count)
+    invariant lists_links(incoming, :destination, links, at, zone_count)
+
     outgoing[link.origin].push(at)
     incoming[link.destination].push(at)
   }
@@ -87,8 +90,7 @@ fn Index.of(links: [Link], zone_count: Size) -> Index {
 // A breadth-first search, which lists the origins in order of depth.
 fn Routing.search(self, index: Index) -> Reach {
   proved require index.is_of(@links, @unsent.size)
-  claim @is_enclosed_by(result)
-  claim terminates
+  claim @is_enclosed_by(result) and @has_paths_in(result)
 
   var reach = Reach {
     origin_depth: List.filled(@unsent.size, none),
@@ -97,6 +99,8 @@ fn Routing.search(self, index: Index) -> Reach {
   }
 
   for origin, unsent in @unsent {
+    invariant every each in reach.origins { @unsent[each] > 0 }
+    invariant every depth in reach.destination_depth { depth is none }
     invariant every zone in 0..origin {
       if @unsent[zone] > 0 { reach.has(:origin, zone) }
     }
@@ -110,6 +114,8 @@ fn Routing.search(self, index: Index) -> Reach {
     invariant reach.is_sound(@unsent.size)
     invariant reach.has_unsent(@unsent) and reach.has_senders(@flows)
     invariant every i in 0..next { reach.has_destinations_of(reach.origins[i], @links) }
+    invariant reach.are_all_found_by(next, @links) and reach.are_found_in_turn(next, @links)
+    invariant @can_all_move(reach)
 
     proof origins_are_few(reach, @unsent.size)
     origin = reach.origins[next]
@@ -117,13 +123,17 @@ fn Routing.search(self, index: Index) -> Reach {
     spec before = reach
     for done, at in index.outgoing[origin] {
       invariant reach.is_sound(@unsent.size) and reach.extends(before) and reach.has_senders(@flows)
+      invariant reach.are_all_found_by(next + 1, @links) and @can_all_move(reach)
       invariant every i in 0..done {
         reach.has(:destination, @links[index.outgoing[origin][i]].destination)
       }
 
+      spec earlier = reach
       reach.add_destination(@flows[at].link.destination, depth, self, index)
+      proof new_destination_is_found(reach, earlier, next, @links, @links[at])
     }
 
+    proof origin_has_had_its_turn(reach, before, next, @links)
     next += 1
   }
 
@@ -141,13 +151,20 @@ fn Reach.add_destination(
   proved require @is_sound(routing.unsent.size) and @has_senders(routing.flows)
   proved require index.is_of(routing.links, routing.unsent.size)
     and destination < routing.unsent.size
-  proved require depth < @origins.size
+  proved require depth < @origins.size and routing.can_all_move(self)
   claim @is_sound(routing.unsent.size) and @has_senders(routing.flows)
-  claim @extends(old self) and @has(:destination, destination)
+  claim @extends(old self) and @has(:destination, destination) and routing.can_all_move(self)
+  claim @destination_depth
+    == if (old self).has(:destination, destination) {
+      old @destination_depth
+    } else {
+      (old @destination_depth).with_item_at(destination, depth)
+    }
 
   if @destination_depth[destination] is not none { return }
   @destination_depth[destination] = depth
   for done, at in index.incoming[destination] {
+    invariant routing.can_all_move(self) and @extends(old self)
     invariant every i in 0..done {
       if routing.flows[index.incoming[destination][i]].amount > 0 {
         @has(:origin, routing.links[index.incoming[destination][i]].origin)
@@ -163,6 +180,13 @@ fn Reach.add_origin(edit self, origin: Size, depth: Size) {
   proved require @is_sound(@origin_depth.size) and origin < @origin_depth.size
   proved require depth <= @origins.size
   claim @is_sound(old @origin_depth.size) and @extends(old self) and @has(:origin, origin)
+  claim @destination_depth == old @destination_depth
+  claim if (old self).has(:origin, origin) {
+    self == old self
+  } else {
+    @origins == old @origins + [origin]
+      and @origin_depth == (old @origin_depth).with_item_at(origin, depth)
+  }
 
   if @origin_depth[origin] is not none { return }
   @origin_depth[origin] = depth
@@ -175,16 +199,35 @@ fn Routing.has_room_in(self, reach: Reach) -> Bool {
   any zone, room in @room { room > 0 and reach.destination_depth[zone] is not none }
 }
 
+// The deepest origins move first, so that the room they leave is passed on toward depth 0.
+fn Routing.advance_all(edit self, index: Index, reach: Reach) {
+  proved require index.is_of(@links, @unsent.size) and reach.is_sound(@unsent.size)
+  proved require @has_paths_in(reach) and @has_room_in(reach)
+  claim @unsent.sum() < (old @unsent).sum()
+
+  for turn, origin in reverse reach.origins {
+    invariant @is_gaining_on(old self, reach, turn)
+
+    spec before = self
+    @advance(origin, index.outgoing[origin], reach)
+    proof turn_keeps_gaining(self, before, old self, reach, turn)
+  }
+}
+
 // Fills the destinations at an origin's own depth, with what it has unsent, or else with what it
 // can take back from the shallower ones.
 fn Routing.advance(edit self, origin: Size, outgoing: [Size], reach: Reach) {
   proved require origin < @unsent.size and reach.is_sound(@unsent.size)
-  proved require every at in outgoing { at < @links.size and @links[at].origin == origin }
+  proved require are_links_from(origin, outgoing, @links)
+  proved require every at in 0..@links.size { @links[at].origin != origin or outgoing.has(at) }
+  claim @has_advanced(old self, origin, reach)
 
   var ahead = List<Size>(), room_ahead: i128 = 0
   var behind = List<Size>(), sent_behind: i128 = 0
-  for at in outgoing {
-    invariant every each in ahead { each < @links.size and @links[each].origin == origin }
+  for done, at in outgoing {
+    invariant ahead == outgoing[..done].filter(each => reach.is_level(@link_at(each)))
+    invariant behind == outgoing[..done].filter(each => not reach.is_level(@link_at(each)))
+    invariant room_ahead == @room_at(ahead) and sent_behind == @sent_on(behind)
 
     destination = @flows[at].link.destination
     if reach.destination_depth[destination] == reach.origin_depth[origin] {
@@ -196,19 +239,69 @@ fn Routing.advance(edit self, origin: Size, outgoing: [Size], reach: Reach) {
     }
   }
 
-  var wanted = room_ahead
-  for at in behind {
-    sent = @flows[at].amount
-    amount = portion(wanted, sent, sent_behind)
-    @take_back(at, amount)
-    wanted -= amount
-    sent_behind -= sent
+  prove @are_links_of(origin, reach, true, ahead) and @are_links_of(origin, reach, false, behind)
+  @take_back_evenly(origin, behind, sent_behind, room_ahead)
+  spec between = self
+  proof other_side_is_untouched(between, old self, origin, reach, false, behind, ahead)
+  @send_evenly(origin, ahead, room_ahead)
+  proof other_side_is_untouched(self, between, origin, reach, true, ahead, behind)
+  proof something_moves(self, between, old self, origin, reach, ahead, behind)
+}
+
+// Takes back up to `wanted` from some of an origin's flows, in proportion to their amounts.
+fn Routing.take_back_evenly(edit self, origin: Size, behind: [Size], sent: i128, wanted: i128) {
+  proved require origin < @unsent.size and are_links_from(origin, behind, @links)
+  proved require sent == @sent_on(behind) and wanted >= 0
+  claim @has_only_changed(old self, origin, behind)
+  claim @unsent[origin] == (old @unsent)[origin] + min(wanted, sent)
+  claim if min(wanted, sent) == 0 {
+    @room == old @room
+  } else {
+    any at in behind { @room[@links[at].destination] > 0 }
   }
 
-  for at in ahead {
-    room = @room[@flows[at].link.destination]
-    @send(at, portion(@unsent[origin], room, room_ahead))
-    room_ahead -= room
+  var still_wanted = wanted, still_sent = sent
+  for done, at in behind {
+    invariant @has_only_changed(old self, origin, behind[..done])
+    invariant still_sent == (old self).sent_on(behind[done..]) and still_wanted >= 0
+    invariant @unsent[origin] + min(still_wanted, still_sent)
+      == (old @unsent)[origin] + min(wanted, sent)
+    invariant if @unsent[origin] == (old @unsent)[origin] {
+      @room == old @room
+    } else {
+      @unsent[origin] > (old @unsent)[origin]
+        and any each in behind { @room[@links[each].destination] > 0 }
+    }
+
+    part = @flows[at].amount
+    prove part == (old @flows)[at].amount
+    amount = portion(still_wanted, part, still_sent)
+    @take_back(at, amount)
+    still_wanted -= amount
+    still_sent -= part
+  }
+}
+
+// Sends what an origin has unsent over some of its links, in proportion to the room that they lead
+// to.
+fn Routing.send_evenly(edit self, origin: Size, ahead: [Size], room: i128) {
+  proved require origin < @unsent.size and are_links_from(origin, ahead, @links)
+  proved require room == @room_at(ahead)
+  claim @has_only_changed(old self, origin, ahead)
+  claim @unsent[origin] == max((old @unsent)[origin] - room, 0)
+  claim room > 0 or @room == old @room
+
+  var room_left = room
+  for done, at in ahead {
+    invariant @has_only_changed(old self, origin, ahead[..done])
+    invariant room_left == (old self).room_at(ahead[done..])
+    invariant room > 0 or @room == old @room
+    invariant max(@unsent[origin] - room_left, 0) == max((old @unsent)[origin] - room, 0)
+
+    part = @room[@flows[at].link.destination]
+    prove part == (old @room)[@links[at].destination]
+    @send(at, portion(@unsent[origin], part, room_left))
+    room_left -= part
   }
 }
 
@@ -217,6 +310,9 @@ fn Routing.advance(edit self, origin: Size, outgoing: [Size], reach: Reach) {
 fn portion(amount: i128, part: Amount, whole: i128) -> Amount {
   proved require amount >= 0
   claim result <= amount and result <= part
+  claim if part <= whole {
+    result + min(amount - result, whole - part) == min(amount, whole)
+  }
 
   if amount >= whole or part >= whole { return Amount(min(amount, part)) }
   Amount(amount.mul_div(part, whole, :half_up) else never)

@@ -12,7 +12,8 @@ spec fn lists_links(
     and count <= links.size
     and are_within(links, zone_count)
     and (every zone in 0..zone_count {
-      every at in lists[zone] { at < count and links[at].zone_at(end) == zone }
+      lists[zone].all_distinct(at => at)
+        and every at in lists[zone] { at < count and links[at].zone_at(end) == zone }
     })
     and every at in 0..count {
       any listed in lists[links[at].zone_at(end)] { listed == at }
@@ -69,10 +70,12 @@ spec fn Reach.has_destinations_of(self, origin: Int, links: [Link]) -> Bool {
 
 spec fn Reach.extends(self, earlier: Reach) -> Bool {
   earlier.origins.is_prefix_of(@origins)
-    and (every zone in 0..earlier.origin_depth.size {
-      if earlier.has(:origin, zone) { @has(:origin, zone) }
+    and @origin_depth.size == earlier.origin_depth.size
+    and @destination_depth.size == earlier.destination_depth.size
+    and (every zone, depth in earlier.origin_depth {
+      depth is none or @origin_depth[zone] == depth
     })
-    and every zone in 0..earlier.destination_depth.size {
-      if earlier.has(:destination, zone) { @has(:destination, zone) }
+    and every zone, depth in earlier.destination_depth {
+      depth is none or @destination_depth[zone] == depth
     }
 }

@@ -68,11 +68,11 @@ For every input, `plan` refuses it only for the reasons above, and any plan that
 - Traffic only goes to zones that its origin listed, and never over a forbidden crossing. It only goes to a later tier if the earlier ones are full.
 - Each zone's weights add up to `weight_total`, and only lead to its home or to allowed destinations.
 
-No index is out of range and no sum overflows, though the depth of the recursion is checked as it runs. Two inner steps have proofs of their own. Given the links that are open in a tier, no other division would serve more. And the rounding step's shares are proportional, and add up.
+`plan` always finishes and never panics, as long as memory lasts. Two inner steps have proofs of their own. Given the links that are open in a tier, no other division would serve more. And the rounding step's shares are proportional, and add up.
 
 ## What's only tested
 - That a whole tier's shares are in proportion to need. They're compared with a model that hands out one unit at a time, and checked on random networks.
 - That one zone's first tier comes before another's second.
 - That weights are in proportion to the flows, and where an idle zone's weights lead.
 - The order of the output, and that the order of the input doesn't matter.
-- That `plan` always finishes, and how long it takes (test/large.stet).
+- How long `plan` takes (test/large.stet), and that `stet add` has nothing to warn of (test/add.sh).

@@ -10,7 +10,7 @@ import ./src/network { Network, is_valid }
 import ./src/weights
 import ./src/zones
 
-must only panic explicitly
+must not panic
 
 pub type Amount = zones.Amount
 pub type Percent = zones.Percent
@@ -44,6 +44,8 @@ pub data Plan { flows: List<Flow>, outcomes: List<Outcome>, unserved: Amount }
 // contested spare capacity in proportion to need. Each zone's weights add up to `weight_total`.
 pub fn plan(zones: [Zone], forbidden: [Crossing] = [], weight_total: WeightTotal = 10_000) -> Plan
     fails Problem {
+  claim terminates
+  claim never panics
   claim succeeds == is_valid(zones, forbidden)
 
   // Each zone's served and unserved demand add up to what it asked for, and it's given no more than

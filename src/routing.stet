@@ -5,6 +5,7 @@
 
 part proofs/routing, proofs/progress
 
+import ./apportion { sum_of }
 import ./flows { End, Flow, Link, are_distinct, are_within, is_balanced, through }
 import ./zones { Amount }
 
@@ -40,7 +41,6 @@ pub fn route(
   take room: List<Amount>,
 ) -> (Routing, Reach) {
   proved require room.size == supply.size and are_within(links, supply.size) and are_distinct(links)
-  claim terminates
   claim result.0.links == links
     and result.0.supply == old supply
     and result.0.first_room == old room
@@ -61,13 +61,17 @@ pub fn route(
 
   // In each round, the origins in reach either fill all the room ahead of them, or one of them runs
   // out of traffic to move and gets deeper. No zone's depth ever falls, which limits the rounds.
-  loop {
-    decreases routing.unsent.sum()
+  // The bound that's proved is far looser: each round sends at least one more unit.
+  units = sum_of(routing.unsent)
+  for round in 0..units + 1 {
+    invariant routing.unsent.sum() + round <= units
 
     reach = routing.search(index)
     if not routing.has_room_in(reach) { return (routing, reach) }
     routing.advance_all(index, reach)
   }
+
+  never
 }
 
 fn Index.of(links: [Link], zone_count: Size) -> Index {
@@ -108,17 +112,15 @@ fn Routing.search(self, index: Index) -> Reach {
     if unsent > 0 { reach.add_origin(origin, 0) }
   }
 
-  var next = 0
-  while next < reach.origins.size {
-    decreases @unsent.size - next
-    invariant reach.is_sound(@unsent.size)
+  // The list grows as it's read, but has each zone once at most.
+  for next in 0..@unsent.size {
+    invariant reach.is_sound(@unsent.size) and next <= reach.origins.size
     invariant reach.has_unsent(@unsent) and reach.has_senders(@flows)
     invariant every i in 0..next { reach.has_destinations_of(reach.origins[i], @links) }
     invariant reach.are_all_found_by(next, @links) and reach.are_found_in_turn(next, @links)
     invariant @can_all_move(reach)
 
-    proof origins_are_few(reach, @unsent.size)
-    origin = reach.origins[next]
+    origin = reach.origins.get(next) else break
     depth = reach.origin_depth[origin] else never
     spec before = reach
     for done, at in index.outgoing[origin] {
@@ -134,9 +136,9 @@ fn Routing.search(self, index: Index) -> Reach {
     }
 
     proof origin_has_had_its_turn(reach, before, next, @links)
-    next += 1
   }
 
+  proof origins_are_few(reach, @unsent.size)
   reach
 }
 

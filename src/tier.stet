@@ -16,28 +16,38 @@ must only panic explicitly
 // destinations. They get those to themselves, and each side is then divided on its own.
 pub fn divide(links: [Link], need: [Amount], spare: [Amount]) -> List<Flow> {
   proved require is_tier(links, need, spare)
-  claim fits(result, links, need, spare) and is_maximum(result, links, need, spare)
-  claim result.all_distinct(flow => flow.link)
+  claim is_best(result, links, need, spare)
 
-  (supply, room) = even_shares(links, need, spare)
-  (routing, crowded) = route(links, supply, room)
-  if routing.unsent.all(unsent => unsent == 0) {
-    proof even_shares_are_best(routing, crowded, links, need, spare)
-    return routing.flows
+  var flows = List<Flow>(), groups: List<List<Link>> = [links]
+  proof whole_is_waiting(links, need, spare)
+
+  // The two sides of a split share no link, and neither is empty, which bounds the attempts.
+  for attempt in 0..2 * links.size + 1 {
+    invariant attempt + most_attempts(groups) <= 2 * links.size + 1
+    invariant every group in groups { is_tier(group, need, spare) }
+    invariant leads_to_best(flows, groups, links, need, spare)
+
+    spec waiting = groups
+    group = groups.pop() else break
+    (supply, room) = even_shares(group, need, spare)
+    (routing, crowded) = route(group, supply, room)
+    if routing.unsent.all(unsent => unsent == 0) {
+      proof even_shares_are_best(routing, crowded, group, need, spare)
+      proof group_is_done(flows, waiting, routing.flows, links, need, spare)
+      flows.extend(routing.flows)
+      continue
+    }
+
+    inside = group.filter(link => crowded.origin_depth[link.origin] is not none)
+    outside = group.filter(link => crowded.destination_depth[link.destination] is none)
+    proof split_is_proper(routing, crowded, group, need, spare, inside, outside)
+    proof group_is_split(flows, waiting, routing, crowded, inside, outside, links, need, spare)
+    groups.push(outside)
+    groups.push(inside)
   }
 
-  inside = links.filter(link => crowded.origin_depth[link.origin] is not none)
-  outside = links.filter(link => crowded.destination_depth[link.destination] is none)
-
-  // Each side has fewer links than the whole, so the recursion ends.
-  proof split_is_proper(routing, crowded, links, need, spare, inside, outside)
-
-  // allow(may-not-terminate): see the step above.
-  inner = divide(inside, need, spare)
-  outer = divide(outside, need, spare)
-  proof parts_fit(routing, crowded, links, need, spare, inside, outside, inner, outer)
-  proof parts_are_best(routing, crowded, links, need, spare, inside, outside, inner, outer)
-  inner + outer
+  proof nothing_is_waiting(flows, groups, links, need, spare)
+  flows
 }
 
 // Returns what each linked zone would send and receive if every origin could use every destination.
@@ -75,6 +85,12 @@ pub spec fn is_tier(links: [Link], need: [Amount], spare: [Amount]) -> Bool {
 
 // Any list of flows, with no limit on its size.
 pub spec data Rival { flows: List<Flow> }
+
+pub spec fn is_best(flows: [Flow], links: [Link], need: [Amount], spare: [Amount]) -> Bool {
+  fits(flows, links, need, spare)
+    and flows.all_distinct(flow => flow.link)
+    and is_maximum(flows, links, need, spare)
+}
 
 // No other way to use these links would serve more.
 pub spec fn is_maximum(flows: [Flow], links: [Link], need: [Amount], spare: [Amount]) -> Bool {

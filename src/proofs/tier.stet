@@ -190,7 +190,7 @@ proof fn split_is_proper(
   require is_attempt(routing, crowded, links, need, spare),
     is_split(crowded, links, inside, outside)
   require any unsent in routing.unsent { unsent > 0 }
-  claim inside.size < links.size and outside.size < links.size
+  claim inside.size > 0 and outside.size > 0 and inside.size + outside.size <= links.size
   claim is_tier(inside, need, spare) and is_tier(outside, need, spare)
 
   attempt_fits(routing, crowded, links, need, spare)
@@ -300,5 +300,119 @@ proof fn parts_are_best(
       full_side_is_best(rival.flows, routing.flows, links, spare, :destination, crowded, true)
       sides_add_up(rival.flows, :destination, crowded)
     }
+  }
+}
+
+// A group of n links can be split at most n - 1 times.
+spec fn most_attempts(groups: [List<Link>]) -> Int {
+  groups.sum(group => max(2 * group.size - 1, 1))
+}
+
+// A division for each group that's waiting.
+spec data Answers { parts: List<Rival> }
+
+spec fn Answers.are_best(self, groups: [List<Link>], need: [Amount], spare: [Amount]) -> Bool {
+  @parts.size == groups.size
+    and every at in 0..groups.size { is_best(@parts[at].flows, groups[at], need, spare) }
+}
+
+// The last group is divided first.
+spec fn joined(parts: [Rival]) -> [Flow] {
+  last = parts.last() else return []
+  last.flows + joined(parts[..parts.size - 1])
+}
+
+// The whole will be divided best if each of the waiting groups is.
+spec fn leads_to_best(
+  done: [Flow],
+  groups: [List<Link>],
+  links: [Link],
+  need: [Amount],
+  spare: [Amount],
+) -> Bool {
+  every answers: Answers {
+    if answers.are_best(groups, need, spare) {
+      is_best(done + joined(answers.parts), links, need, spare)
+    }
+  }
+}
+
+proof fn whole_is_waiting(links: [Link], need: [Amount], spare: [Amount]) {
+  claim leads_to_best([], [links], links, need, spare)
+
+  prove every answers: Answers {
+    if answers.parts.size == 1 { joined(answers.parts) == answers.parts[0].flows }
+  }
+}
+
+proof fn nothing_is_waiting(
+  done: [Flow],
+  groups: [List<Link>],
+  links: [Link],
+  need: [Amount],
+  spare: [Amount],
+) {
+  require groups.size == 0, leads_to_best(done, groups, links, need, spare)
+  claim is_best(done, links, need, spare)
+
+  answers = Answers { parts: [] }
+  prove answers.are_best(groups, need, spare) and done + joined(answers.parts) == done
+}
+
+proof fn group_is_done(
+  done: [Flow],
+  groups: [List<Link>],
+  flows: [Flow],
+  links: [Link],
+  need: [Amount],
+  spare: [Amount],
+) {
+  require groups.size > 0, leads_to_best(done, groups, links, need, spare)
+  require is_best(flows, groups[groups.size - 1], need, spare)
+  claim leads_to_best(done + flows, groups[..groups.size - 1], links, need, spare)
+
+  prove every answers: Answers {
+    if answers.are_best(groups[..groups.size - 1], need, spare) {
+      is_best(done + flows + joined(answers.parts), links, need, spare)
+    }
+  } by {
+    more = Answers { parts: answers.parts + [Rival { flows }] }
+    prove more.are_best(groups, need, spare)
+    prove done + joined(more.parts) == done + flows + joined(answers.parts)
+  }
+}
+
+proof fn group_is_split(
+  done: [Flow],
+  groups: [List<Link>],
+  routing: Routing,
+  crowded: Reach,
+  inside: List<Link>,
+  outside: List<Link>,
+  links: [Link],
+  need: [Amount],
+  spare: [Amount],
+) {
+  require groups.size > 0, leads_to_best(done, groups, links, need, spare)
+  require is_attempt(routing, crowded, groups[groups.size - 1], need, spare)
+  require is_split(crowded, groups[groups.size - 1], inside, outside)
+  claim leads_to_best(done, groups[..groups.size - 1] + [outside] + [inside], links, need, spare)
+
+  last = groups.size - 1
+  prove every answers: Answers {
+    if answers.are_best(groups[..last] + [outside] + [inside], need, spare) {
+      is_best(done + joined(answers.parts), links, need, spare)
+    }
+  } by {
+    inner = answers.parts[last + 1].flows
+    outer = answers.parts[last].flows
+    prove is_best(inner, inside, need, spare) and is_best(outer, outside, need, spare)
+    parts_fit(routing, crowded, groups[last], need, spare, inside, outside, inner, outer)
+    parts_are_best(routing, crowded, groups[last], need, spare, inside, outside, inner, outer)
+    group_is_done(done, groups, inner + outer, links, need, spare)
+
+    fewer = Answers { parts: answers.parts[..last] }
+    prove fewer.are_best(groups[..last], need, spare)
+    prove done + joined(answers.parts) == done + (inner + outer) + joined(fewer.parts)
   }
 }

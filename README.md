@@ -68,7 +68,7 @@ For every input, `plan` refuses it only for the reasons above, and any plan that
 - Traffic only goes to zones that its origin listed, and never over a forbidden crossing. It only goes to a later tier if the earlier ones are full.
 - Each zone's weights add up to `weight_total`, and only lead to its home or to allowed destinations.
 
-`plan` always finishes and never panics, as long as memory lasts. Two inner steps have proofs of their own. Given the links that are open in a tier, no other division would serve more. And the rounding step's shares are proportional, and add up.
+`plan` always finishes and never panics, as long as memory lasts. Two inner steps have proofs of their own. Given the links that are open in a tier, no other division would serve more, and any that gives one zone more takes from another that's no better off for its need. And the rounding step's shares are proportional, and add up.
 
 ## What's only tested
 - That a whole tier's shares are in proportion to need. They're compared with a model that hands out one unit at a time, and checked on random networks.

@@ -1,8 +1,8 @@
 // Divides the spare capacity in one tier among the zones that need it.
 
-part proofs/tier
+part proofs/tier, proofs/fairness
 
-import ./apportion { apportion, sum_of }
+import ./apportion { apportion, is_fair, sum_of }
 import ./flows { End, Flow, Link, are_distinct, are_within, fits, is_balanced, through, total }
 import ./routing { Reach, Routing, route }
 import ./zones { Amount }
@@ -16,7 +16,9 @@ must only panic explicitly
 // destinations. They get those to themselves, and each side is then divided on its own.
 pub fn divide(links: [Link], need: [Amount], spare: [Amount]) -> List<Flow> {
   proved require is_tier(links, need, spare)
-  claim is_best(result, links, need, spare)
+  claim fits(result, links, need, spare) and result.all_distinct(flow => flow.link)
+  claim is_maximum(result, links, need, spare) and is_fairest(result, links, need, spare)
+  claim is_shared_by_need(result, links, need)
 
   var flows = List<Flow>(), groups: List<List<Link>> = [links]
   proof whole_is_waiting(links, need, spare)
@@ -33,6 +35,7 @@ pub fn divide(links: [Link], need: [Amount], spare: [Amount]) -> List<Flow> {
     (routing, crowded) = route(group, supply, room)
     if routing.unsent.all(unsent => unsent == 0) {
       proof even_shares_are_best(routing, crowded, group, need, spare)
+      proof even_shares_are_fairest(routing, crowded, group, need, spare)
       proof group_is_done(flows, waiting, routing.flows, links, need, spare)
       flows.extend(routing.flows)
       continue
@@ -47,6 +50,7 @@ pub fn divide(links: [Link], need: [Amount], spare: [Amount]) -> List<Flow> {
   }
 
   proof nothing_is_waiting(flows, groups, links, need, spare)
+  proof fairest_is_shared_by_need(flows, links, need, spare)
   flows
 }
 
@@ -86,15 +90,56 @@ pub spec fn is_tier(links: [Link], need: [Amount], spare: [Amount]) -> Bool {
 // Any list of flows, with no limit on its size.
 pub spec data Rival { flows: List<Flow> }
 
-pub spec fn is_best(flows: [Flow], links: [Link], need: [Amount], spare: [Amount]) -> Bool {
-  fits(flows, links, need, spare)
-    and flows.all_distinct(flow => flow.link)
-    and is_maximum(flows, links, need, spare)
-}
-
 // No other way to use these links would serve more.
 pub spec fn is_maximum(flows: [Flow], links: [Link], need: [Amount], spare: [Amount]) -> Bool {
   every rival: Rival {
     if fits(rival.flows, links, need, spare) { total(rival.flows) <= total(flows) }
+  }
+}
+
+// Beside the other origin, this one has no more than its share for its need.
+pub spec fn is_fair_to(flows: [Flow], need: [Amount], origin: Int, other: Int) -> Bool {
+  0 <= origin < need.size
+    and 0 <= other < need.size
+    and is_fair(
+      through(flows, :origin, origin),
+      need[origin],
+      through(flows, :origin, other),
+      need[other],
+    )
+}
+
+// Any other way to use these links that gives one origin more takes from another that's no better
+// off.
+pub spec fn is_fairest(flows: [Flow], links: [Link], need: [Amount], spare: [Amount]) -> Bool {
+  opaque
+
+  every rival: Rival {
+    every gainer in 0..need.size {
+      if fits(rival.flows, links, need, spare) and has_less(flows, rival.flows, gainer) {
+        has_poorer_loser(flows, rival.flows, need, gainer)
+      }
+    }
+  }
+}
+
+pub spec fn has_less(flows: [Flow], other: [Flow], origin: Int) -> Bool {
+  through(flows, :origin, origin) < through(other, :origin, origin)
+}
+
+pub spec fn has_poorer_loser(flows: [Flow], rival: [Flow], need: [Amount], gainer: Int) -> Bool {
+  any loser in 0..need.size {
+    has_less(rival, flows, loser) and is_fair_to(flows, need, loser, gainer)
+  }
+}
+
+// An origin that uses a destination has no more than its share beside any other that could use it.
+pub spec fn is_shared_by_need(flows: [Flow], links: [Link], need: [Amount]) -> Bool {
+  every flow in flows {
+    every link in links {
+      if flow.amount > 0 and link.destination == flow.link.destination {
+        is_fair_to(flows, need, flow.link.origin, link.origin)
+      }
+    }
   }
 }

@@ -24,6 +24,7 @@ spec fn are_even_shares(
   supply.sum() == room.sum()
     and is_capped(supply, :origin, links, need)
     and is_capped(room, :destination, links, spare)
+    and are_in_proportion(supply, links, need)
     and (is_at_limit(supply, :origin, links, need) or is_at_limit(room, :destination, links, spare))
 }
 
@@ -308,6 +309,15 @@ spec fn most_attempts(groups: [List<Link>]) -> Int {
   groups.sum(group => max(2 * group.size - 1, 1))
 }
 
+// What's shown of each group's flows, and so of the whole.
+spec fn is_best(flows: [Flow], links: [Link], need: [Amount], spare: [Amount]) -> Bool {
+  fits(flows, links, need, spare)
+    and flows.all_distinct(flow => flow.link)
+    and is_maximum(flows, links, need, spare)
+    and is_fairest(flows, links, need, spare)
+    and favors_nobody(flows, links, need, spare)
+}
+
 // A division for each group that's waiting.
 spec data Answers { parts: List<Rival> }
 
@@ -409,6 +419,18 @@ proof fn group_is_split(
     prove is_best(inner, inside, need, spare) and is_best(outer, outside, need, spare)
     parts_fit(routing, crowded, groups[last], need, spare, inside, outside, inner, outer)
     parts_are_best(routing, crowded, groups[last], need, spare, inside, outside, inner, outer)
+    parts_are_fairest(Split {
+      routing,
+      crowded,
+      links: groups[last],
+      need,
+      spare,
+      inside,
+      outside,
+      inner,
+      outer,
+    })
+
     group_is_done(done, groups, inner + outer, links, need, spare)
 
     fewer = Answers { parts: answers.parts[..last] }

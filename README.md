@@ -66,13 +66,14 @@ For every input, `plan` refuses it only for the reasons above, and any plan that
 - Each zone serves as much of its own demand as its usable capacity allows, so visitors never displace it.
 - A zone has unserved demand only if it, and every destination allowed to it, is full.
 - Traffic only goes to zones that its origin listed, and never over a forbidden crossing. It only goes to a later tier if the earlier ones are full.
+- A zone only uses a destination if every zone that ranks it in an earlier tier had been served in full by then. So one zone's first tier comes before another's second.
+- If a zone uses a destination that another zone has in the same tier, the first has no more than its share of their need: handing a unit to the other wouldn't bring what they get from that tier any closer to the ratio of their needs.
 - Each zone's weights add up to `weight_total`, and only lead to its home or to allowed destinations.
 
 `plan` always finishes and never panics, as long as memory lasts. Two inner steps have proofs of their own. Given the links that are open in a tier, no other division would serve more, and any that gives one zone more takes from another that's no better off for its need. And the rounding step's shares are proportional, and add up.
 
 ## What's only tested
-- That a whole tier's shares are in proportion to need. They're compared with a model that hands out one unit at a time, and checked on random networks.
-- That one zone's first tier comes before another's second.
+- Who wins a tie, and that destinations give the same fraction of their spare capacity. What each zone sends and receives in each tier is compared with a model that hands out one unit at a time.
 - That weights are in proportion to the flows, and where an idle zone's weights lead.
 - The order of the output, and that the order of the input doesn't matter.
 - How long `plan` takes (test/large.stet), and that `stet add` has nothing to warn of (test/add.sh).

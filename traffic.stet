@@ -5,7 +5,7 @@ pub module
 part src/proofs/traffic
 
 import ./src/apportion { sum_of }
-import ./src/ledger { Ledger, has_one_row_per_pair, kept_home, received, sent }
+import ./src/ledger { Ledger, has_one_row_per_pair, kept_home, need_before, received, sent }
 import ./src/network { Network, is_valid }
 import ./src/weights
 import ./src/zones
@@ -92,6 +92,16 @@ pub fn plan(zones: [Zone], forbidden: [Crossing] = [], weight_total: WeightTotal
     }
   }
 
+  // One zone's first tier comes before another's second, and so on.
+  claim if succeeds {
+    every flow in result.flows { flow.respects_rank(result.flows, zones, forbidden) }
+  }
+
+  // Zones that contest a destination in the same tier share in proportion to need.
+  claim if succeeds {
+    every flow in result.flows { flow.respects_need(result.flows, zones, forbidden) }
+  }
+
   // Nothing takes a forbidden crossing.
   claim if succeeds {
     every flow in result.flows { not forbidden.has(Crossing { from: flow.from, to: flow.to }) }
@@ -114,6 +124,7 @@ pub fn plan(zones: [Zone], forbidden: [Crossing] = [], weight_total: WeightTotal
   finished = Plan { flows, outcomes, unserved: Amount(sum_of(settled.need)) }
   proof totals_carry_over(finished, settled, network, zones, weight_total)
   proof fullness_carries_over(finished, settled, network, zones)
+  proof fairness_carries_over(finished, settled, network, zones)
   finished
 }
 

@@ -1,11 +1,12 @@
 // Serves local demand, and then spills the excess tier by tier.
 
-part proofs/ledger
+part proofs/ledger, proofs/contests
 
+import ./apportion { is_fair }
 import ./flows { Link, are_distinct, are_within, fits, through, total }
 import ./network { Network, have_distinct_names, is_tier_of }
-import ./tier { Rival, divide, is_maximum }
-import ./zones { Amount, Zone }
+import ./tier { Rival, divide, is_maximum, is_shared_by_need }
+import ./zones { Amount, Crossing, Zone }
 
 must only panic explicitly
 
@@ -17,17 +18,19 @@ pub data Flow { from: Text, to: Text, tier: Size, amount: Amount }
 pub data Ledger { flows: List<Flow>, need: List<Amount>, spare: List<Amount> }
 
 pub fn settle(network: Network) -> Ledger {
-  claim result.is_kept_for(network)
+  claim result.is_kept_for(network) and result.is_fair_for(network)
   claim every origin in 0..network.zones.size {
     result.need[origin] == 0
       or result.are_full_before(network, origin, network.zones[origin].fallbacks.size + 1)
   }
 
   var ledger = Ledger.at_home(network)
+  proof need_is_in_table(ledger, network, 1)
   for rank in 0..network.rank_count() {
     // Any zone that still has need has found all the tiers so far full.
     invariant ledger.is_kept_for(network) and ledger.is_settled_before(network, rank + 1)
-    invariant ledger.has_only_tiers_before(rank + 1)
+    invariant ledger.has_only_tiers_before(rank + 1) and ledger.is_fair_for(network)
+    invariant ledger.has_filled_tiers_before(network, rank + 1)
 
     ledger.spill(network, rank)
   }
@@ -72,9 +75,11 @@ fn Ledger.at_home(network: Network) -> Ledger {
 fn Ledger.spill(edit self, network: Network, rank: Size) {
   proved require @is_kept_for(network) and @is_settled_before(network, rank + 1)
   proved require any tiers in network.tiers { rank < tiers.size }
-  proved require @has_only_tiers_before(rank + 1)
+  proved require @has_only_tiers_before(rank + 1) and @is_fair_for(network)
+  proved require @has_filled_tiers_before(network, rank + 1)
   claim @is_kept_for(network) and @is_settled_before(network, rank + 2)
-  claim @has_only_tiers_before(rank + 2)
+  claim @has_only_tiers_before(rank + 2) and @is_fair_for(network)
+  claim @has_filled_tiers_before(network, rank + 2)
 
   links = @open_links(network, rank)
   proof need_fits(self, network)
@@ -90,6 +95,8 @@ fn Ledger.spill(edit self, network: Network, rank: Size) {
   }
 
   proof tier_is_settled(self, start, network, rank, links, shares)
+  proof tiers_stay_filled(self, start, network, rank + 1)
+  proof tier_is_fair(self, start, network, rank, links, shares)
 }
 
 // Returns the links at one rank that go from a zone with need to a zone with spare capacity.
@@ -173,4 +180,40 @@ pub spec fn received(flows: [Flow], zone: Text) -> Int {
 
 pub spec fn kept_home(flows: [Flow], zone: Text) -> Int {
   flows.sum(flow => if flow.from == zone and flow.to == zone { flow.amount } else { 0 })
+}
+
+// The demand that a zone still has when a tier's turn comes.
+pub spec fn need_before(flows: [Flow], zone: Zone, tier: Int) -> Int {
+  zone.demand
+    - flows.sum(flow => if flow.from == zone.name and flow.tier < tier { flow.amount } else { 0 })
+}
+
+// Every zone that ranks the flow's destination in an earlier tier had been served in full by then.
+pub spec fn Flow.respects_rank(self, flows: [Flow], zones: [Zone], forbidden: [Crossing]) -> Bool {
+  every rival in zones {
+    every earlier in 0..@tier {
+      if rival.allows(@to, earlier, forbidden) { need_before(flows, rival, earlier + 1) == 0 }
+    }
+  }
+}
+
+// The flow's origin has no more than its share beside any zone that has the same destination in the
+// same tier.
+pub spec fn Flow.respects_need(self, flows: [Flow], zones: [Zone], forbidden: [Crossing]) -> Bool {
+  every origin in zones {
+    every rival in zones {
+      if @tier > 0 and origin.name == @from and rival.allows(@to, @tier, forbidden) {
+        is_fair_in_tier(flows, origin, rival, @tier)
+      }
+    }
+  }
+}
+
+// A zone's share is all that it gets in the tier, from any destination.
+pub spec fn is_fair_in_tier(flows: [Flow], zone: Zone, rival: Zone, tier: Int) -> Bool {
+  need = need_before(flows, zone, tier)
+  rival_need = need_before(flows, rival, tier)
+  share = need - need_before(flows, zone, tier + 1)
+  rival_share = rival_need - need_before(flows, rival, tier + 1)
+  is_fair(share, need, rival_share, rival_need)
 }

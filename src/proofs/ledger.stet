@@ -98,7 +98,7 @@ spec fn Flow.follows(self, link: Link, network: Network) -> Bool {
     and @to == network.zones[link.destination].name
 }
 
-// Each flow was there at the start, or is the row for one of the shares.
+// The flows that were added since the start are each the row for one of the shares.
 spec fn Ledger.has_rows_for(
   self,
   shares: [flows.Flow],
@@ -106,10 +106,9 @@ spec fn Ledger.has_rows_for(
   network: Network,
   tier: Int,
 ) -> Bool {
-  every flow in @flows {
-    start.flows.has(flow)
-      or (flow.tier == tier
-        and any share in shares { share.amount > 0 and flow.follows(share.link, network) })
+  start.flows.is_prefix_of(@flows) and every at in start.flows.size..@flows.size {
+    @flows[at].tier == tier
+      and any share in shares { share.amount > 0 and @flows[at].follows(share.link, network) }
   }
 }
 

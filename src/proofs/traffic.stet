@@ -83,3 +83,26 @@ proof fn fullness_carries_over(finished: Plan, settled: Ledger, network: Network
     }
   }
 }
+
+proof fn sorting_keeps_need(sorted: [Flow], flows: [Flow], zone: Zone, tier: Int) {
+  require is_permutation(sorted, flows)
+  claim need_before(sorted, zone, tier) == need_before(flows, zone, tier)
+}
+
+proof fn fairness_carries_over(finished: Plan, settled: Ledger, network: Network, zones: [Zone]) {
+  require is_made_from(finished, settled, network, zones), settled.is_fair_for(network)
+  claim every flow in finished.flows {
+    flow.respects_rank(finished.flows, zones, network.forbidden)
+      and flow.respects_need(finished.flows, zones, network.forbidden)
+  } by {
+    prove ledger.is_earned(flow, settled.flows, network)
+    prove every zone in zones { network.zones.has(zone) }
+    prove every zone in zones {
+      every tier in 0..flow.tier + 2 {
+        need_before(finished.flows, zone, tier) == need_before(settled.flows, zone, tier)
+      }
+    } by {
+      sorting_keeps_need(finished.flows, settled.flows, zone, tier)
+    }
+  }
+}

@@ -1,0 +1,170 @@
+part of ledger
+
+// These lemmas restate a tier's fairness for the table of flows, and show that later tiers keep it.
+
+pub spec fn Ledger.is_fair_for(self, network: Network) -> Bool {
+  every flow in @flows { is_earned(flow, @flows, network) }
+}
+
+pub spec fn is_earned(flow: Flow, table: [Flow], network: Network) -> Bool {
+  flow.respects_rank(table, network.zones, network.forbidden)
+    and flow.respects_need(table, network.zones, network.forbidden)
+}
+
+spec fn adds_tier(after: Ledger, start: Ledger, tier: Int) -> Bool {
+  start.has_only_tiers_before(tier)
+    and start.flows.is_prefix_of(after.flows)
+    and every at in start.flows.size..after.flows.size { after.flows[at].tier == tier }
+}
+
+proof fn earlier_need_is_kept(after: Ledger, start: Ledger, tier: Int, zone: Zone, earlier: Int) {
+  require adds_tier(after, start, tier), earlier <= tier
+  claim need_before(after.flows, zone, earlier) == need_before(start.flows, zone, earlier)
+
+  prove after.flows == start.flows + after.flows[start.flows.size..]
+}
+
+proof fn need_is_in_table(ledger: Ledger, network: Network, tier: Int) {
+  require ledger.is_kept_for(network), ledger.has_only_tiers_before(tier)
+  claim every at, zone in network.zones { need_before(ledger.flows, zone, tier) == ledger.need[at] }
+}
+
+// Every zone that had need left after an earlier tier had found that tier full.
+spec fn Ledger.has_filled_tiers_before(self, network: Network, tier: Int) -> Bool {
+  every origin, zone in network.zones {
+    every next in 1..tier + 1 {
+      need_before(@flows, zone, next) == 0 or @are_full_before(network, origin, next)
+    }
+  }
+}
+
+proof fn tiers_stay_filled(after: Ledger, start: Ledger, network: Network, tier: Int) {
+  require adds_tier(after, start, tier), after.is_kept_for(network), start.is_kept_for(network)
+  require start.has_filled_tiers_before(network, tier), after.is_settled_before(network, tier + 1)
+  require every at in 0..network.zones.size { after.spare[at] <= start.spare[at] }
+  claim after.has_filled_tiers_before(network, tier + 1)
+
+  need_is_in_table(after, network, tier + 1)
+  prove every origin, zone in network.zones {
+    every next in 1..tier + 1 {
+      need_before(after.flows, zone, next) == 0 or after.are_full_before(network, origin, next)
+    }
+  } by {
+    earlier_need_is_kept(after, start, tier, zone, next)
+  }
+}
+
+proof fn old_row_stays_earned(
+  after: Ledger,
+  start: Ledger,
+  network: Network,
+  tier: Int,
+  flow: Flow,
+) {
+  require adds_tier(after, start, tier), flow.tier < tier, is_earned(flow, start.flows, network)
+  claim is_earned(flow, after.flows, network)
+
+  prove every zone in network.zones {
+    every earlier in 0..tier + 1 {
+      need_before(after.flows, zone, earlier) == need_before(start.flows, zone, earlier)
+    }
+  } by {
+    earlier_need_is_kept(after, start, tier, zone, earlier)
+  }
+}
+
+// What's known once a tier's shares have been recorded.
+spec fn is_spilled(
+  after: Ledger,
+  start: Ledger,
+  network: Network,
+  rank: Int,
+  links: [Link],
+  shares: [flows.Flow],
+) -> Bool {
+  rank >= 0
+    and start.is_kept_for(network)
+    and after.is_kept_for(network)
+    and start.has_filled_tiers_before(network, rank + 1)
+    and start.are_open_links(links, network, rank, network.zones.size)
+    and adds_tier(after, start, rank + 1)
+    and after.is_after(start, shares)
+    and fits(shares, links, start.need, start.spare)
+    and is_shared_by_need(shares, links, start.need)
+}
+
+proof fn new_row_is_earned(
+  after: Ledger,
+  start: Ledger,
+  network: Network,
+  rank: Int,
+  links: [Link],
+  shares: [flows.Flow],
+  share: flows.Flow,
+  flow: Flow,
+) {
+  require is_spilled(after, start, network, rank, links, shares)
+  require shares.has(share),
+    share.amount > 0,
+    flow.follows(share.link, network),
+    flow.tier == rank + 1
+  claim is_earned(flow, after.flows, network)
+
+  zones = network.zones
+  origin = share.link.origin
+  destination = share.link.destination
+  prove start.spare[destination] > 0
+  prove every at, rival in zones {
+    every earlier in 0..flow.tier {
+      if rival.allows(flow.to, earlier, network.forbidden) {
+        need_before(after.flows, rival, earlier + 1) == 0
+      }
+    }
+  } by {
+    prove not start.are_full_before(network, at, earlier + 1)
+    earlier_need_is_kept(after, start, rank + 1, rival, earlier + 1)
+  }
+
+  need_is_in_table(start, network, rank + 1)
+  need_is_in_table(after, network, rank + 2)
+  prove every at, zone in zones { need_before(after.flows, zone, rank + 1) == start.need[at] } by {
+    earlier_need_is_kept(after, start, rank + 1, zone, rank + 1)
+  }
+
+  prove every at, rival in zones {
+    if rival.allows(flow.to, flow.tier, network.forbidden) {
+      is_fair_in_tier(after.flows, zones[origin], rival, flow.tier)
+    }
+  } by {
+    prove is_fair(
+      through(shares, :origin, origin),
+      start.need[origin],
+      through(shares, :origin, at),
+      start.need[at],
+    ) by {
+      cases start.need[at] == 0
+    }
+  }
+}
+
+proof fn tier_is_fair(
+  after: Ledger,
+  start: Ledger,
+  network: Network,
+  rank: Int,
+  links: [Link],
+  shares: [flows.Flow],
+) {
+  require is_spilled(after, start, network, rank, links, shares), start.is_fair_for(network)
+  require after.has_rows_for(shares, start, network, rank + 1)
+  claim after.is_fair_for(network)
+
+  prove every at, flow in after.flows { is_earned(flow, after.flows, network) } by {
+    if at < start.flows.size {
+      old_row_stays_earned(after, start, network, rank + 1, flow)
+    } else if shares.first_where(each => each.amount > 0 and flow.follows(each.link, network))
+        is some(share) {
+      new_row_is_earned(after, start, network, rank, links, shares, share, flow)
+    }
+  }
+}

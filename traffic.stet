@@ -5,7 +5,9 @@ pub module
 part src/proofs/traffic
 
 import ./src/apportion { sum_of }
-import ./src/ledger { Ledger, has_one_row_per_pair, kept_home, need_before, received, sent }
+import ./src/ledger {
+  Ledger, flows_of, has_one_row_per_pair, kept_home, need_before, received, sent,
+}
 import ./src/network { Network, is_valid }
 import ./src/weights
 import ./src/zones
@@ -115,6 +117,19 @@ pub fn plan(zones: [Zone], forbidden: [Crossing] = [], weight_total: WeightTotal
     }
   }
 
+  // A zone's weights are in proportion to its flows, and `rejected` to its unserved demand.
+  claim if succeeds {
+    every zone in zones {
+      zone.demand == 0
+        or (result.outcome(zone.name) is some(outcome)
+          and outcome.weights.follow(
+            flows_of(result.flows, zone.name),
+            outcome.unserved,
+            weight_total,
+          ))
+    }
+  }
+
   network = Network.of(zones, forbidden)
   settled = ledger.settle(network)
   flows = settled.flows.sorted_by(flow => (flow.from[..], flow.tier, flow.to[..]))
@@ -140,7 +155,7 @@ fn outcomes_of(
     and result.sum(outcome => outcome.unserved) == settled.need.sum()
   claim every at in 0..result.size {
     result[at].accounts_for(network.zones[at], settled.flows)
-      and result[at].weights.is_sound_for(network.zones[at], network.forbidden, weight_total)
+      and result[at].has_weights_for(network.zones[at], network, flows, weight_total)
   }
 
   flows_from = flows.group_by(flow => flow.from)
@@ -148,9 +163,14 @@ fn outcomes_of(
   for at, zone in network.zones {
     invariant outcomes.size == at
       and outcomes.sum(outcome => outcome.unserved) == settled.need[..at].sum()
+    invariant every done in 0..at {
+      outcomes[done].accounts_for(network.zones[done], settled.flows)
+        and outcomes[done].has_weights_for(network.zones[done], network, flows, weight_total)
+    }
 
     own_flows = flows_from.get(zone.name) else []
-    prove every flow in own_flows { flow.from == zone.name and flows.has(flow) }
+    prove own_flows == flows_of(flows, zone.name)
+    prove is_permutation(flows_of(flows, zone.name), flows_of(settled.flows, zone.name))
     outcomes.push(Outcome {
       name: zone.name,
       served: zone.demand - settled.need[at],

@@ -166,6 +166,10 @@ pub spec fn has_one_row_per_pair(flows: [Flow]) -> Bool {
   flows.all_distinct(flow => (flow.from, flow.to))
 }
 
+pub spec fn flows_of(flows: [Flow], zone: Text) -> [Flow] {
+  flows.filter(flow => flow.from == zone)
+}
+
 pub spec fn sent(flows: [Flow], zone: Text) -> Int {
   claim result >= 0
 

@@ -1,7 +1,9 @@
 // Turns a zone's flows into weights for its router.
 
-import ./apportion { apportion }
-import ./ledger { Flow, Ledger }
+part proofs/weights
+
+import ./apportion { apportion, is_fair, is_near, is_proportional, shares_are_near }
+import ./ledger { Flow, Ledger, flows_of, has_one_row_per_pair, sent }
 import ./network { Network, is_tier_of }
 import ./zones { Amount, Crossing, Zone }
 
@@ -24,12 +26,11 @@ pub fn of_zone(
   total: WeightTotal,
 ) -> Weights {
   proved require at < network.zones.size and ledger.is_kept_for(network)
-  proved require every flow in flows {
-    flow.from == network.zones[at].name and ledger.flows.has(flow)
-  }
-
+  proved require is_permutation(flows, flows_of(ledger.flows, network.zones[at].name))
   claim result.is_sound_for(network.zones[at], network.forbidden, total)
+  claim network.zones[at].demand == 0 or result.follow(flows, ledger.need[at], total)
 
+  proof own_flows_are_sound(flows, ledger, network, at)
   if flows.is_empty() and ledger.need[at] == 0 {
     return of_idle_zone(network, at, ledger.spare, total)
   }
@@ -62,25 +63,64 @@ fn of_idle_zone(network: Network, at: Size, spare: [Amount], total: WeightTotal)
 // Scales weights so that they add up to the total, and drops the routes that are left with none.
 fn scaled(routes: [Route], rejected: Amount, total: WeightTotal) -> Weights {
   proved require rejected > 0 or routes.any(route => route.weight > 0)
-  claim result.routes.sum(route => route.weight) + result.rejected == total
-  claim every kept in result.routes {
-    any route in routes { route.to == kept.to }
-  }
+  proved require routes.all_distinct(route => route.to)
+  claim result.add_up_to(total) and result.are_scaled_from(routes, rejected, total)
 
   weights = routes.map(route => route.weight) + [rejected]
   shares = apportion(total, weights)
   var kept = List<Route>()
   for at, route in routes {
+    invariant are_kept(kept, routes[..at], shares[..at])
+
     if shares[at] > 0 { kept.push(Route { to: route.to, weight: shares[at] }) }
   }
 
-  Weights { routes: kept, rejected: shares[routes.size] }
+  rounded = Weights { routes: kept, rejected: shares[routes.size] }
+  proof shares_are_scaled(rounded, routes, rejected, shares, weights)
+  rounded
 }
 
-// For claims: the weights add up to the total, and only lead where the zone is allowed to go.
+// The rest is for claims.
+
+// The weights add up to the total, and only lead where the zone is allowed to go.
 pub spec fn Weights.is_sound_for(self, zone: Zone, forbidden: [Crossing], total: Int) -> Bool {
+  @add_up_to(total) and every route in @routes { may_use(zone, route.to, forbidden) }
+}
+
+spec fn Weights.add_up_to(self, total: Int) -> Bool {
   @routes.sum(route => route.weight) + @rejected == total
-    and every route in @routes { may_use(zone, route.to, forbidden) }
+    and @routes.all_distinct(route => route.to)
+    and every route in @routes { route.weight > 0 }
+}
+
+// The weights are one zone's flows and its unserved demand, scaled to the total.
+pub spec fn Weights.follow(self, flows: [Flow], unserved: Int, total: Int) -> Bool {
+  @are_scaled_from(flows.map(flow => Route { to: flow.to, weight: flow.amount }), unserved, total)
+}
+
+// The weights are in proportion to the exact ones. Nothing is given weight if it had none, and
+// rounding puts each out by half a unit at most for each route.
+spec fn Weights.are_scaled_from(self, exact: [Route], rejected: Int, total: Int) -> Bool {
+  whole = exact.sum(route => route.weight) + rejected
+  (every kept in @routes {
+    any route in exact { route.to == kept.to and route.weight > 0 }
+  })
+    and (rejected > 0 or @rejected == 0)
+    and is_near(@rejected, total, rejected, whole, exact.size)
+    and every route in exact {
+      is_near(@weight_to(route.to), total, route.weight, whole, exact.size)
+        and is_fair(@weight_to(route.to), route.weight, @rejected, rejected)
+        and is_fair(@rejected, rejected, @weight_to(route.to), route.weight)
+        and every other in exact {
+          is_fair(@weight_to(route.to), route.weight, @weight_to(other.to), other.weight)
+        }
+    }
+}
+
+spec fn Weights.weight_to(self, to: Text) -> Int { weight_in(@routes, to) }
+
+spec fn weight_in(routes: [Route], to: Text) -> Int {
+  routes.sum(route => if route.to == to { route.weight } else { 0 })
 }
 
 spec fn may_use(zone: Zone, to: Text, forbidden: [Crossing]) -> Bool {

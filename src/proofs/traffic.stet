@@ -14,6 +14,17 @@ spec fn is_made_from(finished: Plan, settled: Ledger, network: Network, zones: [
     and is_permutation(network.zones, zones)
 }
 
+spec fn Outcome.has_weights_for(
+  self,
+  zone: Zone,
+  network: Network,
+  flows: [Flow],
+  total: Int,
+) -> Bool {
+  @weights.is_sound_for(zone, network.forbidden, total)
+    and (zone.demand == 0 or @weights.follow(flows_of(flows, zone.name), @unserved, total))
+}
+
 proof fn totals_carry_over(
   finished: Plan,
   settled: Ledger,
@@ -24,9 +35,10 @@ proof fn totals_carry_over(
   require is_made_from(finished, settled, network, zones), finished.outcomes.size == zones.size
   require every at in 0..zones.size {
     finished.outcomes[at].accounts_for(network.zones[at], settled.flows)
-      and finished.outcomes[at].weights.is_sound_for(
+      and finished.outcomes[at].has_weights_for(
         network.zones[at],
-        network.forbidden,
+        network,
+        finished.flows,
         weight_total,
       )
   }
@@ -34,7 +46,7 @@ proof fn totals_carry_over(
   claim every zone in zones {
     finished.outcome(zone.name) is some(outcome)
       and outcome.accounts_for(zone, finished.flows)
-      and outcome.weights.is_sound_for(zone, network.forbidden, weight_total)
+      and outcome.has_weights_for(zone, network, finished.flows, weight_total)
       and kept_home(finished.flows, zone.name) == min(zone.demand, zone.usable_capacity())
   }
 }

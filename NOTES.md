@@ -24,6 +24,6 @@ SPEC.md is a brief, so these were decided here. The owner may want them otherwis
 - Listing a fallback twice, or listing a zone as its own fallback, changes nothing.
 - A zone that reports 0 healthy hosts out of 0 is down.
 - A zone that's down still has its demand, and all of it spills.
-- A zone with no demand still gets weights, for requests that arrive before the next plan. They lead home if it has any usable capacity, or else to its first tier with spare capacity, in proportion to that. If there's none, they reject everything.
+- A zone with no demand still gets weights, for requests that arrive before the next plan. They lead home if it has any usable capacity, even if visitors have filled it, or else to its first tier with spare capacity, in proportion to that. If there's none, they reject everything.
 - A route whose weight rounds to 0 is left out of the weights, though its flow is in the table.
 - The plan's outcomes are in order of name. Its flows are ordered by origin, then tier, then destination, and none is for 0.

@@ -70,11 +70,12 @@ For every input, `plan` refuses it only for the reasons above, and any plan that
 - If a zone uses a destination that another zone has in the same tier, the first has no more than its share of their need: handing a unit to the other wouldn't bring what they get from that tier any closer to the ratio of their needs.
 - Each zone's weights add up to `weight_total`, and only lead to its home or to allowed destinations. No route is repeated or has a weight of 0.
 - A zone that has demand gets weights in proportion to its flows, and `rejected` in proportion to its unserved demand. A route always has a flow, and nothing is rejected unless some demand is unserved. Rounding puts a weight out by at most half a unit for each of the zone's flows.
+- A zone with no demand sends all its weight home if it has any usable capacity, even if visitors have filled it. Otherwise its weight goes to its first tier that has spare capacity, in proportion to that, and is only rejected if there's no such tier.
+- No route leads to a zone that's down, or that has no usable capacity for another reason.
 
 `plan` always finishes and never panics, as long as memory lasts. Two inner steps have proofs of their own. Given the links that are open in a tier, no other division would serve more, and any that gives one zone more takes from another that's no better off for its need. And the rounding step's shares are proportional, and add up.
 
 ## What's only tested
 - Who wins a tie, and that destinations give the same fraction of their spare capacity. What each zone sends and receives in each tier is compared with a model that hands out one unit at a time.
-- Where an idle zone's weights lead.
 - The order of the output, and that the order of the input doesn't matter.
 - How long `plan` takes (test/large.stet), and that `stet add` has nothing to warn of (test/add.sh).

@@ -130,6 +130,24 @@ pub fn plan(zones: [Zone], forbidden: [Crossing] = [], weight_total: WeightTotal
     }
   }
 
+  // A zone with no demand sends stray requests home if it's usable, or else to its first tier that
+  // has spare capacity.
+  claim if succeeds {
+    every zone in zones {
+      zone.demand > 0
+        or (result.outcome(zone.name) is some(outcome)
+          and outcome.weights.suit_idle(zone, zones, forbidden, result.flows, weight_total))
+    }
+  }
+
+  // No router is told to send anything to a zone that's down, or has no usable capacity for another
+  // reason.
+  claim if succeeds {
+    every zone in zones {
+      result.outcome(zone.name) is some(outcome) and outcome.weights.only_lead_to_usable(zones)
+    }
+  }
+
   network = Network.of(zones, forbidden)
   settled = ledger.settle(network)
   flows = settled.flows.sorted_by(flow => (flow.from[..], flow.tier, flow.to[..]))
@@ -138,6 +156,7 @@ pub fn plan(zones: [Zone], forbidden: [Crossing] = [], weight_total: WeightTotal
   proof ledger.need_fits(settled, network)
   finished = Plan { flows, outcomes, unserved: Amount(sum_of(settled.need)) }
   proof totals_carry_over(finished, settled, network, zones, weight_total)
+  proof weights_carry_over(finished, settled, network, zones, weight_total)
   proof fullness_carries_over(finished, settled, network, zones)
   proof fairness_carries_over(finished, settled, network, zones)
   finished
@@ -155,7 +174,7 @@ fn outcomes_of(
     and result.sum(outcome => outcome.unserved) == settled.need.sum()
   claim every at in 0..result.size {
     result[at].accounts_for(network.zones[at], settled.flows)
-      and result[at].has_weights_for(network.zones[at], network, flows, weight_total)
+      and result[at].has_weights_for(network.zones[at], network, settled, flows, weight_total)
   }
 
   flows_from = flows.group_by(flow => flow.from)
@@ -165,7 +184,13 @@ fn outcomes_of(
       and outcomes.sum(outcome => outcome.unserved) == settled.need[..at].sum()
     invariant every done in 0..at {
       outcomes[done].accounts_for(network.zones[done], settled.flows)
-        and outcomes[done].has_weights_for(network.zones[done], network, flows, weight_total)
+        and outcomes[done].has_weights_for(
+          network.zones[done],
+          network,
+          settled,
+          flows,
+          weight_total,
+        )
     }
 
     own_flows = flows_from.get(zone.name) else []

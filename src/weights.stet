@@ -3,7 +3,7 @@
 part proofs/weights
 
 import ./apportion { apportion, is_fair, is_near, is_proportional, shares_are_near }
-import ./ledger { Flow, Ledger, flows_of, has_one_row_per_pair, sent }
+import ./ledger { Flow, Ledger, flows_of, has_one_row_per_pair, received, sent }
 import ./network { Network, is_tier_of }
 import ./zones { Amount, Crossing, Zone }
 
@@ -28,12 +28,15 @@ pub fn of_zone(
   proved require at < network.zones.size and ledger.is_kept_for(network)
   proved require is_permutation(flows, flows_of(ledger.flows, network.zones[at].name))
   claim result.is_sound_for(network.zones[at], network.forbidden, total)
-  claim network.zones[at].demand == 0 or result.follow(flows, ledger.need[at], total)
+  claim result.only_lead_to_usable(network.zones)
+  claim if network.zones[at].demand > 0 {
+    result.follow(flows, ledger.need[at], total)
+  } else {
+    result.suit_idle(network.zones[at], network.zones, network.forbidden, ledger.flows, total)
+  }
 
   proof own_flows_are_sound(flows, ledger, network, at)
-  if flows.is_empty() and ledger.need[at] == 0 {
-    return of_idle_zone(network, at, ledger.spare, total)
-  }
+  if flows.is_empty() and ledger.need[at] == 0 { return of_idle_zone(network, at, ledger, total) }
 
   routes = flows.map(flow => Route { to: flow.to, weight: flow.amount })
 
@@ -42,9 +45,11 @@ pub fn of_zone(
 
 // A zone with no demand has no flows, but a request may still arrive before the next plan. It stays
 // home if the zone is usable, and otherwise goes to the first tier that has spare capacity.
-fn of_idle_zone(network: Network, at: Size, spare: [Amount], total: WeightTotal) -> Weights {
-  proved require at < network.zones.size and spare.size == network.zones.size
+fn of_idle_zone(network: Network, at: Size, ledger: Ledger, total: WeightTotal) -> Weights {
+  proved require at < network.zones.size and ledger.is_kept_for(network)
   claim result.is_sound_for(network.zones[at], network.forbidden, total)
+  claim result.only_lead_to_usable(network.zones)
+  claim result.suit_idle(network.zones[at], network.zones, network.forbidden, ledger.flows, total)
 
   zone = network.zones[at]
   if zone.usable_capacity() > 0 {
@@ -52,9 +57,17 @@ fn of_idle_zone(network: Network, at: Size, spare: [Amount], total: WeightTotal)
   }
 
   for rank, tier in network.tiers[at] {
-    prove is_tier_of(zone, rank + 1, tier, network.zones, network.forbidden)
-    routes = tier.map(to => Route { to: network.zones[to].name, weight: spare[to] })
-    if routes.any(route => route.weight > 0) { return scaled(routes, 0, total) }
+    invariant every earlier in 1..rank + 1 {
+      not has_offer(zone, earlier, network.zones, network.forbidden, ledger.flows)
+    }
+
+    routes = tier.map(to => Route { to: network.zones[to].name, weight: ledger.spare[to] })
+    proof routes_are_offers(routes, network, ledger, at, rank)
+    if routes.any(route => route.weight > 0) {
+      weights = scaled(routes, 0, total)
+      proof offers_are_shared(weights, routes, network, ledger, at, rank, total)
+      return weights
+    }
   }
 
   Weights { routes: [], rejected: total }
@@ -93,6 +106,12 @@ spec fn Weights.add_up_to(self, total: Int) -> Bool {
     and every route in @routes { route.weight > 0 }
 }
 
+pub spec fn Weights.only_lead_to_usable(self, zones: [Zone]) -> Bool {
+  every route in @routes {
+    every to in zones { to.name != route.to or to.usable_capacity() > 0 }
+  }
+}
+
 // The weights are one zone's flows and its unserved demand, scaled to the total.
 pub spec fn Weights.follow(self, flows: [Flow], unserved: Int, total: Int) -> Bool {
   @are_scaled_from(flows.map(flow => Route { to: flow.to, weight: flow.amount }), unserved, total)
@@ -115,6 +134,75 @@ spec fn Weights.are_scaled_from(self, exact: [Route], rejected: Int, total: Int)
           is_fair(@weight_to(route.to), route.weight, @weight_to(other.to), other.weight)
         }
     }
+}
+
+// All the weight stays home if the zone is usable, however full it is. Otherwise it's shared over
+// the first tier that has spare capacity, and it's only rejected if there's none.
+pub spec fn Weights.suit_idle(
+  self,
+  zone: Zone,
+  zones: [Zone],
+  forbidden: [Crossing],
+  flows: [Flow],
+  total: Int,
+) -> Bool {
+  if zone.usable_capacity() > 0 {
+    return @rejected == 0 and every route in @routes { route.to == zone.name }
+  }
+
+  (@rejected == total
+      or any tier in 1..zone.fallbacks.size + 1 { has_offer(zone, tier, zones, forbidden, flows) })
+    and every tier in 1..zone.fallbacks.size + 1 {
+      if has_offer(zone, tier, zones, forbidden, flows)
+          and every earlier in 1..tier { not has_offer(zone, earlier, zones, forbidden, flows) } {
+        @share_offers(zone, tier, zones, forbidden, flows)
+      }
+    }
+}
+
+pub spec fn Weights.share_offers(
+  self,
+  zone: Zone,
+  tier: Int,
+  zones: [Zone],
+  forbidden: [Crossing],
+  flows: [Flow],
+) -> Bool {
+  @rejected == 0
+    and (every route in @routes {
+      any to in zones {
+        to.name == route.to and offer(zone, tier, to, forbidden, flows) > 0
+      }
+    })
+    and every to in zones {
+      every other in zones {
+        is_fair(
+          @weight_to(to.name),
+          offer(zone, tier, to, forbidden, flows),
+          @weight_to(other.name),
+          offer(zone, tier, other, forbidden, flows),
+        )
+      }
+    }
+}
+
+// What `to` has to spare after all the flows, if the zone may use it in this tier.
+pub spec fn offer(zone: Zone, tier: Int, to: Zone, forbidden: [Crossing], flows: [Flow]) -> Int {
+  if zone.allows(to.name, tier, forbidden) {
+    to.usable_capacity() - received(flows, to.name)
+  } else {
+    0
+  }
+}
+
+pub spec fn has_offer(
+  zone: Zone,
+  tier: Int,
+  zones: [Zone],
+  forbidden: [Crossing],
+  flows: [Flow],
+) -> Bool {
+  any to in zones { offer(zone, tier, to, forbidden, flows) > 0 }
 }
 
 spec fn Weights.weight_to(self, to: Text) -> Int { weight_in(@routes, to) }

@@ -18,11 +18,17 @@ spec fn Outcome.has_weights_for(
   self,
   zone: Zone,
   network: Network,
+  settled: Ledger,
   flows: [Flow],
   total: Int,
 ) -> Bool {
   @weights.is_sound_for(zone, network.forbidden, total)
-    and (zone.demand == 0 or @weights.follow(flows_of(flows, zone.name), @unserved, total))
+    and @weights.only_lead_to_usable(network.zones)
+    and if zone.demand > 0 {
+      @weights.follow(flows_of(flows, zone.name), @unserved, total)
+    } else {
+      @weights.suit_idle(zone, network.zones, network.forbidden, settled.flows, total)
+    }
 }
 
 proof fn totals_carry_over(
@@ -38,6 +44,7 @@ proof fn totals_carry_over(
       and finished.outcomes[at].has_weights_for(
         network.zones[at],
         network,
+        settled,
         finished.flows,
         weight_total,
       )
@@ -46,8 +53,38 @@ proof fn totals_carry_over(
   claim every zone in zones {
     finished.outcome(zone.name) is some(outcome)
       and outcome.accounts_for(zone, finished.flows)
-      and outcome.has_weights_for(zone, network, finished.flows, weight_total)
+      and outcome.has_weights_for(zone, network, settled, finished.flows, weight_total)
       and kept_home(finished.flows, zone.name) == min(zone.demand, zone.usable_capacity())
+  }
+}
+
+proof fn weights_carry_over(
+  finished: Plan,
+  settled: Ledger,
+  network: Network,
+  zones: [Zone],
+  total: Int,
+) {
+  require is_made_from(finished, settled, network, zones)
+  require every zone in zones {
+    finished.outcome(zone.name) is some(outcome)
+      and outcome.has_weights_for(zone, network, settled, finished.flows, total)
+  }
+
+  claim every zone in zones {
+    finished.outcome(zone.name) is some(outcome)
+      and outcome.weights.only_lead_to_usable(zones)
+      and (zone.demand > 0
+        or outcome.weights.suit_idle(zone, zones, network.forbidden, finished.flows, total))
+  } by {
+    if finished.outcome(zone.name) is some(found) {
+      prove every to in zones { network.zones.has(to) }
+      if zone.demand == 0 {
+        weights.order_is_ignored(
+          found.weights, zone, network, settled.flows, zones, finished.flows, total,
+        )
+      }
+    }
   }
 }
 

@@ -40,10 +40,113 @@ proof fn own_flows_are_sound(flows: [Flow], ledger: Ledger, network: Network, at
   }
 
   claim flows.all_distinct(flow => flow.to)
+  claim every flow in flows {
+    every to in network.zones { to.name != flow.to or to.usable_capacity() > 0 }
+  }
+
   claim flows.sum(flow => flow.amount) + ledger.need[at] == network.zones[at].demand
 
   name = network.zones[at].name
   prove has_one_row_per_pair(flows_of(ledger.flows, name))
   prove flows_of(ledger.flows, name).all_distinct(flow => flow.to)
   prove flows.sum(flow => flow.amount) == sent(ledger.flows, name)
+}
+
+// There's a route to each zone in a tier, whose weight is what that has to spare.
+spec fn are_routes_for(
+  routes: [Route],
+  network: Network,
+  ledger: Ledger,
+  at: Int,
+  rank: Int,
+) -> Bool {
+  ledger.is_kept_for(network)
+    and 0 <= at < network.zones.size
+    and 0 <= rank < network.tiers[at].size
+    and routes.size == network.tiers[at][rank].size
+    and every i, to in network.tiers[at][rank] {
+      to < network.zones.size
+        and routes[i].to == network.zones[to].name
+        and routes[i].weight == ledger.spare[to]
+    }
+}
+
+proof fn routes_are_offers(routes: [Route], network: Network, ledger: Ledger, at: Int, rank: Int) {
+  require are_routes_for(routes, network, ledger, at, rank)
+  claim routes.all_distinct(route => route.to)
+  claim every route in routes {
+    network.zones[at].allows(route.to, rank + 1, network.forbidden) and any to in network.zones {
+      to.name == route.to
+        and offer(network.zones[at], rank + 1, to, network.forbidden, ledger.flows) == route.weight
+    }
+  }
+
+  claim every to in network.zones {
+    if network.zones[at].allows(to.name, rank + 1, network.forbidden) {
+      any route in routes {
+        to.name == route.to
+          and offer(network.zones[at], rank + 1, to, network.forbidden, ledger.flows)
+            == route.weight
+      }
+    }
+  }
+
+  prove is_tier_of(
+    network.zones[at],
+    rank + 1,
+    network.tiers[at][rank],
+    network.zones,
+    network.forbidden,
+  )
+}
+
+proof fn offers_are_shared(
+  weights: Weights,
+  routes: [Route],
+  network: Network,
+  ledger: Ledger,
+  at: Int,
+  rank: Int,
+  total: Int,
+) {
+  require are_routes_for(routes, network, ledger, at, rank),
+    weights.are_scaled_from(routes, 0, total)
+  claim weights.share_offers(
+    network.zones[at],
+    rank + 1,
+    network.zones,
+    network.forbidden,
+    ledger.flows,
+  )
+
+  routes_are_offers(routes, network, ledger, at, rank)
+  prove every to in network.zones {
+    network.zones[at].allows(to.name, rank + 1, network.forbidden)
+      or weights.weight_to(to.name) == 0
+  }
+}
+
+// An idle zone's rule doesn't depend on the order of the zones or of the flows.
+pub proof fn order_is_ignored(
+  weights: Weights,
+  zone: Zone,
+  network: Network,
+  flows: [Flow],
+  zones: [Zone],
+  sorted: [Flow],
+  total: Int,
+) {
+  require is_permutation(network.zones, zones), is_permutation(sorted, flows)
+  require weights.suit_idle(zone, network.zones, network.forbidden, flows, total)
+  claim weights.suit_idle(zone, zones, network.forbidden, sorted, total)
+
+  prove every to in zones {
+    network.zones.has(to) and received(sorted, to.name) == received(flows, to.name)
+  }
+
+  prove every to in network.zones { zones.has(to) }
+  prove every tier in 1..zone.fallbacks.size + 1 {
+    has_offer(zone, tier, zones, network.forbidden, sorted)
+      == has_offer(zone, tier, network.zones, network.forbidden, flows)
+  }
 }

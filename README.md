@@ -61,7 +61,7 @@ A thousand zones that all list each other take about 0.2 s. Ten thousand with a 
 ## What's proved
 For every input, `plan` refuses it only for the reasons above, and any plan that it returns keeps these rules:
 - Each zone's served and unserved demand add up exactly to what it asked for, and its outcome agrees with the table of flows.
-- The table has one row at most for each origin and destination, and none is for 0.
+- The table has one row at most for each origin and destination, and none is for 0. It's ordered by origin, then tier, then destination, and the outcomes are in order of name.
 - The flows give no zone more than its usable capacity, which follows the formula above.
 - Each zone serves as much of its own demand as its usable capacity allows, so visitors never displace it.
 - A zone has unserved demand only if it, and every destination allowed to it, is full.
@@ -77,5 +77,5 @@ For every input, `plan` refuses it only for the reasons above, and any plan that
 
 ## What's only tested
 - Who wins a tie, and that destinations give the same fraction of their spare capacity. What each zone sends and receives in each tier is compared with a model that hands out one unit at a time.
-- The order of the output, and that the order of the input doesn't matter.
+- The order of a zone's routes, and that the order of the input doesn't matter.
 - How long `plan` takes (test/large.stet), and that `stet add` has nothing to warn of (test/add.sh).

@@ -68,6 +68,15 @@ pub fn plan(zones: [Zone], forbidden: [Crossing] = [], weight_total: WeightTotal
     has_one_row_per_pair(result.flows) and every flow in result.flows { flow.amount > 0 }
   }
 
+  // The outcomes and the flows are in the order that `Plan` says.
+  claim if succeeds {
+    every at in 1..result.outcomes.size { result.outcomes[at - 1].name < result.outcomes[at].name }
+  }
+
+  claim if succeeds {
+    every at in 1..result.flows.size { result.flows[at - 1].comes_before(result.flows[at]) }
+  }
+
   // Visitors never displace local demand.
   claim if succeeds {
     every zone in zones {

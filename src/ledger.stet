@@ -166,6 +166,12 @@ pub spec fn has_one_row_per_pair(flows: [Flow]) -> Bool {
   flows.all_distinct(flow => (flow.from, flow.to))
 }
 
+pub spec fn Flow.comes_before(self, other: Flow) -> Bool {
+  if @from != other.from { return @from < other.from }
+  if @tier != other.tier { return @tier < other.tier }
+  @to < other.to
+}
+
 pub spec fn flows_of(flows: [Flow], zone: Text) -> [Flow] {
   flows.filter(flow => flow.from == zone)
 }

@@ -36,6 +36,7 @@ pub type Network {
   pub readonly forbidden: ProofOnly<List<Crossing>>,
 }
   claim have_distinct_names(@zones) and @zones.sum(zone => zone.demand) <= Int.max_value()
+  claim every at in 1..@zones.size { @zones[at - 1].name < @zones[at].name }
   claim @tiers.size == @zones.size
   claim every origin in 0..@zones.size {
     are_tiers_of(@zones[origin], @tiers[origin], @zones, @forbidden)

@@ -29,8 +29,6 @@ pub fn settle(network: Network) -> Ledger {
   for rank in 0..network.rank_count() {
     // Any zone that still has need has found all the tiers so far full.
     invariant ledger.is_kept_for(network) and ledger.is_settled_before(network, rank + 1)
-    invariant ledger.has_only_tiers_before(rank + 1) and ledger.is_fair_for(network)
-    invariant ledger.has_filled_tiers_before(network, rank + 1)
 
     ledger.spill(network, rank)
   }
@@ -86,8 +84,9 @@ fn Ledger.spill(edit self, network: Network, rank: Size) {
   shares = divide(links, @need, @spare)
   spec start = self
   for at, share in shares {
-    invariant @is_kept_for(network) and @is_after(start, shares[..at])
-    invariant @has_rows_for(shares[..at], start, network, rank + 1)
+    // The shares so far have been deducted, and the table has gained only their rows.
+    invariant @is_after(start, shares[..at])
+      and @has_rows_for(shares[..at], start, network, rank + 1)
 
     proof next_share_fits(self, start, shares, at, links)
     proof next_share_is_new(self, start, network, rank + 1, shares, at)
@@ -106,8 +105,6 @@ fn Ledger.open_links(self, network: Network, rank: Size) -> List<Link> {
 
   var links = List<Link>()
   for origin, tiers in network.tiers {
-    invariant are_distinct(links) and every link in links { link.origin < origin }
-
     if @need[origin] == 0 or rank >= tiers.size { continue }
     prove is_tier_of(network.zones[origin], rank + 1, tiers[rank], network.zones, network.forbidden)
     for at, destination in tiers[rank] {

@@ -81,9 +81,6 @@ fn Index.of(links: [Link], zone_count: Size) -> Index {
   var outgoing = List.filled(zone_count, List<Size>())
   var incoming = List.filled(zone_count, List<Size>())
   for at, link in links {
-    invariant lists_links(outgoing, :origin, links, at, zone_count)
-    invariant lists_links(incoming, :destination, links, at, zone_count)
-
     outgoing[link.origin].push(at)
     incoming[link.destination].push(at)
   }
@@ -104,10 +101,6 @@ fn Routing.search(self, index: Index) -> Reach {
 
   for origin, unsent in @unsent {
     invariant every each in reach.origins { @unsent[each] > 0 }
-    invariant every depth in reach.destination_depth { depth is none }
-    invariant every zone in 0..origin {
-      if @unsent[zone] > 0 { reach.has(:origin, zone) }
-    }
 
     if unsent > 0 { reach.add_origin(origin, 0) }
   }
@@ -116,8 +109,6 @@ fn Routing.search(self, index: Index) -> Reach {
   for next in 0..@unsent.size {
     invariant reach.is_sound(@unsent.size) and next <= reach.origins.size
     invariant reach.has_unsent(@unsent) and reach.has_senders(@flows)
-    invariant every i in 0..next { reach.has_destinations_of(reach.origins[i], @links) }
-    invariant reach.are_all_found_by(next, @links) and reach.are_found_in_turn(next, @links)
     invariant @can_all_move(reach)
 
     origin = reach.origins.get(next) else break
@@ -130,9 +121,7 @@ fn Routing.search(self, index: Index) -> Reach {
         reach.has(:destination, @links[index.outgoing[origin][i]].destination)
       }
 
-      spec earlier = reach
       reach.add_destination(@flows[at].link.destination, depth, self, index)
-      proof new_destination_is_found(reach, earlier, next, @links, @links[at])
     }
 
     proof origin_has_had_its_turn(reach, before, next, @links)
@@ -166,7 +155,6 @@ fn Reach.add_destination(
   if @destination_depth[destination] is not none { return }
   @destination_depth[destination] = depth
   for done, at in index.incoming[destination] {
-    invariant routing.can_all_move(self) and @extends(old self)
     invariant every i in 0..done {
       if routing.flows[index.incoming[destination][i]].amount > 0 {
         @has(:origin, routing.links[index.incoming[destination][i]].origin)
@@ -208,6 +196,7 @@ fn Routing.advance_all(edit self, index: Index, reach: Reach) {
   claim @unsent.sum() < (old @unsent).sum()
 
   for turn, origin in reverse reach.origins {
+    // Until more has been sent, there's room ahead of an origin that has yet to move.
     invariant @is_gaining_on(old self, reach, turn)
 
     spec before = self
@@ -276,7 +265,6 @@ fn Routing.take_back_evenly(edit self, origin: Size, behind: [Size], sent: i128,
     }
 
     part = @flows[at].amount
-    prove part == (old @flows)[at].amount
     amount = portion(still_wanted, part, still_sent)
     @take_back(at, amount)
     still_wanted -= amount
@@ -297,11 +285,9 @@ fn Routing.send_evenly(edit self, origin: Size, ahead: [Size], room: i128) {
   for done, at in ahead {
     invariant @has_only_changed(old self, origin, ahead[..done])
     invariant room_left == (old self).room_at(ahead[done..])
-    invariant room > 0 or @room == old @room
     invariant max(@unsent[origin] - room_left, 0) == max((old @unsent)[origin] - room, 0)
 
     part = @room[@flows[at].link.destination]
-    prove part == (old @room)[@links[at].destination]
     @send(at, portion(@unsent[origin], part, room_left))
     room_left -= part
   }

@@ -109,11 +109,7 @@ proof fn fairness_adds_up(shares: [Amount], weights: [Amount], at: Int, n: Int) 
     <= (2 * shares[at] + 1) * weights[..n].sum()
   decreases n
 
-  if n > 0 {
-    fairness_adds_up(shares, weights, at, n - 1)
-    prove is_fair(shares[at], weights[at], shares[n - 1], weights[n - 1])
-    prove is_fair(shares[n - 1], weights[n - 1], shares[at], weights[at])
-  }
+  if n > 0 { fairness_adds_up(shares, weights, at, n - 1) }
 }
 
 // Each of the other shares can put a share out by half a unit at most.
@@ -123,7 +119,5 @@ pub proof fn shares_are_near(shares: [Amount], weights: [Amount]) {
     is_near(share, shares.sum(), weights[at], weights.sum(), shares.size - 1)
   } by {
     fairness_adds_up(shares, weights, at, shares.size)
-    prove weights[at] <= weights.sum()
-    prove weights.sum() + (shares.size - 2) * weights[at] <= (shares.size - 1) * weights.sum()
   }
 }

@@ -20,8 +20,6 @@ spec fn adds_tier(after: Ledger, start: Ledger, tier: Int) -> Bool {
 proof fn earlier_need_is_kept(after: Ledger, start: Ledger, tier: Int, zone: Zone, earlier: Int) {
   require adds_tier(after, start, tier), earlier <= tier
   claim need_before(after.flows, zone, earlier) == need_before(start.flows, zone, earlier)
-
-  prove after.flows == start.flows + after.flows[start.flows.size..]
 }
 
 proof fn need_is_in_table(ledger: Ledger, network: Network, tier: Int) {
@@ -44,7 +42,6 @@ proof fn tiers_stay_filled(after: Ledger, start: Ledger, network: Network, tier:
   require every at in 0..network.zones.size { after.spare[at] <= start.spare[at] }
   claim after.has_filled_tiers_before(network, tier + 1)
 
-  need_is_in_table(after, network, tier + 1)
   prove every origin, zone in network.zones {
     every next in 1..tier + 1 {
       need_before(after.flows, zone, next) == 0 or after.are_full_before(network, origin, next)
@@ -68,8 +65,6 @@ proof fn old_row_stays_earned(
     every earlier in 0..tier + 1 {
       need_before(after.flows, zone, earlier) == need_before(start.flows, zone, earlier)
     }
-  } by {
-    earlier_need_is_kept(after, start, tier, zone, earlier)
   }
 }
 
@@ -127,9 +122,6 @@ proof fn new_row_is_earned(
 
   need_is_in_table(start, network, rank + 1)
   need_is_in_table(after, network, rank + 2)
-  prove every at, zone in zones { need_before(after.flows, zone, rank + 1) == start.need[at] } by {
-    earlier_need_is_kept(after, start, rank + 1, zone, rank + 1)
-  }
 
   prove every at, rival in zones {
     if rival.allows(flow.to, flow.tier, network.forbidden) {

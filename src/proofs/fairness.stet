@@ -59,9 +59,6 @@ proof fn find_loser(
   require is_fairest(flows, links, need, spare), fits(other, links, need, spare)
   require 0 <= gainer < need.size, has_less(flows, other, gainer)
   claim has_poorer_loser(flows, other, need, gainer)
-
-  rival = Rival { flows: other }
-  prove has_poorer_loser(flows, rival.flows, need, gainer)
 }
 
 proof fn find_gainer(
@@ -77,9 +74,6 @@ proof fn find_gainer(
     fills(other, links, spare)
   require 0 <= loser < need.size, has_less(other, flows, loser)
   claim has_richer_gainer(flows, other, need, loser)
-
-  rival = Rival { flows: other }
-  prove has_richer_gainer(flows, rival.flows, need, loser)
 }
 
 proof fn senders_are_linked(flows: [Flow], links: [Link]) {
@@ -94,15 +88,6 @@ proof fn fairness_chains(a: Int, a_need: Int, low: Int, high: Int, need: Int, b:
   require a_need >= 0, b_need >= 0, need > 0, low < high
   require is_fair(a, a_need, low, need), is_fair(high, need, b, b_need)
   claim is_fair(a, a_need, b, b_need)
-
-  prove (2 * a - 1) * need * b_need <= (2 * low + 1) * a_need * b_need
-  prove (2 * low + 1) * a_need * b_need <= (2 * high - 1) * a_need * b_need
-  prove (2 * high - 1) * b_need * a_need <= (2 * b + 1) * need * a_need
-}
-
-proof fn less_is_fair(less: Int, a: Int, a_need: Int, b: Int, more: Int, b_need: Int) {
-  require a_need >= 0, b_need >= 0, less <= a, b <= more, is_fair(a, a_need, b, b_need)
-  claim is_fair(less, a_need, more, b_need)
 }
 
 proof fn gap_is_in_total(low: [Flow], high: [Flow], zone: Int, count: Int) {
@@ -120,8 +105,6 @@ proof fn gap_is_in_total(low: [Flow], high: [Flow], zone: Int, count: Int) {
     gap_is_in_total(low, high, zone, count - 1)
     prove total_below(low, :origin, count)
       == total_below(low, :origin, count - 1) + through(low, :origin, count - 1)
-    prove total_below(high, :origin, count)
-      == total_below(high, :origin, count - 1) + through(high, :origin, count - 1)
   }
 }
 
@@ -152,11 +135,6 @@ proof fn even_shares_are_fairest(
 
   flows = routing.flows
   senders_are_linked(flows, links)
-  prove every a in 0..need.size {
-    every b in 0..need.size {
-      if is_linked(links, a) and is_linked(links, b) { is_fair_to(flows, need, a, b) }
-    }
-  }
 
   prove every rival: Rival {
     every gainer in 0..need.size {
@@ -182,7 +160,6 @@ proof fn even_shares_are_fairest(
     full_side_is_best(flows, rival.flows, links, spare, :destination, crowded, true)
     full_side_is_best(flows, rival.flows, links, spare, :destination, crowded, false)
     sides_add_up(flows, :destination, crowded)
-    sides_add_up(rival.flows, :destination, crowded)
     someone_loses(rival.flows, flows, loser, need.size)
   }
 }
@@ -278,10 +255,6 @@ proof fn sides_are_apart(split: Split) {
       and not split.crowded.has(:destination, flow.link.destination)
   }
 
-  prove every flow in split.inner {
-    split.links.has(flow.link) and split.crowded.has(:origin, flow.link.origin)
-  }
-
   prove every flow in split.outer {
     split.links.has(flow.link) and not split.crowded.has(:origin, flow.link.origin)
   }
@@ -322,9 +295,7 @@ proof fn crowd_is_under_even(split: Split, origin: Int, other: Int) {
   supply = split.routing.supply
   got = through(split.inner, :origin, origin)
   tried = split.part(split.routing.flows, true)
-  if got <= supply[origin] {
-    less_is_fair(got, supply[origin], need[origin], supply[other], supply[other], need[other])
-  } else {
+  if got > supply[origin] {
     attempt_is_a_rival(split)
     find_gainer(split.inner, tried, split.inside, need, split.spare, origin)
     prove every gainer in 0..need.size {
@@ -333,15 +304,6 @@ proof fn crowd_is_under_even(split: Split, origin: Int, other: Int) {
       }
     } by {
       prove supply[gainer] > 0 and is_linked(split.links, gainer)
-      fairness_chains(
-        got,
-        need[origin],
-        through(split.inner, :origin, gainer),
-        supply[gainer],
-        need[gainer],
-        supply[other],
-        need[other],
-      )
     }
   }
 }
@@ -360,7 +322,6 @@ proof fn crowd_is_not_ahead(split: Split, origin: Int, other: Int) {
   sides_are_apart(split)
   if other_got >= supply[other] {
     crowd_is_under_even(split, origin, other)
-    less_is_fair(got, got, need[origin], supply[other], other_got, need[other])
   } else {
     attempt_is_a_rival(split)
     find_loser(split.outer, tried, split.outside, need, split.spare, other)
@@ -369,6 +330,7 @@ proof fn crowd_is_not_ahead(split: Split, origin: Int, other: Int) {
         is_fair(got, need[origin], other_got, need[other])
       }
     } by {
+      // The loser has more than its even share, and the crowd is behind even that.
       crowd_is_under_even(split, origin, loser)
       fairness_chains(
         got,
@@ -406,21 +368,6 @@ proof fn nothing_crosses(split: Split, flows: [Flow]) {
   require side(flows, :destination, split.crowded, true)
     <= side(flows, :origin, split.crowded, true)
   claim split.is_respected_by(flows)
-
-  prove every flow in flows {
-    if split.crowded.has(:origin, flow.link.origin) {
-      split.crowded.has(:destination, flow.link.destination)
-    }
-  }
-
-  prove flows.sum(
-    flow => if split.crowded.has(:origin, flow.link.origin)
-        == split.crowded.has(:destination, flow.link.destination) {
-      0
-    } else {
-      flow.amount
-    }
-  ) == side(flows, :destination, split.crowded, true) - side(flows, :origin, split.crowded, true)
 }
 
 // If the crowd fills its destinations, then a rival that takes nothing from it can't send there
@@ -443,7 +390,6 @@ proof fn crowd_keeps_its_destinations(split: Split, rival: [Flow]) {
   side_is_a_rival(
     tried, split.links, split.need, split.spare, :origin, crowded, true, split.inside, split.inner,
   )
-  prove side(tried, :origin, crowded, true) == side(tried, :destination, crowded, true)
   full_side_is_best(rival, tried, split.links, split.spare, :destination, crowded, true)
   nothing_crosses(split, rival)
 }
@@ -464,11 +410,8 @@ proof fn outside_keeps_to_itself(split: Split, rival: [Flow]) {
   sides_are_apart(split)
   sides_compare_below(rival, split.outer, :origin, crowded, false, split.need.size)
   prove side(rival, :origin, crowded, false) <= side(split.outer, :origin, crowded, false)
-  prove side(split.outer, :origin, crowded, false)
-    == side(split.outer, :destination, crowded, false)
   full_side_is_best(split.outer, rival, split.links, split.spare, :destination, crowded, false)
   sides_add_up(rival, :origin, crowded)
-  sides_add_up(rival, :destination, crowded)
   nothing_crosses(split, rival)
 }
 
@@ -565,18 +508,10 @@ proof fn unit_is_fairly_held(
   claim is_fair_to(flows, need, flows[at].link.origin, link.origin)
 
   holder = flows[at].link.origin
-  held = through(flows, :origin, holder)
   got = through(flows, :origin, link.origin)
-  if holder == link.origin or got == need[link.origin] {
-    prove is_fair(held, need[holder], got, need[link.origin])
-  } else {
+  if holder != link.origin and got < need[link.origin] {
     rival = flows.with_item_at(at, Flow { link: flows[at].link, amount: flows[at].amount - 1 })
       + [Flow { link, amount: 1 }]
-    prove every zone in 0..need.size {
-      through(rival, :destination, zone) == through(flows, :destination, zone)
-        and through(rival, :origin, zone)
-          == through(flows, :origin, zone) + Int(zone == link.origin) - Int(zone == holder)
-    }
 
     find_loser(flows, rival, links, need, spare, link.origin)
   }

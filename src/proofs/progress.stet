@@ -56,51 +56,12 @@ spec fn Routing.has_paths_in(self, reach: Reach) -> Bool {
     and @can_all_move(reach)
 }
 
-proof fn stays_found(reach: Reach, earlier: Reach, zone: Int, count: Int, links: [Link]) {
-  require reach.extends(earlier), earlier.is_sound(earlier.origin_depth.size)
-  require earlier.is_found_by(zone, count, links)
-  claim reach.is_found_by(zone, count, links)
-}
-
-proof fn new_destination_is_found(
-  reach: Reach,
-  earlier: Reach,
-  next: Int,
-  links: [Link],
-  link: Link,
-) {
-  require reach.extends(earlier), earlier.is_sound(earlier.origin_depth.size)
-  require earlier.are_all_found_by(next + 1, links)
-  require 0 <= next < earlier.origins.size, links.has(link), link.origin == earlier.origins[next]
-  require every zone in 0..reach.destination_depth.size {
-    if reach.has(:destination, zone) and not earlier.has(:destination, zone) {
-      zone == link.destination and reach.is_level(link)
-    }
-  }
-
-  claim reach.are_all_found_by(next + 1, links)
-
-  prove every zone in 0..reach.destination_depth.size {
-    if earlier.has(:destination, zone) { reach.is_found_by(zone, next + 1, links) }
-  } by {
-    stays_found(reach, earlier, zone, next + 1, links)
-  }
-}
-
 proof fn origin_has_had_its_turn(reach: Reach, earlier: Reach, next: Int, links: [Link]) {
   require reach.extends(earlier), earlier.is_sound(earlier.origin_depth.size)
   require 0 <= next < earlier.origins.size, earlier.are_found_in_turn(next, links)
   require reach.are_all_found_by(next + 1, links),
     reach.has_destinations_of(reach.origins[next], links)
   claim reach.are_found_in_turn(next + 1, links)
-
-  prove every i in 0..next {
-    every link in links {
-      if link.origin == reach.origins[i] { reach.is_found_by(link.destination, i + 1, links) }
-    }
-  } by {
-    stays_found(reach, earlier, link.destination, i + 1, links)
-  }
 }
 
 spec fn are_links_from(origin: Int, positions: [Size], links: [Link]) -> Bool {
@@ -220,8 +181,6 @@ proof fn something_moves(
   prove if before.can_move(origin, reach) {
     before.unsent[origin] > 0 or before.sent_on(behind) > 0
   }
-
-  prove between.unsent[origin] == before.unsent[origin] or after.has_room_for(origin, reach, false)
 }
 
 // Either more has been sent, or there's room ahead of one of the first `count` origins, which are
@@ -250,5 +209,4 @@ proof fn turn_keeps_gaining(
 
   origin = reach.origins[turn]
   prove after.unsent == before.unsent.with_item_at(origin, after.unsent[origin])
-  prove before.can_move(origin, reach)
 }

@@ -295,7 +295,6 @@ proof fn parts_are_best(
     if is_at_limit(routing.supply, :origin, links, need) {
       side_is_a_rival(rival.flows, links, need, spare, :origin, crowded, true, inside, inner)
       full_side_is_best(rival.flows, routing.flows, links, need, :origin, crowded, false)
-      sides_add_up(rival.flows, :origin, crowded)
     } else {
       side_is_a_rival(rival.flows, links, need, spare, :destination, crowded, false, outside, outer)
       full_side_is_best(rival.flows, routing.flows, links, spare, :destination, crowded, true)
@@ -349,10 +348,6 @@ spec fn leads_to_best(
 
 proof fn whole_is_waiting(links: [Link], need: [Amount], spare: [Amount]) {
   claim leads_to_best([], [links], links, need, spare)
-
-  prove every answers: Answers {
-    if answers.parts.size == 1 { joined(answers.parts) == answers.parts[0].flows }
-  }
 }
 
 proof fn nothing_is_waiting(
@@ -416,7 +411,6 @@ proof fn group_is_split(
   } by {
     inner = answers.parts[last + 1].flows
     outer = answers.parts[last].flows
-    prove is_best(inner, inside, need, spare) and is_best(outer, outside, need, spare)
     parts_fit(routing, crowded, groups[last], need, spare, inside, outside, inner, outer)
     parts_are_best(routing, crowded, groups[last], need, spare, inside, outside, inner, outer)
     parts_are_fairest(Split {
@@ -435,6 +429,5 @@ proof fn group_is_split(
 
     fewer = Answers { parts: answers.parts[..last] }
     prove fewer.are_best(groups[..last], need, spare)
-    prove done + joined(answers.parts) == done + (inner + outer) + joined(fewer.parts)
   }
 }

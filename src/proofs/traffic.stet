@@ -78,7 +78,6 @@ proof fn weights_carry_over(
         or outcome.weights.suit_idle(zone, zones, network.forbidden, finished.flows, total))
   } by {
     if finished.outcome(zone.name) is some(found) {
-      prove every to in zones { network.zones.has(to) }
       if zone.demand == 0 {
         weights.order_is_ignored(
           found.weights, zone, network, settled.flows, zones, finished.flows, total,
@@ -133,11 +132,6 @@ proof fn fullness_carries_over(finished: Plan, settled: Ledger, network: Network
   }
 }
 
-proof fn sorting_keeps_need(sorted: [Flow], flows: [Flow], zone: Zone, tier: Int) {
-  require is_permutation(sorted, flows)
-  claim need_before(sorted, zone, tier) == need_before(flows, zone, tier)
-}
-
 proof fn fairness_carries_over(finished: Plan, settled: Ledger, network: Network, zones: [Zone]) {
   require is_made_from(finished, settled, network, zones), settled.is_fair_for(network)
   claim every flow in finished.flows {
@@ -150,8 +144,6 @@ proof fn fairness_carries_over(finished: Plan, settled: Ledger, network: Network
       every tier in 0..flow.tier + 2 {
         need_before(finished.flows, zone, tier) == need_before(settled.flows, zone, tier)
       }
-    } by {
-      sorting_keeps_need(finished.flows, settled.flows, zone, tier)
     }
   }
 }

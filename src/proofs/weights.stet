@@ -26,10 +26,6 @@ proof fn shares_are_scaled(
   claim rounded.add_up_to(shares.sum()) and rounded.are_scaled_from(routes, rejected, shares.sum())
 
   shares_are_near(shares, weights)
-  prove weights.sum() == routes.sum(route => route.weight) + rejected
-  prove every at, route in routes {
-    rounded.weight_to(route.to) == shares[at] and route.weight == weights[at]
-  }
 }
 
 proof fn own_flows_are_sound(flows: [Flow], ledger: Ledger, network: Network, at: Int) {

@@ -5,7 +5,6 @@
 
 part proofs/routing, proofs/progress
 
-import ./apportion { sum_of }
 import ./flows { End, Flow, Link, are_distinct, are_within, is_balanced, through }
 import ./zones { Amount }
 
@@ -62,9 +61,13 @@ pub fn route(
   // In each round, the origins in reach either fill all the room ahead of them, or one of them runs
   // out of traffic to move and gets deeper. No zone's depth ever falls, which limits the rounds.
   // The bound that's proved is far looser: each round sends at least one more unit.
-  units = sum_of(routing.unsent)
-  for round in 0..units + 1 {
-    invariant routing.unsent.sum() + round <= units
+  most_units = i128(routing.unsent.size) * Int.max_value()
+  spec start = routing
+  proof sum_bounds(routing.unsent, unsent => unsent, 0, Int.max_value())
+  for round in 0..most_units + 1 {
+    // The traffic moves, but its links and limits stay as they were.
+    invariant routing.has_limits_of(start)
+    invariant routing.unsent.sum() + round <= most_units
 
     reach = routing.search(index)
     if not routing.has_room_in(reach) { return (routing, reach) }
@@ -193,7 +196,7 @@ fn Routing.has_room_in(self, reach: Reach) -> Bool {
 fn Routing.advance_all(edit self, index: Index, reach: Reach) {
   proved require index.is_of(@links, @unsent.size) and reach.is_sound(@unsent.size)
   proved require @has_paths_in(reach) and @has_room_in(reach)
-  claim @unsent.sum() < (old @unsent).sum()
+  claim @has_limits_of(old self) and @unsent.sum() < (old @unsent).sum()
 
   for turn, origin in reverse reach.origins {
     // Until more has been sent, there's room ahead of an origin that has yet to move.

@@ -85,10 +85,13 @@ spec fn Routing.sent_on(self, positions: [Size]) -> Int {
   positions.sum(at => @flows.get(at)?.amount else 0)
 }
 
+spec fn Routing.has_limits_of(self, before: Routing) -> Bool {
+  @links == before.links and @supply == before.supply and @first_room == before.first_room
+}
+
 // Nothing has changed but these flows of one origin, and what's left at their two ends.
 spec fn Routing.has_only_changed(self, before: Routing, origin: Int, positions: [Size]) -> Bool {
-  @links == before.links
-    and @unsent.size == before.unsent.size
+  @has_limits_of(before)
     and (every zone in 0..@unsent.size { zone == origin or @unsent[zone] == before.unsent[zone] })
     and (every at in 0..@flows.size { positions.has(at) or @flows[at] == before.flows[at] })
     and every zone in 0..@room.size {
@@ -98,8 +101,7 @@ spec fn Routing.has_only_changed(self, before: Routing, origin: Int, positions: 
 
 // What one origin's turn does.
 spec fn Routing.has_advanced(self, before: Routing, origin: Int, reach: Reach) -> Bool {
-  @links == before.links
-    and @unsent.size == before.unsent.size
+  @has_limits_of(before)
     and 0 <= origin < @unsent.size
     and @unsent[origin] <= before.unsent[origin]
     and (every zone in 0..@unsent.size { zone == origin or @unsent[zone] == before.unsent[zone] })
@@ -186,8 +188,7 @@ proof fn something_moves(
 // Either more has been sent, or there's room ahead of one of the first `count` origins, which are
 // still to move.
 spec fn Routing.is_gaining_on(self, start: Routing, reach: Reach, count: Int) -> Bool {
-  @links == start.links
-    and @unsent.size == start.unsent.size
+  @has_limits_of(start)
     and 0 <= count <= reach.origins.size
     and (every i in 0..count { @can_move(reach.origins[i], reach) })
     and @unsent.sum() <= start.unsent.sum()

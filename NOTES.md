@@ -15,6 +15,9 @@ SPEC.md is a brief, so these were decided here. The owner may want them otherwis
 5. My traffic only goes to zones that I listed, and never over a forbidden crossing.
 6. My traffic only goes to a later tier when my earlier tiers are full.
 7. When we compete for spare capacity in the same tier, we share it in proportion to need.
+8. Nobody takes capacity that I still need if I rank it in an earlier tier than they do.
+9. My router's weights follow my flows, and turn away the part of my demand that's unserved. They never lead to a zone that has no usable capacity.
+10. Whatever zones I give, I get a plan or a `Problem`, and never a hang or a panic.
 
 ## Other rules
 - Shares are rounded by Webster's method: each is the need times one common rate, rounded to the nearest unit. A tie goes to the name that sorts first, by bytes.

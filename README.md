@@ -59,23 +59,32 @@ Every zone's first tier is settled before anyone's second. Within a tier, as muc
 A thousand zones that all list each other take about 0.2 s. Ten thousand with a few neighbors each take up to about 3 s, and at that size the time grows with the square of their number.
 
 ## What's proved
-For every input, `plan` refuses it only for the reasons above, and any plan that it returns keeps these rules:
+For every input, `plan` finishes and doesn't panic, as long as memory lasts. It refuses input only for the reasons above, and any plan that it returns keeps these rules.
+
+The flows:
 - Each zone's served and unserved demand add up exactly to what it asked for, and its outcome agrees with the table of flows.
-- The table has one row at most for each origin and destination, and none is for 0. It's ordered by origin, then tier, then destination, and the outcomes are in order of name.
 - The flows give no zone more than its usable capacity, which follows the formula above.
 - Each zone serves as much of its own demand as its usable capacity allows, so visitors never displace it.
 - A zone has unserved demand only if it, and every destination allowed to it, is full.
 - Traffic only goes to zones that its origin listed, and never over a forbidden crossing. It only goes to a later tier if the earlier ones are full.
-- A zone only uses a destination if every zone that ranks it in an earlier tier had been served in full by then. So one zone's first tier comes before another's second.
-- If a zone uses a destination that another zone has in the same tier, the first has no more than its share of their need: handing a unit to the other wouldn't bring what they get from that tier any closer to the ratio of their needs.
-- Each zone's weights add up to `weight_total`, and only lead to its home or to allowed destinations. No route is repeated or has a weight of 0.
-- A zone that has demand gets weights in proportion to its flows, and `rejected` in proportion to its unserved demand. A route always has a flow, and nothing is rejected unless some demand is unserved. Rounding puts a weight out by at most half a unit for each of the zone's flows.
-- A zone with no demand sends all its weight home if it has any usable capacity, even if visitors have filled it. Otherwise its weight goes to its first tier that has spare capacity, in proportion to that, and is only rejected if there's no such tier.
-- No route leads to a zone that's down, or that has no usable capacity for another reason.
+- One zone's first tier comes before another's second, and so on. A zone only uses a destination if every zone that has it in an earlier tier was served in full by the end of that tier.
+- Contested capacity is shared in proportion to need. If a zone uses a destination that another has in the same tier, handing one unit to the other wouldn't bring them any closer to getting the same fraction of their remaining need from that tier.
+- The table has one row at most for each origin and destination, and none is for 0. It's ordered by origin, then tier, then destination, and the outcomes are in order of name.
 
-`plan` always finishes and never panics, as long as memory lasts. Two inner steps have proofs of their own. Given the links that are open in a tier, no other division would serve more, and any that gives one zone more takes from another that's no better off for its need. And the rounding step's shares are proportional, and add up.
+The weights:
+- Each zone's weights add up to `weight_total`, and only lead to its home or to allowed destinations. No route is repeated or has a weight of 0.
+- No route leads to a zone that's down, or that has no usable capacity for another reason.
+- A zone that has demand gets weights in proportion to its flows, and `rejected` in proportion to its unserved demand. Every route has a flow, and nothing is rejected unless some demand is unserved. Rounding puts a weight out by at most half a unit for each of the zone's flows, so a small enough share can round to 0.
+- A zone with no demand sends all its weight home if it has any usable capacity, even if visitors have filled it. Otherwise its weight goes to its first tier that has spare capacity, in proportion to that, and is only rejected if there's no such tier.
+
+Two stronger rules are proved for the step that divides one tier, given the links that are open in it, and not for the whole plan. No other division would serve more. And any that gives one zone more takes from another that's no better off for its need, even if several zones have to make way.
 
 ## What's only tested
-- Who wins a tie, and that destinations give the same fraction of their spare capacity. What each zone sends and receives in each tier is compared with a model that hands out one unit at a time.
+- Those two rules for a whole plan, who wins a tie, and that destinations give the same fraction of their spare capacity. On random networks, what each zone sends and receives in each tier is compared with a model that hands out one unit at a time.
+- How a zone's share of a tier is spread over its destinations, where those totals leave a choice. Only a few examples test that.
 - The order of a zone's routes, and that the order of the input doesn't matter.
-- How long `plan` takes (test/large.stet), and that `stet add` has nothing to warn of (test/add.sh).
+- Which `Problem` bad input gets, and its message.
+- That large networks are planned in reasonable time (test/large.stet prints how long they take). The proof that `plan` finishes gives no useful limit.
+- That `stet add` has nothing to warn of (test/add.sh).
+
+No rule is left to a check at run time. If your own function has to be proved not to panic, give it `claim never panics`, which can use these proofs. A `must not panic` line in your program can't, and refuses a call of `plan`.

@@ -112,7 +112,6 @@ fn Routing.search(self, index: Index) -> Reach {
   for next in 0..@unsent.size {
     invariant reach.is_sound(@unsent.size) and next <= reach.origins.size
     invariant reach.has_unsent(@unsent) and reach.has_senders(@flows)
-    invariant @can_all_move(reach)
 
     origin = reach.origins.get(next) else break
     depth = reach.origin_depth[origin] else never

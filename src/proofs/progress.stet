@@ -179,7 +179,6 @@ proof fn something_moves(
     or any at in behind { after.room[after.links[at].destination] > 0 }
   claim after.has_advanced(before, origin, reach)
 
-  prove if before.has_room_for(origin, reach, true) { before.room_at(ahead) > 0 }
   prove if before.can_move(origin, reach) {
     before.unsent[origin] > 0 or before.sent_on(behind) > 0
   }

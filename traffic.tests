@@ -136,3 +136,33 @@ test "an idle zone's weights lead home even when visitors have filled it" {
   expect result.outcome("a")?.spare == 0
   expect result.weights_text("a") == "a 10000, rejected 0"
 }
+
+fn spare_zones(count: Size, capacity: Amount) -> List<Zone> {
+  List.filled_by(count, at => zone("spare {at.zero_pad(3)}", 0, capacity))
+}
+
+fn Plan.home_weight(self, name: Str) -> Amount? {
+  (try @outcome(name)).weights.routes.first_where(route => route.to == name)?.weight
+}
+
+test "an overloaded zone's weights spill its excess, however thinly it's spread" {
+  forty = spare_zones(40, 1000)
+  hot = zone("hot", 1000, 840, [forty.map(each => each.name)])
+  expect plan([hot] + forty, weight_total: 100).home_weight("hot") == 84
+
+  thousand = spare_zones(1000, 100_000)
+  warm = zone("warm", 100_000, 96_000, [thousand.map(each => each.name)])
+  expect plan([warm] + thousand).home_weight("warm") == 9600
+}
+
+test "thin flows don't make a zone reject more than is unserved" {
+  forty = spare_zones(40, 4)
+  down = zone("down", 1000, 0, [forty.map(each => each.name)])
+  expect plan([down] + forty, weight_total: 100).outcome("down")?.weights.rejected == 84
+}
+
+test "an idle zone's largest fallback doesn't get the weight of its small ones" {
+  others = [zone("big", 0, 840)] + spare_zones(40, 4)
+  idle = zone("idle", 0, 0, [others.map(each => each.name)])
+  expect plan([idle] + others, weight_total: 100).weights_text("idle").starts_with("big 84,")
+}

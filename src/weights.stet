@@ -2,7 +2,7 @@
 
 part proofs/weights
 
-import ./apportion { apportion, is_fair, is_near, is_proportional, shares_are_near }
+import ./apportion { apportion, is_fair, is_proportional, shares_are_near }
 import ./ledger { Flow, Ledger, flows_of, has_one_row_per_pair, received, sent }
 import ./network { Network, is_tier_of }
 import ./zones { Amount, Crossing, Zone }
@@ -118,22 +118,27 @@ pub spec fn Weights.follow(self, flows: [Flow], unserved: Int, total: Int) -> Bo
 }
 
 // The weights are in proportion to the exact ones. Nothing is given weight if it had none, and
-// rounding puts each out by half a unit at most for each route.
+// rounding puts each out by less than one unit, however many routes there are.
 spec fn Weights.are_scaled_from(self, exact: [Route], rejected: Int, total: Int) -> Bool {
   whole = exact.sum(route => route.weight) + rejected
   (every kept in @routes {
     any route in exact { route.to == kept.to and route.weight > 0 }
   })
     and (rejected > 0 or @rejected == 0)
-    and is_near(@rejected, total, rejected, whole, exact.size)
+    and is_within_a_unit(@rejected, total, rejected, whole)
     and every route in exact {
-      is_near(@weight_to(route.to), total, route.weight, whole, exact.size)
+      is_within_a_unit(@weight_to(route.to), total, route.weight, whole)
         and is_fair(@weight_to(route.to), route.weight, @rejected, rejected)
         and is_fair(@rejected, rejected, @weight_to(route.to), route.weight)
         and every other in exact {
           is_fair(@weight_to(route.to), route.weight, @weight_to(other.to), other.weight)
         }
     }
+}
+
+// The share is total * amount / whole, rounded either down or up.
+spec fn is_within_a_unit(share: Int, total: Int, amount: Int, whole: Int) -> Bool {
+  -whole < share * whole - total * amount < whole
 }
 
 // All the weight stays home if the zone is usable, however full it is. Otherwise it's shared over
@@ -155,7 +160,7 @@ pub spec fn Weights.suit_idle(
     and every tier in 1..zone.fallbacks.size + 1 {
       if has_offer(zone, tier, zones, forbidden, flows)
           and every earlier in 1..tier { not has_offer(zone, earlier, zones, forbidden, flows) } {
-        @share_offers(zone, tier, zones, forbidden, flows)
+        @share_offers(zone, tier, zones, forbidden, flows, total)
       }
     }
 }
@@ -167,8 +172,13 @@ pub spec fn Weights.share_offers(
   zones: [Zone],
   forbidden: [Crossing],
   flows: [Flow],
+  total: Int,
 ) -> Bool {
+  whole = zones.sum(to => offer(zone, tier, to, forbidden, flows))
   @rejected == 0
+    and (every to in zones {
+      is_within_a_unit(@weight_to(to.name), total, offer(zone, tier, to, forbidden, flows), whole)
+    })
     and (every route in @routes {
       any to in zones {
         to.name == route.to and offer(zone, tier, to, forbidden, flows) > 0

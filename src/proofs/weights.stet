@@ -20,7 +20,7 @@ proof fn shares_are_scaled(
 ) {
   require weights == routes.map(route => route.weight) + [rejected],
     is_proportional(shares, weights)
-  require every at, share in shares { weights[at] > 0 or share == 0 }
+  require weights.sum() > 0, every at, share in shares { weights[at] > 0 or share == 0 }
   require are_kept(rounded.routes, routes, shares[..routes.size]),
     rounded.rejected == shares[routes.size]
   claim rounded.add_up_to(shares.sum()) and rounded.are_scaled_from(routes, rejected, shares.sum())
@@ -113,6 +113,7 @@ proof fn offers_are_shared(
     network.zones,
     network.forbidden,
     ledger.flows,
+    total,
   )
 
   routes_are_offers(routes, network, ledger, at, rank)

@@ -20,8 +20,8 @@ SPEC.md is a brief, so these were decided here. The owner may want them otherwis
 10. Whatever zones I give, I get a plan or a `Problem`, and never a hang or a panic.
 
 ## Other rules
-- Shares are rounded by Webster's method: each is the need times one common rate, rounded to the nearest unit. A tie goes to the name that sorts first, by bytes.
-- Weights are rounded in the same way, but a tie goes to the more preferred route, and to `rejected` last.
+- Shares of a tier are rounded by Webster's method: each is the need times one common rate, rounded to the nearest unit. A tie goes to the name that sorts first, by bytes.
+- Weights are rounded down, and then those that lost the most are rounded up instead, until they reach the total. A tie goes to the more preferred route, and to `rejected` last.
 - Traffic makes one hop. What spills to a zone never goes on through that zone's fallbacks.
 - A tier that's empty, or whose zones are all forbidden or full, keeps its place, so the tiers after it don't move up.
 - Listing a fallback twice, or listing a zone as its own fallback, changes nothing.

@@ -74,8 +74,8 @@ The flows:
 The weights:
 - Each zone's weights add up to `weight_total`, and only lead to its home or to allowed destinations. No route is repeated or has a weight of 0.
 - No route leads to a zone that's down, or that has no usable capacity for another reason.
-- A zone that has demand gets weights in proportion to its flows, and `rejected` in proportion to its unserved demand. Every route has a flow, and nothing is rejected unless some demand is unserved. Rounding puts a weight out by at most half a unit for each of the zone's flows, so a small enough share can round to 0.
-- A zone with no demand sends all its weight home if it has any usable capacity, even if visitors have filled it. Otherwise its weight goes to its first tier that has spare capacity, in proportion to that, and is only rejected if there's no such tier.
+- A zone that has demand gets weights in proportion to its flows, and `rejected` in proportion to its unserved demand. Every route has a flow, and nothing is rejected unless some demand is unserved. Each weight is its exact share rounded down or up, so a share of less than one unit can round to 0.
+- A zone with no demand sends all its weight home if it has any usable capacity, even if visitors have filled it. Otherwise its weight goes to its first tier that has spare capacity, in proportion to that and rounded down or up, and is only rejected if there's no such tier.
 
 Two stronger rules are proved for the step that divides one tier, given the links that are open in it, and not for the whole plan. No other division would serve more. And any that gives one zone more takes from another that's no better off for its need, even if several zones have to make way.
 

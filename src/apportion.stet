@@ -101,11 +101,6 @@ pub spec fn is_proportional(shares: [Amount], weights: [Amount]) -> Bool {
   }
 }
 
-// The share is within `halves` half units of its exact value, which is total * weight / whole.
-pub spec fn is_near(share: Int, total: Int, weight: Int, whole: Int, halves: Int) -> Bool {
-  -halves * whole <= 2 * (share * whole - total * weight) <= halves * whole
-}
-
 pub spec fn is_fair(share: Int, weight: Int, other_share: Int, other_weight: Int) -> Bool {
   (2 * share - 1) * other_weight <= (2 * other_share + 1) * weight
 }

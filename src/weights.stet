@@ -2,9 +2,9 @@
 
 part proofs/weights
 
-import ./apportion { apportion, is_fair, is_proportional, shares_are_near }
 import ./ledger { Flow, Ledger, flows_of, has_one_row_per_pair, received, sent }
 import ./network { Network, is_tier_of }
+import ./rounding { is_within_a_unit, round_shares }
 import ./zones { Amount, Crossing, Zone }
 
 must only panic explicitly
@@ -80,7 +80,7 @@ fn scaled(routes: [Route], rejected: Amount, total: WeightTotal) -> Weights {
   claim result.add_up_to(total) and result.are_scaled_from(routes, rejected, total)
 
   weights = routes.map(route => route.weight) + [rejected]
-  shares = apportion(total, weights)
+  shares = round_shares(total, weights)
   var kept = List<Route>()
   for at, route in routes {
     invariant are_kept(kept, routes[..at], shares[..at])
@@ -128,17 +128,7 @@ spec fn Weights.are_scaled_from(self, exact: [Route], rejected: Int, total: Int)
     and is_within_a_unit(@rejected, total, rejected, whole)
     and every route in exact {
       is_within_a_unit(@weight_to(route.to), total, route.weight, whole)
-        and is_fair(@weight_to(route.to), route.weight, @rejected, rejected)
-        and is_fair(@rejected, rejected, @weight_to(route.to), route.weight)
-        and every other in exact {
-          is_fair(@weight_to(route.to), route.weight, @weight_to(other.to), other.weight)
-        }
     }
-}
-
-// The share is total * amount / whole, rounded either down or up.
-spec fn is_within_a_unit(share: Int, total: Int, amount: Int, whole: Int) -> Bool {
-  -whole < share * whole - total * amount < whole
 }
 
 // All the weight stays home if the zone is usable, however full it is. Otherwise it's shared over
@@ -184,16 +174,6 @@ pub spec fn Weights.share_offers(
         to.name == route.to and offer(zone, tier, to, forbidden, flows) > 0
       }
     })
-    and every to in zones {
-      every other in zones {
-        is_fair(
-          @weight_to(to.name),
-          offer(zone, tier, to, forbidden, flows),
-          @weight_to(other.name),
-          offer(zone, tier, other, forbidden, flows),
-        )
-      }
-    }
 }
 
 // What `to` has to spare after all the flows, if the zone may use it in this tier.

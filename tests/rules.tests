@@ -239,15 +239,17 @@ fn World.unscaled_weights(self, plan: Plan, zone: Zone) -> Weights {
   Weights { routes: [], rejected: 1 }
 }
 
-// Only one set of shares passes: the one where no unit has a better right to be in another share.
+// Only one set of shares passes: each is rounded down or up, and none that was rounded down had a
+// better right to be rounded up.
 fn expect_rounded(shares: [Amount], amounts: [Amount], total: Int) {
   expect shares.sum() == total
-  for i, share in shares {
-    for j, other in shares {
-      if i == j or share == 0 { continue }
-      last_unit = (2 * i128(share) - 1) * amounts[j]
-      next_unit = (2 * i128(other) + 1) * amounts[i]
-      expect last_unit < next_unit or (last_unit == next_unit and (i < j or amounts[j] == 0))
+  whole = amounts.sum(amount => i128(amount))
+  exact = amounts.map(amount => i128(amount) * total)
+  excess = List.filled_by(shares.size, at => shares[at] * whole - exact[at])
+  for i, mine in excess {
+    expect -whole < mine < whole
+    for j, theirs in excess {
+      if mine > 0 and theirs < 0 { expect (exact[i] % whole, j) > (exact[j] % whole, i) }
     }
   }
 }

@@ -100,24 +100,3 @@ proof fn shares_fit_weights(shares: [Amount], weights: [Amount]) {
     sums_are_ordered(weights, shares, at)
   }
 }
-
-proof fn fairness_adds_up(shares: [Amount], weights: [Amount], at: Int, n: Int) {
-  require is_proportional(shares, weights), 0 <= at < shares.size, 0 <= n <= shares.size
-  claim (2 * shares[at] - 1) * weights[..n].sum() + (if at < n { 2 * weights[at] } else { 0 })
-    <= (2 * shares[..n].sum() + n) * weights[at]
-  claim (2 * shares[..n].sum() - n) * weights[at] + (if at < n { 2 * weights[at] } else { 0 })
-    <= (2 * shares[at] + 1) * weights[..n].sum()
-  decreases n
-
-  if n > 0 { fairness_adds_up(shares, weights, at, n - 1) }
-}
-
-// Each of the other shares can put a share out by half a unit at most.
-pub proof fn shares_are_near(shares: [Amount], weights: [Amount]) {
-  require is_proportional(shares, weights)
-  claim every at, share in shares {
-    is_near(share, shares.sum(), weights[at], weights.sum(), shares.size - 1)
-  } by {
-    fairness_adds_up(shares, weights, at, shares.size)
-  }
-}

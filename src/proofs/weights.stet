@@ -18,14 +18,14 @@ proof fn shares_are_scaled(
   shares: [Amount],
   weights: [Amount],
 ) {
-  require weights == routes.map(route => route.weight) + [rejected],
-    is_proportional(shares, weights)
-  require weights.sum() > 0, every at, share in shares { weights[at] > 0 or share == 0 }
+  require weights == routes.map(route => route.weight) + [rejected], shares.size == weights.size
+  require every at, share in shares {
+    is_within_a_unit(share, shares.sum(), weights[at], weights.sum())
+  }
+
   require are_kept(rounded.routes, routes, shares[..routes.size]),
     rounded.rejected == shares[routes.size]
   claim rounded.add_up_to(shares.sum()) and rounded.are_scaled_from(routes, rejected, shares.sum())
-
-  shares_are_near(shares, weights)
 }
 
 proof fn own_flows_are_sound(flows: [Flow], ledger: Ledger, network: Network, at: Int) {
@@ -96,6 +96,35 @@ proof fn routes_are_offers(routes: [Route], network: Network, ledger: Ledger, at
   )
 }
 
+// A sum over a list is the sum over some of its positions, if the other items count for nothing.
+proof fn sum_at_positions(items: [Int], positions: [Size]) {
+  require positions.all_distinct(at => at), every at in positions { at < items.size }
+  require every at, item in items { item == 0 or positions.has(at) }
+  claim items.sum() == positions.sum(at => items.get(at) else 0)
+  decreases positions.size
+
+  if positions.last() is some(last) {
+    rest = positions[..positions.size - 1]
+    others = items.with_item_at(last, 0)
+    sum_at_positions(others, rest)
+    sum_same(rest, at => items.get(at) else 0, at => others.get(at) else 0)
+  }
+}
+
+proof fn offers_add_up(routes: [Route], network: Network, ledger: Ledger, at: Int, rank: Int) {
+  require are_routes_for(routes, network, ledger, at, rank)
+  claim routes.sum(route => route.weight) == network.zones.sum(
+    to => offer(network.zones[at], rank + 1, to, network.forbidden, ledger.flows)
+  )
+
+  zone = network.zones[at]
+  tier = network.tiers[at][rank]
+  offers = network.zones.map(to => offer(zone, rank + 1, to, network.forbidden, ledger.flows))
+  prove is_tier_of(zone, rank + 1, tier, network.zones, network.forbidden)
+  sum_at_positions(offers, tier)
+  prove routes.map(route => Int(route.weight)) == tier.map(to => offers.get(to) else 0)
+}
+
 proof fn offers_are_shared(
   weights: Weights,
   routes: [Route],
@@ -117,6 +146,7 @@ proof fn offers_are_shared(
   )
 
   routes_are_offers(routes, network, ledger, at, rank)
+  offers_add_up(routes, network, ledger, at, rank)
   prove every to in network.zones {
     network.zones[at].allows(to.name, rank + 1, network.forbidden)
       or weights.weight_to(to.name) == 0
@@ -145,5 +175,18 @@ pub proof fn order_is_ignored(
   prove every tier in 1..zone.fallbacks.size + 1 {
     has_offer(zone, tier, zones, network.forbidden, sorted)
       == has_offer(zone, tier, network.zones, network.forbidden, flows)
+  }
+
+  prove every tier in 1..zone.fallbacks.size + 1 {
+    zones.sum(to => offer(zone, tier, to, network.forbidden, sorted))
+      == network.zones.sum(to => offer(zone, tier, to, network.forbidden, flows))
+  } by {
+    permutation_sum(network.zones, zones, to => offer(zone, tier, to, network.forbidden, flows))
+  }
+
+  prove every tier in 1..zone.fallbacks.size + 1 {
+    if weights.share_offers(zone, tier, network.zones, network.forbidden, flows, total) {
+      weights.share_offers(zone, tier, zones, network.forbidden, sorted, total)
+    }
   }
 }

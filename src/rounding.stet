@@ -1,0 +1,55 @@
+// Rounds shares of a total so that they add up to it, and each stays next to its exact value.
+
+import ./apportion { sum_of }
+import ./zones { Amount }
+
+must only panic explicitly
+
+// What a share loses by being rounded down. Only its size beside the others' matters.
+data Remainder { at: Size, lost: i128 } where lost > 0
+
+// Returns a share of the total for each amount. All are rounded down, and then those that lost the
+// most are rounded up instead. A tie goes to the earlier amount.
+//
+// `apportion` wouldn't do here: what many small shares lose by rounding, it gives to a large one.
+pub fn round_shares(total: Amount, amounts: [Amount]) -> List<Amount> {
+  proved require amounts.sum() > 0
+  claim result.size == amounts.size and result.sum() == total
+  claim every at, share in result { is_within_a_unit(share, total, amounts[at], amounts.sum()) }
+
+  whole = sum_of(amounts)
+  var shares = List<Amount>(), remainders = List<Remainder>()
+  for at, amount in amounts {
+    invariant shares.size == at and remainders.all_distinct(each => each.at)
+    invariant every done in 0..at { is_within_a_unit(shares[done], total, amounts[done], whole) }
+    invariant every each in remainders {
+      each.at < at and shares[each.at] * whole < total * amounts[each.at]
+    }
+
+    invariant 0 <= total * amounts[..at].sum() - shares.sum() * whole <= remainders.size * whole
+
+    exact = i128(total) * amount
+    shares.push(Amount(exact / whole))
+    if exact % whole > 0 { remainders.push(Remainder { at, lost: exact % whole }) }
+  }
+
+  left_over = Size(total - sum_of(shares))
+  ranked = remainders.sorted_by(each => -each.lost)
+  spec rounded_down = shares
+  for turn in 0..left_over {
+    invariant shares.size == amounts.size and shares.sum() == total - left_over + turn
+    invariant every at, share in shares { is_within_a_unit(share, total, amounts[at], whole) }
+    invariant every later in turn..ranked.size {
+      shares[ranked[later].at] == rounded_down[ranked[later].at]
+    }
+
+    shares[ranked[turn].at] += 1
+  }
+
+  shares
+}
+
+// The share is total * amount / whole, rounded either down or up.
+pub spec fn is_within_a_unit(share: Int, total: Int, amount: Int, whole: Int) -> Bool {
+  -whole < share * whole - total * amount < whole
+}

@@ -166,3 +166,15 @@ test "an idle zone's largest fallback doesn't get the weight of its small ones" 
   idle = zone("idle", 0, 0, [others.map(each => each.name)])
   expect plan([idle] + others, weight_total: 100).weights_text("idle").starts_with("big 84,")
 }
+
+test "zones that are alike don't all round up the same destinations" {
+  forty = spare_zones(40, 250)
+  down = List.filled_by(10, at => zone("down {at}", 1000, 0, [forty.map(each => each.name)]))
+  result = plan(down + forty, weight_total: 100)
+
+  // Each flow is 2.5% of a zone, so ten of them fill a destination.
+  routes = result.outcomes[..10].flat_map(outcome => outcome.weights.routes)
+  for spare in forty {
+    expect routes.filter(route => route.to == spare.name).sum(route => route.weight) == 25
+  }
+}

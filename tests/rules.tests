@@ -274,3 +274,41 @@ test "at any total, weights are the flows or an idle zone's choices, rounded" (s
     )
   }
 }
+
+// Makes up to 40 zones with much the same load, each of which lists all, most or some of them.
+fn World.crowded(seed: Int) -> World {
+  var rng = random.new(seed)
+  names = List.filled_by(1 + rng.below(40), at => "zone {at.zero_pad(2)}")
+  spread = [1, 100, 100_000][rng.below(3)]
+  listed_percent = [100, 90, 30][rng.below(3)]
+  var world = World { zones: [], forbidden: [] }
+  for name in names {
+    world.zones.push(Zone {
+      name,
+      demand: 100_000 + rng.below(spread),
+      capacity: [0, 90_000, 150_000, 200_000][rng.below(4)] + rng.below(spread),
+      fallbacks: [names.filter(_ => rng.below(100) < listed_percent)],
+    })
+  }
+
+  world
+}
+
+// Loads are multiplied by the total here, so one unit of a zone's weight is its demand.
+test "following the weights overloads no zone by two units, however many send to it" (seed: u32) {
+  world = World.crowded(seed)
+  total = each(7, 100, 10_000)
+  plan = traffic.plan(world.zones, world.forbidden, total)
+  var loads = Map<Text, Int>()
+  for at, zone in world.zones {
+    for route in plan.outcomes[at].weights.routes {
+      loads.get_or_insert(route.to, 0) += route.weight * zone.demand
+    }
+  }
+
+  for name, load in loads {
+    senders = plan.flows.filter(flow => flow.to == name)
+    unit = senders.map(flow => world.zone(flow.from).demand).max() else panic("routes have flows")
+    expect load < received(plan, name) * total + 2 * unit
+  }
+}

@@ -22,6 +22,7 @@ SPEC.md is a brief, so these were decided here. The owner may want them otherwis
 ## Other rules
 - Shares of a tier are rounded by Webster's method: each is the need times one common rate, rounded to the nearest unit. A tie goes to the name that sorts first, by bytes.
 - Weights are rounded down, and then those that lost the most are rounded up instead, until they reach the total. A tie goes to the more preferred route, and to `rejected` last.
+- Zones with demand are rounded in order of name, and what a destination has lost or gained by the earlier ones counts too. So a change in one zone can move another's weight by one unit, even if that one's flows stay the same.
 - Traffic makes one hop. What spills to a zone never goes on through that zone's fallbacks.
 - A tier that's empty, or whose zones are all forbidden or full, keeps its place, so the tiers after it don't move up.
 - Listing a fallback twice, or listing a zone as its own fallback, changes nothing.

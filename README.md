@@ -51,7 +51,7 @@ The types rule out a number that's out of range, and building one panics. So che
 - `plan.outcomes` has an entry for each zone, which `plan.outcome(name)` finds. It has the zone's `served` and `unserved` demand, its `load` and `spare` capacity, and its `weights`.
 - `weights.routes` gives each destination's `weight`, and `weights.rejected` is the weight of requests to turn away. Together they add up to `weight_total`. **Have your router honor `rejected`,** or it will overload the destinations.
 
-The flows are exact, but weights are rounded, so following them can put a little more on a destination than its flow. A larger `weight_total` makes that less.
+The flows are exact, but each weight is rounded down or up, so **following the weights can put a destination over its usable capacity.** Zones that share a destination make up for each other's rounding, so expect up to about one unit of its busiest sender's weight, which is that sender's demand divided by `weight_total`. That can be a lot for a small zone beside a large one, so choose a `weight_total` that makes it small enough.
 
 ## How a tier is divided
 Every zone's first tier is settled before anyone's second. Within a tier, as much is served as the lists allow, and zones get the same fraction of their remaining need as far as that's possible. So a zone that has an equally ranked alternative makes way for one that has none. Where there's more than enough, destinations give the same fraction of their spare capacity. The order of your zones, and of the names in a tier, makes no difference.
@@ -82,6 +82,7 @@ Two stronger rules are proved for the step that divides one tier, given the link
 ## What's only tested
 - Those two rules for a whole plan, who wins a tie, and that destinations give the same fraction of their spare capacity. On random networks, what each zone sends and receives in each tier is compared with a model that hands out one unit at a time.
 - How a zone's share of a tier is spread over its destinations, where those totals leave a choice. Only a few examples test that.
+- Which weights are rounded up, and that rounding doesn't pile up on one destination. On random networks, the routers together exceed a destination's flows by less than two units of its busiest sender's weight.
 - The order of a zone's routes, and that the order of the input doesn't matter.
 - Which `Problem` bad input gets, and its message.
 - That large networks are planned in reasonable time (test/large.stet prints how long they take). The proof that `plan` finishes gives no useful limit.

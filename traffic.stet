@@ -9,7 +9,7 @@ import ./src/ledger {
   Ledger, flows_of, has_one_row_per_pair, kept_home, need_before, received, sent,
 }
 import ./src/network { Network, is_valid }
-import ./src/weights
+import ./src/weights { Shortfalls }
 import ./src/zones
 
 must not panic
@@ -187,10 +187,11 @@ fn outcomes_of(
   }
 
   flows_from = flows.group_by(flow => flow.from)
-  var outcomes = List<Outcome>()
+  var outcomes = List<Outcome>(), shortfalls = Shortfalls.new()
   for at, zone in network.zones {
     invariant outcomes.size == at
       and outcomes.sum(outcome => outcome.unserved) == settled.need[..at].sum()
+    invariant shortfalls.demand == network.zones[..at].sum(each => each.demand)
     invariant every done in 0..at {
       outcomes[done].accounts_for(network.zones[done], settled.flows)
         and outcomes[done].has_weights_for(
@@ -205,13 +206,15 @@ fn outcomes_of(
     own_flows = flows_from.get(zone.name) else []
     prove own_flows == flows_of(flows, zone.name)
     prove is_permutation(flows_of(flows, zone.name), flows_of(settled.flows, zone.name))
+    own_weights = weights.of_zone(network, at, own_flows, settled, weight_total, shortfalls)
+    shortfalls.add(zone.demand, own_flows, own_weights, weight_total)
     outcomes.push(Outcome {
       name: zone.name,
       served: zone.demand - settled.need[at],
       unserved: settled.need[at],
       load: zone.usable_capacity() - settled.spare[at],
       spare: settled.spare[at],
-      weights: weights.of_zone(network, at, own_flows, settled, weight_total),
+      weights: own_weights,
     })
   }
 

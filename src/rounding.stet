@@ -5,15 +5,18 @@ import ./zones { Amount }
 
 must only panic explicitly
 
-// What a share loses by being rounded down. Only its size beside the others' matters.
-data Remainder { at: Size, lost: i128 } where lost > 0
+// What's been lost by rounding down, in the units of total * amount. It's negative for a gain.
+pub type Loss = i128 where -(1 << 126) <= it <= 1 << 126
+
+// A share that isn't a whole number, and all that it will have lost if it's rounded down.
+data Remainder { at: Size, lost: i128 } where lost > i128.min_value()
 
 // Returns a share of the total for each amount. All are rounded down, and then those that lost the
-// most are rounded up instead. A tie goes to the earlier amount.
+// most, counting what each had lost before, are rounded up instead. A tie goes to the earlier one.
 //
 // `apportion` wouldn't do here: what many small shares lose by rounding, it gives to a large one.
-pub fn round_shares(total: Amount, amounts: [Amount]) -> List<Amount> {
-  proved require amounts.sum() > 0
+pub fn round_shares(total: Amount, amounts: [Amount], lost_before: [Loss]) -> List<Amount> {
+  proved require amounts.sum() > 0 and lost_before.size == amounts.size
   claim result.size == amounts.size and result.sum() == total
   claim every at, share in result { is_within_a_unit(share, total, amounts[at], amounts.sum()) }
 
@@ -30,7 +33,9 @@ pub fn round_shares(total: Amount, amounts: [Amount]) -> List<Amount> {
 
     exact = i128(total) * amount
     shares.push(Amount(exact / whole))
-    if exact % whole > 0 { remainders.push(Remainder { at, lost: exact % whole }) }
+    if exact % whole > 0 {
+      remainders.push(Remainder { at, lost: lost_before[at] + exact % whole })
+    }
   }
 
   left_over = Size(total - sum_of(shares))

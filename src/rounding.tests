@@ -1,13 +1,17 @@
 test "the shares that lost the most are rounded up, and a tie goes to the earlier one" {
-  expect round_shares(10, [53, 24, 23]) == [5, 3, 2]
-  expect round_shares(11, [5, 5, 5]) == [4, 4, 3]
+  expect round_shares(10, [53, 24, 23], [0, 0, 0]) == [5, 3, 2]
+  expect round_shares(11, [5, 5, 5], [0, 0, 0]) == [4, 4, 3]
 }
 
-test "an exact share is never rounded" {
-  expect round_shares(2, [1, 1, 1, 3, 0]) == [1, 0, 0, 1, 0]
+test "an exact share is never rounded, whatever it lost before" {
+  expect round_shares(2, [1, 1, 1, 3, 0], [0, 0, 0, 99, 99]) == [1, 0, 0, 1, 0]
+}
+
+test "what a share lost or gained before counts too" {
+  expect round_shares(11, [5, 5, 5], [-5, -5, 10]) == [4, 3, 4]
 }
 
 test "the amounts may add up to more than an Int holds" {
   most = Int.max_value()
-  expect round_shares(most, [most, most, most]) == [most / 3 + 1, most / 3, most / 3]
+  expect round_shares(most, [most, most, most], [0, 0, 0]) == [most / 3 + 1, most / 3, most / 3]
 }

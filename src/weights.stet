@@ -4,7 +4,7 @@ part proofs/weights
 
 import ./ledger { Flow, Ledger, flows_of, has_one_row_per_pair, received, sent }
 import ./network { Network, is_tier_of }
-import ./rounding { is_within_a_unit, round_shares }
+import ./rounding { Loss, is_within_a_unit, round_shares }
 import ./zones { Amount, Crossing, Zone }
 
 must only panic explicitly
@@ -17,6 +17,56 @@ pub data Route { to: Text, weight: Amount }
 // those to turn away: a router that shared them among the routes would overload the destinations.
 pub data Weights { routes: List<Route>, rejected: Amount }
 
+// How far the weights of the zones so far fall short of their flows, at each destination. Later
+// zones make up for it. Otherwise zones that are alike would all round up the same destinations.
+pub type Shortfalls { losses: Map<Text, Loss>, pub readonly demand: ProofOnly<Amount> }
+  claim are_at_most(@losses, @demand * Int.max_value(), @demand * Int.max_value())
+
+pub fn Shortfalls.new() -> Shortfalls {
+  claim result.demand == 0
+
+  Shortfalls { losses: Map(), demand: proof_only(0) }
+}
+
+// Counts one zone's flows, and the weights that it was given for them.
+pub fn Shortfalls.add(
+  edit self,
+  demand: Amount,
+  flows: [Flow],
+  weights: Weights,
+  total: WeightTotal,
+) {
+  proved require @demand + demand <= Int.max_value()
+  proved require flows.sum(flow => flow.amount) <= demand and weights.add_up_to(total)
+  claim @demand == old @demand + demand
+
+  spec limit = @demand * Int.max_value()
+  for at, flow in flows {
+    invariant are_at_most(
+      @losses,
+      limit + flows[..at].sum(each => each.amount) * Int.max_value(),
+      limit,
+    )
+
+    @losses[flow.to] = Loss((@losses.get(flow.to) else 0) + i128(flow.amount) * total)
+  }
+
+  for at, route in weights.routes {
+    invariant are_at_most(
+      @losses,
+      limit + demand * Int.max_value(),
+      limit + weights.routes[..at].sum(each => each.weight) * demand,
+    )
+
+    prove weights.routes[..at].sum(each => each.weight) + route.weight <= total
+    prove (weights.routes[..at].sum(each => each.weight) + route.weight) * demand
+      <= Int.max_value() * demand
+    @losses[route.to] = Loss((@losses.get(route.to) else 0) - i128(route.weight) * demand)
+  }
+
+  @demand = proof_only(@demand + demand)
+}
+
 // Returns weights for the zone at a position, in proportion to its flows and its unserved demand.
 pub fn of_zone(
   network: Network,
@@ -24,6 +74,7 @@ pub fn of_zone(
   flows: [Flow],
   ledger: Ledger,
   total: WeightTotal,
+  shortfalls: Shortfalls,
 ) -> Weights {
   proved require at < network.zones.size and ledger.is_kept_for(network)
   proved require is_permutation(flows, flows_of(ledger.flows, network.zones[at].name))
@@ -40,7 +91,7 @@ pub fn of_zone(
 
   routes = flows.map(flow => Route { to: flow.to, weight: flow.amount })
 
-  scaled(routes, ledger.need[at], total)
+  scaled(routes, ledger.need[at], total, shortfalls)
 }
 
 // A zone with no demand has no flows, but a request may still arrive before the next plan. It stays
@@ -74,13 +125,19 @@ fn of_idle_zone(network: Network, at: Size, ledger: Ledger, total: WeightTotal) 
 }
 
 // Scales weights so that they add up to the total, and drops the routes that are left with none.
-fn scaled(routes: [Route], rejected: Amount, total: WeightTotal) -> Weights {
+fn scaled(
+  routes: [Route],
+  rejected: Amount,
+  total: WeightTotal,
+  shortfalls: Shortfalls = Shortfalls.new(),
+) -> Weights {
   proved require rejected > 0 or routes.any(route => route.weight > 0)
   proved require routes.all_distinct(route => route.to)
   claim result.add_up_to(total) and result.are_scaled_from(routes, rejected, total)
 
   weights = routes.map(route => route.weight) + [rejected]
-  shares = round_shares(total, weights)
+  lost_before = routes.map(route => Loss(shortfalls.losses.get(route.to) else 0)) + [0]
+  shares = round_shares(total, weights, lost_before)
   var kept = List<Route>()
   for at, route in routes {
     invariant are_kept(kept, routes[..at], shares[..at])
@@ -94,6 +151,12 @@ fn scaled(routes: [Route], rejected: Amount, total: WeightTotal) -> Weights {
 }
 
 // The rest is for claims.
+
+spec fn are_at_most(losses: Map<Text, Loss>, most_lost: Int, most_gained: Int) -> Bool {
+  most_lost >= 0
+    and most_gained >= 0
+    and every _, loss in losses { -most_gained <= loss <= most_lost }
+}
 
 // The weights add up to the total, and only lead where the zone is allowed to go.
 pub spec fn Weights.is_sound_for(self, zone: Zone, forbidden: [Crossing], total: Int) -> Bool {

@@ -240,8 +240,8 @@ fn World.unscaled_weights(self, plan: Plan, zone: Zone) -> Weights {
 }
 
 // Only one set of shares passes: each is rounded down or up, and none that was rounded down had a
-// better right to be rounded up.
-fn expect_rounded(shares: [Amount], amounts: [Amount], total: Int) {
+// better right to be rounded up, counting what it was owed already.
+fn expect_rounded(shares: [Amount], amounts: [Amount], owed: [i128], total: Int) {
   expect shares.sum() == total
   whole = amounts.sum(amount => i128(amount))
   exact = amounts.map(amount => i128(amount) * total)
@@ -249,9 +249,23 @@ fn expect_rounded(shares: [Amount], amounts: [Amount], total: Int) {
   for i, mine in excess {
     expect -whole < mine < whole
     for j, theirs in excess {
-      if mine > 0 and theirs < 0 { expect (exact[i] % whole, j) > (exact[j] % whole, i) }
+      if mine > 0 and theirs < 0 {
+        expect (owed[i] + exact[i] % whole, j) > (owed[j] + exact[j] % whole, i)
+      }
     }
   }
+}
+
+// How far the weights of the zones before this one fall short of their flows to a destination.
+fn World.owed(self, plan: Plan, zone_at: Size, to: Str, total: Int) -> i128 {
+  var owed: i128 = 0
+  for at, zone in @zones[..zone_at] {
+    flow = plan.flows.first_where(flow => flow.from == zone.name and flow.to == to)?.amount else 0
+    weight = plan.outcomes[at].weights.routes.first_where(route => route.to == to)?.weight else 0
+    owed += i128(flow) * total - i128(weight) * zone.demand
+  }
+
+  owed
 }
 
 test "at any total, weights are the flows or an idle zone's choices, rounded" (seed: u32) {
@@ -267,9 +281,12 @@ test "at any total, weights are the flows or an idle zone's choices, rounded" (s
     })
 
     expect weights.routes == routes.filter(route => route.weight > 0)
+    owed =
+      routes.map(route => if zone.demand > 0 { world.owed(plan, at, route.to, total) } else { 0 })
     expect_rounded(
       routes.map(route => route.weight) + [weights.rejected],
       unscaled.routes.map(route => route.weight) + [unscaled.rejected],
+      owed + [0],
       total,
     )
   }

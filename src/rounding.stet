@@ -24,6 +24,8 @@ pub fn round_shares(total: Amount, amounts: [Amount], lost_before: [Loss]) -> Li
   var shares = List<Amount>(), remainders = List<Remainder>()
   for at, amount in amounts {
     invariant shares.size == at and remainders.all_distinct(each => each.at)
+
+    // Rounding down loses less than one unit.
     invariant every done in 0..at { is_within_a_unit(shares[done], total, amounts[done], whole) }
     invariant every each in remainders {
       each.at < at and shares[each.at] * whole < total * amounts[each.at]
@@ -43,6 +45,8 @@ pub fn round_shares(total: Amount, amounts: [Amount], lost_before: [Loss]) -> Li
   spec rounded_down = shares
   for turn in 0..left_over {
     invariant shares.size == amounts.size and shares.sum() == total - left_over + turn
+
+    // Only a share that lost something is rounded up, and only once.
     invariant every at, share in shares { is_within_a_unit(share, total, amounts[at], whole) }
     invariant every later in turn..ranked.size {
       shares[ranked[later].at] == rounded_down[ranked[later].at]

@@ -58,7 +58,6 @@ pub fn Shortfalls.add(
       limit + weights.routes[..at].sum(each => each.weight) * demand,
     )
 
-    prove weights.routes[..at].sum(each => each.weight) + route.weight <= total
     prove (weights.routes[..at].sum(each => each.weight) + route.weight) * demand
       <= Int.max_value() * demand
     @losses[route.to] = Loss((@losses.get(route.to) else 0) - i128(route.weight) * demand)

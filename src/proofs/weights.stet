@@ -107,7 +107,6 @@ proof fn sum_at_positions(items: [Int], positions: [Size]) {
     rest = positions[..positions.size - 1]
     others = items.with_item_at(last, 0)
     sum_at_positions(others, rest)
-    sum_same(rest, at => items.get(at) else 0, at => others.get(at) else 0)
   }
 }
 
@@ -171,7 +170,6 @@ pub proof fn order_is_ignored(
     network.zones.has(to) and received(sorted, to.name) == received(flows, to.name)
   }
 
-  prove every to in network.zones { zones.has(to) }
   prove every tier in 1..zone.fallbacks.size + 1 {
     has_offer(zone, tier, zones, network.forbidden, sorted)
       == has_offer(zone, tier, network.zones, network.forbidden, flows)

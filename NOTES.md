@@ -2,10 +2,13 @@
 ## Open questions about the spec
 SPEC.md is a brief, so these were decided here. The owner may want them otherwise.
 - **What is "in proportion to need" when tiers overlap only partly?** Here it's about a zone's total from the tier, and not about each destination apart. Zones get the same fraction of their need as far as their tiers allow, so one that has an equally ranked alternative makes way for one that has none.
-- **Does rank beat need?** Yes. Every zone's first tier is settled before anyone's second, and is never undone. So a zone can go short while its rival still had room in a later tier.
+- **Does rank beat need?** Yes. Every zone's first tier is settled before anyone's second, and is never undone. So a zone can go short while its rival still had room in a later tier. If a and b each need 100 and both rank x (100 spare) first, b loses 50, even if a's second tier could take all of a's. The alternative is to serve the most in all, and move a to its second tier.
 - **Does headroom hold back local demand too?** Yes. A zone has one usable capacity, for locals and visitors alike.
 - **Is "healthy capacity" before or after the health report?** Before: it's what the zone can serve when all is well, and a report scales it down. A caller who has already done that leaves the report out.
 - **Does a forbidden crossing go both ways?** No. Forbidding a to b still allows b to a.
+- **Should a forbidden tier keep its place?** Here it does. If a's first tier is forbidden and its second is x, it gets only what's left by the zones that rank x first, which may be nothing. The alternative is to move its later tiers up.
+- **May weights overload a zone by rounding?** Here they may, by about one unit of a sender's weight. A zone that sends 60 of its 1,000,000 to a neighbor that can take 60 gets a weight of 1 in 10,000, which is 100. The alternative is to round every route down and reject the rest, which turns away requests that the plan serves.
+- **Should an idle zone keep room for stray requests?** Here it doesn't. Visitors may fill it, and its weights still lead home, so what arrives before the next plan overloads it even if a fallback has room. The alternative is to lead those requests to the fallback.
 
 ## Rules that must always hold
 1. My zone's served and unserved demand add up to exactly what it asked for.
@@ -16,7 +19,7 @@ SPEC.md is a brief, so these were decided here. The owner may want them otherwis
 6. My traffic only goes to a later tier when my earlier tiers are full.
 7. When we compete for spare capacity in the same tier, we share it in proportion to need.
 8. Nobody takes capacity that I still need if I rank it in an earlier tier than they do.
-9. My router's weights follow my flows, and turn away the part of my demand that's unserved. They never lead to a zone that has no usable capacity.
+9. My router's weights follow my flows, and turn away the part of my demand that's unserved, each to within one unit. They never lead to a zone that has no usable capacity.
 10. Whatever zones I give, I get a plan or a `Problem`, and never a hang or a panic.
 
 ## Other rules

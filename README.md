@@ -43,7 +43,7 @@ Paris has 300 to spare, which Dublin and Berlin divide 2 to 1, as their needs ar
 
 `zone.usable_capacity()` is its capacity after health, and then after headroom, rounded down each time. A forbidden `Crossing` bars one direction.
 
-The types rule out a number that's out of range, and building one panics. So check numbers from outside with `Amount.of(n)` or `Percent.of(n)`, and that a report has no more healthy hosts than hosts. `plan` fails with a `Problem` if two zones share a name, a fallback or a crossing names an unknown zone, a crossing goes from a zone to itself, or the total demand doesn't fit in an Int.
+The types rule out a number that's out of range, and building one panics. So check numbers from outside with `Amount.of(n)`, `Percent.of(n)` or `WeightTotal.of(n)`, and that a report has no more healthy hosts than hosts. `plan` fails with a `Problem` if two zones share a name, a fallback or a crossing names an unknown zone, a crossing goes from a zone to itself, or the total demand doesn't fit in an Int.
 
 ## What you get
 - `plan.flows` is the table. Each row has `from`, `to`, `amount` and `tier`, where tier 0 is home.
@@ -56,7 +56,7 @@ The flows are exact, but each weight is rounded down or up, so **following the w
 ## How a tier is divided
 Every zone's first tier is settled before anyone's second. Within a tier, as much is served as the lists allow, and zones get the same fraction of their remaining need as far as that's possible. So a zone that has an equally ranked alternative makes way for one that has none. Where there's more than enough, destinations give the same fraction of their spare capacity. The order of your zones, and of the names in a tier, makes no difference.
 
-A thousand zones that all list each other take about 0.2 s. Ten thousand with a few neighbors each take up to about 3 s, and at that size the time grows with the square of their number.
+A thousand zones that all list each other take about 0.2 s. Ten thousand with a few neighbors each take up to about 3 s, and at that size the time grows with the square of their number, so 40,000 can take a minute.
 
 ## What's proved
 For every input, `plan` finishes and doesn't panic, as long as memory lasts. It refuses input only for the reasons above, and any plan that it returns keeps these rules.

@@ -14,6 +14,8 @@ import ./src/zones
 
 must not panic
 
+pub type Round = zones.Round
+
 pub type Amount = zones.Amount
 pub type Percent = zones.Percent
 pub type Hosts = zones.Hosts

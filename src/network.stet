@@ -13,6 +13,7 @@ pub type Problem =
   | unknown_crossing(Crossing)
   | forbidden_home(Text)
   | too_much_demand
+  | too_much_reserve(Text)
 
 Problem is Shown {
   fn text(self) -> Text {
@@ -24,6 +25,7 @@ Problem is Shown {
         "the forbidden crossing from {crossing.from} to {crossing.to} names an unknown zone"
       :forbidden_home(name) => "{name} can't be forbidden to serve its own demand"
       :too_much_demand => "the zones' demands add up to more than {Int.max_value()}"
+      :too_much_reserve(name) => "the headroom and reserve of {name} come to more than 100%"
     }
   }
 }
@@ -37,6 +39,7 @@ pub type Network {
 }
   claim have_distinct_names(@zones) and @zones.sum(zone => zone.demand) <= Int.max_value()
   claim every at in 1..@zones.size { @zones[at - 1].name < @zones[at].name }
+  claim every zone in @zones { zone.has_room_for_reserve() }
   claim @tiers.size == @zones.size
   claim every origin in 0..@zones.size {
     are_tiers_of(@zones[origin], @tiers[origin], @zones, @forbidden)
@@ -52,6 +55,10 @@ pub fn Network.of(given: [Zone], forbidden: [Crossing]) -> Network fails Problem
 
   zones = given.sorted_by(zone => zone.name[..])
   positions = positions_of(zones)
+  for zone in zones {
+    if not zone.has_room_for_reserve() { fail :too_much_reserve(zone.name) }
+  }
+
   for crossing in forbidden {
     // A misspelled name would leave open the crossing that the caller meant to forbid.
     if not positions.has(crossing.from) or not positions.has(crossing.to) {
@@ -146,6 +153,7 @@ fn allowed_tier(
 pub spec fn is_valid(zones: [Zone], forbidden: [Crossing]) -> Bool {
   have_distinct_names(zones)
     and zones.sum(zone => zone.demand) <= Int.max_value()
+    and (every zone in zones { zone.has_room_for_reserve() })
     and (every zone in zones { has_known_fallbacks(zone, zones) })
     and every crossing in forbidden {
       crossing.from != crossing.to

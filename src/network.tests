@@ -37,6 +37,13 @@ test "the total demand has to fit in an Int" {
   expect Network.of([busy, zone("b")], []) fails :too_much_demand
 }
 
+test "headroom and reserve can't come to more than 100%, even in a zone that's down" {
+  full = Zone { ..zone("b"), health: each(:up, :down), headroom_percent: 60, reserve_percent: 40 }
+  over = Zone { ..full, reserve_percent: 41 }
+  expect Network.of([zone("a"), full], []).zones.size == 2
+  expect Network.of([zone("a"), Zone { ..over, name: "c" }, over], []) fails :too_much_reserve("b")
+}
+
 test "a problem's message says what to mend" {
   crossing = Crossing { from: "a", to: "x" }
   expect "{Problem.duplicate_zone("a")}" == "more than one zone is called a"
@@ -46,4 +53,5 @@ test "a problem's message says what to mend" {
     == "the forbidden crossing from a to x names an unknown zone"
   expect "{Problem.forbidden_home("a")}" == "a can't be forbidden to serve its own demand"
   expect "{Problem.too_much_demand}" == "the zones' demands add up to more than 9223372036854775807"
+  expect "{Problem.too_much_reserve("a")}" == "the headroom and reserve of a come to more than 100%"
 }

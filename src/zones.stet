@@ -20,6 +20,8 @@ pub data Zone {
   health: Health = :up,
   // The part of its healthy capacity that must stay free.
   headroom_percent: Percent = 0,
+  // The part of its healthy capacity that's only spent as a last resort.
+  reserve_percent: Percent = 0,
   // The names of the zones that its excess may go to, in tiers, with the most preferred tier first.
   fallbacks: List<List<Text>> = [],
 }
@@ -32,6 +34,30 @@ pub fn Zone.usable_capacity(self) -> Amount {
 
   healthy = @healthy_capacity()
   healthy.mul_div(100 - @headroom_percent, 100, :floor) else never
+}
+
+// A plan is refused unless this is true of every zone.
+pub fn Zone.has_room_for_reserve(self) -> Bool {
+  claim result == (@headroom_percent + @reserve_percent <= 100)
+
+  @reserve_percent <= 100 - @headroom_percent
+}
+
+// Returns what the usable capacity would be if the reserve were headroom too.
+pub fn Zone.ordinary_capacity(self) -> Amount {
+  proved require @has_room_for_reserve()
+  claim result == @capacity_in(:ordinary) and result <= @usable_capacity()
+
+  healthy = @healthy_capacity()
+  healthy.mul_div(100 - @headroom_percent - @reserve_percent, 100, :floor) else never
+}
+
+// Returns the rest of the usable capacity.
+pub fn Zone.reserve(self) -> Amount {
+  proved require @has_room_for_reserve()
+  claim result == @capacity_in(:reserve)
+
+  @usable_capacity() - @ordinary_capacity()
 }
 
 fn Zone.healthy_capacity(self) -> Amount {
@@ -52,6 +78,14 @@ fn Zone.healthy_capacity(self) -> Amount {
 
 // Traffic going from one zone to another, in that direction only.
 pub data Crossing { from: Text, to: Text }
+
+// For claims: demand is placed on ordinary capacity, and then what's left of it on the reserves.
+pub type Round = ordinary | reserve
+
+pub spec fn Zone.capacity_in(self, round: Round) -> Int {
+  ordinary = @healthy_capacity() * (100 - (@headroom_percent + @reserve_percent)) / 100
+  if round is :ordinary { ordinary } else { @usable_capacity() - ordinary }
+}
 
 // For claims: whether this zone may send to the one called `to` in a tier. Tier 0 is its home.
 pub spec fn Zone.allows(self, to: Text, tier: Int, forbidden: [Crossing]) -> Bool {

@@ -27,3 +27,32 @@ test "the largest capacity doesn't overflow" {
   most = Int.max_value()
   expect usable(most, :partly_up(Hosts { healthy: most - 1, total: most }), 50) == most / 2
 }
+
+// Returns a zone's ordinary capacity and its reserve.
+fn split(capacity: Amount, health: Health, headroom: Percent, reserve: Percent) -> (Int, Int) {
+  zone = Zone {
+    name: "a",
+    demand: 0,
+    capacity,
+    health,
+    headroom_percent: headroom,
+    reserve_percent: reserve,
+  }
+
+  if not zone.has_room_for_reserve() { panic("the test's percents fit") }
+  (zone.ordinary_capacity(), zone.reserve())
+}
+
+test "a reserve is a part of the capacity that's healthy, and comes out of what's usable" {
+  expect split(1000, :up, 5, 0) == (950, 0)
+  expect split(1000, :up, 5, 15) == (800, 150)
+  expect split(100, :up, 60, 40) == (0, 40)
+  expect split(1000, :down, 5, 15) == (0, 0)
+}
+
+test "ordinary capacity rounds down, and the reserve gets the rest" {
+  expect split(1010, :partly_up(Hosts { healthy: 3, total: 4 }), 5, 15) == (605, 114)
+  expect split(10, :up, 0, 1) == (9, 1)
+  expect split(10, :up, 1, 9) == (9, 0)
+  expect split(Int.max_value(), :up, 0, 50) == (Int.max_value() / 2, Int.max_value() / 2 + 1)
+}

@@ -160,7 +160,8 @@ pub fn plan(zones: [Zone], forbidden: [Crossing] = [], weight_total: WeightTotal
   }
 
   network = Network.of(zones, forbidden)
-  settled = ledger.settle(network)
+  demand = network.zones.map(zone => zone.demand)
+  settled = ledger.settle(network, demand, network.zones.map(zone => zone.usable_capacity()))
   flows = settled.flows.sorted_by(flow => (flow.from[..], flow.tier, flow.to[..]))
   outcomes = outcomes_of(network, settled, flows, weight_total)
 

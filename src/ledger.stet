@@ -14,19 +14,27 @@ must only panic explicitly
 // and tier 0 is the demand that stays home.
 pub data Flow { from: Text, to: Text, tier: Size, amount: Amount }
 
-// What has been served so far, and for each zone, the demand and the usable capacity that are left.
-pub data Ledger { flows: List<Flow>, need: List<Amount>, spare: List<Amount> }
+// For each zone, the demand and the capacity that it began with, and how much of them is left after
+// the flows so far.
+pub data Ledger {
+  demand: List<Amount>,
+  capacity: List<Amount>,
+  flows: List<Flow>,
+  need: List<Amount>,
+  spare: List<Amount>,
+}
 
-pub fn settle(network: Network) -> Ledger {
-  claim result.is_kept_for(network) and result.is_fair_for(network)
-  claim every origin in 0..network.zones.size {
-    result.need[origin] == 0
-      or result.are_full_before(network, origin, network.zones[origin].fallbacks.size + 1)
-  }
+// Places each zone's demand on the zones' capacities. Both lists are in the network's order.
+pub fn settle(network: Network, demand: [Amount], capacity: [Amount]) -> Ledger {
+  proved require demand.size == network.zones.size and capacity.size == network.zones.size
+  proved require demand.sum() <= Int.max_value()
+  claim result.demand == demand and result.capacity == capacity and result.is_final_for(network)
 
-  var ledger = Ledger.at_home(network)
+  var ledger = Ledger.at_home(network, demand, capacity)
   proof need_is_in_table(ledger, network, 1)
   for rank in 0..network.rank_count() {
+    invariant ledger.demand == demand and ledger.capacity == capacity
+
     // Any zone that still has need has found all the tiers so far full.
     invariant ledger.is_kept_for(network) and ledger.is_settled_before(network, rank + 1)
 
@@ -36,13 +44,18 @@ pub fn settle(network: Network) -> Ledger {
   ledger
 }
 
-fn Ledger.at_home(network: Network) -> Ledger {
+fn Ledger.at_home(network: Network, demand: [Amount], capacity: [Amount]) -> Ledger {
+  proved require demand.size == network.zones.size and capacity.size == network.zones.size
+  proved require demand.sum() <= Int.max_value()
+  claim result.demand == demand and result.capacity == capacity
   claim result.is_kept_for(network) and result.is_settled_before(network, 1)
   claim result.has_only_tiers_before(1)
 
-  var ledger = Ledger { flows: [], need: [], spare: [] }
+  var ledger = Ledger { demand, capacity, flows: [], need: [], spare: [] }
   for at, zone in network.zones {
+    invariant ledger.demand == demand and ledger.capacity == capacity
     invariant ledger.need.size == at and ledger.spare.size == at
+    invariant demand[..at].sum() - ledger.need.sum() == capacity[..at].sum() - ledger.spare.sum()
     invariant has_one_row_per_pair(ledger.flows)
     invariant every done in 0..at { ledger.is_balanced_at(done, network.zones[done]) }
     invariant every flow in ledger.flows {
@@ -52,8 +65,7 @@ fn Ledger.at_home(network: Network) -> Ledger {
         and any done in 0..at { network.zones[done].name == flow.from }
     }
 
-    usable = zone.usable_capacity()
-    amount = min(zone.demand, usable)
+    amount = min(demand[at], capacity[at])
     prove every flow in ledger.flows { flow.from != zone.name and flow.to != zone.name }
     prove sent(ledger.flows, zone.name) == 0
       and received(ledger.flows, zone.name) == 0
@@ -62,8 +74,8 @@ fn Ledger.at_home(network: Network) -> Ledger {
       ledger.flows.push(Flow { from: zone.name, to: zone.name, tier: 0, amount })
     }
 
-    ledger.need.push(zone.demand - amount)
-    ledger.spare.push(usable - amount)
+    ledger.need.push(demand[at] - amount)
+    ledger.spare.push(capacity[at] - amount)
   }
 
   ledger
@@ -78,6 +90,7 @@ fn Ledger.spill(edit self, network: Network, rank: Size) {
   claim @is_kept_for(network) and @is_settled_before(network, rank + 2)
   claim @has_only_tiers_before(rank + 2) and @is_fair_for(network)
   claim @has_filled_tiers_before(network, rank + 2)
+  claim @demand == old @demand and @capacity == old @capacity
 
   links = @open_links(network, rank)
   proof need_fits(self, network)
@@ -130,7 +143,7 @@ fn Ledger.record(edit self, network: Network, link: Link, tier: Size, amount: Am
   proved require amount <= @need[link.origin] and amount <= @spare[link.destination]
   proved require amount == 0 or @are_full_before(network, link.origin, tier)
   proved require amount == 0 or every flow in @flows { not flow.follows(link, network) }
-  claim @is_kept_for(network)
+  claim @is_kept_for(network) and @demand == old @demand and @capacity == old @capacity
   claim if amount == 0 {
     @flows == old @flows
   } else {
@@ -189,10 +202,13 @@ pub spec fn kept_home(flows: [Flow], zone: Text) -> Int {
   flows.sum(flow => if flow.from == zone and flow.to == zone { flow.amount } else { 0 })
 }
 
+pub spec fn sent_before(flows: [Flow], zone: Text, tier: Int) -> Int {
+  flows.sum(flow => if flow.from == zone and flow.tier < tier { flow.amount } else { 0 })
+}
+
 // The demand that a zone still has when a tier's turn comes.
 pub spec fn need_before(flows: [Flow], zone: Zone, tier: Int) -> Int {
-  zone.demand
-    - flows.sum(flow => if flow.from == zone.name and flow.tier < tier { flow.amount } else { 0 })
+  zone.demand - sent_before(flows, zone.name, tier)
 }
 
 // Every zone that ranks the flow's destination in an earlier tier had been served in full by then.

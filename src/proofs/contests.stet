@@ -3,35 +3,73 @@ part of ledger
 // These lemmas restate a tier's fairness for the table of flows, and show that later tiers keep it.
 
 pub spec fn Ledger.is_fair_for(self, network: Network) -> Bool {
-  every flow in @flows { is_earned(flow, @flows, network) }
+  every flow in @flows { @is_earned(flow, network) }
 }
 
-pub spec fn is_earned(flow: Flow, table: [Flow], network: Network) -> Bool {
-  flow.respects_rank(table, network.zones, network.forbidden)
-    and flow.respects_need(table, network.zones, network.forbidden)
+// The flow respects every rival's rank, and then its need.
+pub spec fn Ledger.is_earned(self, flow: Flow, network: Network) -> Bool {
+  (every at, rival in network.zones {
+    every earlier in 0..flow.tier {
+      if rival.allows(flow.to, earlier, network.forbidden) {
+        @need_before(network, at, earlier + 1) == 0
+      }
+    }
+  })
+    and every origin, zone in network.zones {
+      every at, rival in network.zones {
+        if flow.tier > 0
+            and zone.name == flow.from
+            and rival.allows(flow.to, flow.tier, network.forbidden) {
+          @is_fair_in_tier(network, origin, at, flow.tier)
+        }
+      }
+    }
+}
+
+pub spec fn Ledger.need_before(self, network: Network, at: Int, tier: Int) -> Int {
+  if not (0 <= at < network.zones.size and at < @demand.size) { return 0 }
+  @demand[at] - sent_before(@flows, network.zones[at].name, tier)
+}
+
+pub spec fn Ledger.is_fair_in_tier(self, network: Network, at: Int, rival: Int, tier: Int) -> Bool {
+  need = @need_before(network, at, tier)
+  rival_need = @need_before(network, rival, tier)
+  share = need - @need_before(network, at, tier + 1)
+  rival_share = rival_need - @need_before(network, rival, tier + 1)
+  is_fair(share, need, rival_share, rival_need)
 }
 
 spec fn adds_tier(after: Ledger, start: Ledger, tier: Int) -> Bool {
   start.has_only_tiers_before(tier)
+    and after.demand == start.demand
     and start.flows.is_prefix_of(after.flows)
     and every at in start.flows.size..after.flows.size { after.flows[at].tier == tier }
 }
 
-proof fn earlier_need_is_kept(after: Ledger, start: Ledger, tier: Int, zone: Zone, earlier: Int) {
+proof fn earlier_need_is_kept(
+  after: Ledger,
+  start: Ledger,
+  network: Network,
+  tier: Int,
+  at: Int,
+  earlier: Int,
+) {
   require adds_tier(after, start, tier), earlier <= tier
-  claim need_before(after.flows, zone, earlier) == need_before(start.flows, zone, earlier)
+  claim after.need_before(network, at, earlier) == start.need_before(network, at, earlier)
 }
 
 proof fn need_is_in_table(ledger: Ledger, network: Network, tier: Int) {
   require ledger.is_kept_for(network), ledger.has_only_tiers_before(tier)
-  claim every at, zone in network.zones { need_before(ledger.flows, zone, tier) == ledger.need[at] }
+  claim every at in 0..network.zones.size {
+    ledger.need_before(network, at, tier) == ledger.need[at]
+  }
 }
 
 // Every zone that had need left after an earlier tier had found that tier full.
 spec fn Ledger.has_filled_tiers_before(self, network: Network, tier: Int) -> Bool {
-  every origin, zone in network.zones {
+  every origin in 0..network.zones.size {
     every next in 1..tier + 1 {
-      need_before(@flows, zone, next) == 0 or @are_full_before(network, origin, next)
+      @need_before(network, origin, next) == 0 or @are_full_before(network, origin, next)
     }
   }
 }
@@ -42,12 +80,12 @@ proof fn tiers_stay_filled(after: Ledger, start: Ledger, network: Network, tier:
   require every at in 0..network.zones.size { after.spare[at] <= start.spare[at] }
   claim after.has_filled_tiers_before(network, tier + 1)
 
-  prove every origin, zone in network.zones {
+  prove every origin in 0..network.zones.size {
     every next in 1..tier + 1 {
-      need_before(after.flows, zone, next) == 0 or after.are_full_before(network, origin, next)
+      after.need_before(network, origin, next) == 0 or after.are_full_before(network, origin, next)
     }
   } by {
-    earlier_need_is_kept(after, start, tier, zone, next)
+    earlier_need_is_kept(after, start, network, tier, origin, next)
   }
 }
 
@@ -58,13 +96,15 @@ proof fn old_row_stays_earned(
   tier: Int,
   flow: Flow,
 ) {
-  require adds_tier(after, start, tier), flow.tier < tier, is_earned(flow, start.flows, network)
-  claim is_earned(flow, after.flows, network)
+  require adds_tier(after, start, tier), flow.tier < tier, start.is_earned(flow, network)
+  claim after.is_earned(flow, network)
 
-  prove every zone in network.zones {
+  prove every at in 0..network.zones.size {
     every earlier in 0..tier + 1 {
-      need_before(after.flows, zone, earlier) == need_before(start.flows, zone, earlier)
+      after.need_before(network, at, earlier) == start.need_before(network, at, earlier)
     }
+  } by {
+    earlier_need_is_kept(after, start, network, tier, at, earlier)
   }
 }
 
@@ -103,7 +143,7 @@ proof fn new_row_is_earned(
     share.amount > 0,
     flow.follows(share.link, network),
     flow.tier == rank + 1
-  claim is_earned(flow, after.flows, network)
+  claim after.is_earned(flow, network)
 
   zones = network.zones
   origin = share.link.origin
@@ -112,12 +152,12 @@ proof fn new_row_is_earned(
   prove every at, rival in zones {
     every earlier in 0..flow.tier {
       if rival.allows(flow.to, earlier, network.forbidden) {
-        need_before(after.flows, rival, earlier + 1) == 0
+        after.need_before(network, at, earlier + 1) == 0
       }
     }
   } by {
     prove not start.are_full_before(network, at, earlier + 1)
-    earlier_need_is_kept(after, start, rank + 1, rival, earlier + 1)
+    earlier_need_is_kept(after, start, network, rank + 1, at, earlier + 1)
   }
 
   need_is_in_table(start, network, rank + 1)
@@ -125,7 +165,7 @@ proof fn new_row_is_earned(
 
   prove every at, rival in zones {
     if rival.allows(flow.to, flow.tier, network.forbidden) {
-      is_fair_in_tier(after.flows, zones[origin], rival, flow.tier)
+      after.is_fair_in_tier(network, origin, at, flow.tier)
     }
   } by {
     prove is_fair(
@@ -151,7 +191,7 @@ proof fn tier_is_fair(
   require after.has_rows_for(shares, start, network, rank + 1)
   claim after.is_fair_for(network)
 
-  prove every at, flow in after.flows { is_earned(flow, after.flows, network) } by {
+  prove every at, flow in after.flows { after.is_earned(flow, network) } by {
     if at < start.flows.size {
       old_row_stays_earned(after, start, network, rank + 1, flow)
     } else if shares.first_where(each => each.amount > 0 and flow.follows(each.link, network))

@@ -14,17 +14,30 @@ pub spec fn allows(network: Network, link: Link, tier: Int) -> Bool {
 pub spec fn Ledger.is_kept_for(self, network: Network) -> Bool {
   @need.size == network.zones.size
     and @spare.size == network.zones.size
+    and @demand.size == network.zones.size
+    and @capacity.size == network.zones.size
+    and @demand.sum() <= Int.max_value()
+    and @demand.sum() - @need.sum() == @capacity.sum() - @spare.sum()
     and (every at in 0..network.zones.size { @is_balanced_at(at, network.zones[at]) })
     and has_one_row_per_pair(@flows)
     and every flow in @flows { @is_justified(flow, network) }
 }
 
+// What's true of it once every tier has had its turn.
+pub spec fn Ledger.is_final_for(self, network: Network) -> Bool {
+  @is_kept_for(network) and @is_fair_for(network) and every origin, zone in network.zones {
+    @need[origin] == 0 or @are_full_before(network, origin, zone.fallbacks.size + 1)
+  }
+}
+
 pub spec fn Ledger.is_balanced_at(self, at: Int, zone: Zone) -> Bool {
   0 <= at < @need.size
     and at < @spare.size
-    and sent(@flows, zone.name) + @need[at] == zone.demand
-    and received(@flows, zone.name) + @spare[at] == zone.usable_capacity()
-    and kept_home(@flows, zone.name) == min(zone.demand, zone.usable_capacity())
+    and at < @demand.size
+    and at < @capacity.size
+    and sent(@flows, zone.name) + @need[at] == @demand[at]
+    and received(@flows, zone.name) + @spare[at] == @capacity[at]
+    and kept_home(@flows, zone.name) == min(@demand[at], @capacity[at])
     and (@need[at] == 0 or @spare[at] == 0)
 }
 
@@ -83,7 +96,9 @@ spec fn Ledger.are_open_links(
 }
 
 spec fn Ledger.is_after(self, start: Ledger, shares: [flows.Flow]) -> Bool {
-  flows.is_balanced(shares, :origin, @need, start.need)
+  @demand == start.demand
+    and @capacity == start.capacity
+    and flows.is_balanced(shares, :origin, @need, start.need)
     and flows.is_balanced(shares, :destination, @spare, start.spare)
 }
 
@@ -135,7 +150,7 @@ pub proof fn need_fits(ledger: Ledger, network: Network) {
   require ledger.is_kept_for(network)
   claim ledger.need.sum() <= Int.max_value()
 
-  prove ledger.need.sum() <= network.zones.sum(zone => zone.demand)
+  prove ledger.need.sum() <= ledger.demand.sum()
 }
 
 proof fn next_share_fits(

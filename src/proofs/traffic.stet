@@ -138,7 +138,7 @@ proof fn fairness_carries_over(finished: Plan, settled: Ledger, network: Network
     flow.respects_rank(finished.flows, zones, network.forbidden)
       and flow.respects_need(finished.flows, zones, network.forbidden)
   } by {
-    prove ledger.is_earned(flow, settled.flows, network)
+    prove settled.is_earned(flow, network)
     prove every zone in zones {
       every tier in 0..flow.tier + 2 {
         need_before(finished.flows, zone, tier) == need_before(settled.flows, zone, tier)

@@ -6,13 +6,14 @@ import ./apportion { is_fair }
 import ./flows { Link, are_distinct, are_within, fits, through, total }
 import ./network { Network, have_distinct_names, is_tier_of }
 import ./tier { Rival, divide, is_maximum, is_shared_by_need }
-import ./zones { Amount, Crossing, Zone }
+import ./zones { Amount, Crossing, Round, Zone }
 
 must only panic explicitly
 
 // Demand from one zone that's served in another. Tier 1 is the origin's first tier of fallbacks,
-// and tier 0 is the demand that stays home.
-pub data Flow { from: Text, to: Text, tier: Size, amount: Amount }
+// and tier 0 is the demand that stays home. `on_reserve` is the part of the amount that's on the
+// destination's reserve. A ledger leaves it at 0, since it only knows one kind of capacity.
+pub data Flow { from: Text, to: Text, tier: Size, amount: Amount, on_reserve: Amount = 0 }
 
 // For each zone, the demand and the capacity that it began with, and how much of them is left after
 // the flows so far.
@@ -61,6 +62,7 @@ fn Ledger.at_home(network: Network, demand: [Amount], capacity: [Amount]) -> Led
     invariant every flow in ledger.flows {
       flow.tier == 0
         and flow.amount > 0
+        and flow.on_reserve == 0
         and flow.from == flow.to
         and any done in 0..at { network.zones[done].name == flow.from }
     }
@@ -200,6 +202,28 @@ pub spec fn received(flows: [Flow], zone: Text) -> Int {
 
 pub spec fn kept_home(flows: [Flow], zone: Text) -> Int {
   flows.sum(flow => if flow.from == zone and flow.to == zone { flow.amount } else { 0 })
+}
+
+pub spec fn Flow.is_well_formed(self) -> Bool { @amount > 0 and @on_reserve <= @amount }
+
+pub spec fn Flow.part_in(self, round: Round) -> Flow {
+  amount = if round is :reserve { @on_reserve } else { max(@amount - @on_reserve, 0) }
+  Flow { from: @from, to: @to, tier: @tier, amount, on_reserve: 0 }
+}
+
+// The table that one round would have by itself.
+pub spec fn placed_in(flows: [Flow], round: Round) -> [Flow] {
+  flows.map(flow => flow.part_in(round)).filter(flow => flow.amount > 0)
+}
+
+// The demand that a zone still has when a round begins.
+pub spec fn demand_in(flows: [Flow], zone: Zone, round: Round) -> Int {
+  zone.demand - if round is :reserve { sent(placed_in(flows, :ordinary), zone.name) } else { 0 }
+}
+
+// What's left of a zone's ordinary capacity, or of its reserve.
+pub spec fn spare_in(flows: [Flow], zone: Zone, round: Round) -> Int {
+  zone.capacity_in(round) - received(placed_in(flows, round), zone.name)
 }
 
 pub spec fn sent_before(flows: [Flow], zone: Text, tier: Int) -> Int {

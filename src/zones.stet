@@ -79,9 +79,10 @@ fn Zone.healthy_capacity(self) -> Amount {
 // Traffic going from one zone to another, in that direction only.
 pub data Crossing { from: Text, to: Text }
 
-// For claims: demand is placed on ordinary capacity, and then what's left of it on the reserves.
+// Demand is placed on ordinary capacity, and then what's left of it on the reserves.
 pub type Round = ordinary | reserve
 
+// For claims: a zone's ordinary capacity, or its reserve.
 pub spec fn Zone.capacity_in(self, round: Round) -> Int {
   ordinary = @healthy_capacity() * (100 - (@headroom_percent + @reserve_percent)) / 100
   if round is :ordinary { ordinary } else { @usable_capacity() - ordinary }

@@ -12,15 +12,16 @@ pub spec fn allows(network: Network, link: Link, tier: Int) -> Bool {
 
 // What's true of a ledger from the time that local demand has been served.
 pub spec fn Ledger.is_kept_for(self, network: Network) -> Bool {
-  @need.size == network.zones.size
-    and @spare.size == network.zones.size
-    and @demand.size == network.zones.size
-    and @capacity.size == network.zones.size
+  @has_sizes(network.zones.size)
     and @demand.sum() <= Int.max_value()
     and @demand.sum() - @need.sum() == @capacity.sum() - @spare.sum()
     and (every at in 0..network.zones.size { @is_balanced_at(at, network.zones[at]) })
     and has_one_row_per_pair(@flows)
     and every flow in @flows { @is_justified(flow, network) }
+}
+
+pub spec fn Ledger.has_sizes(self, size: Int) -> Bool {
+  @demand.size == size and @capacity.size == size and @need.size == size and @spare.size == size
 }
 
 // What's true of it once every tier has had its turn.
@@ -42,7 +43,7 @@ pub spec fn Ledger.is_balanced_at(self, at: Int, zone: Zone) -> Bool {
 }
 
 pub spec fn Ledger.is_justified(self, flow: Flow, network: Network) -> Bool {
-  flow.amount > 0 and any origin in 0..network.zones.size {
+  flow.amount > 0 and flow.on_reserve == 0 and any origin in 0..network.zones.size {
     network.zones[origin].name == flow.from
       and network.zones[origin].allows(flow.to, flow.tier, network.forbidden)
       and @are_full_before(network, origin, flow.tier)

@@ -1,0 +1,67 @@
+// Places demand on ordinary capacity, and then what's left of it on the reserves.
+
+part proofs/rounds
+
+import ./ledger {
+  Flow, Ledger, has_one_row_per_pair, demand_in, placed_in, received, sent, settle, spare_in,
+}
+import ./network { Network }
+import ./zones { Amount, Round, Zone }
+
+must only panic explicitly
+
+// A ledger for each round, and one table of the flows of both.
+pub data Placement { ordinary: Ledger, reserve: Ledger, flows: List<Flow> }
+
+pub fn place(network: Network) -> Placement {
+  claim result.is_kept_for(network) and result.is_final_for(network)
+
+  zones = network.zones
+  demand = zones.map(zone => zone.demand)
+  ordinary = settle(network, demand, zones.map(zone => zone.ordinary_capacity()))
+  reserve = settle(network, ordinary.need, zones.map(zone => zone.reserve()))
+  flows = merged(in_order(ordinary.flows), in_order(reserve.flows))
+  Placement { ordinary, reserve, flows }
+}
+
+pub fn Placement.ledger(self, round: Round) -> read Ledger {
+  match round {
+    :ordinary => @ordinary
+    :reserve => @reserve
+  }
+}
+
+fn sort_key(flow: Flow) -> (Str, Size, Str) { (flow.from[..], flow.tier, flow.to[..]) }
+
+fn in_order(flows: [Flow]) -> List<Flow> {
+  proved require has_one_row_per_pair(flows)
+  claim is_permutation(result, flows) and is_in_order(result)
+
+  flows.sorted_by(flow => sort_key(flow))
+}
+
+// A pair only ever has a flow in the first tier that allows it, so its two rows have the same key.
+fn merged(ordinary: [Flow], reserve: [Flow]) -> List<Flow> {
+  proved require is_in_order(ordinary) and is_in_order(reserve) and can_merge(ordinary, reserve)
+  claim is_in_order(result) and every flow in result { flow.is_well_formed() }
+  claim placed_in(result, :ordinary) == ordinary and placed_in(result, :reserve) == reserve
+
+  var table = List<Flow>(), i: Size = 0, j: Size = 0
+  for _ in 0..ordinary.size + reserve.size {
+    if i < ordinary.size and (j == reserve.size or sort_key(ordinary[i]) < sort_key(reserve[j])) {
+      table.push(ordinary[i])
+      i += 1
+    } else if j < reserve.size {
+      var row = Flow { ..reserve[j], on_reserve: reserve[j].amount }
+      if i < ordinary.size and sort_key(ordinary[i]) == sort_key(row) {
+        row.amount += ordinary[i].amount
+        i += 1
+      }
+
+      table.push(row)
+      j += 1
+    }
+  }
+
+  table
+}

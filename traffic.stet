@@ -6,9 +6,11 @@ part src/proofs/traffic
 
 import ./src/apportion { sum_of }
 import ./src/ledger {
-  Ledger, flows_of, has_one_row_per_pair, kept_home, need_before, received, sent,
+  demand_in, flows_of, has_one_row_per_pair, kept_home, need_before, placed_in, received, sent,
+  spare_in,
 }
 import ./src/network { Network, is_valid }
+import ./src/rounds { Placement }
 import ./src/weights { Shortfalls }
 import ./src/zones
 
@@ -37,15 +39,24 @@ pub data Outcome {
   // How much it serves, for itself and for visitors, and how much more it could.
   load: Amount,
   spare: Amount,
+  // The part of its load that's on its reserve.
+  reserve_spent: Amount = 0,
   weights: Weights,
 }
 
 // The flows are ordered by origin, then tier, then destination, and none is for 0. There's an
-// outcome for each zone, in order of name. `unserved` is the total for all of them.
-pub data Plan { flows: List<Flow>, outcomes: List<Outcome>, unserved: Amount }
+// outcome for each zone, in order of name. `unserved` and `reserve_spent` are the totals for all of
+// them.
+pub data Plan {
+  flows: List<Flow>,
+  outcomes: List<Outcome>,
+  unserved: Amount,
+  reserve_spent: Amount = 0,
+}
 
 // Serves each zone's demand at home first, and then spills the excess tier by tier, dividing
-// contested spare capacity in proportion to need. Each zone's weights add up to `weight_total`.
+// contested spare capacity in proportion to need. It does that on ordinary capacity, and then again
+// on the reserves for what's left. Each zone's weights add up to `weight_total`.
 pub fn plan(zones: [Zone], forbidden: [Crossing] = [], weight_total: WeightTotal = 10_000) -> Plan
     fails Problem {
   claim terminates
@@ -63,11 +74,13 @@ pub fn plan(zones: [Zone], forbidden: [Crossing] = [], weight_total: WeightTotal
   claim if succeeds {
     result.outcomes.size == zones.size
       and result.unserved == result.outcomes.sum(outcome => outcome.unserved)
+      and result.reserve_spent == result.outcomes.sum(outcome => outcome.reserve_spent)
   }
 
-  // The table has one row at most for each origin and destination, and none is for 0.
+  // The table has one row at most for each origin and destination, and none is for 0, or for less
+  // than it has on reserve.
   claim if succeeds {
-    has_one_row_per_pair(result.flows) and every flow in result.flows { flow.amount > 0 }
+    has_one_row_per_pair(result.flows) and every flow in result.flows { flow.is_well_formed() }
   }
 
   // The outcomes and the flows are in the order that `Plan` says.
@@ -79,10 +92,13 @@ pub fn plan(zones: [Zone], forbidden: [Crossing] = [], weight_total: WeightTotal
     every at in 1..result.flows.size { result.flows[at - 1].comes_before(result.flows[at]) }
   }
 
-  // Visitors never displace local demand.
+  // In each round, a zone's own demand comes before its visitors.
   claim if succeeds {
     every zone in zones {
-      kept_home(result.flows, zone.name) == min(zone.demand, zone.usable_capacity())
+      every round: Round {
+        kept_home(placed_in(result.flows, round), zone.name)
+          == min(demand_in(result.flows, zone, round), zone.capacity_in(round))
+      }
     }
   }
 
@@ -94,23 +110,27 @@ pub fn plan(zones: [Zone], forbidden: [Crossing] = [], weight_total: WeightTotal
     }
   }
 
-  // Traffic only goes where its origin allows, and only once its earlier tiers are full.
+  // Traffic only goes where its origin allows, and in each round, only once its earlier tiers are
+  // full.
   claim if succeeds {
     every flow in result.flows {
       any zone in zones {
         zone.name == flow.from
           and zone.allows(flow.to, flow.tier, forbidden)
-          and result.has_filled(zone, flow.tier, zones, forbidden)
+          and every round: Round {
+            flow.part_in(round).amount == 0
+              or result.has_filled_in(round, zone, flow.tier, zones, forbidden)
+          }
       }
     }
   }
 
-  // One zone's first tier comes before another's second, and so on.
+  // In each round, one zone's first tier comes before another's second, and so on.
   claim if succeeds {
     every flow in result.flows { flow.respects_rank(result.flows, zones, forbidden) }
   }
 
-  // Zones that contest a destination in the same tier share in proportion to need.
+  // Zones that contest a destination in the same round and tier share in proportion to need.
   claim if succeeds {
     every flow in result.flows { flow.respects_need(result.flows, zones, forbidden) }
   }
@@ -141,8 +161,8 @@ pub fn plan(zones: [Zone], forbidden: [Crossing] = [], weight_total: WeightTotal
     }
   }
 
-  // A zone with no demand sends stray requests home if it's usable, or else to its first tier that
-  // has spare capacity.
+  // A zone with no demand sends stray requests home or to its first tier with capacity to spare,
+  // trying ordinary capacity and then the reserves.
   claim if succeeds {
     every zone in zones {
       zone.demand > 0
@@ -160,63 +180,63 @@ pub fn plan(zones: [Zone], forbidden: [Crossing] = [], weight_total: WeightTotal
   }
 
   network = Network.of(zones, forbidden)
-  demand = network.zones.map(zone => zone.demand)
-  settled = ledger.settle(network, demand, network.zones.map(zone => zone.usable_capacity()))
-  flows = settled.flows.sorted_by(flow => (flow.from[..], flow.tier, flow.to[..]))
-  outcomes = outcomes_of(network, settled, flows, weight_total)
+  placed = rounds.place(network)
+  outcomes = outcomes_of(network, placed, weight_total)
 
-  proof ledger.need_fits(settled, network)
-  finished = Plan { flows, outcomes, unserved: Amount(sum_of(settled.need)) }
-  proof totals_carry_over(finished, settled, network, zones, weight_total)
-  proof weights_carry_over(finished, settled, network, zones, weight_total)
-  proof fullness_carries_over(finished, settled, network, zones)
-  proof fairness_carries_over(finished, settled, network, zones)
+  proof ledger.need_fits(placed.reserve, network)
+  spec whole = placed
+  finished = Plan {
+    flows: placed.flows,
+    outcomes,
+    unserved: Amount(sum_of(placed.reserve.need)),
+    reserve_spent: Amount(sum_of(placed.reserve.capacity) - sum_of(placed.reserve.spare)),
+  }
+
+  proof totals_carry_over(finished, whole, network, zones, weight_total)
+  proof weights_carry_over(finished, whole, network, zones, weight_total)
+  proof home_carries_over(finished, whole, network, zones)
+  proof fullness_carries_over(finished, whole, network, zones)
+  proof fairness_carries_over(finished, whole, network, zones)
   finished
 }
 
-// `flows` is the ledger's flows in the order that routes should have.
-fn outcomes_of(
-  network: Network,
-  settled: Ledger,
-  flows: [Flow],
-  weight_total: WeightTotal,
-) -> List<Outcome> {
-  proved require settled.is_kept_for(network) and is_permutation(flows, settled.flows)
+fn outcomes_of(network: Network, placed: Placement, weight_total: WeightTotal) -> List<Outcome> {
+  proved require placed.is_kept_for(network)
   claim result.size == network.zones.size
-    and result.sum(outcome => outcome.unserved) == settled.need.sum()
+    and result.sum(outcome => outcome.unserved) == placed.reserve.need.sum()
+    and result.sum(outcome => outcome.reserve_spent)
+      == placed.reserve.capacity.sum() - placed.reserve.spare.sum()
   claim every at in 0..result.size {
-    result[at].accounts_for(network.zones[at], settled.flows)
-      and result[at].has_weights_for(network.zones[at], network, settled, flows, weight_total)
+    result[at].accounts_for(network.zones[at], placed.flows)
+      and result[at].has_weights_for(network.zones[at], network, placed.flows, weight_total)
   }
 
-  flows_from = flows.group_by(flow => flow.from)
+  flows_from = placed.flows.group_by(flow => flow.from)
   var outcomes = List<Outcome>(), shortfalls = Shortfalls.new()
   for at, zone in network.zones {
     invariant outcomes.size == at
-      and outcomes.sum(outcome => outcome.unserved) == settled.need[..at].sum()
+      and outcomes.sum(outcome => outcome.unserved) == placed.reserve.need[..at].sum()
+    invariant outcomes.sum(outcome => outcome.reserve_spent)
+      == placed.reserve.capacity[..at].sum() - placed.reserve.spare[..at].sum()
     invariant shortfalls.demand == network.zones[..at].sum(each => each.demand)
     invariant every done in 0..at {
-      outcomes[done].accounts_for(network.zones[done], settled.flows)
-        and outcomes[done].has_weights_for(
-          network.zones[done],
-          network,
-          settled,
-          flows,
-          weight_total,
-        )
+      outcomes[done].accounts_for(network.zones[done], placed.flows)
+        and outcomes[done].has_weights_for(network.zones[done], network, placed.flows, weight_total)
     }
 
     own_flows = flows_from.get(zone.name) else []
-    prove own_flows == flows_of(flows, zone.name)
-    prove is_permutation(flows_of(flows, zone.name), flows_of(settled.flows, zone.name))
-    own_weights = weights.of_zone(network, at, own_flows, settled, weight_total, shortfalls)
+    prove own_flows == flows_of(placed.flows, zone.name)
+    own_weights = weights.of_zone(network, at, own_flows, placed, weight_total, shortfalls)
     shortfalls.add(zone.demand, own_flows, own_weights, weight_total)
+    unserved = placed.reserve.need[at]
+    spare = placed.ordinary.spare[at] + placed.reserve.spare[at]
     outcomes.push(Outcome {
       name: zone.name,
-      served: zone.demand - settled.need[at],
-      unserved: settled.need[at],
-      load: zone.usable_capacity() - settled.spare[at],
-      spare: settled.spare[at],
+      served: zone.demand - unserved,
+      unserved,
+      load: zone.usable_capacity() - spare,
+      spare,
+      reserve_spent: placed.reserve.capacity[at] - placed.reserve.spare[at],
       weights: own_weights,
     })
   }
@@ -238,6 +258,9 @@ pub spec fn Outcome.accounts_for(self, zone: Zone, flows: [Flow]) -> Bool {
     and @served + @unserved == zone.demand
     and @load == received(flows, zone.name)
     and @load + @spare == zone.usable_capacity()
+    and @reserve_spent == received(placed_in(flows, :reserve), zone.name)
+    and @reserve_spent <= zone.capacity_in(:reserve)
+    and @load - @reserve_spent <= zone.capacity_in(:ordinary)
 }
 
 // Every zone that `origin` may use before a tier, including its home, is at its usable capacity.
@@ -253,6 +276,22 @@ pub spec fn Plan.has_filled(
       if origin.allows(zone.name, earlier, forbidden) {
         received(@flows, zone.name) == zone.usable_capacity()
       }
+    }
+  }
+}
+
+// They have nothing left of one round's capacity.
+pub spec fn Plan.has_filled_in(
+  self,
+  round: Round,
+  origin: Zone,
+  tier: Int,
+  zones: [Zone],
+  forbidden: [Crossing],
+) -> Bool {
+  every zone in zones {
+    every earlier in 0..tier {
+      if origin.allows(zone.name, earlier, forbidden) { spare_in(@flows, zone, round) == 0 }
     }
   }
 }

@@ -230,37 +230,53 @@ pub spec fn sent_before(flows: [Flow], zone: Text, tier: Int) -> Int {
   flows.sum(flow => if flow.from == zone and flow.tier < tier { flow.amount } else { 0 })
 }
 
-// The demand that a zone still has when a tier's turn comes.
-pub spec fn need_before(flows: [Flow], zone: Zone, tier: Int) -> Int {
-  zone.demand - sent_before(flows, zone.name, tier)
+// The demand that a zone still has when a tier's turn comes in a round.
+pub spec fn need_before(flows: [Flow], zone: Zone, round: Round, tier: Int) -> Int {
+  demand_in(flows, zone, round) - sent_before(placed_in(flows, round), zone.name, tier)
 }
 
-// Every zone that ranks the flow's destination in an earlier tier had been served in full by then.
+// In each round that the flow has a part in, every zone that ranks its destination in an earlier
+// tier had been served in full by then.
 pub spec fn Flow.respects_rank(self, flows: [Flow], zones: [Zone], forbidden: [Crossing]) -> Bool {
-  every rival in zones {
-    every earlier in 0..@tier {
-      if rival.allows(@to, earlier, forbidden) { need_before(flows, rival, earlier + 1) == 0 }
-    }
-  }
-}
-
-// The flow's origin has no more than its share beside any zone that has the same destination in the
-// same tier.
-pub spec fn Flow.respects_need(self, flows: [Flow], zones: [Zone], forbidden: [Crossing]) -> Bool {
-  every origin in zones {
+  every round: Round {
     every rival in zones {
-      if @tier > 0 and origin.name == @from and rival.allows(@to, @tier, forbidden) {
-        is_fair_in_tier(flows, origin, rival, @tier)
+      every earlier in 0..@tier {
+        if @part_in(round).amount > 0 and rival.allows(@to, earlier, forbidden) {
+          need_before(flows, rival, round, earlier + 1) == 0
+        }
       }
     }
   }
 }
 
-// A zone's share is all that it gets in the tier, from any destination.
-pub spec fn is_fair_in_tier(flows: [Flow], zone: Zone, rival: Zone, tier: Int) -> Bool {
-  need = need_before(flows, zone, tier)
-  rival_need = need_before(flows, rival, tier)
-  share = need - need_before(flows, zone, tier + 1)
-  rival_share = rival_need - need_before(flows, rival, tier + 1)
+// In each round that the flow has a part in, its origin has no more than its share beside any zone
+// that has the same destination in the same tier.
+pub spec fn Flow.respects_need(self, flows: [Flow], zones: [Zone], forbidden: [Crossing]) -> Bool {
+  every round: Round {
+    every origin in zones {
+      every rival in zones {
+        if @tier > 0
+            and @part_in(round).amount > 0
+            and origin.name == @from
+            and rival.allows(@to, @tier, forbidden) {
+          is_fair_in_tier(flows, origin, rival, round, @tier)
+        }
+      }
+    }
+  }
+}
+
+// A zone's share is all that it gets in the tier in that round, from any destination.
+pub spec fn is_fair_in_tier(
+  flows: [Flow],
+  zone: Zone,
+  rival: Zone,
+  round: Round,
+  tier: Int,
+) -> Bool {
+  need = need_before(flows, zone, round, tier)
+  rival_need = need_before(flows, rival, round, tier)
+  share = need - need_before(flows, zone, round, tier + 1)
+  rival_share = rival_need - need_before(flows, rival, round, tier + 1)
   is_fair(share, need, rival_share, rival_need)
 }

@@ -2,10 +2,11 @@
 
 part proofs/weights
 
-import ./ledger { Flow, Ledger, flows_of, has_one_row_per_pair, received, sent }
+import ./ledger { Flow, flows_of, has_one_row_per_pair, sent, spare_in }
 import ./network { Network, is_tier_of }
 import ./rounding { Loss, is_within_a_unit, round_shares }
-import ./zones { Amount, Crossing, Zone }
+import ./rounds { Placement }
+import ./zones { Amount, Crossing, Round, Zone }
 
 must only panic explicitly
 
@@ -71,56 +72,80 @@ pub fn of_zone(
   network: Network,
   at: Size,
   flows: [Flow],
-  ledger: Ledger,
+  placed: Placement,
   total: WeightTotal,
   shortfalls: Shortfalls,
 ) -> Weights {
-  proved require at < network.zones.size and ledger.is_kept_for(network)
-  proved require is_permutation(flows, flows_of(ledger.flows, network.zones[at].name))
+  proved require at < network.zones.size and placed.is_kept_for(network)
+  proved require flows == flows_of(placed.flows, network.zones[at].name)
   claim result.is_sound_for(network.zones[at], network.forbidden, total)
   claim result.only_lead_to_usable(network.zones)
   claim if network.zones[at].demand > 0 {
-    result.follow(flows, ledger.need[at], total)
+    result.follow(flows, placed.reserve.need[at], total)
   } else {
-    result.suit_idle(network.zones[at], network.zones, network.forbidden, ledger.flows, total)
+    result.suit_idle(network.zones[at], network.zones, network.forbidden, placed.flows, total)
   }
 
-  proof own_flows_are_sound(flows, ledger, network, at)
-  if flows.is_empty() and ledger.need[at] == 0 { return of_idle_zone(network, at, ledger, total) }
+  proof own_flows_are_sound(flows, placed, network, at)
+  unserved = placed.reserve.need[at]
+  if flows.is_empty() and unserved == 0 {
+    return of_idle_zone(network, at, placed, :ordinary, total)
+      else of_idle_zone(network, at, placed, :reserve, total)
+      else Weights { routes: [], rejected: total }
+  }
 
   routes = flows.map(flow => Route { to: flow.to, weight: flow.amount })
 
-  scaled(routes, ledger.need[at], total, shortfalls)
+  scaled(routes, unserved, total, shortfalls)
 }
 
 // A zone with no demand has no flows, but a request may still arrive before the next plan. It stays
-// home if the zone is usable, and otherwise goes to the first tier that has spare capacity.
-fn of_idle_zone(network: Network, at: Size, ledger: Ledger, total: WeightTotal) -> Weights {
-  proved require at < network.zones.size and ledger.is_kept_for(network)
-  claim result.is_sound_for(network.zones[at], network.forbidden, total)
-  claim result.only_lead_to_usable(network.zones)
-  claim result.suit_idle(network.zones[at], network.zones, network.forbidden, ledger.flows, total)
+// home if the zone has any of one round's capacity, and otherwise goes to the first tier that has
+// some of that to spare. Returns none if there's no such tier.
+fn of_idle_zone(
+  network: Network,
+  at: Size,
+  placed: Placement,
+  round: Round,
+  total: WeightTotal,
+) -> Weights? {
+  proved require at < network.zones.size and placed.is_kept_for(network)
+  claim (result is not none)
+    == has_choice(network.zones[at], round, network.zones, network.forbidden, placed.flows)
+  claim if result is some(weights) {
+    weights.is_sound_for(network.zones[at], network.forbidden, total)
+      and weights.only_lead_to_usable(network.zones)
+      and weights.suit_idle_in(
+        network.zones[at],
+        round,
+        network.zones,
+        network.forbidden,
+        placed.flows,
+        total,
+      )
+  }
 
   zone = network.zones[at]
-  if zone.usable_capacity() > 0 {
+  ledger = placed.ledger(round)
+  if ledger.capacity[at] > 0 {
     return scaled([Route { to: zone.name, weight: 1 }], 0, total)
   }
 
   for rank, tier in network.tiers[at] {
     invariant every earlier in 1..rank + 1 {
-      not has_offer(zone, earlier, network.zones, network.forbidden, ledger.flows)
+      not has_offer(zone, round, earlier, network.zones, network.forbidden, placed.flows)
     }
 
     routes = tier.map(to => Route { to: network.zones[to].name, weight: ledger.spare[to] })
-    proof routes_are_offers(routes, network, ledger, at, rank)
+    proof routes_are_offers(routes, network, placed, round, at, rank)
     if routes.any(route => route.weight > 0) {
       weights = scaled(routes, 0, total)
-      proof offers_are_shared(weights, routes, network, ledger, at, rank, total)
+      proof offers_are_shared(weights, routes, network, placed, round, at, rank, total)
       return weights
     }
   }
 
-  Weights { routes: [], rejected: total }
+  none
 }
 
 // Scales weights so that they add up to the total, and drops the routes that are left with none.
@@ -193,8 +218,7 @@ spec fn Weights.are_scaled_from(self, exact: [Route], rejected: Int, total: Int)
     }
 }
 
-// All the weight stays home if the zone is usable, however full it is. Otherwise it's shared over
-// the first tier that has spare capacity, and it's only rejected if there's none.
+// Ordinary capacity comes before any reserve, and the weight is only rejected if there's neither.
 pub spec fn Weights.suit_idle(
   self,
   zone: Zone,
@@ -203,58 +227,100 @@ pub spec fn Weights.suit_idle(
   flows: [Flow],
   total: Int,
 ) -> Bool {
-  if zone.usable_capacity() > 0 {
+  if has_choice(zone, :ordinary, zones, forbidden, flows) {
+    @suit_idle_in(zone, :ordinary, zones, forbidden, flows, total)
+  } else if has_choice(zone, :reserve, zones, forbidden, flows) {
+    @suit_idle_in(zone, :reserve, zones, forbidden, flows, total)
+  } else {
+    @rejected == total
+  }
+}
+
+pub spec fn has_choice(
+  zone: Zone,
+  round: Round,
+  zones: [Zone],
+  forbidden: [Crossing],
+  flows: [Flow],
+) -> Bool {
+  zone.capacity_in(round) > 0 or any tier in 1..zone.fallbacks.size + 1 {
+    has_offer(zone, round, tier, zones, forbidden, flows)
+  }
+}
+
+// All the weight stays home if the zone has any of the round's capacity, however full it is.
+// Otherwise it's shared over the first tier that has some to spare.
+pub spec fn Weights.suit_idle_in(
+  self,
+  zone: Zone,
+  round: Round,
+  zones: [Zone],
+  forbidden: [Crossing],
+  flows: [Flow],
+  total: Int,
+) -> Bool {
+  if zone.capacity_in(round) > 0 {
     return @rejected == 0 and every route in @routes { route.to == zone.name }
   }
 
-  (@rejected == total
-      or any tier in 1..zone.fallbacks.size + 1 { has_offer(zone, tier, zones, forbidden, flows) })
-    and every tier in 1..zone.fallbacks.size + 1 {
-      if has_offer(zone, tier, zones, forbidden, flows)
-          and every earlier in 1..tier { not has_offer(zone, earlier, zones, forbidden, flows) } {
-        @share_offers(zone, tier, zones, forbidden, flows, total)
-      }
+  every tier in 1..zone.fallbacks.size + 1 {
+    if has_offer(zone, round, tier, zones, forbidden, flows) and every earlier in 1..tier {
+      not has_offer(zone, round, earlier, zones, forbidden, flows)
+    } {
+      @share_offers(zone, round, tier, zones, forbidden, flows, total)
     }
+  }
 }
 
 pub spec fn Weights.share_offers(
   self,
   zone: Zone,
+  round: Round,
   tier: Int,
   zones: [Zone],
   forbidden: [Crossing],
   flows: [Flow],
   total: Int,
 ) -> Bool {
-  whole = zones.sum(to => offer(zone, tier, to, forbidden, flows))
+  whole = zones.sum(to => offer(zone, round, tier, to, forbidden, flows))
   @rejected == 0
     and (every to in zones {
-      is_within_a_unit(@weight_to(to.name), total, offer(zone, tier, to, forbidden, flows), whole)
+      is_within_a_unit(
+        @weight_to(to.name),
+        total,
+        offer(zone, round, tier, to, forbidden, flows),
+        whole,
+      )
     })
     and (every route in @routes {
       any to in zones {
-        to.name == route.to and offer(zone, tier, to, forbidden, flows) > 0
+        to.name == route.to and offer(zone, round, tier, to, forbidden, flows) > 0
       }
     })
 }
 
-// What `to` has to spare after all the flows, if the zone may use it in this tier.
-pub spec fn offer(zone: Zone, tier: Int, to: Zone, forbidden: [Crossing], flows: [Flow]) -> Int {
-  if zone.allows(to.name, tier, forbidden) {
-    to.usable_capacity() - received(flows, to.name)
-  } else {
-    0
-  }
+// What `to` has left of a round's capacity after all the flows, if the zone may use it in this
+// tier.
+pub spec fn offer(
+  zone: Zone,
+  round: Round,
+  tier: Int,
+  to: Zone,
+  forbidden: [Crossing],
+  flows: [Flow],
+) -> Int {
+  if zone.allows(to.name, tier, forbidden) { spare_in(flows, to, round) } else { 0 }
 }
 
 pub spec fn has_offer(
   zone: Zone,
+  round: Round,
   tier: Int,
   zones: [Zone],
   forbidden: [Crossing],
   flows: [Flow],
 ) -> Bool {
-  any to in zones { offer(zone, tier, to, forbidden, flows) > 0 }
+  any to in zones { offer(zone, round, tier, to, forbidden, flows) > 0 }
 }
 
 spec fn Weights.weight_to(self, to: Text) -> Int { weight_in(@routes, to) }

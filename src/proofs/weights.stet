@@ -28,11 +28,11 @@ proof fn shares_are_scaled(
   claim rounded.add_up_to(shares.sum()) and rounded.are_scaled_from(routes, rejected, shares.sum())
 }
 
-proof fn own_flows_are_sound(flows: [Flow], ledger: Ledger, network: Network, at: Int) {
-  require 0 <= at < network.zones.size, ledger.is_kept_for(network)
-  require is_permutation(flows, flows_of(ledger.flows, network.zones[at].name))
+proof fn own_flows_are_sound(flows: [Flow], placed: Placement, network: Network, at: Int) {
+  require 0 <= at < network.zones.size, placed.is_kept_for(network)
+  require flows == flows_of(placed.flows, network.zones[at].name)
   claim every flow in flows {
-    flow.from == network.zones[at].name and ledger.flows.has(flow)
+    flow.from == network.zones[at].name and placed.flows.has(flow)
   }
 
   claim flows.all_distinct(flow => flow.to)
@@ -40,40 +40,49 @@ proof fn own_flows_are_sound(flows: [Flow], ledger: Ledger, network: Network, at
     every to in network.zones { to.name != flow.to or to.usable_capacity() > 0 }
   }
 
-  claim flows.sum(flow => flow.amount) + ledger.need[at] == network.zones[at].demand
+  claim flows.sum(flow => flow.amount) + placed.reserve.need[at] == network.zones[at].demand
 
   name = network.zones[at].name
-  prove has_one_row_per_pair(flows_of(ledger.flows, name))
-  prove flows_of(ledger.flows, name).all_distinct(flow => flow.to)
-  prove flows.sum(flow => flow.amount) == sent(ledger.flows, name)
+  prove has_one_row_per_pair(flows_of(placed.flows, name))
+  prove flows_of(placed.flows, name).all_distinct(flow => flow.to)
+  prove flows.sum(flow => flow.amount) == sent(placed.flows, name)
 }
 
 // There's a route to each zone in a tier, whose weight is what that has to spare.
 spec fn are_routes_for(
   routes: [Route],
   network: Network,
-  ledger: Ledger,
+  placed: Placement,
+  round: Round,
   at: Int,
   rank: Int,
 ) -> Bool {
-  ledger.is_kept_for(network)
+  placed.is_kept_for(network)
     and 0 <= at < network.zones.size
     and 0 <= rank < network.tiers[at].size
     and routes.size == network.tiers[at][rank].size
     and every i, to in network.tiers[at][rank] {
       to < network.zones.size
         and routes[i].to == network.zones[to].name
-        and routes[i].weight == ledger.spare[to]
+        and routes[i].weight == placed.ledger(round).spare[to]
     }
 }
 
-proof fn routes_are_offers(routes: [Route], network: Network, ledger: Ledger, at: Int, rank: Int) {
-  require are_routes_for(routes, network, ledger, at, rank)
+proof fn routes_are_offers(
+  routes: [Route],
+  network: Network,
+  placed: Placement,
+  round: Round,
+  at: Int,
+  rank: Int,
+) {
+  require are_routes_for(routes, network, placed, round, at, rank)
   claim routes.all_distinct(route => route.to)
   claim every route in routes {
     network.zones[at].allows(route.to, rank + 1, network.forbidden) and any to in network.zones {
       to.name == route.to
-        and offer(network.zones[at], rank + 1, to, network.forbidden, ledger.flows) == route.weight
+        and offer(network.zones[at], round, rank + 1, to, network.forbidden, placed.flows)
+          == route.weight
     }
   }
 
@@ -81,7 +90,7 @@ proof fn routes_are_offers(routes: [Route], network: Network, ledger: Ledger, at
     if network.zones[at].allows(to.name, rank + 1, network.forbidden) {
       any route in routes {
         to.name == route.to
-          and offer(network.zones[at], rank + 1, to, network.forbidden, ledger.flows)
+          and offer(network.zones[at], round, rank + 1, to, network.forbidden, placed.flows)
             == route.weight
       }
     }
@@ -110,15 +119,23 @@ proof fn sum_at_positions(items: [Int], positions: [Size]) {
   }
 }
 
-proof fn offers_add_up(routes: [Route], network: Network, ledger: Ledger, at: Int, rank: Int) {
-  require are_routes_for(routes, network, ledger, at, rank)
+proof fn offers_add_up(
+  routes: [Route],
+  network: Network,
+  placed: Placement,
+  round: Round,
+  at: Int,
+  rank: Int,
+) {
+  require are_routes_for(routes, network, placed, round, at, rank)
   claim routes.sum(route => route.weight) == network.zones.sum(
-    to => offer(network.zones[at], rank + 1, to, network.forbidden, ledger.flows)
+    to => offer(network.zones[at], round, rank + 1, to, network.forbidden, placed.flows)
   )
 
   zone = network.zones[at]
   tier = network.tiers[at][rank]
-  offers = network.zones.map(to => offer(zone, rank + 1, to, network.forbidden, ledger.flows))
+  offers =
+    network.zones.map(to => offer(zone, round, rank + 1, to, network.forbidden, placed.flows))
   prove is_tier_of(zone, rank + 1, tier, network.zones, network.forbidden)
   sum_at_positions(offers, tier)
   prove routes.map(route => Int(route.weight)) == tier.map(to => offers.get(to) else 0)
@@ -128,63 +145,69 @@ proof fn offers_are_shared(
   weights: Weights,
   routes: [Route],
   network: Network,
-  ledger: Ledger,
+  placed: Placement,
+  round: Round,
   at: Int,
   rank: Int,
   total: Int,
 ) {
-  require are_routes_for(routes, network, ledger, at, rank),
+  require are_routes_for(routes, network, placed, round, at, rank),
     weights.are_scaled_from(routes, 0, total)
   claim weights.share_offers(
     network.zones[at],
+    round,
     rank + 1,
     network.zones,
     network.forbidden,
-    ledger.flows,
+    placed.flows,
     total,
   )
 
-  routes_are_offers(routes, network, ledger, at, rank)
-  offers_add_up(routes, network, ledger, at, rank)
+  routes_are_offers(routes, network, placed, round, at, rank)
+  offers_add_up(routes, network, placed, round, at, rank)
   prove every to in network.zones {
     network.zones[at].allows(to.name, rank + 1, network.forbidden)
       or weights.weight_to(to.name) == 0
   }
 }
 
-// An idle zone's rule doesn't depend on the order of the zones or of the flows.
+// An idle zone's rule doesn't depend on the order of the zones.
 pub proof fn order_is_ignored(
   weights: Weights,
   zone: Zone,
+  round: Round,
   network: Network,
-  flows: [Flow],
   zones: [Zone],
-  sorted: [Flow],
+  flows: [Flow],
   total: Int,
 ) {
-  require is_permutation(network.zones, zones), is_permutation(sorted, flows)
-  require weights.suit_idle(zone, network.zones, network.forbidden, flows, total)
-  claim weights.suit_idle(zone, zones, network.forbidden, sorted, total)
+  require is_permutation(network.zones, zones)
+  claim has_choice(zone, round, zones, network.forbidden, flows)
+    == has_choice(zone, round, network.zones, network.forbidden, flows)
+  claim if weights.suit_idle_in(zone, round, network.zones, network.forbidden, flows, total) {
+    weights.suit_idle_in(zone, round, zones, network.forbidden, flows, total)
+  }
 
-  prove every to in zones {
-    network.zones.has(to) and received(sorted, to.name) == received(flows, to.name)
+  prove every to in zones { network.zones.has(to) }
+  prove every tier in 1..zone.fallbacks.size + 1 {
+    has_offer(zone, round, tier, zones, network.forbidden, flows)
+      == has_offer(zone, round, tier, network.zones, network.forbidden, flows)
   }
 
   prove every tier in 1..zone.fallbacks.size + 1 {
-    has_offer(zone, tier, zones, network.forbidden, sorted)
-      == has_offer(zone, tier, network.zones, network.forbidden, flows)
-  }
-
-  prove every tier in 1..zone.fallbacks.size + 1 {
-    zones.sum(to => offer(zone, tier, to, network.forbidden, sorted))
-      == network.zones.sum(to => offer(zone, tier, to, network.forbidden, flows))
+    zones.sum(to => offer(zone, round, tier, to, network.forbidden, flows))
+      == network.zones.sum(to => offer(zone, round, tier, to, network.forbidden, flows))
   } by {
-    permutation_sum(network.zones, zones, to => offer(zone, tier, to, network.forbidden, flows))
+    permutation_sum(
+      network.zones,
+      zones,
+      to => offer(zone, round, tier, to, network.forbidden, flows),
+    )
   }
 
   prove every tier in 1..zone.fallbacks.size + 1 {
-    if weights.share_offers(zone, tier, network.zones, network.forbidden, flows, total) {
-      weights.share_offers(zone, tier, zones, network.forbidden, sorted, total)
+    if weights.share_offers(zone, round, tier, network.zones, network.forbidden, flows, total) {
+      weights.share_offers(zone, round, tier, zones, network.forbidden, flows, total)
     }
   }
 }

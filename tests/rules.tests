@@ -1,7 +1,7 @@
 // Tries the rules of NOTES.md on random networks, through the public interface alone.
 
 import random
-import traffic { Amount, Crossing, Hosts, Percent, Plan, Route, Weights, Zone }
+import traffic { Amount, Crossing, Hosts, Percent, Plan, Round, Route, Weights, Zone }
 
 data World { zones: List<Zone>, forbidden: List<Crossing> }
 
@@ -32,6 +32,18 @@ fn World.random(seed: Int, largest: Int) -> World {
   world
 }
 
+// Gives most zones a reserve, and some of them the largest that they may have.
+fn World.with_reserves(self, seed: Int) -> World {
+  var rng = random.new(seed + 1), world = copy self
+  for edit zone in world.zones {
+    most = 100 - zone.headroom_percent
+    zone.reserve_percent =
+      Percent([0, most, rng.below(most + 1), rng.below(most + 1)][rng.below(4)])
+  }
+
+  world
+}
+
 fn usable(zone: Zone) -> Int {
   healthy = match zone.health {
     :up => zone.capacity
@@ -40,6 +52,10 @@ fn usable(zone: Zone) -> Int {
   }
 
   Int(i128(healthy) * (100 - zone.headroom_percent) / 100)
+}
+
+fn ordinary(zone: Zone) -> Int {
+  usable(Zone { ..zone, headroom_percent: Percent(zone.headroom_percent + zone.reserve_percent) })
 }
 
 // What a zone has sent, and what it has received, once the tiers up to `last` are settled.
@@ -62,7 +78,38 @@ fn World.allows(self, from: Str, to: Str, tier: Int) -> Bool {
 }
 
 // With small amounts there are many ties, and with large ones products need more than 64 bits.
-fn world_of(seed: u32) -> World { World.random(seed, each(6, 1000, Int.max_value() / 9)) }
+fn world_of(seed: u32) -> World {
+  world = World.random(seed, each(6, 1000, Int.max_value() / 9))
+  if each(false, true) { world.with_reserves(seed) } else { world }
+}
+
+// Returns one round of a plan: zones that have just its demand and its capacity, and its flows.
+fn World.round(self, plan: Plan, round: Round) -> (World, Plan) {
+  var world = copy self, part = copy plan
+  for edit zone in world.zones {
+    capacity = if round is :ordinary { ordinary(zone) } else { usable(zone) - ordinary(zone) }
+    own = plan.flows.filter(flow => flow.from == zone.name)
+    placed = if round is :ordinary { 0 } else { own.sum(flow => flow.amount - flow.on_reserve) }
+    zone = Zone {
+      name: zone.name,
+      demand: zone.demand - placed,
+      capacity,
+      fallbacks: zone.fallbacks,
+    }
+  }
+
+  for edit flow in part.flows {
+    flow.amount = if round is :ordinary { flow.amount - flow.on_reserve } else { flow.on_reserve }
+    flow.on_reserve = 0
+  }
+
+  part.flows.retain(flow => flow.amount > 0)
+  (world, part)
+}
+
+fn World.each_round(self) -> (World, Plan) {
+  @round(traffic.plan(@zones, @forbidden), each(Round.all))
+}
 
 test "the outcomes agree with the flows, and nothing is lost or overloaded" (seed: u32) {
   world = world_of(seed)
@@ -73,7 +120,40 @@ test "the outcomes agree with the flows, and nothing is lost or overloaded" (see
     expect outcome.served == sent(plan, zone.name) and outcome.load == received(plan, zone.name)
     expect outcome.served + outcome.unserved == zone.demand
     expect outcome.load + outcome.spare == usable(zone)
+    visits = plan.flows.filter(flow => flow.to == zone.name)
+    expect outcome.reserve_spent == visits.sum(flow => flow.on_reserve)
+  }
+
+  expect plan.reserve_spent == plan.flows.sum(flow => flow.on_reserve)
+}
+
+test "in each round, a zone serves itself first, and stays within its capacity" (seed: u32) {
+  (world, plan) = world_of(seed).each_round()
+  for zone in world.zones {
     expect sent(plan, zone.name, 0) == min(zone.demand, usable(zone))
+    expect received(plan, zone.name) <= usable(zone)
+  }
+}
+
+test "each round is the plan that its demand and capacity would get with no reserves" (seed: u32) {
+  (world, plan) = world_of(seed).each_round()
+  expect plan.flows == traffic.plan(world.zones, world.forbidden).flows
+}
+
+test "nobody runs hot or is turned away without need, or for a visitor's sake" (seed: u32) {
+  world = world_of(seed)
+  plan = traffic.plan(world.zones, world.forbidden)
+  for zone in world.zones {
+    is_hot = plan.flows.any(flow => flow.from == zone.name and flow.on_reserve > 0)
+    is_short = sent(plan, zone.name) < zone.demand
+    for to in world.zones {
+      if not [0, 1, 2, 3].any(tier => world.allows(zone.name, to.name, tier)) { continue }
+      if is_hot { expect received(plan, to.name) >= ordinary(to) }
+      if is_short { expect received(plan, to.name) == usable(to) }
+    }
+
+    expect sent(plan, zone.name, 0) >= min(zone.demand, ordinary(zone))
+    if is_short { expect received(plan, zone.name) == sent(plan, zone.name, 0) }
   }
 }
 
@@ -86,8 +166,7 @@ test "the table has only allowed flows, in order, and one for each pair at most"
 }
 
 test "a zone that's still short after a tier found all of that tier full" (seed: u32) {
-  world = world_of(seed)
-  plan = traffic.plan(world.zones, world.forbidden)
+  (world, plan) = world_of(seed).each_round()
   for tier in 0..=3 {
     for from in world.zones {
       if sent(plan, from.name, tier) == from.demand { continue }
@@ -102,8 +181,7 @@ test "a zone that's still short after a tier found all of that tier full" (seed:
 
 // If a rival could use the same destination, giving it one of our units mustn't be any fairer.
 test "no zone holds contested capacity beyond its share of the need" (seed: u32) {
-  world = world_of(seed)
-  plan = traffic.plan(world.zones, world.forbidden)
+  (world, plan) = world_of(seed).each_round()
   for flow in plan.flows.filter(flow => flow.tier > 0) {
     before = sent(plan, flow.from, flow.tier - 1)
     need = world.zone(flow.from).demand - before
@@ -159,8 +237,8 @@ fn unit_by_unit(weights: [Int], linked: [List<Int>], limits: [Int]) -> List<Int>
 }
 
 test "in each tier, every zone sends and receives what a plain model says" (seed: u32) {
-  world = World.random(seed, each(6, 40))
-  plan = traffic.plan(world.zones, world.forbidden)
+  small = World.random(seed, each(6, 40))
+  (world, plan) = each(small, small.with_reserves(seed)).each_round()
   names = world.zones.map(zone => zone.name)
   positions = List.filled_by(names.size, at => at)
   var need = world.zones.map(zone => Int(zone.demand))
@@ -226,14 +304,18 @@ fn World.unscaled_weights(self, plan: Plan, zone: Zone) -> Weights {
     return Weights { routes, rejected: zone.demand - sent(plan, zone.name) }
   }
 
-  if usable(zone) > 0 {
-    return Weights { routes: [Route { to: zone.name, weight: 1 }], rejected: 0 }
-  }
+  for round in [Round.ordinary, Round.reserve] {
+    (world, part) = @round(plan, round)
+    if world.zone(zone.name).capacity > 0 {
+      return Weights { routes: [Route { to: zone.name, weight: 1 }], rejected: 0 }
+    }
 
-  for tier in 1..=zone.fallbacks.size {
-    allowed = @zones.filter(to => @allows(zone.name, to.name, tier))
-    routes = allowed.map(to => Route { to: to.name, weight: usable(to) - received(plan, to.name) })
-    if routes.any(route => route.weight > 0) { return Weights { routes, rejected: 0 } }
+    for tier in 1..=zone.fallbacks.size {
+      allowed = world.zones.filter(to => @allows(zone.name, to.name, tier))
+      routes =
+        allowed.map(to => Route { to: to.name, weight: to.capacity - received(part, to.name) })
+      if routes.any(route => route.weight > 0) { return Weights { routes, rejected: 0 } }
+    }
   }
 
   Weights { routes: [], rejected: 1 }

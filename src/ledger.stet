@@ -33,6 +33,10 @@ pub fn settle(network: Network, demand: [Amount], capacity: [Amount]) -> Ledger 
 
   var ledger = Ledger.at_home(network, demand, capacity)
   proof need_is_in_table(ledger, network, 1)
+
+  // This keeps the second round from going through every tier when there are no reserves.
+  if ledger.spare.all(spare => spare == 0) { return ledger }
+
   for rank in 0..network.rank_count() {
     invariant ledger.demand == demand and ledger.capacity == capacity
 

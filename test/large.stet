@@ -33,10 +33,19 @@ fn is_sound(zones: [Zone], plan: Plan) -> Bool {
     received.get_or_insert(flow.to, 0) += flow.amount
   }
 
+  if plan.flows.sum(flow => flow.on_reserve) != plan.reserve_spent { return false }
   every at, zone in zones {
     (sent.get(zone.name) else 0) + plan.outcomes[at].unserved == zone.demand
       and (received.get(zone.name) else 0) + plan.outcomes[at].spare == zone.capacity
   }
+}
+
+fn check(title: Str, zones: [Zone]) -> Bool {
+  start = Clock.monotonic()
+  plan = traffic.plan(zones)
+  took = Clock.monotonic() - start
+  Console.print("{title}: {zones.size} zones, {plan.flows.size} flows, {took.ms()} ms")
+  is_sound(zones, plan)
 }
 
 fn main() -> u8 {
@@ -49,11 +58,8 @@ fn main() -> u8 {
       fallbacks: fallbacks(shape, at, edit rng),
     })
 
-    start = Clock.monotonic()
-    plan = traffic.plan(zones)
-    took = Clock.monotonic() - start
-    Console.print("{shape.name}: {zones.size} zones, {plan.flows.size} flows, {took.ms()} ms")
-    if not is_sound(zones, plan) { return 1 }
+    with_reserves = zones.map(zone => Zone { ..zone, reserve_percent: 15 })
+    if not check(shape.name, zones) or not check("  with reserves", with_reserves) { return 1 }
   }
 
   0

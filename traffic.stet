@@ -102,7 +102,24 @@ pub fn plan(zones: [Zone], forbidden: [Crossing] = [], weight_total: WeightTotal
     }
   }
 
-  // Demand goes unserved only when every destination allowed to it is full.
+  // Visitors never displace local demand. A zone keeps at home all that its ordinary capacity
+  // allows, and if any of its demand is unserved, it serves no visitors.
+  claim if succeeds {
+    every zone in zones { result.puts_first(zone) }
+  }
+
+  // Demand goes on a reserve only when the ordinary capacity that's allowed to it is all full.
+  claim if succeeds {
+    every flow in result.flows {
+      every zone in zones {
+        if flow.on_reserve > 0 and zone.name == flow.from {
+          result.has_filled_in(:ordinary, zone, zone.fallbacks.size + 1, zones, forbidden)
+        }
+      }
+    }
+  }
+
+  // Demand goes unserved only when every destination allowed to it is full, reserves included.
   claim if succeeds {
     every zone in zones {
       sent(result.flows, zone.name) == zone.demand
@@ -196,6 +213,8 @@ pub fn plan(zones: [Zone], forbidden: [Crossing] = [], weight_total: WeightTotal
   proof weights_carry_over(finished, whole, network, zones, weight_total)
   proof home_carries_over(finished, whole, network, zones)
   proof fullness_carries_over(finished, whole, network, zones)
+  proof tiers_carry_over(finished, whole, network, zones)
+  proof reserves_come_last(finished, whole, network, zones)
   proof fairness_carries_over(finished, whole, network, zones)
   finished
 }
@@ -261,6 +280,12 @@ pub spec fn Outcome.accounts_for(self, zone: Zone, flows: [Flow]) -> Bool {
     and @reserve_spent == received(placed_in(flows, :reserve), zone.name)
     and @reserve_spent <= zone.capacity_in(:reserve)
     and @load - @reserve_spent <= zone.capacity_in(:ordinary)
+}
+
+pub spec fn Plan.puts_first(self, zone: Zone) -> Bool {
+  kept_home(@flows, zone.name) >= min(zone.demand, zone.capacity_in(:ordinary))
+    and (sent(@flows, zone.name) == zone.demand
+      or every flow in @flows { flow.to != zone.name or flow.from == zone.name })
 }
 
 // Every zone that `origin` may use before a tier, including its home, is at its usable capacity.

@@ -78,6 +78,9 @@ pub fn Network.of(given: [Zone], forbidden: [Crossing]) -> Network fails Problem
     tiers.push(allowed_tiers(zone, positions, barred, proof_only(zones), proof_only(forbidden)))
   }
 
+  prove every zone in given { zones.has(zone) }
+  prove every zone in given { zone.has_room_for_reserve() }
+  prove every zone in given { has_known_fallbacks(zone, given) }
   Network { zones, tiers, forbidden: proof_only(forbidden) }
 }
 

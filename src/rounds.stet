@@ -3,7 +3,8 @@
 part proofs/rounds
 
 import ./ledger {
-  Flow, Ledger, has_one_row_per_pair, demand_in, placed_in, received, sent, settle, spare_in,
+  Flow, Ledger, demand_in, has_one_row_per_pair, kept_home, placed_in, received, sent, sent_before,
+  settle, spare_in,
 }
 import ./network { Network }
 import ./zones { Amount, Round, Zone }
@@ -16,12 +17,17 @@ pub data Placement { ordinary: Ledger, reserve: Ledger, flows: List<Flow> }
 pub fn place(network: Network) -> Placement {
   claim result.is_kept_for(network) and result.is_final_for(network)
 
-  zones = network.zones
-  demand = zones.map(zone => zone.demand)
-  ordinary = settle(network, demand, zones.map(zone => zone.ordinary_capacity()))
-  reserve = settle(network, ordinary.need, zones.map(zone => zone.reserve()))
-  flows = merged(in_order(ordinary.flows), in_order(reserve.flows))
-  Placement { ordinary, reserve, flows }
+  demand = network.zones.map(zone => zone.demand)
+  ordinary = settle(network, demand, capacities(network, :ordinary))
+  reserve = settle(network, ordinary.need, capacities(network, :reserve))
+  first = in_order(ordinary.flows)
+  second = in_order(reserve.flows)
+  proof rounds_can_merge(first, second, ordinary, reserve, network)
+  placed = Placement { ordinary, reserve, flows: merged(first, second) }
+  proof table_is_balanced(placed, network)
+  proof rows_are_allowed(placed, network)
+  proof pairs_are_distinct(placed, network)
+  placed
 }
 
 pub fn Placement.ledger(self, round: Round) -> read Ledger {
@@ -29,6 +35,21 @@ pub fn Placement.ledger(self, round: Round) -> read Ledger {
     :ordinary => @ordinary
     :reserve => @reserve
   }
+}
+
+fn capacities(network: Network, round: Round) -> List<Amount> {
+  claim result.size == network.zones.size
+  claim every at, zone in network.zones { result[at] == zone.capacity_in(round) }
+
+  var amounts = List<Amount>()
+  for zone in network.zones {
+    amounts.push(match round {
+      :ordinary => zone.ordinary_capacity()
+      :reserve => zone.reserve()
+    })
+  }
+
+  amounts
 }
 
 fn sort_key(flow: Flow) -> (Str, Size, Str) { (flow.from[..], flow.tier, flow.to[..]) }
@@ -47,8 +68,15 @@ fn merged(ordinary: [Flow], reserve: [Flow]) -> List<Flow> {
   claim placed_in(result, :ordinary) == ordinary and placed_in(result, :reserve) == reserve
 
   var table = List<Flow>(), i: Size = 0, j: Size = 0
-  for _ in 0..ordinary.size + reserve.size {
+  for turn in 0..ordinary.size + reserve.size {
+    invariant i <= ordinary.size and j <= reserve.size and turn <= i + j
+    invariant placed_in(table, :ordinary) == ordinary[..i]
+      and placed_in(table, :reserve) == reserve[..j]
+    invariant is_in_order(table) and every flow in table { flow.is_well_formed() }
+    invariant all_come_before(table, ordinary, i) and all_come_before(table, reserve, j)
+
     if i < ordinary.size and (j == reserve.size or sort_key(ordinary[i]) < sort_key(reserve[j])) {
+      proof row_is_split(table, ordinary[i])
       table.push(ordinary[i])
       i += 1
     } else if j < reserve.size {
@@ -58,6 +86,7 @@ fn merged(ordinary: [Flow], reserve: [Flow]) -> List<Flow> {
         i += 1
       }
 
+      proof row_is_split(table, row)
       table.push(row)
       j += 1
     }

@@ -176,6 +176,15 @@ proof fn new_row_is_earned(
     ) by {
       cases start.need[at] == 0
     }
+
+    earlier_need_is_kept(after, start, network, rank + 1, origin, rank + 1)
+    earlier_need_is_kept(after, start, network, rank + 1, at, rank + 1)
+    prove after.need_before(network, origin, flow.tier) == start.need[origin]
+      and after.need_before(network, at, flow.tier) == start.need[at]
+    prove after.need_before(network, origin, flow.tier + 1)
+        == start.need[origin] - through(shares, :origin, origin)
+      and after.need_before(network, at, flow.tier + 1)
+        == start.need[at] - through(shares, :origin, at)
   }
 }
 

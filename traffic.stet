@@ -200,7 +200,6 @@ pub fn plan(zones: [Zone], forbidden: [Crossing] = [], weight_total: WeightTotal
   placed = rounds.place(network)
   outcomes = outcomes_of(network, placed, weight_total)
 
-  proof ledger.need_fits(placed.reserve, network)
   spec whole = placed
   finished = Plan {
     flows: placed.flows,

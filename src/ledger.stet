@@ -38,8 +38,6 @@ pub fn settle(network: Network, demand: [Amount], capacity: [Amount]) -> Ledger 
   if ledger.spare.all(spare => spare == 0) { return ledger }
 
   for rank in 0..network.rank_count() {
-    invariant ledger.demand == demand and ledger.capacity == capacity
-
     // Any zone that still has need has found all the tiers so far full.
     invariant ledger.is_kept_for(network) and ledger.is_settled_before(network, rank + 1)
 

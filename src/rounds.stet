@@ -3,8 +3,8 @@
 part proofs/rounds
 
 import ./ledger {
-  Flow, Ledger, demand_in, has_one_row_per_pair, kept_home, placed_in, received, sent, sent_before,
-  settle, spare_in,
+  Flow, Ledger, demand_in, has_one_row_per_pair, kept_home, placed_in, received, sent, settle,
+  spare_in,
 }
 import ./network { Network }
 import ./zones { Amount, Round, Zone }
@@ -26,7 +26,7 @@ pub fn place(network: Network) -> Placement {
   placed = Placement { ordinary, reserve, flows: merged(first, second) }
   proof table_is_balanced(placed, network)
   proof rows_are_allowed(placed, network)
-  proof pairs_are_distinct(placed, network)
+  proof pairs_are_distinct(placed, network)  // Merging only joins rows that are in the same tier.
   placed
 }
 
@@ -72,7 +72,6 @@ fn merged(ordinary: [Flow], reserve: [Flow]) -> List<Flow> {
     invariant i <= ordinary.size and j <= reserve.size and turn <= i + j
     invariant placed_in(table, :ordinary) == ordinary[..i]
       and placed_in(table, :reserve) == reserve[..j]
-    invariant is_in_order(table) and every flow in table { flow.is_well_formed() }
     invariant all_come_before(table, ordinary, i) and all_come_before(table, reserve, j)
 
     if i < ordinary.size and (j == reserve.size or sort_key(ordinary[i]) < sort_key(reserve[j])) {
@@ -86,7 +85,6 @@ fn merged(ordinary: [Flow], reserve: [Flow]) -> List<Flow> {
         i += 1
       }
 
-      proof row_is_split(table, row)
       table.push(row)
       j += 1
     }

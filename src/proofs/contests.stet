@@ -103,8 +103,6 @@ proof fn old_row_stays_earned(
     every earlier in 0..tier + 1 {
       after.need_before(network, at, earlier) == start.need_before(network, at, earlier)
     }
-  } by {
-    earlier_need_is_kept(after, start, network, tier, at, earlier)
   }
 }
 
@@ -156,7 +154,6 @@ proof fn new_row_is_earned(
       }
     }
   } by {
-    prove not start.are_full_before(network, at, earlier + 1)
     earlier_need_is_kept(after, start, network, rank + 1, at, earlier + 1)
   }
 
@@ -179,8 +176,6 @@ proof fn new_row_is_earned(
 
     earlier_need_is_kept(after, start, network, rank + 1, origin, rank + 1)
     earlier_need_is_kept(after, start, network, rank + 1, at, rank + 1)
-    prove after.need_before(network, origin, flow.tier) == start.need[origin]
-      and after.need_before(network, at, flow.tier) == start.need[at]
     prove after.need_before(network, origin, flow.tier + 1)
         == start.need[origin] - through(shares, :origin, origin)
       and after.need_before(network, at, flow.tier + 1)

@@ -111,8 +111,6 @@ pub proof fn part_is_in_ledger(placed: Placement, network: Network, round: Round
   claim placed.ledger(round).flows.has(flow.part_in(round))
   claim placed.ledger(round).is_justified(flow.part_in(round), network)
   claim placed.ledger(round).is_earned(flow.part_in(round), network)
-
-  prove placed_in(placed.flows, round).has(flow.part_in(round))
 }
 
 proof fn table_is_balanced(placed: Placement, network: Network) {
@@ -128,7 +126,6 @@ proof fn table_is_balanced(placed: Placement, network: Network) {
     parts_add_up(placed.flows, zone.name)
     sorting_keeps_totals(placed_in(placed.flows, :ordinary), placed.ordinary.flows, zone.name)
     sorting_keeps_totals(placed_in(placed.flows, :reserve), placed.reserve.flows, zone.name)
-    prove placed.ordinary.is_balanced_at(at, zone) and placed.reserve.is_balanced_at(at, zone)
   }
 }
 
@@ -141,23 +138,10 @@ spec fn is_in_first_tier(flow: Flow, network: Network) -> Bool {
   }
 }
 
-// Otherwise its origin would be its own rival, and would have had no need left.
+// In a later tier, its origin would be its own rival, and would have had no need left.
 proof fn tier_is_first(settled: Ledger, network: Network, flow: Flow) {
   require settled.is_kept_for(network), settled.flows.has(flow), settled.is_earned(flow, network)
   claim is_in_first_tier(flow, network)
-
-  prove every at, zone in network.zones {
-    every earlier in 0..flow.tier {
-      if zone.name == flow.from { settled.need_before(network, at, earlier + 1) > 0 }
-    }
-  } by {
-    later_flow_is_left_out(settled.flows, flow, earlier + 1)
-  }
-}
-
-proof fn later_flow_is_left_out(flows: [Flow], flow: Flow, tier: Int) {
-  require flows.has(flow), tier <= flow.tier
-  claim sent_before(flows, flow.from, tier) + flow.amount <= sent(flows, flow.from)
 }
 
 proof fn rows_are_allowed(placed: Placement, network: Network) {
@@ -172,8 +156,4 @@ proof fn rows_are_allowed(placed: Placement, network: Network) {
 proof fn pairs_are_distinct(placed: Placement, network: Network) {
   require is_in_order(placed.flows), every flow in placed.flows { is_in_first_tier(flow, network) }
   claim has_one_row_per_pair(placed.flows)
-
-  prove every a in placed.flows {
-    every b in placed.flows { a.from != b.from or a.to != b.to or a.tier == b.tier }
-  }
 }

@@ -117,7 +117,6 @@ proof fn zone_is_put_first(finished: Plan, placed: Placement, network: Network, 
       <= sent(placed_in(placed.flows, :ordinary), zone.name)
     prove kept_home(placed_in(placed.flows, :reserve), zone.name)
       <= sent(placed_in(placed.flows, :reserve), zone.name)
-    prove kept_home(placed.flows, zone.name) == zone.usable_capacity()
     prove every flow in placed.flows { flow.to != zone.name or flow.from == zone.name } by {
       if flow.from != flow.to { visits_count(placed.flows, flow) }
     }
@@ -152,10 +151,6 @@ proof fn is_full_in_plan(
   require is_made_from(finished, placed, network, zones),
     placed.ledger(round).are_full_before(network, origin, tier)
   claim finished.has_filled_in(round, network.zones[origin], tier, zones, network.forbidden)
-
-  prove every at, zone in network.zones {
-    spare_in(placed.flows, zone, round) == placed.ledger(round).spare[at]
-  }
 }
 
 proof fn fullness_carries_over(finished: Plan, placed: Placement, network: Network, zones: [Zone]) {
@@ -188,8 +183,6 @@ proof fn tiers_carry_over(finished: Plan, placed: Placement, network: Network, z
       rounds.part_is_in_ledger(placed, network, round, flow)
       is_full_in_plan(finished, placed, network, zones, round, origin, flow.tier)
     }
-
-    prove every zone in network.zones { zones.has(zone) }
   }
 }
 
@@ -206,8 +199,6 @@ proof fn reserves_come_last(finished: Plan, placed: Placement, network: Network,
     origin = position_of(zone, network)
     rounds.part_is_in_ledger(placed, network, :reserve, flow)
     prove sent(placed.reserve.flows, zone.name) > 0
-    prove placed.reserve.is_balanced_at(origin, zone)
-    prove placed.ordinary.need[origin] > 0
     is_full_in_plan(finished, placed, network, zones, :ordinary, origin, zone.fallbacks.size + 1)
   }
 }
@@ -217,7 +208,6 @@ proof fn need_carries_over(placed: Placement, network: Network, round: Round, at
   claim need_before(placed.flows, network.zones[at], round, tier)
     == placed.ledger(round).need_before(network, at, tier)
 
-  prove placed.is_balanced_at(at, network.zones[at])
   prove is_permutation(placed_in(placed.flows, round), placed.ledger(round).flows)
 }
 
@@ -261,9 +251,6 @@ proof fn shares_carry_over(
   claim ledger.is_fair_in_tier(placed.flows, network.zones[at], network.zones[rival], round, tier)
 
   need_carries_over(placed, network, round, at, tier)
-  need_carries_over(placed, network, round, at, tier + 1)
-  need_carries_over(placed, network, round, rival, tier)
-  need_carries_over(placed, network, round, rival, tier + 1)
 }
 
 proof fn fairness_carries_over(finished: Plan, placed: Placement, network: Network, zones: [Zone]) {

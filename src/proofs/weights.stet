@@ -189,21 +189,6 @@ pub proof fn order_is_ignored(
   }
 
   prove every to in zones { network.zones.has(to) }
-  prove every tier in 1..zone.fallbacks.size + 1 {
-    has_offer(zone, round, tier, zones, network.forbidden, flows)
-      == has_offer(zone, round, tier, network.zones, network.forbidden, flows)
-  }
-
-  prove every tier in 1..zone.fallbacks.size + 1 {
-    zones.sum(to => offer(zone, round, tier, to, network.forbidden, flows))
-      == network.zones.sum(to => offer(zone, round, tier, to, network.forbidden, flows))
-  } by {
-    permutation_sum(
-      network.zones,
-      zones,
-      to => offer(zone, round, tier, to, network.forbidden, flows),
-    )
-  }
 
   prove every tier in 1..zone.fallbacks.size + 1 {
     if weights.share_offers(zone, round, tier, network.zones, network.forbidden, flows, total) {

@@ -3,9 +3,10 @@
 import traffic { Crossing, Hosts, Plan, Zone }
 
 fn print_plan(title: Str, plan: Plan) {
-  Console.print("{title}: {plan.unserved} unserved")
+  Console.print("{title}: {plan.unserved} unserved, {plan.reserve_spent} on reserve")
   for flow in plan.flows {
-    Console.print("  {flow.from} -> {flow.to}: {flow.amount} in tier {flow.tier}")
+    on_reserve = if flow.on_reserve > 0 { ", {flow.on_reserve} of it on reserve" } else { "" }
+    Console.print("  {flow.from} -> {flow.to}: {flow.amount} in tier {flow.tier}{on_reserve}")
   }
 
   for outcome in plan.outcomes {
@@ -29,10 +30,11 @@ fn main() {
       name: "paris",
       demand: 500,
       capacity: 1000,
-      headroom_percent: 20,
+      headroom_percent: 5,
+      reserve_percent: 15,
       fallbacks: [["dublin", "frankfurt"], ["virginia"]],
     },
-    Zone { name: "virginia", demand: 1400, capacity: 2000 },
+    Zone { name: "virginia", demand: 1400, capacity: 2500, reserve_percent: 20 },
   ]
 
   // Frankfurt's requests have to stay in Europe.

@@ -63,7 +63,7 @@ Demand is placed in two rounds. The first uses only ordinary capacity, at home a
 ## How a tier is divided
 In each round, every zone's first tier is settled before anyone's second. Within a tier, as much is served as the lists allow, and zones get the same fraction of their remaining need as far as that's possible. So a zone that has an equally ranked alternative makes way for one that has none. Where there's more than enough, destinations give the same fraction of their spare capacity. The order of your zones, and of the names in a tier, makes no difference.
 
-A thousand zones that all list each other take about 0.2 s. Ten thousand with a few neighbors each take up to about 3 s, and at that size the time grows with the square of their number, so 40,000 can take a minute. A plan that spends reserves can take about twice as long.
+A thousand zones that all list each other take about 0.2 s. Ten thousand with a few neighbors each take up to about 3 s, and at that size the time grows with the square of their number, so 40,000 can take a minute. A plan that spends reserves can take two or three times as long.
 
 ## What's proved
 For every input, `plan` finishes and doesn't panic, as long as memory lasts. It refuses input only for the reasons above, and any plan that it returns keeps these rules.

@@ -1,6 +1,6 @@
 # Notes
 ## Open questions about the spec
-None.
+1. What should happen when a zone has more thin rows than units to give them? The ticket gives every thin row a weight of 1, but rule 10 keeps each weight within one unit of its share, and both can't always hold. With weights out of 100, rows of 990, 5 and 5 would need 98 for a share of exactly 99, and rows of 840 and forty of 4 would need 60 for a share of 84. With more than 100 thin rows, the weights couldn't even add up. The ticket doesn't name rule 10, so it stands, and those zones keep only as many thin routes as fit: one of the two, and 16 of the forty. Should the option loosen rule 10, and how far? If so, may `rejected` give up weight too?
 
 ## Rules that must always hold
 Demand is placed in two rounds: first on ordinary capacity, and then what's left on the reserves. Rules 7 to 9 hold within each round.
@@ -15,6 +15,8 @@ Demand is placed in two rounds: first on ordinary capacity, and then what's left
 9. Nobody takes capacity that I still need if I rank it in an earlier tier than they do.
 10. My router's weights follow my flows, and turn away the part of my demand that's unserved, each to within one unit. They never lead to a zone that has no usable capacity.
 11. Whatever zones I give, I get a plan or a `Problem`, and never a hang or a panic.
+12. My zone's weights add up to the total that I asked for.
+13. Keeping thin routes changes only weights. The flows, and all else in the plan, are the same with it and without it.
 
 ## Other rules
 - Proportion is of a zone's total from a tier, and not of each destination apart. Zones get the same fraction of their need as far as their tiers allow, so one that has an equally ranked alternative makes way for one that has none.
@@ -22,14 +24,16 @@ Demand is placed in two rounds: first on ordinary capacity, and then what's left
 - Headroom binds local demand too. A zone has one usable capacity, for locals and visitors alike.
 - Capacity is given before the health report, which scales it down. A caller who has already done that leaves the report out.
 - A ban is one-way. Forbidding a to b still allows b to a.
-- Rounded weights may overload a zone, by about one unit of a sender's weight.
+- Rounded weights may overload a zone, by about one unit of a sender's weight. If thin routes are kept, it can be up to one unit of every sender's.
 - A zone's ordinary capacity is what its usable capacity would be if its headroom were its headroom and reserve percents added together. Its reserve is the rest of its usable capacity.
 - A plan is refused, with the zone's name, if those two percents come to more than 100, even if the zone is down. If several zones do that, it names the one that sorts first.
 - Nothing that's placed on ordinary capacity is moved later. So a distant zone's ordinary capacity is used before any reserve, even one's own, and visitors can spend the reserve of a zone that has spilled all its excess.
 - One row covers both rounds, and says how much of it is on the destination's reserve. Weights follow the whole row.
 - Shares of a tier are rounded by Webster's method: each is the need times one common rate, rounded to the nearest unit. A tie goes to the name that sorts first, by bytes.
 - Weights are rounded down, and then those that lost the most are rounded up instead, until they reach the total. A tie goes to the more preferred route, and to `rejected` last.
-- Zones with demand are rounded in order of name, and what a destination has lost or gained by the earlier ones counts too. So a change in one zone can move another's weight by one unit, even if that one's flows stay the same.
+- A caller may ask to keep thin routes, for the whole plan. A row is thin if its whole amount's exact share of the weight total is less than one unit, at home or not, and on reserve or not. Thin rows are then rounded up to 1 before any other weight is rounded up. `rejected` isn't a row, and a zone with no demand has none.
+- No weight goes below its own share rounded down to pay for a thin route. If that leaves too few units for a zone's thin rows, those that lost the most get them, and a tie goes to the more preferred route.
+- Zones with demand are rounded in order of name, and what a destination has lost or gained by the earlier ones counts too, thin routes included. So a change in one zone can move another's weight by one unit, even if that one's flows stay the same.
 - Traffic makes one hop. What spills to a zone never goes on through that zone's fallbacks.
 - A tier that's empty, or whose zones are all forbidden or full, keeps its place, so the tiers after it don't move up.
 - Listing a fallback twice, or listing a zone as its own fallback, changes nothing.

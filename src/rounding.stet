@@ -9,13 +9,21 @@ must only panic explicitly
 pub type Loss = i128 where -(1 << 126) <= it <= 1 << 126
 
 // A share that isn't a whole number, and all that it will have lost if it's rounded down.
-data Remainder { at: Size, lost: i128 } where lost > i128.min_value()
+data Remainder { at: Size, lost: i128, is_kept: Bool } where lost > i128.min_value()
 
 // Returns a share of the total for each amount. All are rounded down, and then those that lost the
 // most, counting what each had lost before, are rounded up instead. A tie goes to the earlier one.
 //
+// Among the first `keep_count` amounts, a share of less than one unit is rounded up ahead of all
+// others. There may be too few units for all of those, since no share goes further down to pay.
+//
 // `apportion` wouldn't do here: what many small shares lose by rounding, it gives to a large one.
-pub fn round_shares(total: Amount, amounts: [Amount], lost_before: [Loss]) -> List<Amount> {
+pub fn round_shares(
+  total: Amount,
+  amounts: [Amount],
+  lost_before: [Loss],
+  keep_count: Size = 0,
+) -> List<Amount> {
   proved require amounts.sum() > 0 and lost_before.size == amounts.size
   claim result.size == amounts.size and result.sum() == total
   claim every at, share in result { is_within_a_unit(share, total, amounts[at], amounts.sum()) }
@@ -36,12 +44,13 @@ pub fn round_shares(total: Amount, amounts: [Amount], lost_before: [Loss]) -> Li
     exact = i128(total) * amount
     shares.push(Amount(exact / whole))
     if exact % whole > 0 {
-      remainders.push(Remainder { at, lost: lost_before[at] + exact % whole })
+      is_kept = at < keep_count and exact < whole
+      remainders.push(Remainder { at, lost: lost_before[at] + exact % whole, is_kept })
     }
   }
 
   left_over = Size(total - sum_of(shares))
-  ranked = remainders.sorted_by(each => -each.lost)
+  ranked = remainders.sorted_by(each => (not each.is_kept, -each.lost))
   spec rounded_down = shares
   for turn in 0..left_over {
     invariant shares.size == amounts.size and shares.sum() == total - left_over + turn

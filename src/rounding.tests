@@ -15,3 +15,19 @@ test "the amounts may add up to more than an Int holds" {
   most = Int.max_value()
   expect round_shares(most, [most, most, most], [0, 0, 0]) == [most / 3 + 1, most / 3, most / 3]
 }
+
+test "a kept share of less than one unit is rounded up first, whatever it gained before" {
+  expect round_shares(10, [68, 29, 3], [0, 0, 0]) == [7, 3, 0]
+  expect round_shares(10, [68, 29, 3], [0, 0, 0], keep_count: 3) == [6, 3, 1]
+  expect round_shares(10, [68, 29, 3], [999, 0, -999], keep_count: 3) == [7, 2, 1]
+}
+
+test "nothing is kept for an amount of 0, or for one past the count" {
+  expect round_shares(10, [0, 97, 3], [0, 0, 0], keep_count: 2) == [0, 10, 0]
+}
+
+test "if units are too few, the kept shares that lost the most get them" {
+  expect round_shares(10, [90, 3, 4, 3], [0, 0, 0, 0], keep_count: 4) == [9, 0, 1, 0]
+  expect round_shares(10, [90, 3, 4, 3], [0, 0, -20, 0], keep_count: 4) == [9, 1, 0, 0]
+  expect round_shares(2, [1, 1, 1], [0, 0, 0], keep_count: 3) == [1, 1, 0]
+}

@@ -57,8 +57,16 @@ pub data Plan {
 // Serves each zone's demand at home first, and then spills the excess tier by tier, dividing
 // contested spare capacity in proportion to need. It does that on ordinary capacity, and then again
 // on the reserves for what's left. Each zone's weights add up to `weight_total`.
-pub fn plan(zones: [Zone], forbidden: [Crossing] = [], weight_total: WeightTotal = 10_000) -> Plan
-    fails Problem {
+//
+// With `keep_thin_routes`, a flow whose share of that total is less than one unit gets a weight of
+// 1, as far as rounding the zone's other weights down can pay for it. That can put more on a
+// destination than plain rounding does.
+pub fn plan(
+  zones: [Zone],
+  forbidden: [Crossing] = [],
+  weight_total: WeightTotal = 10_000,
+  keep_thin_routes: Bool = false,
+) -> Plan fails Problem {
   claim terminates
   claim never panics
   claim succeeds == is_valid(zones, forbidden)
@@ -198,7 +206,7 @@ pub fn plan(zones: [Zone], forbidden: [Crossing] = [], weight_total: WeightTotal
 
   network = Network.of(zones, forbidden)
   placed = rounds.place(network)
-  outcomes = outcomes_of(network, placed, weight_total)
+  outcomes = outcomes_of(network, placed, weight_total, keep_thin_routes)
 
   spec whole = placed
   finished = Plan {
@@ -218,7 +226,12 @@ pub fn plan(zones: [Zone], forbidden: [Crossing] = [], weight_total: WeightTotal
   finished
 }
 
-fn outcomes_of(network: Network, placed: Placement, weight_total: WeightTotal) -> List<Outcome> {
+fn outcomes_of(
+  network: Network,
+  placed: Placement,
+  weight_total: WeightTotal,
+  keep_thin_routes: Bool,
+) -> List<Outcome> {
   proved require placed.is_kept_for(network)
   claim result.size == network.zones.size
     and result.sum(outcome => outcome.unserved) == placed.reserve.need.sum()
@@ -244,7 +257,8 @@ fn outcomes_of(network: Network, placed: Placement, weight_total: WeightTotal) -
 
     own_flows = flows_from.get(zone.name) else []
     prove own_flows == flows_of(placed.flows, zone.name)
-    own_weights = weights.of_zone(network, at, own_flows, placed, weight_total, shortfalls)
+    own_weights =
+      weights.of_zone(network, at, own_flows, placed, weight_total, shortfalls, keep_thin_routes)
     shortfalls.add(zone.demand, own_flows, own_weights, weight_total)
     unserved = placed.reserve.need[at]
     spare = placed.ordinary.spare[at] + placed.reserve.spare[at]

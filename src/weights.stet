@@ -75,6 +75,7 @@ pub fn of_zone(
   placed: Placement,
   total: WeightTotal,
   shortfalls: Shortfalls,
+  keep_thin_routes: Bool,
 ) -> Weights {
   proved require at < network.zones.size and placed.is_kept_for(network)
   proved require flows == flows_of(placed.flows, network.zones[at].name)
@@ -96,7 +97,7 @@ pub fn of_zone(
 
   routes = flows.map(flow => Route { to: flow.to, weight: flow.amount })
 
-  scaled(routes, unserved, total, shortfalls)
+  scaled(routes, unserved, total, shortfalls, keep_thin_routes)
 }
 
 // A zone with no demand has no flows, but a request may still arrive before the next plan. It stays
@@ -154,6 +155,7 @@ fn scaled(
   rejected: Amount,
   total: WeightTotal,
   shortfalls: Shortfalls = Shortfalls.new(),
+  keep_thin_routes: Bool = false,
 ) -> Weights {
   proved require rejected > 0 or routes.any(route => route.weight > 0)
   proved require routes.all_distinct(route => route.to)
@@ -161,7 +163,8 @@ fn scaled(
 
   weights = routes.map(route => route.weight) + [rejected]
   lost_before = routes.map(route => Loss(shortfalls.losses.get(route.to) else 0)) + [0]
-  shares = round_shares(total, weights, lost_before)
+  keep_count = if keep_thin_routes { routes.size } else { 0 }  // This leaves out `rejected`.
+  shares = round_shares(total, weights, lost_before, keep_count)
   var kept = List<Route>()
   for at, route in routes {
     invariant are_kept(kept, routes[..at], shares[..at])

@@ -322,8 +322,9 @@ fn World.unscaled_weights(self, plan: Plan, zone: Zone) -> Weights {
 }
 
 // Only one set of shares passes: each is rounded down or up, and none that was rounded down had a
-// better right to be rounded up, counting what it was owed already.
-fn expect_rounded(shares: [Amount], amounts: [Amount], owed: [i128], total: Int) {
+// better right to be rounded up, counting what it was owed already. A thin route that's to be kept
+// has a better right than any other share.
+fn expect_rounded(shares: [Amount], amounts: [Amount], owed: [i128], is_kept: [Bool], total: Int) {
   expect shares.sum() == total
   whole = amounts.sum(amount => i128(amount))
   exact = amounts.map(amount => i128(amount) * total)
@@ -332,7 +333,8 @@ fn expect_rounded(shares: [Amount], amounts: [Amount], owed: [i128], total: Int)
     expect -whole < mine < whole
     for j, theirs in excess {
       if mine > 0 and theirs < 0 {
-        expect (owed[i] + exact[i] % whole, j) > (owed[j] + exact[j] % whole, i)
+        expect (is_kept[i], owed[i] + exact[i] % whole, j)
+          > (is_kept[j], owed[j] + exact[j] % whole, i)
       }
     }
   }
@@ -350,10 +352,13 @@ fn World.owed(self, plan: Plan, zone_at: Size, to: Str, total: Int) -> i128 {
   owed
 }
 
+fn is_thin(amount: Amount, zone: Zone, total: Int) -> Bool { i128(amount) * total < zone.demand }
+
 test "at any total, weights are the flows or an idle zone's choices, rounded" (seed: u32) {
   world = world_of(seed)
   total = each(1, 7, 10_000, Int.max_value())
-  plan = traffic.plan(world.zones, world.forbidden, total)
+  keep_thin_routes = each(false, true)
+  plan = traffic.plan(world.zones, world.forbidden, total, keep_thin_routes)
   for at, zone in world.zones {
     weights = plan.outcomes[at].weights
     unscaled = world.unscaled_weights(plan, zone)
@@ -365,10 +370,12 @@ test "at any total, weights are the flows or an idle zone's choices, rounded" (s
     expect weights.routes == routes.filter(route => route.weight > 0)
     owed =
       routes.map(route => if zone.demand > 0 { world.owed(plan, at, route.to, total) } else { 0 })
+    is_kept = unscaled.routes.map(route => keep_thin_routes and is_thin(route.weight, zone, total))
     expect_rounded(
       routes.map(route => route.weight) + [weights.rejected],
       unscaled.routes.map(route => route.weight) + [unscaled.rejected],
       owed + [0],
+      is_kept + [false],
       total,
     )
   }
@@ -410,4 +417,38 @@ test "following the weights overloads no zone by two units, however many send to
     unit = senders.map(flow => world.zone(flow.from).demand).max() else panic("routes have flows")
     expect load < received(plan, name) * total + 2 * unit
   }
+}
+
+// Crowded worlds have many thin rows, and often more than fit.
+fn any_world(seed: u32) -> World {
+  if each(false, true) { World.crowded(seed) } else { world_of(seed) }
+}
+
+test "every thin row has a weight of 1, or as many do as rounding down leaves units" (seed: u32) {
+  world = any_world(seed)
+  total = each(7, 100)
+  plan = traffic.plan(world.zones, world.forbidden, total, keep_thin_routes: true)
+  for at, zone in world.zones {
+    if zone.demand == 0 { continue }
+    outcome = plan.outcomes[at]
+    rows = plan.flows.filter(flow => flow.from == zone.name)
+    amounts = rows.map(row => row.amount) + [outcome.unserved]
+    left = total - amounts.sum(amount => i128(amount) * total / zone.demand)
+    thin = rows.filter(row => is_thin(row.amount, zone, total))
+    kept = thin.count(row => outcome.weights.routes.has(Route { to: row.to, weight: 1 }))
+    expect kept == min(i128(thin.size), left)
+    expect outcome.weights.routes.size == rows.size - thin.size + kept
+  }
+}
+
+test "keeping thin routes changes only the weights of zones that have demand" (seed: u32) {
+  world = any_world(seed)
+  total = each(7, 100)
+  off = traffic.plan(world.zones, world.forbidden, total)
+  var on = traffic.plan(world.zones, world.forbidden, total, keep_thin_routes: true)
+  for at, zone in world.zones {
+    if zone.demand > 0 { on.outcomes[at].weights = off.outcomes[at].weights }
+  }
+
+  expect on == off
 }

@@ -35,14 +35,16 @@ fn is_sound(zones: [Zone], plan: Plan) -> Bool {
 
   if plan.flows.sum(flow => flow.on_reserve) != plan.reserve_spent { return false }
   every at, zone in zones {
-    (sent.get(zone.name) else 0) + plan.outcomes[at].unserved == zone.demand
+    weights = plan.outcomes[at].weights
+    weights.routes.sum(route => route.weight) + weights.rejected == 10_000
+      and (sent.get(zone.name) else 0) + plan.outcomes[at].unserved == zone.demand
       and (received.get(zone.name) else 0) + plan.outcomes[at].spare == zone.capacity
   }
 }
 
-fn check(title: Str, zones: [Zone]) -> Bool {
+fn check(title: Str, zones: [Zone], keep_thin_routes: Bool = false) -> Bool {
   start = Clock.monotonic()
-  plan = traffic.plan(zones)
+  plan = traffic.plan(zones, keep_thin_routes: keep_thin_routes)
   took = Clock.monotonic() - start
   Console.print("{title}: {zones.size} zones, {plan.flows.size} flows, {took.ms()} ms")
   is_sound(zones, plan)
@@ -60,6 +62,7 @@ fn main() -> u8 {
 
     with_reserves = zones.map(zone => Zone { ..zone, reserve_percent: 15 })
     if not check(shape.name, zones) or not check("  with reserves", with_reserves) { return 1 }
+    if not check("  with thin routes", zones, keep_thin_routes: true) { return 1 }
   }
 
   0

@@ -186,6 +186,20 @@ pub fn plan(
     }
   }
 
+  // If thin routes are kept, each of a zone's flows has a route, or else those routes have taken
+  // every unit that rounding down left.
+  claim if succeeds and keep_thin_routes {
+    every zone in zones {
+      zone.demand == 0
+        or (result.outcome(zone.name) is some(outcome)
+          and outcome.weights.keep_thin_flows(
+            flows_of(result.flows, zone.name),
+            outcome.unserved,
+            weight_total,
+          ))
+    }
+  }
+
   // A zone with no demand sends stray requests home or to its first tier with capacity to spare,
   // trying ordinary capacity and then the reserves.
   claim if succeeds {
@@ -216,8 +230,8 @@ pub fn plan(
     reserve_spent: Amount(sum_of(placed.reserve.capacity) - sum_of(placed.reserve.spare)),
   }
 
-  proof totals_carry_over(finished, whole, network, zones, weight_total)
-  proof weights_carry_over(finished, whole, network, zones, weight_total)
+  proof totals_carry_over(finished, whole, network, zones, weight_total, keep_thin_routes)
+  proof weights_carry_over(finished, whole, network, zones, weight_total, keep_thin_routes)
   proof home_carries_over(finished, whole, network, zones)
   proof fullness_carries_over(finished, whole, network, zones)
   proof tiers_carry_over(finished, whole, network, zones)
@@ -239,7 +253,13 @@ fn outcomes_of(
       == placed.reserve.capacity.sum() - placed.reserve.spare.sum()
   claim every at in 0..result.size {
     result[at].accounts_for(network.zones[at], placed.flows)
-      and result[at].has_weights_for(network.zones[at], network, placed.flows, weight_total)
+      and result[at].has_weights_for(
+        network.zones[at],
+        network,
+        placed.flows,
+        weight_total,
+        keep_thin_routes,
+      )
   }
 
   flows_from = placed.flows.group_by(flow => flow.from)
@@ -252,7 +272,13 @@ fn outcomes_of(
     invariant shortfalls.demand == network.zones[..at].sum(each => each.demand)
     invariant every done in 0..at {
       outcomes[done].accounts_for(network.zones[done], placed.flows)
-        and outcomes[done].has_weights_for(network.zones[done], network, placed.flows, weight_total)
+        and outcomes[done].has_weights_for(
+          network.zones[done],
+          network,
+          placed.flows,
+          weight_total,
+          keep_thin_routes,
+        )
     }
 
     own_flows = flows_from.get(zone.name) else []

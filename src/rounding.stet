@@ -27,6 +27,9 @@ pub fn round_shares(
   proved require amounts.sum() > 0 and lost_before.size == amounts.size
   claim result.size == amounts.size and result.sum() == total
   claim every at, share in result { is_within_a_unit(share, total, amounts[at], amounts.sum()) }
+  claim total == 0
+    or (every at, share in result { at >= keep_count or amounts[at] == 0 or share > 0 })
+    or only_kept_are_up(result, total, amounts, keep_count)
 
   whole = sum_of(amounts)
   var shares = List<Amount>(), remainders = List<Remainder>()
@@ -37,6 +40,18 @@ pub fn round_shares(
     invariant every done in 0..at { is_within_a_unit(shares[done], total, amounts[done], whole) }
     invariant every each in remainders {
       each.at < at and shares[each.at] * whole < total * amounts[each.at]
+    }
+
+    invariant every done in 0..at { shares[done] * whole <= total * amounts[done] }
+    invariant every each in remainders {
+      each.is_kept == (each.at < keep_count and shares[each.at] == 0)
+    }
+
+    invariant every done in 0..at {
+      total == 0
+        or amounts[done] == 0
+        or shares[done] > 0
+        or any each in remainders { each.at == done }
     }
 
     invariant 0 <= total * amounts[..at].sum() - shares.sum() * whole <= remainders.size * whole
@@ -61,6 +76,12 @@ pub fn round_shares(
       shares[ranked[later].at] == rounded_down[ranked[later].at]
     }
 
+    // The kept shares have their turns first.
+    invariant every at, share in shares { share >= rounded_down[at] }
+    invariant every earlier in 0..turn { shares[ranked[earlier].at] > 0 }
+    invariant (turn > 0 and not ranked[turn - 1].is_kept)
+      or only_kept_are_up(shares, total, amounts, keep_count)
+
     shares[ranked[turn].at] += 1
   }
 
@@ -70,4 +91,16 @@ pub fn round_shares(
 // The share is total * amount / whole, rounded either down or up.
 pub spec fn is_within_a_unit(share: Int, total: Int, amount: Int, whole: Int) -> Bool {
   -whole < share * whole - total * amount < whole
+}
+
+// No share is more than its exact value, unless it's a kept one that has a single unit.
+pub spec fn only_kept_are_up(
+  shares: [Amount],
+  total: Int,
+  amounts: [Amount],
+  keep_count: Int,
+) -> Bool {
+  shares.size == amounts.size and every at, share in shares {
+    share * amounts.sum() <= total * amounts[at] or (at < keep_count and share == 1)
+  }
 }

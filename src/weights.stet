@@ -4,7 +4,7 @@ part proofs/weights
 
 import ./ledger { Flow, flows_of, has_one_row_per_pair, sent, spare_in }
 import ./network { Network, is_tier_of }
-import ./rounding { Loss, is_within_a_unit, round_shares }
+import ./rounding { Loss, is_within_a_unit, only_kept_are_up, round_shares }
 import ./rounds { Placement }
 import ./zones { Amount, Crossing, Round, Zone }
 
@@ -87,6 +87,10 @@ pub fn of_zone(
     result.suit_idle(network.zones[at], network.zones, network.forbidden, placed.flows, total)
   }
 
+  claim if keep_thin_routes and network.zones[at].demand > 0 {
+    result.keep_thin_flows(flows, placed.reserve.need[at], total)
+  }
+
   proof own_flows_are_sound(flows, placed, network, at)
   unserved = placed.reserve.need[at]
   if flows.is_empty() and unserved == 0 {
@@ -160,6 +164,7 @@ fn scaled(
   proved require rejected > 0 or routes.any(route => route.weight > 0)
   proved require routes.all_distinct(route => route.to)
   claim result.add_up_to(total) and result.are_scaled_from(routes, rejected, total)
+  claim if keep_thin_routes { result.keep_thin(routes, rejected, total) }
 
   weights = routes.map(route => route.weight) + [rejected]
   lost_before = routes.map(route => Loss(shortfalls.losses.get(route.to) else 0)) + [0]
@@ -174,6 +179,7 @@ fn scaled(
 
   rounded = Weights { routes: kept, rejected: shares[routes.size] }
   proof shares_are_scaled(rounded, routes, rejected, shares, weights)
+  proof thin_shares_are_kept(rounded, routes, rejected, shares, weights, total)
   rounded
 }
 
@@ -219,6 +225,20 @@ spec fn Weights.are_scaled_from(self, exact: [Route], rejected: Int, total: Int)
     and every route in exact {
       is_within_a_unit(@weight_to(route.to), total, route.weight, whole)
     }
+}
+
+pub spec fn Weights.keep_thin_flows(self, flows: [Flow], unserved: Int, total: Int) -> Bool {
+  @keep_thin(flows.map(flow => Route { to: flow.to, weight: flow.amount }), unserved, total)
+}
+
+// Every route is kept, unless there's no unit left to give it: nothing has been rounded up, except
+// routes from 0 to 1.
+spec fn Weights.keep_thin(self, exact: [Route], rejected: Int, total: Int) -> Bool {
+  whole = exact.sum(route => route.weight) + rejected
+  (every route in exact { route.weight == 0 or @weight_to(route.to) > 0 })
+    or (@rejected * whole <= total * rejected and every route in exact {
+      @weight_to(route.to) == 1 or @weight_to(route.to) * whole <= total * route.weight
+    })
 }
 
 // Ordinary capacity comes before any reserve, and the weight is only rejected if there's neither.

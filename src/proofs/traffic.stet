@@ -22,11 +22,14 @@ spec fn Outcome.has_weights_for(
   network: Network,
   flows: [Flow],
   total: Int,
+  keep_thin_routes: Bool,
 ) -> Bool {
   @weights.is_sound_for(zone, network.forbidden, total)
     and @weights.only_lead_to_usable(network.zones)
     and if zone.demand > 0 {
       @weights.follow(flows_of(flows, zone.name), @unserved, total)
+        and (not keep_thin_routes
+          or @weights.keep_thin_flows(flows_of(flows, zone.name), @unserved, total))
     } else {
       @weights.suit_idle(zone, network.zones, network.forbidden, flows, total)
     }
@@ -38,6 +41,7 @@ proof fn totals_carry_over(
   network: Network,
   zones: [Zone],
   weight_total: Int,
+  keep_thin_routes: Bool,
 ) {
   require is_made_from(finished, placed, network, zones), finished.outcomes.size == zones.size
   require every at in 0..zones.size {
@@ -47,13 +51,14 @@ proof fn totals_carry_over(
         network,
         finished.flows,
         weight_total,
+        keep_thin_routes,
       )
   }
 
   claim every zone in zones {
     finished.outcome(zone.name) is some(outcome)
       and outcome.accounts_for(zone, finished.flows)
-      and outcome.has_weights_for(zone, network, finished.flows, weight_total)
+      and outcome.has_weights_for(zone, network, finished.flows, weight_total, keep_thin_routes)
   }
 }
 
@@ -63,11 +68,12 @@ proof fn weights_carry_over(
   network: Network,
   zones: [Zone],
   total: Int,
+  keep_thin_routes: Bool,
 ) {
   require is_made_from(finished, placed, network, zones)
   require every zone in zones {
     finished.outcome(zone.name) is some(outcome)
-      and outcome.has_weights_for(zone, network, finished.flows, total)
+      and outcome.has_weights_for(zone, network, finished.flows, total, keep_thin_routes)
   }
 
   claim every zone in zones {

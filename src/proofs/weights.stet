@@ -28,6 +28,23 @@ proof fn shares_are_scaled(
   claim rounded.add_up_to(shares.sum()) and rounded.are_scaled_from(routes, rejected, shares.sum())
 }
 
+proof fn thin_shares_are_kept(
+  rounded: Weights,
+  routes: [Route],
+  rejected: Amount,
+  shares: [Amount],
+  weights: [Amount],
+  total: Int,
+) {
+  require weights == routes.map(route => route.weight) + [rejected], shares.size == weights.size
+  require are_kept(rounded.routes, routes, shares[..routes.size]),
+    rounded.rejected == shares[routes.size]
+  claim if (every at, share in shares { at >= routes.size or weights[at] == 0 or share > 0 })
+      or only_kept_are_up(shares, total, weights, routes.size) {
+    rounded.keep_thin(routes, rejected, total)
+  }
+}
+
 proof fn own_flows_are_sound(flows: [Flow], placed: Placement, network: Network, at: Int) {
   require 0 <= at < network.zones.size, placed.is_kept_for(network)
   require flows == flows_of(placed.flows, network.zones[at].name)

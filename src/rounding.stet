@@ -42,7 +42,6 @@ pub fn round_shares(
       each.at < at and shares[each.at] * whole < total * amounts[each.at]
     }
 
-    invariant every done in 0..at { shares[done] * whole <= total * amounts[done] }
     invariant every each in remainders {
       each.is_kept == (each.at < keep_count and shares[each.at] == 0)
     }

@@ -33,7 +33,7 @@ unserved: 0, on reserve: 50
 Paris has 300 to spare below its reserve, which Dublin and Berlin divide 2 to 1, as their needs are. Dublin sends the rest to Ohio, but Berlin may not, so its last 50 go on Paris's reserve. demo/main.stet is a longer example, which prints routing weights too.
 
 ## What you give
-`plan(zones, forbidden = [], weight_total = 10_000)` takes whole numbers, in any one unit. For fractions, use a smaller unit.
+`plan(zones, forbidden = [], weight_total = 10_000, keep_thin_routes = false)` takes whole numbers, in any one unit. For fractions, use a smaller unit.
 
 | A `Zone`'s field | What it means |
 |-|-|
@@ -55,7 +55,26 @@ The types rule out a number that's out of range, and building one panics. So che
 - `plan.outcomes` has an entry for each zone, which `plan.outcome(name)` finds. It has the zone's `served` and `unserved` demand, its `load` and `spare` capacity, its `reserve_spent`, and its `weights`.
 - `weights.routes` gives each destination's `weight`, and `weights.rejected` is the weight of requests to turn away. Together they add up to `weight_total`. **Have your router honor `rejected`,** or it will overload the destinations.
 
-The flows are exact, but each weight is rounded down or up, so **following the weights can put a destination over its usable capacity.** Zones that share a destination make up for each other's rounding, so expect up to about one unit of its busiest sender's weight, which is that sender's demand divided by `weight_total`. That can be a lot for a small zone beside a large one, so choose a `weight_total` that makes it small enough.
+The flows are exact, but each weight is rounded down or up, so **following the weights can put a destination over its usable capacity.** Zones that share a destination make up for each other's rounding, so unless you keep thin routes, expect up to about one unit of its busiest sender's weight, which is that sender's demand divided by `weight_total`. That can be a lot for a small zone beside a large one, so choose a `weight_total` that makes it small enough.
+
+## Keeping thin routes
+A row is *thin* if its exact share of `weight_total` is less than one unit. Its weight may round to 0, and then it has no route, so your router may let that destination go cold. With `keep_thin_routes: true`, thin rows get a weight of 1 first. The zone's other weights are rounded down, and those that lost the most get any units that are left. Only the weights change.
+
+```stet
+zones: List<Zone> = [
+  Zone { name: "dublin", demand: 1000, capacity: 997, fallbacks: [["paris"]] },
+  Zone { name: "paris", demand: 0, capacity: 100 },
+]
+
+plain = traffic.plan(zones, weight_total: 100)  // Dublin's weights are dublin 100.
+kept = traffic.plan(zones, weight_total: 100, keep_thin_routes: true)  // dublin 99 and paris 1.
+```
+
+**This can put more on a destination than plain rounding does,** and take it far over its usable capacity. Paris gets 10 here, for a flow of 3. Every sender keeps its thin route however much the destination has gained already, so the excess can reach nearly one unit of *each* sender's weight. If ten zones with a demand of 1,000 each spill 1 to a zone with room for 10, weights out of 100 send it 100.
+
+**A zone with several thin rows may not keep them all.** No weight goes below its own share rounded down, so thin routes only get the units that rounding down leaves. Out of 100, rows of 990, 5 and 5 get 99, 1 and no route. The thin rows that lost the most go first, counting what their destinations have lost or gained by earlier zones. A larger `weight_total` makes fewer rows thin, and none is if the total is at least the zone's demand.
+
+`rejected` isn't raised for being small, and a zone with no demand has no rows, so its weights are the same either way.
 
 ## How reserves are spent
 Demand is placed in two rounds. The first uses only ordinary capacity, at home and then through every tier, and nothing that it places is moved later. The second places what's still unserved on the reserves, by the same rules. So a distant zone's ordinary capacity is used before any reserve, even one's own. Headroom is never spent.
@@ -86,6 +105,8 @@ The weights:
 - Each zone's weights add up to `weight_total`, and only lead to its home or to allowed destinations. No route is repeated or has a weight of 0.
 - No route leads to a zone that's down, or that has no usable capacity for another reason.
 - A zone that has demand gets weights in proportion to its rows' whole amounts, and `rejected` in proportion to its unserved demand. Every route has a flow, and nothing is rejected unless some demand is unserved. Each weight is its exact share rounded down or up, so a share of less than one unit can round to 0.
+- With `keep_thin_routes`, all of that still holds, and every row has a route unless its zone has no unit left for it: that is, unless none of the zone's weights is rounded up, other than routes from 0 to 1.
+- That option changes only weights. The flows, the totals and the rest of each outcome are the same with it and without it.
 - A zone with no demand sends all its weight to the first of these that exists: home, if it has any ordinary capacity; its first tier with ordinary capacity to spare; home, if it has any reserve; its first tier with unspent reserve. Home counts even if visitors have filled it, and a tier's weights are in proportion to what's left, rounded down or up. The weight is only rejected if none of them exists.
 
 Two stronger rules are proved for the step that divides one tier, given the links that are open in it, and not for the whole plan. No other division would serve more. And any that gives one zone more takes from another that's no better off for its need, even if several zones have to make way.
@@ -94,7 +115,8 @@ Two stronger rules are proved for the step that divides one tier, given the link
 - Those two rules for a whole plan, who wins a tie, and that destinations give the same fraction of their spare capacity. On random networks, what each zone sends and receives in each round and tier is compared with a model that hands out one unit at a time.
 - That each round's flows are exactly those of a plan with just that round's demand and capacity, and no reserves.
 - How a zone's share of a tier is spread over its destinations, where those totals leave a choice. Only a few examples test that.
-- Which weights are rounded up, and that rounding doesn't pile up on one destination. On random networks, the routers together exceed a destination's flows by less than two units of its busiest sender's weight.
+- Which weights are rounded up, beyond the rule for thin rows above. That includes which thin rows get a route when not all can, and that the option doesn't favor a small `rejected` or change the weights of a zone with no demand.
+- That rounding doesn't pile up on one destination when thin routes aren't kept. On random networks, the routers together then exceed a destination's flows by less than two units of its busiest sender's weight.
 - The order of a zone's routes, and that the order of the input doesn't matter.
 - Which `Problem` bad input gets, and its message.
 - That large networks are planned in reasonable time (test/large.stet prints how long they take). The proof that `plan` finishes gives no useful limit.

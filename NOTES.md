@@ -1,6 +1,6 @@
 # Notes
 ## Open questions about the spec
-1. What should happen when a zone has more thin rows than units to give them? The ticket gives every thin row a weight of 1, but rule 10 keeps each weight within one unit of its share, and both can't always hold. With weights out of 100, rows of 990, 5 and 5 would need 98 for a share of exactly 99, and rows of 840 and forty of 4 would need 60 for a share of 84. With more than 100 thin rows, the weights couldn't even add up. The ticket doesn't name rule 10, so it stands, and those zones keep only as many thin routes as fit: one of the two, and 16 of the forty. Should the option loosen rule 10, and how far? If so, may `rejected` give up weight too?
+1. What should happen when a zone has more thin rows than units to give them? The ticket gives every thin row a weight of 1, but rule 10 keeps each weight within one unit of its share, and both can't always hold. With weights out of 100, rows of 990, 5 and 5 would need 98 for a share of exactly 99, and rows of 840 and forty of 4 would need 60 for a share of 84. With more than 100 thin rows, the weights couldn't even add up. The ticket doesn't name rule 10, so it stands, and those zones keep only as many thin routes as fit: one of the two, and 16 of the forty. That isn't rare: in 1,000 random outages of twelve zones, 599 plans had a row with no route, and 280 still did with the option on. Should the option loosen rule 10, and how far? If so, may `rejected` give up weight too?
 
 ## Rules that must always hold
 Demand is placed in two rounds: first on ordinary capacity, and then what's left on the reserves. Rules 7 to 9 hold within each round.

@@ -101,25 +101,27 @@ Within each round, for that round's demand and capacity:
 - One zone's first tier comes before another's second, and so on. A zone only uses a destination if every zone that has it in an earlier tier was served in full by the end of that tier.
 - Contested capacity is shared in proportion to need. If a zone uses a destination that another has in the same tier, handing one unit to the other wouldn't bring them any closer to getting the same fraction of their remaining need from that tier.
 
-The weights:
+The weights are rounded, so the rules above about capacity don't carry over to them. Each zone's weights are proved to be close to its own flows, but no limit is proved on what their rounding adds up to at one destination.
 - Each zone's weights add up to `weight_total`, and only lead to its home or to allowed destinations. No route is repeated or has a weight of 0.
 - No route leads to a zone that's down, or that has no usable capacity for another reason.
 - A zone that has demand gets weights in proportion to its rows' whole amounts, and `rejected` in proportion to its unserved demand. Every route has a flow, and nothing is rejected unless some demand is unserved. Each weight is its exact share rounded down or up, so a share of less than one unit can round to 0.
-- With `keep_thin_routes`, all of that still holds, and every row has a route unless its zone has no unit left for it: that is, unless none of the zone's weights is rounded up, other than routes from 0 to 1.
+- With `keep_thin_routes`, all of that still holds, and thin rows are the first to be rounded up. A row can still have no route, but only if the zone's other thin rows took every unit that was left after rounding down.
 - That option changes only weights. The flows, the totals and the rest of each outcome are the same with it and without it.
 - A zone with no demand sends all its weight to the first of these that exists: home, if it has any ordinary capacity; its first tier with ordinary capacity to spare; home, if it has any reserve; its first tier with unspent reserve. Home counts even if visitors have filled it, and a tier's weights are in proportion to what's left, rounded down or up. The weight is only rejected if none of them exists.
 
-Two stronger rules are proved for the step that divides one tier, given the links that are open in it, and not for the whole plan. No other division would serve more. And any that gives one zone more takes from another that's no better off for its need, even if several zones have to make way.
+Two stronger rules are proved only for the step that divides one tier, and not for the whole plan:
+- No other way to divide that tier would serve more from it. Dividing an earlier tier differently might serve more in all.
+- No zone could get more from that tier without taking from one that's no better off for its need, even if several zones made way.
 
 ## What's only tested
 - Those two rules for a whole plan, who wins a tie, and that destinations give the same fraction of their spare capacity. On random networks, what each zone sends and receives in each round and tier is compared with a model that hands out one unit at a time.
 - That each round's flows are exactly those of a plan with just that round's demand and capacity, and no reserves.
 - How a zone's share of a tier is spread over its destinations, where those totals leave a choice. Only a few examples test that.
 - Which weights are rounded up, beyond the rule for thin rows above. That includes which thin rows get a route when not all can, and that the option doesn't favor a small `rejected` or change the weights of a zone with no demand.
-- That rounding doesn't pile up on one destination when thin routes aren't kept. On random networks, the routers together then exceed a destination's flows by less than two units of its busiest sender's weight.
+- That rounding doesn't pile up on one destination when thin routes aren't kept. On random networks of zones with similar demands, the routers together then exceed a destination's flows by less than two units of its busiest sender's weight. **With very different demands, it can pile up:** bug 1 in REVIEWS.md sends 400 to a zone with room for 220.
 - The order of a zone's routes, and that the order of the input doesn't matter.
 - Which `Problem` bad input gets, and its message.
-- That large networks are planned in reasonable time (test/large.stet prints how long they take). The proof that `plan` finishes gives no useful limit.
+- That large networks are planned in reasonable time (test/large.stet prints how long they take). The proof that `plan` finishes gives no useful limit, and **some networks take far longer than the times above:** bug 2 in REVIEWS.md takes 100 s for 10,000 zones.
 - That `stet add` has nothing to warn of (test/add.sh).
 
 No rule is left to a check at run time. If your own function has to be proved not to panic, give it `claim never panics`, which can use these proofs. A `must not panic` line in your program can't, and refuses a call of `plan`.

@@ -36,7 +36,7 @@ Demand is placed in two rounds: first on ordinary capacity, and then what's left
 - Zones with demand are rounded in order of name, and what a destination has lost or gained by the earlier ones counts too, thin routes included. So a change in one zone can move another's weight by one unit, even if that one's flows stay the same.
 - Traffic makes one hop. What spills to a zone never goes on through that zone's fallbacks.
 - A tier that's empty, or whose zones are all forbidden or full, keeps its place, so the tiers after it don't move up.
-- Listing a fallback twice, or listing a zone as its own fallback, changes nothing.
+- A fallback that's listed again, or a zone that's listed as its own fallback, is ignored. But its tier keeps its place, as an empty tier does, so the tiers after it don't move up.
 - A zone that reports 0 healthy hosts out of 0 is down.
 - A zone that's down still has its demand, and all of it spills.
 - A zone with no demand still gets weights, for requests that arrive before the next plan. They lead to the first of these that exists: home, if it has any ordinary capacity; its first tier with ordinary capacity to spare, in proportion to that; home, if it has any reserve; its first tier with unspent reserve, in proportion to that. Otherwise they reject everything.

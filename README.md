@@ -47,6 +47,8 @@ Paris has 300 to spare below its reserve, which Dublin and Berlin divide 2 to 1,
 
 `zone.usable_capacity()` is its capacity after health, and then after headroom, rounded down each time. `zone.ordinary_capacity()` is what that would be if its headroom were the two percents added together, and `zone.reserve()` is the rest of its usable capacity. Before you call those two, check `zone.has_room_for_reserve()`, which says that the percents come to 100 at most. A forbidden `Crossing` bars one direction.
 
+A fallback that's listed again is ignored, and so is a zone's own name, but **its tier keeps its place,** as an empty tier does. So don't list a zone as its own first tier, since home comes first anyway. If a has the tiers [a], [x] and b has just [x], then x is a's second tier and b's first, and a only gets what b leaves.
+
 The types rule out a number that's out of range, and building one panics. So check numbers from outside with `Amount.of(n)`, `Percent.of(n)` or `WeightTotal.of(n)`, and that a report has no more healthy hosts than hosts. `plan` fails with a `Problem` if two zones share a name, a fallback or a crossing names an unknown zone, a crossing goes from a zone to itself, a zone's headroom and reserve come to more than 100%, or the total demand doesn't fit in an Int.
 
 ## What you get

@@ -68,10 +68,22 @@ test "spilled demand doesn't travel on through its destination's fallbacks" {
   expect result.table() == ["b>b 10 in tier 0"]
 }
 
-test "listing a zone twice, or as its own fallback, changes nothing" {
+test "a fallback that's listed again, or a zone's own name, is ignored" {
   others = [zone("b", 0, 30), zone("c", 0, 30)]
   expect plan([zone("a", 50, 10, [["a", "b", "b", "c"], ["b"]])] + others)
     == plan([zone("a", 50, 10, [["b", "c"]])] + others)
+}
+
+test "a tier keeps its place even if all its names are ignored" {
+  others = [zone("b", 100, 0, [["x"]]), zone("x", 0, 100), zone("z", 0, 0)]
+  level = plan([zone("a", 100, 0, [each(["x"], ["a", "x", "x"])])] + others)
+  expect level.table() == ["a>x 50 in tier 1", "b>x 50 in tier 1"]
+
+  behind = plan([zone("a", 100, 0, [["a"], ["x"]])] + others)
+  expect behind.table() == ["b>x 100 in tier 1"] and behind.outcome("a")?.unserved == 100
+
+  repeated = [zone("a", 100, 0, [["z"], ["z"], ["x"]]), zone("b", 100, 0, [["z"], ["x"]])]
+  expect plan(repeated + others[1..]).table() == ["b>x 100 in tier 2"]
 }
 
 test "the largest Int works as a demand, and as any number of capacities" {

@@ -1,6 +1,6 @@
 # Notes
 ## Open questions about the spec
-1. What should happen when a zone has more thin rows than units to give them? The ticket gives every thin row a weight of 1, but rule 10 keeps each weight within one unit of its share, and both can't always hold. With weights out of 100, rows of 990, 5 and 5 would need 98 for a share of exactly 99, and rows of 840 and forty of 4 would need 60 for a share of 84. With more than 100 thin rows, the weights couldn't even add up. The ticket doesn't name rule 10, so it stands, and those zones keep only as many thin routes as fit: one of the two, and 16 of the forty. That isn't rare: in 1,000 random outages of twelve zones, 599 plans had a row with no route, and 280 still did with the option on. Should the option loosen rule 10, and how far? If so, may `rejected` give up weight too?
+None.
 
 ## Rules that must always hold
 Demand is placed in two rounds: first on ordinary capacity, and then what's left on the reserves. Rules 7 to 9 hold within each round.
@@ -32,7 +32,7 @@ Demand is placed in two rounds: first on ordinary capacity, and then what's left
 - Shares of a tier are rounded by Webster's method: each is the need times one common rate, rounded to the nearest unit. A tie goes to the name that sorts first, by bytes.
 - Weights are rounded down, and then those that lost the most are rounded up instead, until they reach the total. A tie goes to the more preferred route, and to `rejected` last.
 - A caller may ask to keep thin routes, for the whole plan. A row is thin if its whole amount's exact share of the weight total is less than one unit, at home or not, and on reserve or not. Thin rows are then rounded up to 1 before any other weight is rounded up. `rejected` isn't a row, and a zone with no demand has none.
-- No weight goes below its own share rounded down to pay for a thin route. If that leaves too few units for a zone's thin rows, those that lost the most get them, and a tie goes to the more preferred route.
+- No weight goes below its own share rounded down to pay for a thin route, and nor does `rejected`. If that leaves too few units for a zone's thin rows, those that lost the most get them, and a tie goes to the more preferred route. The remedy is a larger total.
 - Zones with demand are rounded in order of name, and what a destination has lost or gained by the earlier ones counts too, thin routes included. So a change in one zone can move another's weight by one unit, even if that one's flows stay the same.
 - Traffic makes one hop. What spills to a zone never goes on through that zone's fallbacks.
 - A tier that's empty, or whose zones are all forbidden or full, keeps its place, so the tiers after it don't move up.

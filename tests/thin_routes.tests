@@ -93,6 +93,7 @@ fn small_zones(count: Size, capacity: Amount) -> List<Zone> {
 test "no weight goes below its share rounded down to pay for a thin route" {
   zones = [zone("a", 1000, 990, [["b", "c"]]), zone("b", 0, 5), zone("c", 0, 5)]
   expect weights(on(zones), "a") == "a 99, b 1"
+  expect weights(on(zones, 1000), "a") == "a 990, b 5, c 5"
 
   forty = small_zones(40, 4)
   tiers = [forty.map(each => each.name)]

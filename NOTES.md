@@ -1,6 +1,6 @@
 # Notes
 ## Open questions about the spec
-None.
+1. If thin routes are kept, does a zone whose row to a destination is thin still count as its busiest sender? The ticket leaves "the thin rows and their weights" out of the reckoning, so here it doesn't. That's the tighter limit, and keeps the other too. But a plan that only breaks the tighter one is rounded again, where the other reading would let its weights stand.
 
 ## Rules that must always hold
 Demand is placed in two rounds: first on ordinary capacity, and then what's left on the reserves. Rules 7 to 9 hold within each round.
@@ -17,6 +17,7 @@ Demand is placed in two rounds: first on ordinary capacity, and then what's left
 11. Whatever zones I give, I get a plan or a `Problem`, and never a hang or a panic.
 12. My zone's weights add up to the total that I asked for.
 13. Keeping thin routes changes only weights. The flows, and all else in the plan, are the same with it and without it.
+14. My routers together never send a zone more than its flows and one unit of its busiest sender's weight, apart from thin routes that I asked to keep.
 
 ## Other rules
 - Proportion is of a zone's total from a tier, and not of each destination apart. Zones get the same fraction of their need as far as their tiers allow, so one that has an equally ranked alternative makes way for one that has none.
@@ -24,7 +25,6 @@ Demand is placed in two rounds: first on ordinary capacity, and then what's left
 - Headroom binds local demand too. A zone has one usable capacity, for locals and visitors alike.
 - Capacity is given before the health report, which scales it down. A caller who has already done that leaves the report out.
 - A ban is one-way. Forbidding a to b still allows b to a.
-- Rounded weights may overload a zone, by about one unit of a sender's weight. If thin routes are kept, it can be up to one unit of every sender's.
 - A zone's ordinary capacity is what its usable capacity would be if its headroom were its headroom and reserve percents added together. Its reserve is the rest of its usable capacity.
 - A plan is refused, with the zone's name, if those two percents come to more than 100, even if the zone is down. If several zones do that, it names the one that sorts first.
 - Nothing that's placed on ordinary capacity is moved later. So a distant zone's ordinary capacity is used before any reserve, even one's own, and visitors can spend the reserve of a zone that has spilled all its excess.

@@ -200,6 +200,14 @@ pub fn plan(
     }
   }
 
+  // The routers together send no zone more than its flows and one unit of its busiest sender's
+  // weight, apart from thin routes that are kept.
+  claim if succeeds {
+    every zone in zones {
+      result.keeps_limit_at(zone.name, weight_total, keep_thin_routes)
+    }
+  }
+
   // A zone with no demand sends stray requests home or to its first tier with capacity to spare,
   // trying ordinary capacity and then the reserves.
   claim if succeeds {
@@ -325,6 +333,25 @@ pub spec fn Plan.puts_first(self, zone: Zone) -> Bool {
   kept_home(@flows, zone.name) >= min(zone.demand, zone.capacity_in(:ordinary))
     and (sent(@flows, zone.name) == zone.demand
       or every flow in @flows { flow.to != zone.name or flow.from == zone.name })
+}
+
+// Traffic is multiplied by the total here, so one unit of a zone's weight is its demand. A zone
+// with demand has no route without a row, so these rows cover all that the weights send.
+pub spec fn Plan.keeps_limit_at(self, to: Text, total: Int, keep_thin_routes: Bool) -> Bool {
+  rows = @flows.filter(
+    row => row.to == to and not (keep_thin_routes and row.amount * total < @demand_of(row.from))
+  )
+
+  excess = rows.sum(row => @demand_of(row.from) * @weight_of(row) - row.amount * total)
+  excess <= 0 or any row in rows { excess <= @demand_of(row.from) }
+}
+
+pub spec fn Plan.demand_of(self, name: Text) -> Int {
+  if @outcome(name) is some(outcome) { outcome.served + outcome.unserved } else { 0 }
+}
+
+pub spec fn Plan.weight_of(self, row: Flow) -> Int {
+  if @outcome(row.from) is some(outcome) { outcome.weights.weight_to(row.to) } else { 0 }
 }
 
 // Every zone that `origin` may use before a tier, including its home, is at its usable capacity.

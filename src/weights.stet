@@ -346,7 +346,7 @@ pub spec fn has_offer(
   any to in zones { offer(zone, round, tier, to, forbidden, flows) > 0 }
 }
 
-spec fn Weights.weight_to(self, to: Text) -> Int { weight_in(@routes, to) }
+pub spec fn Weights.weight_to(self, to: Text) -> Int { weight_in(@routes, to) }
 
 spec fn weight_in(routes: [Route], to: Text) -> Int {
   routes.sum(route => if route.to == to { route.weight } else { 0 })

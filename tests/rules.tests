@@ -400,23 +400,60 @@ fn World.crowded(seed: Int) -> World {
   world
 }
 
-// Loads are multiplied by the total here, so one unit of a zone's weight is its demand.
-test "following the weights overloads no zone by two units, however many send to it" (seed: u32) {
-  world = World.crowded(seed)
-  total = each(7, 100, 10_000)
-  plan = traffic.plan(world.zones, world.forbidden, total)
-  var loads = Map<Text, Int>()
-  for at, zone in world.zones {
-    for route in plan.outcomes[at].weights.routes {
-      loads.get_or_insert(route.to, 0) += route.weight * zone.demand
+// Makes up to 40 zones whose sizes differ up to a thousandfold, and that fall back on a few others.
+fn World.uneven(seed: Int) -> World {
+  var rng = random.new(seed)
+  names = List.filled_by(1 + rng.below(40), at => "zone {at.zero_pad(2)}")
+  var world = World { zones: [], forbidden: [] }
+  for name in names {
+    size = [100, 1000, 1000, 100_000][rng.below(4)]
+    world.zones.push(Zone {
+      name,
+      demand: size,
+      capacity: [0, size - rng.below(size / 20), rng.below(4 * size)][rng.below(3)],
+      fallbacks: List.filled_by(2, _ => List.filled_by(3, _ => names[rng.below(names.size)])),
+    })
+  }
+
+  world
+}
+
+// Returns the zones that these weights send more than their rows and one unit of their busiest
+// sender's weight. Traffic is multiplied by the total here, so that unit is the sender's demand.
+fn World.overloaded(
+  self,
+  plan: Plan,
+  weights: [Weights],
+  total: Int,
+  keep_thin_routes: Bool,
+) -> List<Text> {
+  var excess = Map<Text, i128>(), unit = Map<Text, Int>()
+  for at, zone in @zones {
+    var left_out = Set<Text>()
+    for row in plan.flows.filter(flow => flow.from == zone.name) {
+      if keep_thin_routes and is_thin(row.amount, zone, total) {
+        left_out.add(row.to)
+      } else {
+        excess.get_or_insert(row.to, 0) -= i128(row.amount) * total
+        unit[row.to] = max(unit.get(row.to) else 0, zone.demand)
+      }
+    }
+
+    for route in weights[at].routes.filter(route => not left_out.has(route.to)) {
+      excess.get_or_insert(route.to, 0) += i128(route.weight) * zone.demand
     }
   }
 
-  for name, load in loads {
-    senders = plan.flows.filter(flow => flow.to == name)
-    unit = senders.map(flow => world.zone(flow.from).demand).max() else panic("routes have flows")
-    expect load < received(plan, name) * total + 2 * unit
-  }
+  excess.keys().filter(name => (excess.get(name) else 0) > (unit.get(name) else 0))
+}
+
+test "following the weights overloads no zone by more than one unit" (seed: u32) {
+  world = if each(false, true) { World.uneven(seed) } else { any_world(seed) }
+  total = each(7, 100, 10_000)
+  keep_thin_routes = each(false, true)
+  plan = traffic.plan(world.zones, world.forbidden, total, keep_thin_routes)
+  weights = plan.outcomes.map(outcome => outcome.weights)
+  expect world.overloaded(plan, weights, total, keep_thin_routes).is_empty()
 }
 
 // Crowded worlds have many thin rows, and often more than fit.

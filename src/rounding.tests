@@ -31,3 +31,12 @@ test "if units are too few, the kept shares that lost the most get them" {
   expect round_shares(10, [90, 3, 4, 3], [0, 0, -20, 0], keep_count: 4) == [9, 1, 0, 0]
   expect round_shares(2, [1, 1, 1], [0, 0, 0], keep_count: 3) == [1, 1, 0]
 }
+
+test "a held share is only rounded up when no other can be" {
+  expect round_shares(10, [68, 29, 3], [0, 0, 0], held: Set.of([1])) == [7, 2, 1]
+  expect round_shares(10, [68, 29, 3], [0, 0, 0], held: Set.of([0, 1])) == [6, 3, 1]
+}
+
+test "holding a kept share doesn't stop it from coming first" {
+  expect round_shares(10, [68, 29, 3], [0, 0, 0], keep_count: 3, held: Set.of([2])) == [6, 3, 1]
+}

@@ -11,7 +11,7 @@ import ./src/ledger {
 }
 import ./src/network { Network, is_valid }
 import ./src/rounds { Placement }
-import ./src/weights { Shortfalls }
+import ./src/weights
 import ./src/zones
 
 must not panic
@@ -270,30 +270,19 @@ fn outcomes_of(
       )
   }
 
-  flows_from = placed.flows.group_by(flow => flow.from)
-  var outcomes = List<Outcome>(), shortfalls = Shortfalls.new()
+  all_weights = weights.of_zones(network, placed, weight_total, keep_thin_routes)
+  var outcomes = List<Outcome>()
   for at, zone in network.zones {
     invariant outcomes.size == at
       and outcomes.sum(outcome => outcome.unserved) == placed.reserve.need[..at].sum()
     invariant outcomes.sum(outcome => outcome.reserve_spent)
       == placed.reserve.capacity[..at].sum() - placed.reserve.spare[..at].sum()
-    invariant shortfalls.demand == network.zones[..at].sum(each => each.demand)
     invariant every done in 0..at {
       outcomes[done].accounts_for(network.zones[done], placed.flows)
-        and outcomes[done].has_weights_for(
-          network.zones[done],
-          network,
-          placed.flows,
-          weight_total,
-          keep_thin_routes,
-        )
+        and outcomes[done].unserved == placed.reserve.need[done]
+        and outcomes[done].weights == all_weights[done]
     }
 
-    own_flows = flows_from.get(zone.name) else []
-    prove own_flows == flows_of(placed.flows, zone.name)
-    own_weights =
-      weights.of_zone(network, at, own_flows, placed, weight_total, shortfalls, keep_thin_routes)
-    shortfalls.add(zone.demand, own_flows, own_weights, weight_total)
     unserved = placed.reserve.need[at]
     spare = placed.ordinary.spare[at] + placed.reserve.spare[at]
     outcomes.push(Outcome {
@@ -303,7 +292,7 @@ fn outcomes_of(
       load: zone.usable_capacity() - spare,
       spare,
       reserve_spent: placed.reserve.capacity[at] - placed.reserve.spare[at],
-      weights: own_weights,
+      weights: all_weights[at],
     })
   }
 

@@ -20,23 +20,17 @@ pub data Weights { routes: List<Route>, rejected: Amount }
 
 // How far the weights of the zones so far fall short of their flows, at each destination. Later
 // zones make up for it. Otherwise zones that are alike would all round up the same destinations.
-pub type Shortfalls { losses: Map<Text, Loss>, pub readonly demand: ProofOnly<Amount> }
+type Shortfalls { losses: Map<Text, Loss>, demand: ProofOnly<Amount> }
   claim are_at_most(@losses, @demand * Int.max_value(), @demand * Int.max_value())
 
-pub fn Shortfalls.new() -> Shortfalls {
+fn Shortfalls.new() -> Shortfalls {
   claim result.demand == 0
 
   Shortfalls { losses: Map(), demand: proof_only(0) }
 }
 
 // Counts one zone's flows, and the weights that it was given for them.
-pub fn Shortfalls.add(
-  edit self,
-  demand: Amount,
-  flows: [Flow],
-  weights: Weights,
-  total: WeightTotal,
-) {
+fn Shortfalls.add(edit self, demand: Amount, flows: [Flow], weights: Weights, total: WeightTotal) {
   proved require @demand + demand <= Int.max_value()
   proved require flows.sum(flow => flow.amount) <= demand and weights.add_up_to(total)
   claim @demand == old @demand + demand
@@ -67,8 +61,34 @@ pub fn Shortfalls.add(
   @demand = proof_only(@demand + demand)
 }
 
+// Returns every zone's weights, which are rounded in order of name.
+pub fn of_zones(
+  network: Network,
+  placed: Placement,
+  total: WeightTotal,
+  keep_thin_routes: Bool,
+) -> List<Weights> {
+  proved require placed.is_kept_for(network)
+  claim are_all_for(result, network.zones.size, network, placed, total, keep_thin_routes)
+
+  flows_from = placed.flows.group_by(flow => flow.from)
+  var all = List<Weights>(), shortfalls = Shortfalls.new()
+  for at, zone in network.zones {
+    invariant are_all_for(all, at, network, placed, total, keep_thin_routes)
+    invariant shortfalls.demand == network.zones[..at].sum(each => each.demand)
+
+    flows = flows_from.get(zone.name) else []
+    prove flows == flows_of(placed.flows, zone.name)
+    weights = of_zone(network, at, flows, placed, total, shortfalls, keep_thin_routes)
+    shortfalls.add(zone.demand, flows, weights, total)
+    all.push(weights)
+  }
+
+  all
+}
+
 // Returns weights for the zone at a position, in proportion to its flows and its unserved demand.
-pub fn of_zone(
+fn of_zone(
   network: Network,
   at: Size,
   flows: [Flow],
@@ -189,6 +209,52 @@ spec fn are_at_most(losses: Map<Text, Loss>, most_lost: Int, most_gained: Int) -
   most_lost >= 0
     and most_gained >= 0
     and every _, loss in losses { -most_gained <= loss <= most_lost }
+}
+
+// These are weights for the first `count` zones.
+pub spec fn are_all_for(
+  all: [Weights],
+  count: Int,
+  network: Network,
+  placed: Placement,
+  total: Int,
+  keep_thin_routes: Bool,
+) -> Bool {
+  all.size == count
+    and count <= network.zones.size
+    and count <= placed.reserve.need.size
+    and every at in 0..count {
+      are_for(
+        all[at],
+        network.zones[at],
+        placed.reserve.need[at],
+        network,
+        placed.flows,
+        total,
+        keep_thin_routes,
+      )
+    }
+}
+
+// All the rules for one zone's weights.
+pub spec fn are_for(
+  weights: Weights,
+  zone: Zone,
+  unserved: Int,
+  network: Network,
+  flows: [Flow],
+  total: Int,
+  keep_thin_routes: Bool,
+) -> Bool {
+  weights.is_sound_for(zone, network.forbidden, total)
+    and weights.only_lead_to_usable(network.zones)
+    and if zone.demand > 0 {
+      weights.follow(flows_of(flows, zone.name), unserved, total)
+        and (not keep_thin_routes
+          or weights.keep_thin_flows(flows_of(flows, zone.name), unserved, total))
+    } else {
+      weights.suit_idle(zone, network.zones, network.forbidden, flows, total)
+    }
 }
 
 // The weights add up to the total, and only lead where the zone is allowed to go.

@@ -24,15 +24,7 @@ spec fn Outcome.has_weights_for(
   total: Int,
   keep_thin_routes: Bool,
 ) -> Bool {
-  @weights.is_sound_for(zone, network.forbidden, total)
-    and @weights.only_lead_to_usable(network.zones)
-    and if zone.demand > 0 {
-      @weights.follow(flows_of(flows, zone.name), @unserved, total)
-        and (not keep_thin_routes
-          or @weights.keep_thin_flows(flows_of(flows, zone.name), @unserved, total))
-    } else {
-      @weights.suit_idle(zone, network.zones, network.forbidden, flows, total)
-    }
+  weights.are_for(@weights, zone, @unserved, network, flows, total, keep_thin_routes)
 }
 
 proof fn totals_carry_over(

@@ -9,6 +9,7 @@ import ./src/ledger {
   demand_in, flows_of, has_one_row_per_pair, kept_home, need_before, placed_in, received, sent,
   spare_in,
 }
+import ./src/limit { weights_within_limit }
 import ./src/network { Network, is_valid }
 import ./src/rounds { Placement }
 import ./src/weights
@@ -56,11 +57,12 @@ pub data Plan {
 
 // Serves each zone's demand at home first, and then spills the excess tier by tier, dividing
 // contested spare capacity in proportion to need. It does that on ordinary capacity, and then again
-// on the reserves for what's left. Each zone's weights add up to `weight_total`.
+// on the reserves for what's left. Each zone's weights add up to `weight_total`, and all of them
+// together send no zone more than its flows and one unit of its busiest sender's weight.
 //
 // With `keep_thin_routes`, a flow whose share of that total is less than one unit gets a weight of
-// 1, as far as rounding the zone's other weights down can pay for it. That can put more on a
-// destination than plain rounding does.
+// 1, as far as rounding the zone's other weights down can pay for it. Those routes are left out of
+// that limit, and can take a destination far past it.
 pub fn plan(
   zones: [Zone],
   forbidden: [Crossing] = [],
@@ -270,7 +272,7 @@ fn outcomes_of(
       )
   }
 
-  all_weights = weights.of_zones(network, placed, weight_total, keep_thin_routes)
+  all_weights = weights_within_limit(network, placed, weight_total, keep_thin_routes)
   var outcomes = List<Outcome>()
   for at, zone in network.zones {
     invariant outcomes.size == at

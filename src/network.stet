@@ -36,6 +36,7 @@ pub type Network {
   pub readonly zones: List<Zone>,
   pub readonly tiers: List<List<List<Size>>>,
   pub readonly forbidden: ProofOnly<List<Crossing>>,
+  positions: Map<Text, Size>,
 }
   claim have_distinct_names(@zones) and @zones.sum(zone => zone.demand) <= Int.max_value()
   claim every at in 1..@zones.size { @zones[at - 1].name < @zones[at].name }
@@ -81,8 +82,10 @@ pub fn Network.of(given: [Zone], forbidden: [Crossing]) -> Network fails Problem
   prove every zone in given { zones.has(zone) }
   prove every zone in given { zone.has_room_for_reserve() }
   prove every zone in given { has_known_fallbacks(zone, given) }
-  Network { zones, tiers, forbidden: proof_only(forbidden) }
+  Network { zones, tiers, forbidden: proof_only(forbidden), positions }
 }
+
+pub fn Network.position_of(self, name: Str) -> Size { @positions.get(name) else never }
 
 // Returns how many tiers the zone with the most has.
 pub fn Network.rank_count(self) -> Size {

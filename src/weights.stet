@@ -18,6 +18,10 @@ pub data Route { to: Text, weight: Amount }
 // those to turn away: a router that shared them among the routes would overload the destinations.
 pub data Weights { routes: List<Route>, rejected: Amount }
 
+pub fn by_name(weights: Weights) -> Map<Text, Amount> {
+  Map.of(weights.routes, route => (route.to, route.weight))
+}
+
 // How far the weights of the zones so far fall short of their flows, at each destination. Later
 // zones make up for it. Otherwise zones that are alike would all round up the same destinations.
 type Shortfalls { losses: Map<Text, Loss>, demand: ProofOnly<Amount> }
@@ -61,12 +65,14 @@ fn Shortfalls.add(edit self, demand: Amount, flows: [Flow], weights: Weights, to
   @demand = proof_only(@demand + demand)
 }
 
-// Returns every zone's weights, which are rounded in order of name.
+// Returns every zone's weights, which are rounded in order of name. A zone rounds down its routes
+// to the destinations that are `held` for it, as far as it can.
 pub fn of_zones(
   network: Network,
   placed: Placement,
   total: WeightTotal,
   keep_thin_routes: Bool,
+  held: [Set<Text>],
 ) -> List<Weights> {
   proved require placed.is_kept_for(network)
   claim are_all_for(result, network.zones.size, network, placed, total, keep_thin_routes)
@@ -79,7 +85,7 @@ pub fn of_zones(
 
     flows = flows_from.get(zone.name) else []
     prove flows == flows_of(placed.flows, zone.name)
-    weights = of_zone(network, at, flows, placed, total, shortfalls, keep_thin_routes)
+    weights = of_zone(network, at, flows, placed, total, shortfalls, keep_thin_routes, held[at])
     shortfalls.add(zone.demand, flows, weights, total)
     all.push(weights)
   }
@@ -96,6 +102,7 @@ fn of_zone(
   total: WeightTotal,
   shortfalls: Shortfalls,
   keep_thin_routes: Bool,
+  held: Set<Text>,
 ) -> Weights {
   proved require at < network.zones.size and placed.is_kept_for(network)
   proved require flows == flows_of(placed.flows, network.zones[at].name)
@@ -121,7 +128,7 @@ fn of_zone(
 
   routes = flows.map(flow => Route { to: flow.to, weight: flow.amount })
 
-  scaled(routes, unserved, total, shortfalls, keep_thin_routes)
+  scaled(routes, unserved, total, shortfalls, keep_thin_routes, held)
 }
 
 // A zone with no demand has no flows, but a request may still arrive before the next plan. It stays
@@ -180,6 +187,7 @@ fn scaled(
   total: WeightTotal,
   shortfalls: Shortfalls = Shortfalls.new(),
   keep_thin_routes: Bool = false,
+  held: Set<Text> = Set(),
 ) -> Weights {
   proved require rejected > 0 or routes.any(route => route.weight > 0)
   proved require routes.all_distinct(route => route.to)
@@ -189,7 +197,12 @@ fn scaled(
   weights = routes.map(route => route.weight) + [rejected]
   lost_before = routes.map(route => Loss(shortfalls.losses.get(route.to) else 0)) + [0]
   keep_count = if keep_thin_routes { routes.size } else { 0 }  // This leaves out `rejected`.
-  shares = round_shares(total, weights, lost_before, keep_count)
+  var held_at = Set<Size>()
+  for at, route in routes {
+    if held.has(route.to) { held_at.add(at) }
+  }
+
+  shares = round_shares(total, weights, lost_before, keep_count, held_at)
   var kept = List<Route>()
   for at, route in routes {
     invariant are_kept(kept, routes[..at], shares[..at])

@@ -258,7 +258,7 @@ test "in each tier, every zone sends and receives what a plain model says" (seed
 }
 
 test "the order of the zones, and of the names in a tier, makes no difference" (seed: u32) {
-  world = world_of(seed)
+  world = any_world(seed)
   var rng = random.new(seed), shuffled = copy world
   rng.shuffle(edit shuffled.zones)
   rng.shuffle(edit shuffled.forbidden)
@@ -321,44 +321,73 @@ fn World.unscaled_weights(self, plan: Plan, zone: Zone) -> Weights {
   Weights { routes: [], rejected: 1 }
 }
 
-// Only one set of shares passes: each is rounded down or up, and none that was rounded down had a
-// better right to be rounded up, counting what it was owed already. A thin route that's to be kept
-// has a better right than any other share.
-fn expect_rounded(shares: [Amount], amounts: [Amount], owed: [i128], is_kept: [Bool], total: Int) {
-  expect shares.sum() == total
-  whole = amounts.sum(amount => i128(amount))
-  exact = amounts.map(amount => i128(amount) * total)
-  excess = List.filled_by(shares.size, at => shares[at] * whole - exact[at])
-  for i, mine in excess {
-    expect -whole < mine < whole
-    for j, theirs in excess {
-      if mine > 0 and theirs < 0 {
-        expect (is_kept[i], owed[i] + exact[i] % whole, j)
-          > (is_kept[j], owed[j] + exact[j] % whole, i)
-      }
-    }
-  }
-}
-
-// How far the weights of the zones before this one fall short of their flows to a destination.
-fn World.owed(self, plan: Plan, zone_at: Size, to: Str, total: Int) -> i128 {
-  var owed: i128 = 0
-  for at, zone in @zones[..zone_at] {
-    flow = plan.flows.first_where(flow => flow.from == zone.name and flow.to == to)?.amount else 0
-    weight = plan.outcomes[at].weights.routes.first_where(route => route.to == to)?.weight else 0
-    owed += i128(flow) * total - i128(weight) * zone.demand
-  }
-
-  owed
-}
-
 fn is_thin(amount: Amount, zone: Zone, total: Int) -> Bool { i128(amount) * total < zone.demand }
 
-test "at any total, weights are the flows or an idle zone's choices, rounded" (seed: u32) {
-  world = world_of(seed)
+// Rounds every share down, and then hands out the units that are left one at a time, each to the
+// share with the best right to it, counting what it was owed already. A thin route that's to be
+// kept has a better right than any other share.
+fn rounded(amounts: [Amount], owed: [i128], is_kept: [Bool], total: Int) -> List<Amount> {
+  whole = amounts.sum(amount => i128(amount))
+  exact = amounts.map(amount => i128(amount) * total)
+  var shares = exact.map(each => Amount(each / whole))
+  while shares.sum() < total {
+    short = List.filled_by(shares.size, at => at).filter(at => shares[at] * whole < exact[at])
+    best = short.max_by(at => (is_kept[at], owed[at] + exact[at] % whole, -at))
+    shares[best else panic("some share was rounded down")] += 1
+  }
+
+  shares
+}
+
+// The model. Zones are rounded in order of name, and a destination is owed what the weights of the
+// earlier ones fall short of their flows to it.
+fn World.weights_in_turn(self, plan: Plan, total: Int, keep_thin_routes: Bool) -> List<Weights> {
+  var all = List<Weights>(), owed = Map<Text, i128>()
+  for zone in @zones {
+    unscaled = @unscaled_weights(plan, zone)
+    shares = rounded(
+      unscaled.routes.map(route => route.weight) + [unscaled.rejected],
+      unscaled.routes.map(route => if zone.demand > 0 { owed.get(route.to) else 0 } else { 0 })
+        + [0],
+      unscaled.routes.map(route => keep_thin_routes and is_thin(route.weight, zone, total))
+        + [false],
+      total,
+    )
+
+    var weights = Weights { routes: [], rejected: shares[unscaled.routes.size] }
+    for at, route in unscaled.routes {
+      if shares[at] > 0 {
+        weights.routes.push(Route { to: route.to, weight: shares[at] })
+      }
+
+      if zone.demand == 0 { continue }
+      owed.get_or_insert(route.to, 0) += i128(route.weight) * total - i128(shares[at]) * zone.demand
+    }
+
+    all.push(weights)
+  }
+
+  all
+}
+
+test "weights are rounded in order of name, if that keeps the limit for the whole plan" (
+  seed: u32,
+) {
+  world = any_world(seed)
   total = each(1, 7, 10_000, Int.max_value())
   keep_thin_routes = each(false, true)
   plan = traffic.plan(world.zones, world.forbidden, total, keep_thin_routes)
+  modeled = world.weights_in_turn(plan, total, keep_thin_routes)
+  stands = world.overloaded(plan, modeled, total, keep_thin_routes).is_empty()
+  for at, zone in world.zones {
+    if stands or zone.demand == 0 { expect plan.outcomes[at].weights == modeled[at] }
+  }
+}
+
+test "at any total, weights are the flows or an idle zone's choices, rounded" (seed: u32) {
+  world = any_world(seed)
+  total = each(1, 7, 10_000, Int.max_value())
+  plan = traffic.plan(world.zones, world.forbidden, total, keep_thin_routes: each(false, true))
   for at, zone in world.zones {
     weights = plan.outcomes[at].weights
     unscaled = world.unscaled_weights(plan, zone)
@@ -368,16 +397,13 @@ test "at any total, weights are the flows or an idle zone's choices, rounded" (s
     })
 
     expect weights.routes == routes.filter(route => route.weight > 0)
-    owed =
-      routes.map(route => if zone.demand > 0 { world.owed(plan, at, route.to, total) } else { 0 })
-    is_kept = unscaled.routes.map(route => keep_thin_routes and is_thin(route.weight, zone, total))
-    expect_rounded(
-      routes.map(route => route.weight) + [weights.rejected],
-      unscaled.routes.map(route => route.weight) + [unscaled.rejected],
-      owed + [0],
-      is_kept + [false],
-      total,
-    )
+    shares = routes.map(route => route.weight) + [weights.rejected]
+    amounts = unscaled.routes.map(route => route.weight) + [unscaled.rejected]
+    whole = amounts.sum(amount => i128(amount))
+    expect shares.sum() == total
+    for i, share in shares {
+      expect (share * whole - i128(amounts[i]) * total).abs() < whole
+    }
   }
 }
 
@@ -448,7 +474,7 @@ fn World.overloaded(
 }
 
 test "following the weights overloads no zone by more than one unit" (seed: u32) {
-  world = if each(false, true) { World.uneven(seed) } else { any_world(seed) }
+  world = any_world(seed)
   total = each(7, 100, 10_000)
   keep_thin_routes = each(false, true)
   plan = traffic.plan(world.zones, world.forbidden, total, keep_thin_routes)
@@ -456,9 +482,11 @@ test "following the weights overloads no zone by more than one unit" (seed: u32)
   expect world.overloaded(plan, weights, total, keep_thin_routes).is_empty()
 }
 
-// Crowded worlds have many thin rows, and often more than fit.
+// Crowded worlds have many thin rows, and often more than fit. In those and in uneven ones,
+// rounding in order of name often breaks the limit.
 fn any_world(seed: u32) -> World {
-  if each(false, true) { World.crowded(seed) } else { world_of(seed) }
+  if each(false, true) { return world_of(seed) }
+  if each(false, true) { World.crowded(seed) } else { World.uneven(seed) }
 }
 
 test "every thin row has a weight of 1, or as many do as rounding down leaves units" (seed: u32) {

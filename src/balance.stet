@@ -20,9 +20,14 @@ type Node = Size
 // A step crosses the entry at a position, from one of its ends to the other.
 data Step { at: Size, from: Node, to: Node }
 
-// For each node, the positions of its open entries, among some that have been closed since, and its
-// place in the last trail that came by.
-data Walker { entries_at: List<List<Size>>, place: List<Size> }
+data Walker {
+  // For each node, the positions of its open entries, among some that have been closed since.
+  entries_at: List<List<Size>>,
+  // The way to the last cycle. The next walk goes on from there, since it may be a long way.
+  trail: List<Step>,
+  // For each node, the step that left it when a trail last came by.
+  place: List<Size>,
+}
 
 pub fn balance(given: [Entry], zone_count: Size) -> List<Entry> {
   proved require zone_count <= 1 << 48 and are_within(given, 2 * zone_count)
@@ -48,6 +53,7 @@ pub fn balance(given: [Entry], zone_count: Size) -> List<Entry> {
 
     spec before = entries
     shift(edit entries, trail)
+    proof walker_is_kept(walker, entries, before, trail, 2 * zone_count)
     proof nodes_stay_near(entries, before, given, trail, 2 * zone_count)
   }
 
@@ -78,35 +84,39 @@ fn Walker.of(entries: [Entry], node_count: Size) -> Walker {
     entries_at[entry.node_at(:destination)].push(at)
   }
 
-  Walker { entries_at, place: List.filled(node_count, 0) }
+  Walker { entries_at, trail: [], place: List.filled(node_count, 0) }
 }
 
-// Follows open entries from a node, and returns the first cycle that it finds. If it comes to a
-// dead end first, it returns the whole way there.
+// Follows open entries from the end of the trail, or from `start` if there's no trail, and returns
+// the first cycle that it finds. If it comes to a dead end first, it returns the whole trail.
 fn Walker.walk(edit self, entries: [Entry], start: Node) -> List<Step> {
   proved require @is_of(entries, @place.size) and start < @place.size
   proved require any entry in entries { entry.is_open() and entry.touches(start) }
   claim @is_of(entries, old @place.size) and result.size > 0 and is_trail(result, entries)
+  claim are_apart(@trail, result)
   claim result[result.size - 1].to == result[0].from
-    or (result[0].from == start and is_dead_end(entries, result[result.size - 1].to))
+    or (@trail.size == 0
+      and (old @trail.size > 0 or result[0].from == start)
+      and is_dead_end(entries, result[result.size - 1].to))
 
-  var trail = List<Step>(), node = start
-  for length in 0..entries.size + 1 {
+  spec first = @trail.first()?.from else start
+  var node = @trail.last()?.to else start
+  for steps in 0..entries.size + 1 {
     invariant @is_of(entries, old @place.size) and node < @place.size
-    invariant trail.size == length and is_trail(trail, entries) and leads(trail, start, node)
-    invariant every i, step in trail { step.from != node and @place[step.from] == i }
+    invariant @trail.size == old @trail.size + steps and leads(@trail, first, node)
 
-    @place[node] = length
-    at = last_open(edit @entries_at[node], entries, trail.last()?.at) else return trail
+    @place[node] = @trail.size
+    at = last_open(edit @entries_at[node], entries, @trail.last()?.at)
+      else return replace(edit @trail, [])
     next = entries[at].node_at(if node % 2 == 0 { :destination } else { :origin })
-    proof trail_goes_on(trail, entries, start, Step { at, from: node, to: next })
-    trail.push(Step { at, from: node, to: next })
+    proof trail_goes_on(@trail, entries, first, Step { at, from: node, to: next })
+    @trail.push(Step { at, from: node, to: next })
     place = @place[next]
-    if place < trail.size and trail[place].from == next { return trail.split_off(place) }
+    if place < @trail.size and @trail[place].from == next { return @trail.split_off(place) }
     node = next
   }
 
-  proof trail_is_short(trail, entries)
+  proof trail_is_short(@trail, entries)
   never
 }
 
@@ -138,7 +148,7 @@ fn last_open(edit positions: List<Size>, entries: [Entry], other_than: Size? = n
 // Rounds the entry that's closest to whole, and moves the rest of the trail by as much.
 fn shift(edit entries: List<Entry>, trail: [Step]) {
   proved require trail.size > 0 and is_trail(trail, entries)
-  claim are_moved_from(entries, old entries)
+  claim are_moved_from(entries, old entries) and has_only_moved(entries, old entries, trail)
   claim entries.count(entry => entry.is_open()) < (old entries).count(entry => entry.is_open())
   claim every node: Int {
     total_at(entries, node) == total_at(old entries, node)
@@ -149,7 +159,7 @@ fn shift(edit entries: List<Entry>, trail: [Step]) {
   closest = trail.find_min_by(step => entries[step.at].to_whole().abs()) else never
   change = trail[closest].signed(entries[trail[closest].at].to_whole())
   for done, step in trail {
-    invariant are_moved_from(entries, old entries)
+    invariant are_moved_from(entries, old entries) and has_only_moved(entries, old entries, trail)
     invariant every later in done..trail.size {
       entries[trail[later].at] == (old entries)[trail[later].at]
     }

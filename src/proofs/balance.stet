@@ -13,6 +13,34 @@ spec fn Walker.is_of(self, entries: [Entry], node_count: Int) -> Bool {
     and @place.size == node_count
     and are_within(entries, node_count)
     and every node in 0..node_count { lists_open(@entries_at[node], entries, node) }
+    and is_trail(@trail, entries)
+    and every i, step in @trail {
+      step.from < node_count and @place[step.from] == i and step.from != @trail[@trail.size - 1].to
+    }
+}
+
+spec fn are_apart(trail: [Step], other: [Step]) -> Bool {
+  every step in trail {
+    every each in other { step.at != each.at }
+  }
+}
+
+spec fn has_only_moved(entries: [Entry], before: [Entry], trail: [Step]) -> Bool {
+  entries.size == before.size and every at in 0..before.size {
+    entries[at] == before[at] or any step in trail { step.at == at }
+  }
+}
+
+proof fn walker_is_kept(
+  walker: Walker,
+  entries: [Entry],
+  before: [Entry],
+  shifted: [Step],
+  node_count: Int,
+) {
+  require walker.is_of(before, node_count), are_apart(walker.trail, shifted)
+  require are_moved_from(entries, before), has_only_moved(entries, before, shifted)
+  claim walker.is_of(entries, node_count)
 }
 
 spec fn keeps_open(positions: [Size], before: [Size], entries: [Entry]) -> Bool {

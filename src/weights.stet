@@ -4,7 +4,9 @@ part proofs/weights
 
 import ./ledger { Flow, flows_of, has_one_row_per_pair, sent, spare_in }
 import ./network { Network, is_tier_of }
-import ./rounding { Loss, is_within_a_unit, only_kept_are_up, round_shares }
+import ./rounding {
+  Loss, held_are_down, is_held, others_are_up, is_within_a_unit, only_kept_are_up, round_shares,
+}
 import ./rounds { Placement }
 import ./zones { Amount, Crossing, Round, Zone }
 
@@ -19,6 +21,9 @@ pub data Route { to: Text, weight: Amount }
 pub data Weights { routes: List<Route>, rejected: Amount }
 
 pub fn by_name(weights: Weights) -> Map<Text, Amount> {
+  proved require weights.routes.all_distinct(route => route.to)
+  claim every to: Text { (result.get(to) else 0) == weights.weight_to(to) }
+
   Map.of(weights.routes, route => (route.to, route.weight))
 }
 
@@ -74,13 +79,30 @@ pub fn of_zones(
   keep_thin_routes: Bool,
   held: [Set<Text>],
 ) -> List<Weights> {
-  proved require placed.is_kept_for(network)
+  proved require placed.is_kept_for(network) and held.size == network.zones.size
   claim are_all_for(result, network.zones.size, network, placed, total, keep_thin_routes)
+  claim every at, zone in network.zones {
+    heed(result[at], flows_of(placed.flows, zone.name), Holding {
+      demand: zone.demand,
+      total,
+      keep_thin_routes,
+      held: held[at],
+    })
+  }
 
   flows_from = placed.flows.group_by(flow => flow.from)
   var all = List<Weights>(), shortfalls = Shortfalls.new()
   for at, zone in network.zones {
     invariant are_all_for(all, at, network, placed, total, keep_thin_routes)
+    invariant every done in 0..at {
+      heed(all[done], flows_of(placed.flows, network.zones[done].name), Holding {
+        demand: network.zones[done].demand,
+        total,
+        keep_thin_routes,
+        held: held[done],
+      })
+    }
+
     invariant shortfalls.demand == network.zones[..at].sum(each => each.demand)
 
     flows = flows_from.get(zone.name) else []
@@ -117,6 +139,13 @@ fn of_zone(
   claim if keep_thin_routes and network.zones[at].demand > 0 {
     result.keep_thin_flows(flows, placed.reserve.need[at], total)
   }
+
+  claim heed(result, flows, Holding {
+    demand: network.zones[at].demand,
+    total,
+    keep_thin_routes,
+    held,
+  })
 
   proof own_flows_are_sound(flows, placed, network, at)
   unserved = placed.reserve.need[at]
@@ -193,12 +222,20 @@ fn scaled(
   proved require routes.all_distinct(route => route.to)
   claim result.add_up_to(total) and result.are_scaled_from(routes, rejected, total)
   claim if keep_thin_routes { result.keep_thin(routes, rejected, total) }
+  claim heed_in(result, routes, Holding {
+    demand: routes.sum(route => route.weight) + rejected,
+    total,
+    keep_thin_routes,
+    held,
+  })
 
   weights = routes.map(route => route.weight) + [rejected]
   lost_before = routes.map(route => Loss(shortfalls.losses.get(route.to) else 0)) + [0]
   keep_count = if keep_thin_routes { routes.size } else { 0 }  // This leaves out `rejected`.
   var held_at = Set<Size>()
   for at, route in routes {
+    invariant every i: Size { held_at.has(i) == (i < at and held.has(routes[i].to)) }
+
     if held.has(route.to) { held_at.add(at) }
   }
 
@@ -213,6 +250,16 @@ fn scaled(
   rounded = Weights { routes: kept, rejected: shares[routes.size] }
   proof shares_are_scaled(rounded, routes, rejected, shares, weights)
   proof thin_shares_are_kept(rounded, routes, rejected, shares, weights, total)
+  proof held_shares_are_down(
+    rounded,
+    routes,
+    rejected,
+    shares,
+    weights,
+    held_at,
+    keep_count,
+    Holding { demand: weights.sum(), total, keep_thin_routes, held },
+  )
   rounded
 }
 
@@ -318,6 +365,33 @@ spec fn Weights.keep_thin(self, exact: [Route], rejected: Int, total: Int) -> Bo
     or (@rejected * whole <= total * rejected and every route in exact {
       @weight_to(route.to) == 1 or @weight_to(route.to) * whole <= total * route.weight
     })
+}
+
+// How one zone is asked to round its weights.
+pub spec data Holding { demand: Int, total: Int, keep_thin_routes: Bool, held: Set<Text> }
+
+// The most that a route should gain by rounding, in the units of total * amount.
+pub spec fn Holding.most_gain(self, to: Text, amount: Int) -> Int {
+  is_kept = @keep_thin_routes and amount * @total < @demand
+  gain_by_rounding(amount * @total, @demand, is_down: @held.has(to) and not is_kept)
+}
+
+pub spec fn gain_by_rounding(exact: Int, unit: Int, is_down: Bool) -> Int {
+  if unit <= 0 or exact % unit == 0 { return 0 }
+  if is_down { -(exact % unit) } else { unit - exact % unit }
+}
+
+// The held routes are rounded down, unless the others can't make up for them.
+pub spec fn heed(weights: Weights, flows: [Flow], holding: Holding) -> Bool {
+  heed_in(weights, flows.map(flow => Route { to: flow.to, weight: flow.amount }), holding)
+}
+
+spec fn heed_in(weights: Weights, exact: [Route], holding: Holding) -> Bool {
+  exact.sum(route => holding.most_gain(route.to, route.weight)) <= -holding.demand
+    or every route in exact {
+      weights.weight_to(route.to) * holding.demand - route.weight * holding.total
+        <= holding.most_gain(route.to, route.weight)
+    }
 }
 
 // Ordinary capacity comes before any reserve, and the weight is only rejected if there's neither.

@@ -9,7 +9,7 @@ import ./src/ledger {
   demand_in, flows_of, has_one_row_per_pair, kept_home, need_before, placed_in, received, sent,
   spare_in,
 }
-import ./src/limit { weights_within_limit }
+import ./src/limit { keeps_limit_at, weights_within_limit }
 import ./src/network { Network, is_valid }
 import ./src/rounds { Placement }
 import ./src/weights
@@ -242,6 +242,7 @@ pub fn plan(
 
   proof totals_carry_over(finished, whole, network, zones, weight_total, keep_thin_routes)
   proof weights_carry_over(finished, whole, network, zones, weight_total, keep_thin_routes)
+  proof limit_carries_over(finished, whole, network, zones, weight_total, keep_thin_routes)
   proof home_carries_over(finished, whole, network, zones)
   proof fullness_carries_over(finished, whole, network, zones)
   proof tiers_carry_over(finished, whole, network, zones)
@@ -272,6 +273,17 @@ fn outcomes_of(
       )
   }
 
+  claim every zone in network.zones {
+    keeps_limit_at(
+      zone.name,
+      result.map(outcome => outcome.weights),
+      network,
+      placed.flows,
+      weight_total,
+      keep_thin_routes,
+    )
+  }
+
   all_weights = weights_within_limit(network, placed, weight_total, keep_thin_routes)
   var outcomes = List<Outcome>()
   for at, zone in network.zones {
@@ -298,6 +310,7 @@ fn outcomes_of(
     })
   }
 
+  prove outcomes.map(outcome => outcome.weights) == all_weights
   outcomes
 }
 

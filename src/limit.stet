@@ -1,19 +1,21 @@
 // Keeps what the weights send each destination within its rows and one unit of its busiest sender's
 // weight.
 
-import ./balance { Entry, balance }
-import ./flows { Link }
-import ./ledger { Flow }
-import ./network { Network }
+part proofs/limit
+
+import ./balance { Entry, are_moved_from, balance, is_near, node_of, total_at }
+import ./flows { End, Link }
+import ./ledger { Flow, flows_of, sent }
+import ./network { Network, has_zone }
 import ./rounds { Placement }
-import ./weights { WeightTotal, Weights }
+import ./weights { Holding, WeightTotal, Weights, are_all_for, gain_by_rounding, heed }
 import ./zones { Amount }
 
 must only panic explicitly
 
 // A row of the table, by its zones' positions, with its origin's demand. Traffic is multiplied by
 // the weight total here, so that demand is also one unit of the origin's weight.
-data Row { link: Link, amount: Amount, demand: Amount } where demand > 0
+data Row { link: Link, amount: Amount, demand: Amount }
 
 // Returns every zone's weights. Rounding them one zone after another usually keeps the limit, and
 // then they stand. Otherwise they're rounded again, with some routes held down.
@@ -23,13 +25,28 @@ pub fn weights_within_limit(
   total: WeightTotal,
   keep_thin_routes: Bool,
 ) -> List<Weights> {
+  proved require placed.is_kept_for(network)
+  claim are_all_for(result, network.zones.size, network, placed, total, keep_thin_routes)
+  claim every zone in network.zones {
+    keeps_limit_at(zone.name, result, network, placed.flows, total, keep_thin_routes)
+  }
+
+  proof flows_are_sound(placed, network)
   rows = counted_rows(network, placed.flows, total, keep_thin_routes)
+  proof rows_are_sound(rows, network, placed, total, keep_thin_routes)
   none_held = List.filled(network.zones.size, Set<Text>())
   first = weights.of_zones(network, placed, total, keep_thin_routes, none_held)
-  if is_within_limit(first, rows, network, total) { return first }
+  proof rows_are_rounded(first, rows, network, placed, total, keep_thin_routes)
+  if is_within_limit(first, rows, network, total) {
+    proof limit_holds_by_name(first, rows, network, placed, total, keep_thin_routes)
+    return first
+  }
 
   held = routes_to_hold(rows, network, total)
-  weights.of_zones(network, placed, total, keep_thin_routes, held)
+  second = weights.of_zones(network, placed, total, keep_thin_routes, held)
+  proof holding_keeps_limit(second, rows, held, network, placed, total, keep_thin_routes)
+  proof limit_holds_by_name(second, rows, network, placed, total, keep_thin_routes)
+  second
 }
 
 // Returns the rows that the limit is about, which are all but the thin ones that are kept.
@@ -39,8 +56,13 @@ fn counted_rows(
   total: WeightTotal,
   keep_thin_routes: Bool,
 ) -> List<Row> {
+  proved require every flow in flows { is_between_zones(flow, network) }
+  claim result == rows_of(flows, network, total, keep_thin_routes)
+
   var rows = List<Row>()
-  for flow in flows {
+  for at, flow in flows {
+    invariant rows == rows_of(flows[..at], network, total, keep_thin_routes)
+
     origin = network.position_of(flow.from)
     demand = network.zones[origin].demand
     if keep_thin_routes and i128(flow.amount) * total < demand { continue }
@@ -52,12 +74,27 @@ fn counted_rows(
 }
 
 fn is_within_limit(all: [Weights], rows: [Row], network: Network, total: WeightTotal) -> Bool {
+  proved require are_rows_in(rows, network) and are_rounded(all, rows, network, total)
+  claim result == keeps_limit(all, rows, network, total)
+
   by_name = all.map(each => weights.by_name(each))
   var excess = List.filled(all.size, i128(0)), unit = List.filled(all.size, Amount(0))
-  for row in rows {
+  for at, row in rows {
+    invariant excess.size == all.size and unit.size == all.size
+    invariant every to in 0..all.size {
+      excess[to] == excess_at(to, all, rows[..at], network, total)
+    }
+
+    invariant every over in excess { -at * Int.max_value() <= over <= at * Int.max_value() }
+    invariant every done in 0..at { rows[done].demand <= unit[rows[done].link.destination] }
+    invariant every to in 0..all.size { is_within_a_sender(unit[to], to, rows) }
+
     to = row.link.destination
     weight = by_name[row.link.origin].get(network.zones[to].name) else 0
-    excess[to] += i128(weight) * row.demand - i128(row.amount) * total
+    gain = i128(weight) * row.demand - i128(row.amount) * total
+    prove gain == row.gain(all, network, total)
+    prove -Int.max_value() <= gain <= Int.max_value()
+    excess[to] += gain
     unit[to] = max(unit[to], row.demand)
   }
 
@@ -67,18 +104,60 @@ fn is_within_limit(all: [Weights], rows: [Row], network: Network, total: WeightT
 // Returns, for each zone, the destinations whose weights it has to round down. The limit is kept
 // even if it rounds up all the rest, and those are enough for its weights to reach the total.
 fn routes_to_hold(rows: [Row], network: Network, total: WeightTotal) -> List<Set<Text>> {
+  proved require are_rows_in(rows, network)
+  claim result.size == network.zones.size and are_well_held(result, rows, network, total)
+
   remainders = rows.map(row => row.remainder(total))
+  balanced = balance(remainders, network.zones.size)
   var held = List.filled(network.zones.size, Set<Text>())
-  for entry in balance(remainders, network.zones.size) {
+  for at, entry in balanced {
+    invariant held.size == network.zones.size
+    invariant every i, row in rows {
+      row.is_in(held, network) == (i < at and balanced[i].amount == 0)
+    }
+
     if entry.amount == 0 {
       held[entry.link.origin].add(network.zones[entry.link.destination].name)
     }
   }
 
+  proof balanced_is_well_held(held, balanced, remainders, rows, network, total)
   held
 }
 
 // What the row would lose if its weight were rounded down.
 fn Row.remainder(self, total: WeightTotal) -> Entry {
+  proved require @demand > 0
+
   Entry { link: @link, amount: Amount(i128(@amount) * total % @demand), unit: @demand }
+}
+
+// The rest is for claims.
+
+// The weights send a zone no more than its rows and one unit of its busiest sender's weight.
+pub spec fn keeps_limit_at(
+  to: Text,
+  all: [Weights],
+  network: Network,
+  flows: [Flow],
+  total: Int,
+  keep_thin_routes: Bool,
+) -> Bool {
+  rows = flows.filter(flow => flow.to == to and counts(flow, network, total, keep_thin_routes))
+  excess = rows.sum(
+    flow => demand_of(flow.from, network) * weight_of(flow, all, network) - flow.amount * total
+  )
+  excess <= 0 or any flow in rows { excess <= demand_of(flow.from, network) }
+}
+
+pub spec fn counts(flow: Flow, network: Network, total: Int, keep_thin_routes: Bool) -> Bool {
+  not (keep_thin_routes and flow.amount * total < demand_of(flow.from, network))
+}
+
+pub spec fn demand_of(name: Text, network: Network) -> Amount {
+  network.zones.get(network.position(name))?.demand else 0
+}
+
+pub spec fn weight_of(flow: Flow, all: [Weights], network: Network) -> Int {
+  if all.get(network.position(flow.from)) is some(own) { own.weight_to(flow.to) } else { 0 }
 }

@@ -41,6 +41,8 @@ pub type Network {
   claim have_distinct_names(@zones) and @zones.sum(zone => zone.demand) <= Int.max_value()
   claim every at in 1..@zones.size { @zones[at - 1].name < @zones[at].name }
   claim every zone in @zones { zone.has_room_for_reserve() }
+  claim are_positions(@positions, @zones)
+    and every zone in @zones { has_known_fallbacks(zone, @zones) }
   claim @tiers.size == @zones.size
   claim every origin in 0..@zones.size {
     are_tiers_of(@zones[origin], @tiers[origin], @zones, @forbidden)
@@ -85,7 +87,12 @@ pub fn Network.of(given: [Zone], forbidden: [Crossing]) -> Network fails Problem
   Network { zones, tiers, forbidden: proof_only(forbidden), positions }
 }
 
-pub fn Network.position_of(self, name: Str) -> Size { @positions.get(name) else never }
+pub fn Network.position_of(self, name: Text) -> Size {
+  proved require has_zone(@zones, name)
+  claim result == @position(name)
+
+  @positions.get(name) else never
+}
 
 // Returns how many tiers the zone with the most has.
 pub fn Network.rank_count(self) -> Size {
@@ -168,6 +175,12 @@ pub spec fn is_valid(zones: [Zone], forbidden: [Crossing]) -> Bool {
     }
 }
 
+pub spec fn Network.position(self, name: Text) -> Size {
+  claim if has_zone(@zones, name) { result < @zones.size and @zones[result].name == name }
+
+  @positions.get(name) else 0
+}
+
 pub spec fn have_distinct_names(zones: [Zone]) -> Bool {
   every j in 0..zones.size {
     every i in 0..j { zones[i].name != zones[j].name }
@@ -180,7 +193,7 @@ spec fn has_known_fallbacks(zone: Zone, zones: [Zone]) -> Bool {
   }
 }
 
-spec fn has_zone(zones: [Zone], name: Text) -> Bool {
+pub spec fn has_zone(zones: [Zone], name: Text) -> Bool {
   any zone in zones { zone.name == name }
 }
 

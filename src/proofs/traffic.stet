@@ -83,6 +83,80 @@ proof fn weights_carry_over(
   }
 }
 
+proof fn limit_carries_over(
+  finished: Plan,
+  placed: Placement,
+  network: Network,
+  zones: [Zone],
+  total: Int,
+  keep_thin_routes: Bool,
+) {
+  require is_made_from(finished, placed, network, zones), finished.outcomes.size == zones.size
+  require every at in 0..zones.size {
+    finished.outcomes[at].accounts_for(network.zones[at], finished.flows)
+  }
+
+  require every zone in network.zones {
+    keeps_limit_at(
+      zone.name,
+      finished.outcomes.map(outcome => outcome.weights),
+      network,
+      placed.flows,
+      total,
+      keep_thin_routes,
+    )
+  }
+
+  claim every zone in zones { finished.keeps_limit_at(zone.name, total, keep_thin_routes) }
+
+  all = finished.outcomes.map(outcome => outcome.weights)
+  prove every flow in finished.flows {
+    finished.demand_of(flow.from) == limit.demand_of(flow.from, network)
+      and finished.weight_of(flow) == limit.weight_of(flow, all, network)
+  } by {
+    origin = network.position(flow.from)
+    prove origin < zones.size and network.zones[origin].name == flow.from
+    prove finished.outcome(flow.from) == finished.outcomes[origin]
+  }
+
+  prove every zone in zones { finished.keeps_limit_at(zone.name, total, keep_thin_routes) } by {
+    prove network.zones.has(zone)
+    limits_agree(finished, all, network, zone.name, total, keep_thin_routes)
+  }
+}
+
+proof fn limits_agree(
+  finished: Plan,
+  all: [Weights],
+  network: Network,
+  to: Text,
+  total: Int,
+  keep_thin_routes: Bool,
+) {
+  require keeps_limit_at(to, all, network, finished.flows, total, keep_thin_routes)
+  require every flow in finished.flows {
+    finished.demand_of(flow.from) == limit.demand_of(flow.from, network)
+      and finished.weight_of(flow) == limit.weight_of(flow, all, network)
+  }
+
+  claim finished.keeps_limit_at(to, total, keep_thin_routes)
+
+  rows = finished.flows.filter(
+    flow => flow.to == to and limit.counts(flow, network, total, keep_thin_routes)
+  )
+  prove rows == finished.flows.filter(
+    row => row.to == to
+      and not (keep_thin_routes and row.amount * total < finished.demand_of(row.from))
+  )
+  prove every row in rows { finished.flows.has(row) }
+  sum_same(
+    rows,
+    row => finished.demand_of(row.from) * finished.weight_of(row) - row.amount * total,
+    row => limit.demand_of(row.from, network) * limit.weight_of(row, all, network)
+      - row.amount * total,
+  )
+}
+
 proof fn home_is_first(placed: Placement, network: Network, round: Round, at: Int) {
   require placed.is_kept_for(network), placed.is_final_for(network), 0 <= at < network.zones.size
   claim kept_home(placed_in(placed.flows, round), network.zones[at].name)

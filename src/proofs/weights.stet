@@ -45,7 +45,7 @@ proof fn thin_shares_are_kept(
   }
 }
 
-pub proof fn gain_is_by_rounding(share: Int, total: Int, amount: Int, whole: Int) {
+proof fn gain_is_by_rounding(share: Int, total: Int, amount: Int, whole: Int) {
   require total >= 0, amount >= 0, is_within_a_unit(share, total, amount, whole)
   claim share * whole - amount * total
     == gain_by_rounding(amount * total, whole, is_down: share * whole <= amount * total)
@@ -121,6 +121,22 @@ proof fn held_shares_are_down(
     prove shares[..routes.size].sum() == total - shares[routes.size]
     prove routes.sum(each => each.weight) == whole - rejected
   }
+}
+
+pub proof fn flow_is_followed(
+  weights: Weights,
+  flows: [Flow],
+  unserved: Int,
+  total: Int,
+  flow: Flow,
+) {
+  require weights.follow(flows, unserved, total), flows.has(flow)
+  claim is_within_a_unit(
+    weights.weight_to(flow.to),
+    total,
+    flow.amount,
+    flows.sum(each => each.amount) + unserved,
+  )
 }
 
 proof fn own_flows_are_sound(flows: [Flow], placed: Placement, network: Network, at: Int) {

@@ -1,0 +1,414 @@
+part of limit
+
+spec fn is_between_zones(flow: Flow, network: Network) -> Bool {
+  has_zone(network.zones, flow.from) and has_zone(network.zones, flow.to)
+}
+
+spec fn row_of(flow: Flow, network: Network) -> Row {
+  link = Link { origin: network.position(flow.from), destination: network.position(flow.to) }
+  Row { link, amount: flow.amount, demand: demand_of(flow.from, network) }
+}
+
+spec fn rows_of(flows: [Flow], network: Network, total: Int, keep_thin_routes: Bool) -> [Row] {
+  flows
+    .filter(flow => counts(flow, network, total, keep_thin_routes))
+    .map(flow => row_of(flow, network))
+}
+
+spec fn are_rows_in(rows: [Row], network: Network) -> Bool {
+  rows.all_distinct(row => row.link) and every row in rows {
+    row.link.origin < network.zones.size
+      and row.link.destination < network.zones.size
+      and row.demand == network.zones[row.link.origin].demand
+      and row.demand > 0
+  }
+}
+
+spec fn Row.to(self, network: Network) -> Text {
+  network.zones.get(@link.destination)?.name else ""
+}
+
+// How much more the row's weight sends than the row itself.
+spec fn Row.gain(self, all: [Weights], network: Network, total: Int) -> Int {
+  weight = if all.get(@link.origin) is some(own) { own.weight_to(@to(network)) } else { 0 }
+  @demand * weight - @amount * total
+}
+
+spec fn are_rounded(all: [Weights], rows: [Row], network: Network, total: Int) -> Bool {
+  all.size == network.zones.size
+    and (every own in all { own.routes.all_distinct(route => route.to) })
+    and every row in rows { -row.demand < row.gain(all, network, total) < row.demand }
+}
+
+spec fn excess_at(to: Int, all: [Weights], rows: [Row], network: Network, total: Int) -> Int {
+  rows.sum(row => if row.link.destination == to { row.gain(all, network, total) } else { 0 })
+}
+
+spec fn is_within_a_sender(excess: Int, to: Int, rows: [Row]) -> Bool {
+  excess <= 0 or any row in rows { row.link.destination == to and excess <= row.demand }
+}
+
+spec fn keeps_limit(all: [Weights], rows: [Row], network: Network, total: Int) -> Bool {
+  every to in 0..network.zones.size {
+    is_within_a_sender(excess_at(to, all, rows, network, total), to, rows)
+  }
+}
+
+proof fn flows_are_sound(placed: Placement, network: Network) {
+  require placed.is_kept_for(network)
+  claim every flow in placed.flows {
+    is_between_zones(flow, network) and demand_of(flow.from, network) > 0
+  } by {
+    prove is_between_zones(flow, network)
+    prove flow.amount <= sent(placed.flows, flow.from)
+    prove placed.is_balanced_at(
+      network.position(flow.from),
+      network.zones[network.position(flow.from)],
+    )
+  }
+}
+
+proof fn rows_are_sound(
+  rows: [Row],
+  network: Network,
+  placed: Placement,
+  total: Int,
+  keep_thin_routes: Bool,
+) {
+  require placed.is_kept_for(network),
+    rows == rows_of(placed.flows, network, total, keep_thin_routes)
+  claim are_rows_in(rows, network)
+
+  flows_are_sound(placed, network)
+  counted = placed.flows.filter(flow => counts(flow, network, total, keep_thin_routes))
+  prove counted.all_distinct(flow => (flow.from, flow.to))
+  prove every flow in counted {
+    is_between_zones(flow, network) and demand_of(flow.from, network) > 0
+  }
+}
+
+proof fn row_is_rounded(
+  all: [Weights],
+  flow: Flow,
+  network: Network,
+  placed: Placement,
+  total: Int,
+  keep_thin_routes: Bool,
+) {
+  require placed.is_kept_for(network), placed.flows.has(flow)
+  require are_all_for(all, network.zones.size, network, placed, total, keep_thin_routes)
+  claim -demand_of(flow.from, network)
+    < row_of(flow, network).gain(all, network, total)
+    < demand_of(flow.from, network)
+
+  flows_are_sound(placed, network)
+  origin = network.position(flow.from)
+  own = flows_of(placed.flows, flow.from)
+  prove own.has(flow)
+  prove placed.is_balanced_at(origin, network.zones[origin])
+  prove own.sum(each => each.amount) + placed.reserve.need[origin] == demand_of(flow.from, network)
+  prove all[origin].follow(own, placed.reserve.need[origin], total)
+  weights.flow_is_followed(all[origin], own, placed.reserve.need[origin], total, flow)
+  prove row_of(flow, network).gain(all, network, total)
+    == all[origin].weight_to(flow.to) * demand_of(flow.from, network) - total * flow.amount
+}
+
+proof fn rows_are_rounded(
+  all: [Weights],
+  rows: [Row],
+  network: Network,
+  placed: Placement,
+  total: Int,
+  keep_thin_routes: Bool,
+) {
+  require placed.is_kept_for(network),
+    rows == rows_of(placed.flows, network, total, keep_thin_routes)
+  require are_all_for(all, network.zones.size, network, placed, total, keep_thin_routes)
+  claim are_rounded(all, rows, network, total)
+
+  prove every flow in placed.flows {
+    -demand_of(flow.from, network)
+      < row_of(flow, network).gain(all, network, total)
+      < demand_of(flow.from, network)
+  } by {
+    row_is_rounded(all, flow, network, placed, total, keep_thin_routes)
+  }
+}
+
+spec fn Row.is_in(self, held: [Set<Text>], network: Network) -> Bool {
+  held.get(@link.origin) is some(names) and names.has(@to(network))
+}
+
+spec fn Row.most_gain(self, held: [Set<Text>], network: Network, total: Int) -> Int {
+  gain_by_rounding(@amount * total, @demand, is_down: @is_in(held, network))
+}
+
+// What a zone's rows gain in all, if every one that isn't held is rounded up.
+spec fn most_gain_at(
+  end: End,
+  zone: Int,
+  held: [Set<Text>],
+  rows: [Row],
+  network: Network,
+  total: Int,
+) -> Int {
+  rows.sum(row => if row.link.zone_at(end) == zone {
+    row.most_gain(held, network, total)
+  } else {
+    0
+  })
+}
+
+// That leaves no origin a whole unit short, and no destination over its limit.
+spec fn are_well_held(held: [Set<Text>], rows: [Row], network: Network, total: Int) -> Bool {
+  every at, zone in network.zones {
+    (zone.demand == 0 or most_gain_at(:origin, at, held, rows, network, total) > -zone.demand)
+      and is_within_a_sender(most_gain_at(:destination, at, held, rows, network, total), at, rows)
+  }
+}
+
+// Each row's most gain is what its remainder gained by being balanced.
+spec fn are_gains_of(
+  balanced: [Entry],
+  given: [Entry],
+  held: [Set<Text>],
+  rows: [Row],
+  network: Network,
+  total: Int,
+) -> Bool {
+  balanced.size == rows.size and given.size == rows.size and every at, row in rows {
+    balanced[at].link == row.link
+      and given[at].link == row.link
+      and given[at].unit == row.demand
+      and balanced[at].amount - given[at].amount == row.most_gain(held, network, total)
+  }
+}
+
+proof fn gains_are_moves(
+  balanced: [Entry],
+  given: [Entry],
+  held: [Set<Text>],
+  rows: [Row],
+  network: Network,
+  total: Int,
+  end: End,
+  zone: Int,
+  count: Int,
+) {
+  require are_gains_of(balanced, given, held, rows, network, total), 0 <= count <= rows.size
+  claim most_gain_at(end, zone, held, rows[..count], network, total)
+    == total_at(balanced[..count], node_of(end, zone))
+      - total_at(given[..count], node_of(end, zone))
+  decreases count
+
+  if count > 0 {
+    gains_are_moves(balanced, given, held, rows, network, total, end, zone, count - 1)
+  }
+}
+
+proof fn balanced_is_well_held(
+  held: [Set<Text>],
+  balanced: [Entry],
+  given: [Entry],
+  rows: [Row],
+  network: Network,
+  total: Int,
+) {
+  require are_rows_in(rows, network), total > 0, given.size == rows.size
+  require every at, row in rows {
+    given[at].link == row.link
+      and given[at].unit == row.demand
+      and given[at].amount == row.amount * total % row.demand
+  }
+
+  require are_moved_from(balanced, given), every entry in balanced { not entry.is_open() }
+  require every zone in 0..network.zones.size {
+    is_near(balanced, given, node_of(:origin, zone))
+      and is_near(balanced, given, node_of(:destination, zone))
+  }
+
+  require every at, row in rows { row.is_in(held, network) == (balanced[at].amount == 0) }
+  claim are_well_held(held, rows, network, total)
+
+  prove are_gains_of(balanced, given, held, rows, network, total)
+  prove every at, zone in network.zones {
+    zone.demand == 0 or most_gain_at(:origin, at, held, rows, network, total) > -zone.demand
+  } by {
+    gains_are_moves(balanced, given, held, rows, network, total, :origin, at, rows.size)
+  }
+
+  prove every at in 0..network.zones.size {
+    is_within_a_sender(most_gain_at(:destination, at, held, rows, network, total), at, rows)
+  } by {
+    gains_are_moves(balanced, given, held, rows, network, total, :destination, at, rows.size)
+  }
+}
+
+spec fn all_heed(
+  all: [Weights],
+  held: [Set<Text>],
+  network: Network,
+  flows: [Flow],
+  total: Int,
+  keep_thin_routes: Bool,
+) -> Bool {
+  all.size == network.zones.size and held.size == all.size and every at, zone in network.zones {
+    heed(all[at], flows_of(flows, zone.name), Holding {
+      demand: zone.demand,
+      total,
+      keep_thin_routes,
+      held: held[at],
+    })
+  }
+}
+
+// A zone's kept thin rows can only add to what its counted rows gain.
+proof fn enough_may_rise(
+  held: [Set<Text>],
+  network: Network,
+  flows: [Flow],
+  origin: Int,
+  holding: Holding,
+) {
+  require every flow in flows { is_between_zones(flow, network) }
+  require 0 <= origin < network.zones.size, held.size == network.zones.size, holding.total > 0
+  require holding.demand == network.zones[origin].demand, identical(holding.held, held[origin])
+  claim flows_of(flows, network.zones[origin].name)
+      .sum(flow => holding.most_gain(flow.to, flow.amount))
+    >= most_gain_at(
+      :origin,
+      origin,
+      held,
+      rows_of(flows, network, holding.total, holding.keep_thin_routes),
+      network,
+      holding.total,
+    )
+
+  name = network.zones[origin].name
+  sum_le(
+    flows,
+    flow => if counts(flow, network, holding.total, holding.keep_thin_routes)
+        and network.position(flow.from) == origin {
+      row_of(flow, network).most_gain(held, network, holding.total)
+    } else {
+      0
+    },
+    flow => if flow.from == name { holding.most_gain(flow.to, flow.amount) } else { 0 },
+  )
+}
+
+proof fn row_gains_its_most(
+  all: [Weights],
+  flow: Flow,
+  held: [Set<Text>],
+  network: Network,
+  placed: Placement,
+  total: Int,
+  keep_thin_routes: Bool,
+) {
+  require placed.is_kept_for(network), placed.flows.has(flow), total > 0
+  require counts(flow, network, total, keep_thin_routes)
+  require all_heed(all, held, network, placed.flows, total, keep_thin_routes)
+  require are_well_held(
+    held,
+    rows_of(placed.flows, network, total, keep_thin_routes),
+    network,
+    total,
+  )
+  claim row_of(flow, network).gain(all, network, total)
+    <= row_of(flow, network).most_gain(held, network, total)
+
+  flows_are_sound(placed, network)
+  origin = network.position(flow.from)
+  holding = Holding {
+    demand: network.zones[origin].demand,
+    total,
+    keep_thin_routes,
+    held: held[origin],
+  }
+
+  own = flows_of(placed.flows, flow.from)
+  enough_may_rise(held, network, placed.flows, origin, holding)
+  prove own.has(flow) and heed(all[origin], own, holding)
+  prove own.sum(each => holding.most_gain(each.to, each.amount)) > -holding.demand
+  prove all[origin].weight_to(flow.to) * holding.demand - flow.amount * total
+    <= holding.most_gain(flow.to, flow.amount)
+}
+
+proof fn holding_keeps_limit(
+  all: [Weights],
+  rows: [Row],
+  held: [Set<Text>],
+  network: Network,
+  placed: Placement,
+  total: Int,
+  keep_thin_routes: Bool,
+) {
+  require placed.is_kept_for(network),
+    rows == rows_of(placed.flows, network, total, keep_thin_routes),
+    total > 0
+  require all_heed(all, held, network, placed.flows, total, keep_thin_routes)
+  require are_well_held(held, rows, network, total)
+  claim keeps_limit(all, rows, network, total)
+
+  prove every flow in placed.flows {
+    if counts(flow, network, total, keep_thin_routes) {
+      row_of(flow, network).gain(all, network, total)
+        <= row_of(flow, network).most_gain(held, network, total)
+    }
+  } by {
+    row_gains_its_most(all, flow, held, network, placed, total, keep_thin_routes)
+  }
+
+  prove every row in rows {
+    row.gain(all, network, total) <= row.most_gain(held, network, total)
+  }
+
+  prove every to in 0..network.zones.size {
+    excess_at(to, all, rows, network, total)
+      <= most_gain_at(:destination, to, held, rows, network, total)
+  }
+}
+
+proof fn limit_holds_by_name(
+  all: [Weights],
+  rows: [Row],
+  network: Network,
+  placed: Placement,
+  total: Int,
+  keep_thin_routes: Bool,
+) {
+  require placed.is_kept_for(network),
+    rows == rows_of(placed.flows, network, total, keep_thin_routes)
+  require keeps_limit(all, rows, network, total)
+  claim every zone in network.zones {
+    keeps_limit_at(zone.name, all, network, placed.flows, total, keep_thin_routes)
+  } by {
+    flows_are_sound(placed, network)
+    limit_holds_at(all, network, placed.flows, total, keep_thin_routes, network.position(zone.name))
+  }
+}
+
+proof fn limit_holds_at(
+  all: [Weights],
+  network: Network,
+  flows: [Flow],
+  total: Int,
+  keep_thin_routes: Bool,
+  to: Int,
+) {
+  require 0 <= to < network.zones.size, every flow in flows { is_between_zones(flow, network) }
+  require keeps_limit(all, rows_of(flows, network, total, keep_thin_routes), network, total)
+  claim keeps_limit_at(network.zones[to].name, all, network, flows, total, keep_thin_routes)
+
+  name = network.zones[to].name
+  rows = rows_of(flows, network, total, keep_thin_routes)
+  own = flows.filter(flow => flow.to == name and counts(flow, network, total, keep_thin_routes))
+  prove every flow in flows { (flow.to == name) == (network.position(flow.to) == to) }
+  prove own.sum(
+    flow => demand_of(flow.from, network) * weight_of(flow, all, network) - flow.amount * total
+  ) == excess_at(to, all, rows, network, total)
+  prove every row in rows {
+    row.link.destination != to or any flow in own { demand_of(flow.from, network) == row.demand }
+  }
+}

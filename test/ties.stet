@@ -1,5 +1,6 @@
 // Plans large networks whose capacities are nearly tied, and fails if one takes more than 10 s.
 
+import random
 import traffic { Amount, Plan, Zone }
 
 const time_limit = 10s
@@ -49,8 +50,34 @@ fn check_shortage(
   plan.unserved == unserved and plan.outcomes[..count - 1].all(outcome => outcome.spare == 0)
 }
 
+table Shape   | count: Size | behind: Size | ahead: Size {
+  few_behind  | 10_000      | 8            | 0
+  many_behind | 10_000      | 32           | 0
+  few_around  | 10_000      | 4            | 4
+  few_ahead   | 10_000      | 0            | 8
+  all_behind  | 2000        | 2000         | 0
+  band_behind | 2000        | 800          | 0
+  all_ahead   | 2000        | 0            | 2000
+}
+
+// Amounts differ by a unit or two, in a pattern that repeats, so that many sets of zones have just
+// enough for their neighbors.
+fn check_drawn(shape: Shape, edit rng: random.Rng) -> Bool {
+  period = [3, 5, 15, 40, 100][rng.below(5)]
+  demand = [1_000_000, 1_000_000, 667_000, 500_000][rng.below(4)]
+  var extra = List.filled(2 * period, 0)
+  for _ in 0..1 + rng.below(4) { extra[rng.below(extra.size)] += 1 }
+  zones = network(
+    shape.count,
+    shape.behind,
+    shape.ahead,
+    at => extra[at % extra.size] + if at % 2 == 0 { demand } else { 667_000 },
+  )
+  plan_in_time("{shape.name}, demand {demand}, period {period}", zones) is not none
+}
+
 fn main() -> u8 {
-  results = [
+  var results: List<Bool> = [
     check_shortage(
       10_000,
       behind: 8,
@@ -60,6 +87,11 @@ fn main() -> u8 {
     ),
     check_shortage(2000, behind: 2000, demand: 1000, capacity: 667, unserved: 332_668),
   ]
+
+  var rng = random.new(1)
+  for shape in Shape.all {
+    for _ in 0..4 { results.push(check_drawn(shape, edit rng)) }
+  }
 
   if results.has(false) { 1 } else { 0 }
 }

@@ -5,6 +5,8 @@ import ./zones { Amount }
 // A way that traffic may go.
 pub data Link { origin: Size, destination: Size }
 
+pub fn Link.reversed(self) -> Link { Link { origin: @destination, destination: @origin } }
+
 pub data Flow { link: Link, amount: Amount }
 
 // What follows is only for claims. It treats a link's two ends alike, so that each lemma serves

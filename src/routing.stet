@@ -29,6 +29,11 @@ pub type Routing {
 // way, and so do its other destinations, and so on. A zone that's out of reach has no depth.
 pub data Reach { origin_depth: List<Size?>, destination_depth: List<Size?>, origins: List<Size> }
 
+// For each zone, whether it could get at the room that's left, as an origin and as a destination.
+// That's a destination with room, an origin that's linked to one, a destination that such an origin
+// could leave, and so on.
+pub data Slack { origins: List<Bool>, destinations: List<Bool> }
+
 // For each zone, the positions of the flows that leave it and that enter it.
 data Index { outgoing: List<List<Size>>, incoming: List<List<Size>> }
 
@@ -77,6 +82,29 @@ pub fn route(
   never
 }
 
+// This is the search from the origins with something unsent, with every link turned around.
+pub fn Routing.slack(self) -> Slack {
+  claim @has_slack(result)
+
+  links = @flows.map(flow => flow.link.reversed())
+  flows = @flows.map(flow => Flow { link: flow.link.reversed(), amount: flow.amount })
+  proof ends_are_swapped(flows, @flows)
+  mirror = Routing {
+    links: proof_only(links),
+    supply: @first_room,
+    first_room: @supply,
+    flows,
+    unsent: @room,
+    room: @unsent,
+  }
+
+  reach = mirror.search(Index.of(links, @room.size))
+  Slack {
+    origins: reach.destination_depth.map(depth => depth is not none),
+    destinations: reach.origin_depth.map(depth => depth is not none),
+  }
+}
+
 fn Index.of(links: [Link], zone_count: Size) -> Index {
   proved require are_within(links, zone_count)
   claim result.is_of(links, zone_count)
@@ -94,7 +122,7 @@ fn Index.of(links: [Link], zone_count: Size) -> Index {
 // A breadth-first search, which lists the origins in order of depth.
 fn Routing.search(self, index: Index) -> Reach {
   proved require index.is_of(@links, @unsent.size)
-  claim @is_enclosed_by(result) and @has_paths_in(result)
+  claim result.is_sound(@unsent.size) and @is_enclosed_by(result) and @has_paths_in(result)
 
   var reach = Reach {
     origin_depth: List.filled(@unsent.size, none),
@@ -329,11 +357,27 @@ fn Routing.take_back(edit self, at: Size, amount: Amount) {
 
 // Every origin with something unsent is in reach, and no link or flow leads any further.
 pub spec fn Routing.is_enclosed_by(self, reach: Reach) -> Bool {
-  reach.is_sound(@unsent.size)
+  reach.origin_depth.size == @unsent.size
+    and reach.destination_depth.size == @unsent.size
     and reach.has_unsent(@unsent)
     and reach.has_senders(@flows)
     and every link in @links {
       if reach.has(:origin, link.origin) { reach.has(:destination, link.destination) }
+    }
+}
+
+// Every destination with room has slack, and no link or flow leads any further.
+pub spec fn Routing.has_slack(self, slack: Slack) -> Bool {
+  slack.origins.size == @room.size
+    and slack.destinations.size == @room.size
+    and (every zone, room in @room { room == 0 or slack.destinations[zone] })
+    and (every link in @links {
+      slack.origins[link.origin] or not slack.destinations[link.destination]
+    })
+    and every flow in @flows {
+      flow.amount == 0
+        or slack.destinations[flow.link.destination]
+        or not slack.origins[flow.link.origin]
     }
 }
 

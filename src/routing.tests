@@ -51,3 +51,11 @@ test "it sends as much as any routing could" (
 
   expect routing.flows.sum(flow => Int(flow.amount)) == least
 }
+
+test "only the zones that could get at the room that's left have slack" {
+  pairs: List<(Size, Size)> = [(0, 3), (1, 3), (1, 4), (2, 4), (2, 5), (2, 6)]
+  (routing, _) = route(links_of(pairs), [9, 5, 5, 0, 0, 0, 0], [0, 0, 0, 4, 5, 0, 10])
+  slack = routing.slack()
+  expect slack.origins == [false, false, true, false, false, false, false]
+  expect slack.destinations == [false, false, false, false, false, false, true]
+}

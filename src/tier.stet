@@ -4,16 +4,21 @@ part proofs/tier, proofs/fairness
 
 import ./apportion { apportion, is_fair, sum_of }
 import ./flows { End, Flow, Link, are_distinct, are_within, fits, is_balanced, through, total }
-import ./routing { Reach, Routing, route }
+import ./routing { Reach, Routing, Slack, route }
 import ./zones { Amount }
 
 must only panic explicitly
+
+data Parts { crowded: List<Link>, tight: List<Link>, loose: List<Link> }
 
 // Serves as much need as the links allow. As far as they allow that too, every origin gets the same
 // fraction of its need, and every destination gives the same fraction of its spare capacity.
 //
 // It tries those even shares first. If they can't be routed, some origins are crowded into too few
-// destinations. They get those to themselves, and each side is then divided on its own.
+// destinations. They get those to themselves. Of the rest, some can get at the room that's left,
+// and the others are tight: they have just enough. Each of the three is then divided on its own.
+// Left with the rest, the tight zones would be offered more and turn out crowded, a few at each
+// attempt.
 pub fn divide(links: [Link], need: [Amount], spare: [Amount]) -> List<Flow> {
   proved require is_tier(links, need, spare)
   claim fits(result, links, need, spare) and result.all_distinct(flow => flow.link)
@@ -23,14 +28,21 @@ pub fn divide(links: [Link], need: [Amount], spare: [Amount]) -> List<Flow> {
   var flows = List<Flow>(), groups: List<List<Link>> = [links]
   proof whole_is_waiting(links, need, spare)
 
-  // The two sides of a split share no link, and neither is empty, which bounds the attempts.
-  for attempt in 0..2 * links.size + 1 {
-    invariant attempt + most_attempts(groups) <= 2 * links.size + 1
+  // The parts of a split share no link, and each is smaller than the whole, which bounds the
+  // attempts.
+  for attempt in 0..4 * links.size + 1 {
+    invariant attempt + most_attempts(groups) <= 4 * links.size + 1
     invariant every group in groups { is_tier(group, need, spare) }
     invariant leads_to_best(flows, groups, links, need, spare)
 
     spec waiting = groups
     group = groups.pop() else break
+    if group.is_empty() {
+      proof nothing_is_best(need, spare)
+      proof group_is_done(flows, waiting, [], links, need, spare)
+      continue
+    }
+
     (supply, room) = even_shares(group, need, spare)
     (routing, crowded) = route(group, supply, room)
     if routing.unsent.all(unsent => unsent == 0) {
@@ -41,12 +53,14 @@ pub fn divide(links: [Link], need: [Amount], spare: [Amount]) -> List<Flow> {
       continue
     }
 
-    inside = group.filter(link => crowded.origin_depth[link.origin] is not none)
-    outside = group.filter(link => crowded.destination_depth[link.destination] is none)
-    proof split_is_proper(routing, crowded, group, need, spare, inside, outside)
-    proof group_is_split(flows, waiting, routing, crowded, inside, outside, links, need, spare)
-    groups.push(outside)
-    groups.push(inside)
+    slack = routing.slack()
+    parts = split(group, crowded, slack)
+    proof group_is_split_in_three(
+      flows, waiting, routing, crowded, slack, parts, links, need, spare,
+    )
+    groups.push(parts.loose)
+    groups.push(parts.tight)
+    groups.push(parts.crowded)
   }
 
   proof nothing_is_waiting(flows, groups, links, need, spare)
@@ -54,10 +68,26 @@ pub fn divide(links: [Link], need: [Amount], spare: [Amount]) -> List<Flow> {
   flows
 }
 
+// A link from one part into a part that's worse off is dropped.
+fn split(links: [Link], crowded: Reach, slack: Slack) -> Parts {
+  proved require are_within(links, crowded.origin_depth.size)
+    and are_within(links, crowded.destination_depth.size)
+  proved require are_within(links, slack.origins.size)
+    and are_within(links, slack.destinations.size)
+  claim result.are_split_from(links, crowded, slack)
+
+  rest = links.filter(link => crowded.destination_depth[link.destination] is none)
+  Parts {
+    crowded: links.filter(link => crowded.origin_depth[link.origin] is not none),
+    tight: rest.filter(link => not slack.origins[link.origin]),
+    loose: rest.filter(link => slack.destinations[link.destination]),
+  }
+}
+
 // Returns what each linked zone would send and receive if every origin could use every destination.
 fn even_shares(links: [Link], need: [Amount], spare: [Amount]) -> (List<Amount>, List<Amount>) {
   proved require is_tier(links, need, spare)
-  claim are_even_shares(result.0, result.1, links, need, spare)
+  claim are_even_shares(result.0, result.1, links, need, spare) and result.0.sum() == result.1.sum()
 
   var wanted = List.filled(need.size, Amount(0)), offered = List.filled(spare.size, Amount(0))
   for at, link in links {

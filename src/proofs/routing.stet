@@ -79,3 +79,48 @@ spec fn Reach.extends(self, earlier: Reach) -> Bool {
       depth is none or @destination_depth[zone] == depth
     }
 }
+
+proof fn ends_are_swapped(mirrored: [Flow], flows: [Flow]) {
+  require mirrored == flows.map(flow => Flow { link: flow.link.reversed(), amount: flow.amount })
+  claim every zone: Int {
+    through(mirrored, :origin, zone) == through(flows, :destination, zone)
+      and through(mirrored, :destination, zone) == through(flows, :origin, zone)
+  }
+}
+
+// The amounts, but for those of the zones in reach.
+pub spec fn Reach.cleared(self, end: End, amounts: [Amount]) -> [Amount] {
+  claim result.size == amounts.size
+  claim every zone in 0..amounts.size {
+    result[zone] == if @has(end, zone) { 0 } else { amounts[zone] }
+  }
+
+  range_list(0, amounts.size)
+    .map(zone => if @has(end, zone) { Amount(0) } else { amounts.get(zone) else 0 })
+}
+
+// What's left of a routing without the zones in reach.
+pub spec fn Routing.beyond(self, reach: Reach) -> Routing {
+  require @is_enclosed_by(reach)
+  claim result.links == @links.filter(link => not reach.has(:destination, link.destination))
+
+  flows = @flows.filter(flow => not reach.has(:destination, flow.link.destination))
+  prove @links == @flows.map(flow => flow.link)
+  prove flows.map(flow => flow.link)
+    == @links.filter(link => not reach.has(:destination, link.destination))
+  prove every zone in 0..@room.size {
+    through(flows, :origin, zone)
+        == (if reach.has(:origin, zone) { 0 } else { through(@flows, :origin, zone) })
+      and through(flows, :destination, zone)
+        == if reach.has(:destination, zone) { 0 } else { through(@flows, :destination, zone) }
+  }
+
+  Routing {
+    flows,
+    unsent: reach.cleared(:origin, @unsent),
+    room: reach.cleared(:destination, @room),
+    links: proof_only(flows.map(flow => flow.link)),
+    supply: proof_only(reach.cleared(:origin, @supply)),
+    first_room: proof_only(reach.cleared(:destination, @first_room)),
+  }
+}

@@ -21,8 +21,7 @@ spec fn are_even_shares(
   need: [Amount],
   spare: [Amount],
 ) -> Bool {
-  supply.sum() == room.sum()
-    and is_capped(supply, :origin, links, need)
+  is_capped(supply, :origin, links, need)
     and is_capped(room, :destination, links, spare)
     and are_in_proportion(supply, links, need)
     and (is_at_limit(supply, :origin, links, need) or is_at_limit(room, :destination, links, spare))
@@ -143,7 +142,7 @@ proof fn attempt_fits(
 ) {
   require is_attempt(routing, crowded, links, need, spare)
   claim fits(routing.flows, links, need, spare)
-  claim routing.unsent.sum() == routing.room.sum()
+  claim routing.supply.sum() - routing.unsent.sum() == routing.first_room.sum() - routing.room.sum()
 
   balances_add_up(routing.flows, :origin, routing.unsent, routing.supply, need.size)
   balances_add_up(routing.flows, :destination, routing.room, routing.first_room, need.size)
@@ -159,6 +158,7 @@ proof fn even_shares_are_best(
 ) {
   require is_attempt(routing, crowded, links, need, spare),
     every unsent in routing.unsent { unsent == 0 }
+  require routing.supply.sum() == routing.first_room.sum()
   claim fits(routing.flows, links, need, spare) and is_maximum(routing.flows, links, need, spare)
 
   attempt_fits(routing, crowded, links, need, spare)
@@ -190,7 +190,8 @@ proof fn split_is_proper(
 ) {
   require is_attempt(routing, crowded, links, need, spare),
     is_split(crowded, links, inside, outside)
-  require any unsent in routing.unsent { unsent > 0 }
+  require routing.supply.sum() == routing.first_room.sum(),
+    any unsent in routing.unsent { unsent > 0 }
   claim inside.size > 0 and outside.size > 0 and inside.size + outside.size <= links.size
   claim is_tier(inside, need, spare) and is_tier(outside, need, spare)
 
@@ -303,9 +304,9 @@ proof fn parts_are_best(
   }
 }
 
-// A group of n links can be split at most n - 1 times.
+// A group of n links can be split at most n - 1 times, and each split adds three groups.
 spec fn most_attempts(groups: [List<Link>]) -> Int {
-  groups.sum(group => max(2 * group.size - 1, 1))
+  groups.sum(group => max(4 * group.size - 3, 1))
 }
 
 // What's shown of each group's flows, and so of the whole.
@@ -430,4 +431,156 @@ proof fn group_is_split(
     fewer = Answers { parts: answers.parts[..last] }
     prove fewer.are_best(groups[..last], need, spare)
   }
+}
+
+proof fn nothing_is_best(need: [Amount], spare: [Amount]) {
+  claim is_best([], [], need, spare)
+
+  prove every rival: Rival {
+    not fits(rival.flows, [], need, spare) or rival.flows.size == 0
+  }
+}
+
+// The zones without slack, as if they were a crowd.
+spec fn tight_zones(slack: Slack) -> Reach {
+  Reach {
+    origin_depth: slack.origins.map(has_slack => if has_slack { none } else { Size(0) }),
+    destination_depth: slack.destinations.map(has_slack => if has_slack { none } else { Size(0) }),
+    origins: [],
+  }
+}
+
+// Without the crowd, what's left of an attempt is an attempt too, where the tight zones are
+// enclosed.
+proof fn rest_is_an_attempt(
+  routing: Routing,
+  crowded: Reach,
+  slack: Slack,
+  rest: [Link],
+  need: [Amount],
+  spare: [Amount],
+) {
+  require is_attempt(routing, crowded, routing.links, need, spare), routing.has_slack(slack)
+  require rest == routing.links.filter(link => not crowded.has(:destination, link.destination))
+  claim is_attempt(routing.beyond(crowded), tight_zones(slack), rest, need, spare)
+
+  beyond = routing.beyond(crowded)
+  prove is_tier(rest, need, spare)
+  prove every link in rest {
+    routing.links.has(link)
+      and not crowded.has(:origin, link.origin)
+      and not crowded.has(:destination, link.destination)
+  }
+
+  senders_are_linked(beyond.flows, rest)
+  prove every unsent in beyond.unsent { unsent == 0 }
+  prove is_capped(beyond.supply, :origin, rest, need)
+  prove is_capped(beyond.first_room, :destination, rest, spare)
+  prove are_in_proportion(beyond.supply, rest, need)
+  prove are_even_shares(beyond.supply, beyond.first_room, rest, need, spare)
+  prove beyond.is_enclosed_by(tight_zones(slack))
+}
+
+proof fn rest_is_split(
+  done: [Flow],
+  groups: [List<Link>],
+  routing: Routing,
+  crowded: Reach,
+  slack: Slack,
+  inside: List<Link>,
+  rest: List<Link>,
+  tight: List<Link>,
+  loose: List<Link>,
+  links: [Link],
+  need: [Amount],
+  spare: [Amount],
+) {
+  require is_attempt(routing, crowded, routing.links, need, spare), routing.has_slack(slack)
+  require is_split(crowded, routing.links, inside, rest),
+    is_split(tight_zones(slack), rest, tight, loose)
+  require leads_to_best(done, groups + [rest] + [inside], links, need, spare)
+  claim leads_to_best(done, groups + [loose] + [tight] + [inside], links, need, spare)
+  claim tight.size + loose.size <= rest.size
+    and is_tier(tight, need, spare)
+    and is_tier(loose, need, spare)
+
+  rest_is_an_attempt(routing, crowded, slack, rest, need, spare)
+  last = groups.size
+  prove every answers: Answers {
+    if answers.are_best(groups + [loose] + [tight] + [inside], need, spare) {
+      is_best(done + joined(answers.parts), links, need, spare)
+    }
+  } by {
+    inner = answers.parts[last + 2].flows
+    fewer = Answers { parts: answers.parts[..last + 2] }
+    group_is_done(done, groups + [rest] + [inside], inner, links, need, spare)
+    group_is_split(
+      done + inner,
+      groups + [rest],
+      routing.beyond(crowded),
+      tight_zones(slack),
+      tight,
+      loose,
+      links,
+      need,
+      spare,
+    )
+    prove fewer.are_best(groups + [loose] + [tight], need, spare)
+    prove done + inner + joined(fewer.parts) == done + joined(answers.parts)
+  }
+}
+
+spec fn Parts.are_split_from(self, links: [Link], crowded: Reach, slack: Slack) -> Bool {
+  rest = links.filter(link => not crowded.has(:destination, link.destination))
+  is_split(crowded, links, @crowded, rest) and is_split(tight_zones(slack), rest, @tight, @loose)
+}
+
+proof fn group_is_split_in_three(
+  done: [Flow],
+  groups: [List<Link>],
+  routing: Routing,
+  crowded: Reach,
+  slack: Slack,
+  parts: Parts,
+  links: [Link],
+  need: [Amount],
+  spare: [Amount],
+) {
+  require groups.size > 0, leads_to_best(done, groups, links, need, spare)
+  require is_attempt(routing, crowded, groups[groups.size - 1], need, spare),
+    routing.has_slack(slack)
+  require routing.supply.sum() == routing.first_room.sum(),
+    any unsent in routing.unsent { unsent > 0 }
+  require parts.are_split_from(groups[groups.size - 1], crowded, slack)
+  claim leads_to_best(
+    done,
+    groups[..groups.size - 1] + [parts.loose] + [parts.tight] + [parts.crowded],
+    links,
+    need,
+    spare,
+  )
+  claim most_attempts(groups[..groups.size - 1] + [parts.loose] + [parts.tight] + [parts.crowded])
+    < most_attempts(groups)
+  claim is_tier(parts.crowded, need, spare)
+    and is_tier(parts.tight, need, spare)
+    and is_tier(parts.loose, need, spare)
+
+  last = groups.size - 1
+  rest = groups[last].filter(link => not crowded.has(:destination, link.destination))
+  split_is_proper(routing, crowded, groups[last], need, spare, parts.crowded, rest)
+  group_is_split(done, groups, routing, crowded, parts.crowded, rest, links, need, spare)
+  rest_is_split(
+    done,
+    groups[..last],
+    routing,
+    crowded,
+    slack,
+    parts.crowded,
+    rest,
+    parts.tight,
+    parts.loose,
+    links,
+    need,
+    spare,
+  )
 }

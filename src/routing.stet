@@ -38,13 +38,16 @@ pub data Slack { origins: List<Bool>, destinations: List<Bool> }
 data Index { outgoing: List<List<Size>>, incoming: List<List<Size>> }
 
 // Sends up to `supply` from each zone, and up to `room` to each. It stops when all the destinations
-// in reach are full, and returns that reach too.
+// in reach are full, and returns that reach too. It begins by sending as much as fits of
+// `head_start`, which has an amount for each of the first links.
 pub fn route(
   links: [Link],
   take supply: List<Amount>,
   take room: List<Amount>,
+  head_start: [Amount] = [],
 ) -> (Routing, Reach) {
   proved require room.size == supply.size and are_within(links, supply.size) and are_distinct(links)
+  proved require head_start.size <= links.size
   claim result.0.links == links
     and result.0.supply == old supply
     and result.0.first_room == old room
@@ -62,6 +65,8 @@ pub fn route(
     unsent: supply,
     room,
   }
+
+  routing.send_what_fits(head_start)
 
   // In each round, the origins in reach either fill all the room ahead of them, or one of them runs
   // out of traffic to move and gets deeper. No zone's depth ever falls, which limits the rounds.
@@ -81,6 +86,8 @@ pub fn route(
 
   never
 }
+
+pub fn Routing.has_sent_all(self) -> Bool { @unsent.all(unsent => unsent == 0) }
 
 // This is the search from the origins with something unsent, with every link turned around.
 pub fn Routing.slack(self) -> Slack {
@@ -117,6 +124,16 @@ fn Index.of(links: [Link], zone_count: Size) -> Index {
   }
 
   Index { outgoing, incoming }
+}
+
+fn Routing.send_what_fits(edit self, amounts: [Amount]) {
+  proved require amounts.size <= @links.size
+  claim @has_limits_of(old self)
+
+  for at, amount in amounts {
+    link = @flows[at].link
+    @send(at, min(amount, min(@unsent[link.origin], @room[link.destination])))
+  }
 }
 
 // A breadth-first search, which lists the origins in order of depth.

@@ -24,6 +24,14 @@ test "only the zones in a bottleneck are in reach at the end" {
   expect reach.destination_depth == [none, none, 0, none]
 }
 
+test "a head start is kept as far as it fits, and moved if it's in the way" {
+  links = links_of([(0, 2), (0, 3), (1, 2)])
+  expect route(links, [6, 4, 0, 0], [0, 0, 9, 9], [1, 99, 99]).0.flows.map(flow => flow.amount)
+    == [1, 5, 4]
+  expect route(links, [6, 4, 0, 0], [0, 0, 6, 4], [6, 0, 0]).0.flows.map(flow => flow.amount)
+    == [2, 4, 4]
+}
+
 type Position = Int where 0 <= it < 5
 
 // No routing can send more than the origins outside some set have, plus the room that's linked to

@@ -9,6 +9,9 @@ import ./zones { Amount }
 
 must only panic explicitly
 
+// Some links that are waiting to be divided, and any amounts that their routing can start from.
+data Group { links: List<Link>, head_start: List<Amount> = [] } where head_start.size <= links.size
+
 data Parts { crowded: List<Link>, tight: List<Link>, loose: List<Link> }
 
 // Serves as much need as the links allow. As far as they allow that too, every origin gets the same
@@ -25,27 +28,26 @@ pub fn divide(links: [Link], need: [Amount], spare: [Amount]) -> List<Flow> {
   claim is_maximum(result, links, need, spare) and is_fairest(result, links, need, spare)
   claim is_shared_by_need(result, links, need)
 
-  var flows = List<Flow>(), groups: List<List<Link>> = [links]
+  var flows = List<Flow>(), groups: List<Group> = [Group { links }]
   proof whole_is_waiting(links, need, spare)
 
   // The parts of a split share no link, and each is smaller than the whole, which bounds the
   // attempts.
   for attempt in 0..4 * links.size + 1 {
-    invariant attempt + most_attempts(groups) <= 4 * links.size + 1
-    invariant every group in groups { is_tier(group, need, spare) }
-    invariant leads_to_best(flows, groups, links, need, spare)
+    invariant attempt + most_attempts(links_of(groups)) <= 4 * links.size + 1
+    invariant every group in groups { is_tier(group.links, need, spare) }
+    invariant leads_to_best(flows, links_of(groups), links, need, spare)
 
-    spec waiting = groups
-    group = groups.pop() else break
+    spec waiting = links_of(groups)
+    Group { links: group, head_start } = groups.pop() else break
     if group.is_empty() {
       proof nothing_is_best(need, spare)
       proof group_is_done(flows, waiting, [], links, need, spare)
       continue
     }
 
-    (supply, room) = even_shares(group, need, spare)
-    (routing, crowded) = route(group, supply, room)
-    if routing.unsent.all(unsent => unsent == 0) {
+    (routing, crowded) = try_even_shares(group, head_start, need, spare)
+    if routing.has_sent_all() {
       proof even_shares_are_best(routing, crowded, group, need, spare)
       proof even_shares_are_fairest(routing, crowded, group, need, spare)
       proof group_is_done(flows, waiting, routing.flows, links, need, spare)
@@ -58,14 +60,51 @@ pub fn divide(links: [Link], need: [Amount], spare: [Amount]) -> List<Flow> {
     proof group_is_split_in_three(
       flows, waiting, routing, crowded, slack, parts, links, need, spare,
     )
-    groups.push(parts.loose)
-    groups.push(parts.tight)
-    groups.push(parts.crowded)
+    groups.push(Group.after(routing.flows, parts.loose))
+    groups.push(Group.after(routing.flows, parts.tight))
+    groups.push(Group.after(routing.flows, parts.crowded))
   }
 
-  proof nothing_is_waiting(flows, groups, links, need, spare)
+  proof nothing_is_waiting(flows, links_of(groups), links, need, spare)
   proof fairest_is_shared_by_need(flows, links, need, spare)
   flows
+}
+
+fn try_even_shares(
+  links: [Link],
+  head_start: [Amount],
+  need: [Amount],
+  spare: [Amount],
+) -> (Routing, Reach) {
+  proved require is_tier(links, need, spare) and head_start.size <= links.size
+  claim is_attempt(result.0, result.1, links, need, spare)
+  claim result.0.supply.sum() == result.0.first_room.sum()
+
+  (supply, room) = even_shares(links, need, spare)
+  if not head_start.is_empty() {
+    // A head start is only for finding the next split. Flows that are kept start from nothing, so
+    // that they're spread evenly, and not shaped by zones that have been split off.
+    (routing, crowded) = route(links, supply, room, head_start)
+    if not routing.has_sent_all() { return (routing, crowded) }
+  }
+
+  route(links, supply, room)
+}
+
+// A part that has most of an attempt's links starts from that attempt's flows. Otherwise a run of
+// splits that each take off a few zones would route nearly the same traffic over and over.
+fn Group.after(attempt: [Flow], take links: List<Link>) -> Group {
+  claim result.links == old links
+
+  var head_start = List<Amount>()
+  if 4 * links.size > 3 * attempt.size {
+    // The links are in the same order as the flows.
+    for flow in attempt {
+      if links.get(head_start.size) == flow.link { head_start.push(flow.amount) }
+    }
+  }
+
+  Group { links, head_start }
 }
 
 // A link from one part into a part that's worse off is dropped.

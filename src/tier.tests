@@ -28,6 +28,13 @@ test "an origin isn't held down to the share of one that can't use its destinati
   expect totals([(0, 2), (0, 3), (1, 2)], [100, 100, 0, 0], [0, 0, 10, 70]).0 == [70, 10, 0, 0]
 }
 
+test "splitting off an unrelated origin leaves the others spread as they'd be without it" {
+  pairs: List<(Size, Size)> = [(0, 3), (0, 4), (1, 3), (1, 4), (2, 5)]
+  links = pairs.map(((origin, destination)) => Link { origin, destination })
+  flows = divide(links, [400, 800, 100, 0, 0, 0], [0, 0, 0, 450, 150, each(1, 99)])
+  expect flows.filter(flow => flow.link.origin < 2).map(flow => flow.amount) == [150, 50, 300, 100]
+}
+
 // Hall's condition: these amounts can be sent if no set of zones has more than its links lead to.
 fn can_send(pairs: [(Size, Size)], amounts: [Int], limits: [Amount]) -> Bool {
   for set in 0..(1 << amounts.size) {

@@ -50,6 +50,20 @@ fn check_shortage(
   plan.unserved == unserved and plan.outcomes[..count - 1].all(outcome => outcome.spare == 0)
 }
 
+// In each block of 200 zones, the first destination has one unit less than the others. That takes
+// many splits, each of which only takes off one block.
+fn check_blocks(behind: Size) -> Bool {
+  zones = network(10_000, behind, 0, at => if at % 2 == 0 {
+    1_000_000
+  } else if at % 200 == 1 {
+    667_000
+  } else {
+    667_001
+  })
+
+  plan_in_time("{behind} behind, in blocks", zones) is not none
+}
+
 table Shape   | count: Size | behind: Size | ahead: Size {
   few_behind  | 10_000      | 8            | 0
   many_behind | 10_000      | 32           | 0
@@ -86,6 +100,8 @@ fn main() -> u8 {
       unserved: 1_665_662_001,
     ),
     check_shortage(2000, behind: 2000, demand: 1000, capacity: 667, unserved: 332_668),
+    check_blocks(behind: 8),
+    check_blocks(behind: 32),
   ]
 
   var rng = random.new(1)

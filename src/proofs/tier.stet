@@ -304,6 +304,8 @@ proof fn parts_are_best(
   }
 }
 
+spec fn links_of(groups: [Group]) -> [List<Link>] { groups.map(group => group.links) }
+
 // A group of n links can be split at most n - 1 times, and each split adds three groups.
 spec fn most_attempts(groups: [List<Link>]) -> Int {
   groups.sum(group => max(4 * group.size - 3, 1))

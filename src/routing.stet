@@ -153,6 +153,11 @@ fn Routing.search(self, index: Index) -> Reach {
     if unsent > 0 { reach.add_origin(origin, 0) }
   }
 
+  // These move in the opposite order, so those with the fewest links go first. Otherwise origins
+  // that have a choice would fill the others' destinations, and take hundreds of rounds to make
+  // way.
+  reach.origins.sort_by_int(origin => -index.outgoing[origin].size)
+
   // The list grows as it's read, but has each zone once at most.
   for next in 0..@unsent.size {
     invariant reach.is_sound(@unsent.size) and next <= reach.origins.size

@@ -17,6 +17,11 @@ test "a chain of origins makes way for one that has no choice" {
   expect amounts(pairs, [10, 10, 10, 0, 0, 0], [0, 0, 0, 10, 10, 10]) == [0, 10, 0, 10, 10]
 }
 
+test "an origin with fewer links goes first, and the others are spread over what it leaves" {
+  pairs: List<(Size, Size)> = [(0, 2), (1, 2), (1, 3)]
+  expect amounts(pairs, [10, 10, 0, 0], [0, 0, 20, 10]) == [10, 5, 5]
+}
+
 test "only the zones in a bottleneck are in reach at the end" {
   (routing, reach) = route(links_of([(0, 2), (1, 2), (1, 3)]), [9, 5, 0, 0], [0, 0, 4, 8])
   expect routing.unsent == [5, 0, 0, 0] and routing.room == [0, 0, 0, 3]

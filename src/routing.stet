@@ -282,6 +282,8 @@ fn Routing.advance(edit self, origin: Size, outgoing: [Size], reach: Reach) {
     }
   }
 
+  if room_ahead == 0 { return }
+
   prove @are_links_of(origin, reach, true, ahead) and @are_links_of(origin, reach, false, behind)
   @take_back_evenly(origin, behind, sent_behind, room_ahead)
   spec between = self
@@ -354,6 +356,8 @@ fn portion(amount: i128, part: Amount, whole: i128) -> Amount {
     result + min(amount - result, whole - part) == min(amount, whole)
   }
 
+  // Most links of a dense network carry nothing, and needn't pay for a division.
+  if amount == 0 or part == 0 { return 0 }
   if amount >= whole or part >= whole { return Amount(min(amount, part)) }
   Amount(amount.mul_div(part, whole, :half_up) else never)
 }

@@ -63,15 +63,21 @@ pub fn apportion(total: Amount, weights: [Amount]) -> List<Amount> {
 }
 
 // Hands out all but a few units at once. Rounding adds at most half a unit to each share, so this
-// rate can't overshoot, and it leaves about as many units as there are weights, at most.
+// rate can't overshoot, and it leaves about one unit at most for each weight that isn't 0.
 fn first_shares(total: Amount, weights: [Amount]) -> List<Amount> {
   proved require weights.sum() > 0
   claim result.sum() <= total and is_proportional(result, weights)
 
   whole = sum_of(weights)
-  start = max(total - weights.size.ceil_div(2), 0)
+  start = max(total - weights.count(weight => weight > 0).ceil_div(2), 0)
   var shares = List<Amount>()
   for weight in weights {
+    // Most weights are 0 when a few zones of a large network are divided.
+    if weight == 0 {
+      shares.push(0)
+      continue
+    }
+
     shares.push(Amount(i128(start).mul_div(weight, whole, :half_up) else never))
   }
 

@@ -6,9 +6,10 @@ spec fn is_rounded(share: Int, weight: Int, start: Int, whole: Int) -> Bool {
 }
 
 proof fn rounded_sum(shares: [Amount], weights: [Amount], start: Int, whole: Int, n: Int) {
-  require 0 <= n <= shares.size, shares.size == weights.size
+  require 0 <= n <= shares.size, shares.size == weights.size, whole > 0
   require every i in 0..shares.size { is_rounded(shares[i], weights[i], start, whole) }
-  claim (2 * shares[..n].sum() - n) * whole <= 2 * start * weights[..n].sum()
+  claim (2 * shares[..n].sum() - weights[..n].count(weight => weight > 0)) * whole
+    <= 2 * start * weights[..n].sum()
   decreases n
 
   if n > 0 { rounded_sum(shares, weights, start, whole, n - 1) }
@@ -18,7 +19,7 @@ proof fn rounded_shares(shares: [Amount], weights: [Amount], start: Int) {
   require shares.size == weights.size, weights.sum() > 0
   require every i in 0..shares.size { is_rounded(shares[i], weights[i], start, weights.sum()) }
   claim is_proportional(shares, weights)
-  claim 2 * shares.sum() <= 2 * start + shares.size
+  claim 2 * shares.sum() <= 2 * start + weights.count(weight => weight > 0)
   claim if start == 0 { shares.sum() == 0 }
 
   rounded_sum(shares, weights, start, weights.sum(), shares.size)

@@ -91,13 +91,15 @@ fn try_even_shares(
   route(links, supply, room)
 }
 
-// A part that has most of an attempt's links starts from that attempt's flows. Otherwise a run of
-// splits that each take off a few zones would route nearly the same traffic over and over.
+// A part that has nearly all of an attempt's links starts from that attempt's flows. Otherwise a
+// run of splits that each take off a few zones would route much the same traffic over and over. A
+// smaller part's shares are further from those flows, and mending them can take longer than
+// starting again.
 fn Group.after(attempt: [Flow], take links: List<Link>) -> Group {
   claim result.links == old links
 
   var head_start = List<Amount>()
-  if 4 * links.size > 3 * attempt.size {
+  if 8 * links.size > 7 * attempt.size {
     // The links are in the same order as the flows.
     for flow in attempt {
       if links.get(head_start.size) == flow.link { head_start.push(flow.amount) }

@@ -29,10 +29,14 @@ test "an origin isn't held down to the share of one that can't use its destinati
 }
 
 test "splitting off an unrelated origin leaves the others spread as they'd be without it" {
-  pairs: List<(Size, Size)> = [(0, 3), (0, 4), (1, 3), (1, 4), (2, 5)]
-  links = pairs.map(((origin, destination)) => Link { origin, destination })
-  flows = divide(links, [400, 800, 100, 0, 0, 0], [0, 0, 0, 450, 150, each(1, 99)])
-  expect flows.filter(flow => flow.link.origin < 2).map(flow => flow.amount) == [150, 50, 300, 100]
+  links = List.filled_by(9, at => Link { origin: at / 3, destination: at % 3 })
+  flows = divide(
+    links + [Link { origin: 3, destination: 3 }],
+    [200, 400, 600, 100],
+    [100, 200, 300, each(1, 99)],
+  )
+  expect flows.filter(flow => flow.link.origin < 3)
+    == divide(links, [200, 400, 600], [100, 200, 300])
 }
 
 // Hall's condition: these amounts can be sent if no set of zones has more than its links lead to.

@@ -42,12 +42,49 @@ fn is_sound(zones: [Zone], plan: Plan) -> Bool {
   }
 }
 
+// Traffic is multiplied by the weight total here, so one unit of a zone's weight is its demand.
+fn keeps_limit(zones: [Zone], plan: Plan) -> Bool {
+  demands = Map.of(zones, zone => (zone.name, zone.demand))
+  var allowed = Map<Text, Int>(), unit = Map<Text, Int>(), routed = Map<Text, Int>()
+  for flow in plan.flows {
+    allowed.get_or_insert(flow.to, 0) += flow.amount * 10_000
+    unit[flow.to] = max(unit.get(flow.to) else 0, demands.get(flow.from) else 0)
+  }
+
+  for at, zone in zones {
+    for route in plan.outcomes[at].weights.routes {
+      routed.get_or_insert(route.to, 0) += route.weight * zone.demand
+    }
+  }
+
+  routed.all((to, load) => load <= (allowed.get(to) else 0) + (unit.get(to) else 0))
+}
+
+// Rounding these in order of name overloads x, so any plan that has them is rounded again.
+fn overloading_zones() -> List<Zone> {
+  var zones: List<Zone> = [
+    Zone { name: "zz a", demand: 10_000_000, capacity: 9_999_400, fallbacks: [["zz y"]] },
+  ]
+  for at in 10..30 {
+    zones.push(Zone {
+      name: "zz s{at}",
+      demand: 100_000,
+      capacity: 0,
+      fallbacks: [["zz x"], ["zz y"]],
+    })
+  }
+
+  zones.push(Zone { name: "zz x", demand: 0, capacity: 220 })
+  zones.push(Zone { name: "zz y", demand: 0, capacity: 10_000_000 })
+  zones
+}
+
 fn check(title: Str, zones: [Zone], keep_thin_routes: Bool = false) -> Bool {
   start = Clock.monotonic()
   plan = traffic.plan(zones, keep_thin_routes: keep_thin_routes)
   took = Clock.monotonic() - start
   Console.print("{title}: {zones.size} zones, {plan.flows.size} flows, {took.ms()} ms")
-  is_sound(zones, plan)
+  is_sound(zones, plan) and (keep_thin_routes or keeps_limit(zones, plan))
 }
 
 fn main() -> u8 {
@@ -63,6 +100,7 @@ fn main() -> u8 {
     with_reserves = zones.map(zone => Zone { ..zone, reserve_percent: 15 })
     if not check(shape.name, zones) or not check("  with reserves", with_reserves) { return 1 }
     if not check("  with thin routes", zones, keep_thin_routes: true) { return 1 }
+    if not check("  rounded again", zones + overloading_zones()) { return 1 }
   }
 
   0

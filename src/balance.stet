@@ -106,6 +106,7 @@ fn Walker.walk(edit self, entries: [Entry], start: Node) -> List<Step> {
     invariant @trail.size == old @trail.size + steps and leads(@trail, first, node)
 
     @place[node] = @trail.size
+    take_turns(edit @entries_at[node])
     at = last_open(edit @entries_at[node], entries, @trail.last()?.at)
       else return replace(edit @trail, [])
     next = entries[at].node_at(if node % 2 == 0 { :destination } else { :origin })
@@ -118,6 +119,15 @@ fn Walker.walk(edit self, entries: [Entry], start: Node) -> List<Step> {
 
   proof trail_is_short(@trail, entries)
   never
+}
+
+// Rotates the last few positions. A walk that always left a node the same way could go all around a
+// large ring for every entry, and one that chose among them all would stray far in a dense network.
+fn take_turns(edit positions: List<Size>) {
+  claim every at: Size { positions.has(at) == (old positions).has(at) }
+
+  last = positions.pop() else return
+  positions.insert(max(positions.size - 3, 0), last)
 }
 
 // Returns one of the positions whose entry is open, and drops the closed ones that it comes across.

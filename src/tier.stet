@@ -60,9 +60,9 @@ pub fn divide(links: [Link], need: [Amount], spare: [Amount]) -> List<Flow> {
     proof group_is_split_in_three(
       flows, waiting, routing, crowded, slack, parts, links, need, spare,
     )
-    groups.push(Group.after(routing.flows, parts.loose))
-    groups.push(Group.after(routing.flows, parts.tight))
-    groups.push(Group.after(routing.flows, parts.crowded))
+    groups.push(Group.after(routing, parts.loose))
+    groups.push(Group.after(routing, parts.tight))
+    groups.push(Group.after(routing, parts.crowded))
   }
 
   proof nothing_is_waiting(flows, links_of(groups), links, need, spare)
@@ -91,17 +91,16 @@ fn try_even_shares(
   route(links, supply, room)
 }
 
-// A part that has nearly all of an attempt's links starts from that attempt's flows. Otherwise a
-// run of splits that each take off a few zones would route much the same traffic over and over. A
-// smaller part's shares are further from those flows, and mending them can take longer than
-// starting again.
-fn Group.after(attempt: [Flow], take links: List<Link>) -> Group {
+// If an attempt only missed by a few units, a part that has nearly all of its links starts from its
+// flows. Otherwise a run of splits that each take off a few zones would route much the same traffic
+// over and over. In any other case, mending those flows can take longer than starting again.
+fn Group.after(attempt: Routing, take links: List<Link>) -> Group {
   claim result.links == old links
 
   var head_start = List<Amount>()
-  if 8 * links.size > 7 * attempt.size {
+  if 8 * links.size > 7 * attempt.flows.size and sum_of(attempt.unsent) < links.size {
     // The links are in the same order as the flows.
-    for flow in attempt {
+    for flow in attempt.flows {
       if links.get(head_start.size) == flow.link { head_start.push(flow.amount) }
     }
   }

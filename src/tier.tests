@@ -33,7 +33,7 @@ test "splitting off an unrelated origin leaves the others spread as they'd be wi
   flows = divide(
     links + [Link { origin: 3, destination: 3 }],
     [200, 400, 600, 100],
-    [100, 200, 300, each(1, 99)],
+    [100, 200, 300, each(1, 45, 55, 99)],
   )
   expect flows.filter(flow => flow.link.origin < 3)
     == divide(links, [200, 400, 600], [100, 200, 300])

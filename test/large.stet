@@ -87,7 +87,19 @@ fn check(title: Str, zones: [Zone], keep_thin_routes: Bool = false) -> Bool {
   is_sound(zones, plan) and (keep_thin_routes or keeps_limit(zones, plan))
 }
 
+// Every other zone spills to its eight nearest neighbors, so the rows make cycles all around.
+fn even_ring(count: Size) -> List<Zone> {
+  List.filled_by(count, at => Zone {
+    name: name_of(at),
+    demand: if at % 2 == 0 { 1_000_003 } else { 0 },
+    capacity: if at % 2 == 0 { 0 } else { 2_000_000 },
+    fallbacks: [List.filled_by(9, step => name_of((at + step - 4).floor_mod(count)))],
+  })
+}
+
 fn main() -> u8 {
+  if not check("even ring, rounded again", even_ring(40_000) + overloading_zones()) { return 1 }
+
   var rng = random.new(1)
   for shape in Shape.all {
     zones = List.filled_by(shape.zone_count, at => Zone {

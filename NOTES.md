@@ -18,6 +18,7 @@ Demand is placed in two rounds: first on ordinary capacity, and then what's left
 12. My zone's weights add up to the total that I asked for.
 13. Keeping thin routes changes only weights. The flows, and all else in the plan, are the same with it and without it.
 14. My routers together never send a zone more than its flows and one unit of its busiest sender's weight, apart from thin routes that I asked to keep.
+15. The times in the README hold when capacities are nearly tied.
 
 ## Other rules
 - Proportion is of a zone's total from a tier, and not of each destination apart. Zones get the same fraction of their need as far as their tiers allow, so one that has an equally ranked alternative makes way for one that has none.
@@ -34,7 +35,6 @@ Demand is placed in two rounds: first on ordinary capacity, and then what's left
 - A caller may ask to keep thin routes, for the whole plan. A row is thin if its whole amount's exact share of the weight total is less than one unit, at home or not, and on reserve or not. Thin rows are then rounded up to 1 before any other weight is rounded up. `rejected` isn't a row, and a zone with no demand has none.
 - No weight goes below its own share rounded down to pay for a thin route, and nor does `rejected`. If that leaves too few units for a zone's thin rows, those that lost the most get them, and a tie goes to the more preferred route. The remedy is a larger total.
 - Zones with demand are rounded in order of name, and what a destination has lost or gained by the earlier ones counts too, thin routes included. So a change in one zone can move another's weight by one unit, even if that one's flows stay the same.
-- What the weights send a destination is the sum of each zone's demand times its weight for it, divided by the total. The unit in rule 14 is the largest demand among the zones that have a row to it, itself included, divided by the total. If thin routes are kept, thin rows and their weights count toward neither.
 - If rounding in order of name keeps rule 14 for the whole plan, its weights stand. Otherwise every zone with demand is rounded again, and may round other weights up than those that lost the most, even if it has nothing to do with the overload. Thin rows still come first, and the order of the input still makes no difference.
 - Traffic makes one hop. What spills to a zone never goes on through that zone's fallbacks.
 - A tier that's empty, or whose zones are all forbidden or full, keeps its place, so the tiers after it don't move up.

@@ -57,10 +57,16 @@ The types rule out a number that's out of range, and building one panics. So che
 - `plan.outcomes` has an entry for each zone, which `plan.outcome(name)` finds. It has the zone's `served` and `unserved` demand, its `load` and `spare` capacity, its `reserve_spent`, and its `weights`.
 - `weights.routes` gives each destination's `weight`, and `weights.rejected` is the weight of requests to turn away. Together they add up to `weight_total`. **Have your router honor `rejected`,** or it will overload the destinations.
 
-The flows are exact, but each weight is rounded down or up, so **following the weights can put a destination over its usable capacity.** Zones that share a destination make up for each other's rounding, so unless you keep thin routes, expect up to about one unit of its busiest sender's weight, which is that sender's demand divided by `weight_total`. That can be a lot for a small zone beside a large one, so choose a `weight_total` that makes it small enough.
+## How far the weights can overload a zone
+The flows are exact, but each weight is rounded down or up, so **following the weights can put a destination over its usable capacity.** There's an exact limit, which you can size its headroom by: **the weights send a destination its rows and one unit of its busiest sender's weight at most.**
+- What they send it is the sum, over all zones, of each zone's demand times its weight for that destination, divided by `weight_total`.
+- The unit is the largest demand among the zones that have a row to it, itself included, divided by `weight_total`. That can be a lot for a small zone beside a large one, so choose a total that makes it small enough.
+- If you keep thin routes, the limit is for all the other rows. Thin rows and their weights count toward neither the sum nor the unit, and come on top.
+
+Zones are rounded in order of name, and make up for each other's rounding at the destinations that they share. If that would break the limit anywhere, the whole plan is rounded again in a way that keeps it. So a change in one zone can move any other zone's weights by one unit each.
 
 ## Keeping thin routes
-A row is *thin* if its exact share of `weight_total` is less than one unit. Its weight may round to 0, and then it has no route, so your router may let that destination go cold. With `keep_thin_routes: true`, thin rows get a weight of 1 first. The zone's other weights are rounded down, and those that lost the most get any units that are left. Only the weights change.
+A row is *thin* if its exact share of `weight_total` is less than one unit. Its weight may round to 0, and then it has no route, so your router may let that destination go cold. With `keep_thin_routes: true`, thin rows get a weight of 1 first. The zone's other weights are rounded down, and then some of them get any units that are left. Only the weights change.
 
 ```stet
 zones: List<Zone> = [
@@ -84,7 +90,10 @@ Demand is placed in two rounds. The first uses only ordinary capacity, at home a
 ## How a tier is divided
 In each round, every zone's first tier is settled before anyone's second. Within a tier, as much is served as the lists allow, and zones get the same fraction of their remaining need as far as that's possible. So a zone that has an equally ranked alternative makes way for one that has none. Where there's more than enough, destinations give the same fraction of their spare capacity. The order of your zones, and of the names in a tier, makes no difference.
 
-A thousand zones that all list each other take about 0.2 s. Ten thousand with a few neighbors each take up to about 3 s, and at that size the time grows with the square of their number, so 40,000 can take a minute. A plan that spends reserves can take two or three times as long.
+## How long it takes
+A thousand zones that all list each other take about 0.3 s, and a dense network of 2,000 takes up to about 3 s. Ten thousand with a few neighbors each take up to about 3 s, and at that size the time grows with the square of their number, so 40,000 can take a minute. These times hold when capacities are nearly tied.
+
+A plan that spends reserves can take two or three times as long. Rounding a plan again adds about 0.2 s to those thousand zones or ten thousand, but a few seconds if a larger network has hundreds of thousands of rows.
 
 ## What's proved
 For every input, `plan` finishes and doesn't panic, as long as memory lasts. It refuses input only for the reasons above, and any plan that it returns keeps these rules.
@@ -103,7 +112,8 @@ Within each round, for that round's demand and capacity:
 - One zone's first tier comes before another's second, and so on. A zone only uses a destination if every zone that has it in an earlier tier was served in full by the end of that tier.
 - Contested capacity is shared in proportion to need. If a zone uses a destination that another has in the same tier, handing one unit to the other wouldn't bring them any closer to getting the same fraction of their remaining need from that tier.
 
-The weights are rounded, so the rules above about capacity don't carry over to them. Each zone's weights are proved to be close to its own flows, but no limit is proved on what their rounding adds up to at one destination.
+The weights are rounded, so the rules above about capacity don't carry over to them. They keep these instead:
+- Together they send no zone more than its rows and one unit of its busiest sender's weight. With `keep_thin_routes`, that leaves out the thin rows and their weights.
 - Each zone's weights add up to `weight_total`, and only lead to its home or to allowed destinations. No route is repeated or has a weight of 0.
 - No route leads to a zone that's down, or that has no usable capacity for another reason.
 - A zone that has demand gets weights in proportion to its rows' whole amounts, and `rejected` in proportion to its unserved demand. Every route has a flow, and nothing is rejected unless some demand is unserved. Each weight is its exact share rounded down or up, so a share of less than one unit can round to 0.
@@ -120,10 +130,10 @@ Two stronger rules are proved only for the step that divides one tier, and not f
 - That each round's flows are exactly those of a plan with just that round's demand and capacity, and no reserves.
 - How a zone's share of a tier is spread over its destinations, where those totals leave a choice. Only a few examples test that.
 - Which weights are rounded up, beyond the rule for thin rows above. That includes which thin rows get a route when not all can, and that the option doesn't favor a small `rejected` or change the weights of a zone with no demand.
-- That rounding doesn't pile up on one destination when thin routes aren't kept. On random networks of zones with similar demands, the routers together then exceed a destination's flows by less than two units of its busiest sender's weight. **With very different demands, it can pile up:** bug 1 in REVIEWS.md sends 400 to a zone with room for 220.
+- That weights which are rounded in order of name stand if they keep the limit. On random networks, they're compared with a model of that rounding.
 - The order of a zone's routes, and that the order of the input doesn't matter.
 - Which `Problem` bad input gets, and its message.
-- That large networks are planned in reasonable time (test/large.stet prints how long they take). The proof that `plan` finishes gives no useful limit, and **some networks take far longer than the times above:** bug 2 in REVIEWS.md takes 100 s for 10,000 zones.
+- The times above, since the proof that `plan` finishes gives no useful limit. test/large.stet prints how long large networks take, and test/ties.stet fails if one with nearly tied capacities takes more than 10 s.
 - That `stet add` has nothing to warn of (test/add.sh).
 
 No rule is left to a check at run time. If your own function has to be proved not to panic, give it `claim never panics`, which can use these proofs. A `must not panic` line in your program can't, and refuses a call of `plan`.

@@ -44,6 +44,8 @@ pub fn balance(given: [Entry], zone_count: Size) -> List<Entry> {
     invariant every at in waiting { at < given.size }
     invariant every at, entry in entries { not entry.is_open() or waiting.has(at) }
     invariant entries.count(entry => entry.is_open()) + round <= given.size
+
+    // A node's total only moves once it has a single entry left to round.
     invariant every node in 0..2 * zone_count { stays_near(entries, given, node) }
 
     at = last_open(edit waiting, entries) else break
@@ -57,8 +59,6 @@ pub fn balance(given: [Entry], zone_count: Size) -> List<Entry> {
     proof nodes_stay_near(entries, before, given, trail, 2 * zone_count)
   }
 
-  prove every entry in entries { not entry.is_open() }
-  proof closed_nodes_are_near(entries, given, 2 * zone_count)
   entries
 }
 
@@ -77,9 +77,6 @@ fn Walker.of(entries: [Entry], node_count: Size) -> Walker {
 
   var entries_at = List.filled(node_count, List<Size>())
   for at, entry in entries {
-    invariant entries_at.size == node_count
-    invariant every node in 0..node_count { lists_open(entries_at[node], entries[..at], node) }
-
     entries_at[entry.node_at(:origin)].push(at)
     entries_at[entry.node_at(:destination)].push(at)
   }
@@ -141,7 +138,6 @@ fn last_open(edit positions: List<Size>, entries: [Entry], other_than: Size? = n
   }
 
   for i in reverse 0..positions.size {
-    invariant i <= positions.size and keeps_open(positions, old positions, entries)
     invariant every later in i..positions.size { other_than == positions[later] }
 
     at = positions[i]
@@ -169,7 +165,6 @@ fn shift(edit entries: List<Entry>, trail: [Step]) {
   closest = trail.find_min_by(step => entries[step.at].to_whole().abs()) else never
   change = trail[closest].signed(entries[trail[closest].at].to_whole())
   for done, step in trail {
-    invariant are_moved_from(entries, old entries) and has_only_moved(entries, old entries, trail)
     invariant every later in done..trail.size {
       entries[trail[later].at] == (old entries)[trail[later].at]
     }
@@ -179,9 +174,7 @@ fn shift(edit entries: List<Entry>, trail: [Step]) {
       or has_carried(entries, old entries, trail[0].from, trail[done - 1].to, change)
     invariant done > 0 or entries == old entries
 
-    spec before = entries
     entries[step.at].amount += step.signed(change)
-    proof step_carries(entries, before, step, change)
   }
 
   proof fewer_are_open(entries, old entries, trail[closest].at)

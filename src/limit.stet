@@ -31,7 +31,6 @@ pub fn weights_within_limit(
     keeps_limit_at(zone.name, result, network, placed.flows, total, keep_thin_routes)
   }
 
-  proof flows_are_sound(placed, network)
   rows = counted_rows(network, placed.flows, total, keep_thin_routes)
   proof rows_are_sound(rows, network, placed, total, keep_thin_routes)
   none_held = List.filled(network.zones.size, Set<Text>())
@@ -80,7 +79,6 @@ fn is_within_limit(all: [Weights], rows: [Row], network: Network, total: WeightT
   by_name = all.map(each => weights.by_name(each))
   var excess = List.filled(all.size, i128(0)), unit = List.filled(all.size, Amount(0))
   for at, row in rows {
-    invariant excess.size == all.size and unit.size == all.size
     invariant every to in 0..all.size {
       excess[to] == excess_at(to, all, rows[..at], network, total)
     }
@@ -93,7 +91,6 @@ fn is_within_limit(all: [Weights], rows: [Row], network: Network, total: WeightT
     weight = by_name[row.link.origin].get(network.zones[to].name) else 0
     gain = i128(weight) * row.demand - i128(row.amount) * total
     prove gain == row.gain(all, network, total)
-    prove -Int.max_value() <= gain <= Int.max_value()
     excess[to] += gain
     unit[to] = max(unit[to], row.demand)
   }
@@ -111,7 +108,6 @@ fn routes_to_hold(rows: [Row], network: Network, total: WeightTotal) -> List<Set
   balanced = balance(remainders, network.zones.size)
   var held = List.filled(network.zones.size, Set<Text>())
   for at, entry in balanced {
-    invariant held.size == network.zones.size
     invariant every i, row in rows {
       row.is_in(held, network) == (i < at and balanced[i].amount == 0)
     }

@@ -52,7 +52,6 @@ pub fn round_shares(
     }
 
     invariant every each in remainders { not (each.is_kept and each.is_held) }
-    invariant every done in 0..at { shares[done] * whole <= total * amounts[done] }
     invariant every done in 0..at {
       shares[done] * whole == total * amounts[done] or any each in remainders { each.at == done }
     }
@@ -83,6 +82,8 @@ pub fn round_shares(
     // The kept shares have their turns first.
     invariant every at, share in shares { share >= rounded_down[at] }
     invariant every earlier in 0..turn { shares[ranked[earlier].at] > 0 }
+
+    // So until one that isn't kept has had a turn, nothing else has gone up.
     invariant (turn > 0 and not ranked[turn - 1].is_kept)
       or only_kept_are_up(shares, total, amounts, keep_count)
 

@@ -19,6 +19,9 @@ pub fn place(network: Network) -> Placement {
 
   demand = network.zones.map(zone => zone.demand)
   ordinary = settle(network, demand, capacities(network, :ordinary))
+
+  // What's left is no more than the demand, so its sum fits too.
+  proof ledger.need_fits(ordinary, network)
   reserve = settle(network, ordinary.need, capacities(network, :reserve))
   first = in_order(ordinary.flows)
   second = in_order(reserve.flows)

@@ -95,7 +95,6 @@ pub fn Routing.slack(self) -> Slack {
 
   links = @flows.map(flow => flow.link.reversed())
   flows = @flows.map(flow => Flow { link: flow.link.reversed(), amount: flow.amount })
-  proof ends_are_swapped(flows, @flows)
   mirror = Routing {
     links: proof_only(links),
     supply: @first_room,

@@ -234,8 +234,6 @@ fn scaled(
   keep_count = if keep_thin_routes { routes.size } else { 0 }  // This leaves out `rejected`.
   var held_at = Set<Size>()
   for at, route in routes {
-    invariant every i: Size { held_at.has(i) == (i < at and held.has(routes[i].to)) }
-
     if held.has(route.to) { held_at.add(at) }
   }
 

@@ -89,10 +89,6 @@ proof fn trail_goes_on(trail: [Step], entries: [Entry], start: Int, next: Step) 
   require every step in trail { step.from != next.from }
   require trail.size == 0 or trail[trail.size - 1].at != next.at
   claim is_trail(trail + [next], entries)
-
-  prove every i in 0..trail.size - 1 { trail[i].at != next.at } by {
-    prove trail[i].to == trail[i + 1].from
-  }
 }
 
 proof fn trail_is_short(trail: [Step], entries: [Entry]) {
@@ -111,15 +107,6 @@ spec fn has_carried(entries: [Entry], before: [Entry], from: Int, to: Int, chang
         + (if node == to { signed } else { 0 })
         - (if node == from { signed } else { 0 })
   }
-}
-
-proof fn step_carries(entries: [Entry], before: [Entry], step: Step, change: Int) {
-  require step.crosses(before), entries.size == before.size
-  require entries == before.with_item_at(step.at, entries[step.at])
-  require entries[step.at].link == before[step.at].link
-  require entries[step.at].amount
-    == before[step.at].amount + if step.from % 2 == 0 { change } else { -change }
-  claim has_carried(entries, before, step.from, step.to, change)
 }
 
 proof fn fewer_are_open(entries: [Entry], before: [Entry], closed: Int) {
@@ -186,16 +173,6 @@ proof fn nodes_stay_near(
     if total_at(entries, node) != total_at(before, node) {
       at = if node == trail[0].from { trail[0].at } else { trail[trail.size - 1].at }
       dead_end_is_narrow(before, node, at)
-      prove given[at].touches(node) and given[at].unit == before[at].unit
     }
-  }
-}
-
-proof fn closed_nodes_are_near(entries: [Entry], given: [Entry], node_count: Int) {
-  require every entry in entries { not entry.is_open() }
-  require every node in 0..node_count { stays_near(entries, given, node) }
-  claim every node in 0..node_count { is_near(entries, given, node) } by {
-    prove least_at(entries, node) == total_at(entries, node)
-    prove most_at(entries, node) == total_at(entries, node)
   }
 }

@@ -58,13 +58,6 @@ proof fn flows_are_sound(placed: Placement, network: Network) {
   require placed.is_kept_for(network)
   claim every flow in placed.flows {
     is_between_zones(flow, network) and demand_of(flow.from, network) > 0
-  } by {
-    prove is_between_zones(flow, network)
-    prove flow.amount <= sent(placed.flows, flow.from)
-    prove placed.is_balanced_at(
-      network.position(flow.from),
-      network.zones[network.position(flow.from)],
-    )
   }
 }
 
@@ -104,10 +97,8 @@ proof fn row_is_rounded(
   flows_are_sound(placed, network)
   origin = network.position(flow.from)
   own = flows_of(placed.flows, flow.from)
-  prove own.has(flow)
   prove placed.is_balanced_at(origin, network.zones[origin])
   prove own.sum(each => each.amount) + placed.reserve.need[origin] == demand_of(flow.from, network)
-  prove all[origin].follow(own, placed.reserve.need[origin], total)
   weights.flow_is_followed(all[origin], own, placed.reserve.need[origin], total, flow)
   prove row_of(flow, network).gain(all, network, total)
     == all[origin].weight_to(flow.to) * demand_of(flow.from, network) - total * flow.amount
@@ -360,10 +351,6 @@ proof fn holding_keeps_limit(
     row_gains_its_most(all, flow, held, network, placed, total, keep_thin_routes)
   }
 
-  prove every row in rows {
-    row.gain(all, network, total) <= row.most_gain(held, network, total)
-  }
-
   prove every to in 0..network.zones.size {
     excess_at(to, all, rows, network, total)
       <= most_gain_at(:destination, to, held, rows, network, total)
@@ -384,7 +371,6 @@ proof fn limit_holds_by_name(
   claim every zone in network.zones {
     keeps_limit_at(zone.name, all, network, placed.flows, total, keep_thin_routes)
   } by {
-    flows_are_sound(placed, network)
     limit_holds_at(all, network, placed.flows, total, keep_thin_routes, network.position(zone.name))
   }
 }

@@ -80,14 +80,6 @@ spec fn Reach.extends(self, earlier: Reach) -> Bool {
     }
 }
 
-proof fn ends_are_swapped(mirrored: [Flow], flows: [Flow]) {
-  require mirrored == flows.map(flow => Flow { link: flow.link.reversed(), amount: flow.amount })
-  claim every zone: Int {
-    through(mirrored, :origin, zone) == through(flows, :destination, zone)
-      and through(mirrored, :destination, zone) == through(flows, :origin, zone)
-  }
-}
-
 // The amounts, but for those of the zones in reach.
 pub spec fn Reach.cleared(self, end: End, amounts: [Amount]) -> [Amount] {
   claim result.size == amounts.size

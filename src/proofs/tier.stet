@@ -435,13 +435,7 @@ proof fn group_is_split(
   }
 }
 
-proof fn nothing_is_best(need: [Amount], spare: [Amount]) {
-  claim is_best([], [], need, spare)
-
-  prove every rival: Rival {
-    not fits(rival.flows, [], need, spare) or rival.flows.size == 0
-  }
-}
+proof fn nothing_is_best(need: [Amount], spare: [Amount]) { claim is_best([], [], need, spare) }
 
 // The zones without slack, as if they were a crowd.
 spec fn tight_zones(slack: Slack) -> Reach {
@@ -475,12 +469,9 @@ proof fn rest_is_an_attempt(
   }
 
   senders_are_linked(beyond.flows, rest)
-  prove every unsent in beyond.unsent { unsent == 0 }
   prove is_capped(beyond.supply, :origin, rest, need)
-  prove is_capped(beyond.first_room, :destination, rest, spare)
   prove are_in_proportion(beyond.supply, rest, need)
   prove are_even_shares(beyond.supply, beyond.first_room, rest, need, spare)
-  prove beyond.is_enclosed_by(tight_zones(slack))
 }
 
 proof fn rest_is_split(

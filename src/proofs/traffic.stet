@@ -110,17 +110,8 @@ proof fn limit_carries_over(
   claim every zone in zones { finished.keeps_limit_at(zone.name, total, keep_thin_routes) }
 
   all = finished.outcomes.map(outcome => outcome.weights)
-  prove every flow in finished.flows {
-    finished.demand_of(flow.from) == limit.demand_of(flow.from, network)
-      and finished.weight_of(flow) == limit.weight_of(flow, all, network)
-  } by {
-    origin = network.position(flow.from)
-    prove origin < zones.size and network.zones[origin].name == flow.from
-    prove finished.outcome(flow.from) == finished.outcomes[origin]
-  }
 
   prove every zone in zones { finished.keeps_limit_at(zone.name, total, keep_thin_routes) } by {
-    prove network.zones.has(zone)
     limits_agree(finished, all, network, zone.name, total, keep_thin_routes)
   }
 }
@@ -148,7 +139,6 @@ proof fn limits_agree(
     row => row.to == to
       and not (keep_thin_routes and row.amount * total < finished.demand_of(row.from))
   )
-  prove every row in rows { finished.flows.has(row) }
   sum_same(
     rows,
     row => finished.demand_of(row.from) * finished.weight_of(row) - row.amount * total,

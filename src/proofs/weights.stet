@@ -299,8 +299,6 @@ pub proof fn order_is_ignored(
     weights.suit_idle_in(zone, round, zones, network.forbidden, flows, total)
   }
 
-  prove every to in zones { network.zones.has(to) }
-
   prove every tier in 1..zone.fallbacks.size + 1 {
     if weights.share_offers(zone, round, tier, network.zones, network.forbidden, flows, total) {
       weights.share_offers(zone, round, tier, zones, network.forbidden, flows, total)

@@ -51,7 +51,7 @@ pub fn route(
   claim result.0.links == links
     and result.0.supply == old supply
     and result.0.first_room == old room
-  claim result.0.is_enclosed_by(result.1)
+  claim result.1.is_sound(result.0.unsent.size) and result.0.is_enclosed_by(result.1)
   claim every zone in 0..result.0.room.size {
     if result.1.has(:destination, zone) { result.0.room[zone] == 0 }
   }

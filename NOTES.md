@@ -1,7 +1,4 @@
 # Notes
-## Open questions about the spec
-1. If thin routes are kept, does a zone whose row to a destination is thin still count as its busiest sender? The ticket leaves "the thin rows and their weights" out of the reckoning, so here it doesn't. That's the tighter limit, and keeps the other too. But a plan that only breaks the tighter one is rounded again, where the other reading would let its weights stand.
-
 ## Rules that must always hold
 Demand is placed in two rounds: first on ordinary capacity, and then what's left on the reserves. Rules 7 to 9 hold within each round.
 1. My zone's served and unserved demand add up to exactly what it asked for.
@@ -17,7 +14,7 @@ Demand is placed in two rounds: first on ordinary capacity, and then what's left
 11. Whatever zones I give, I get a plan or a `Problem`, and never a hang or a panic.
 12. My zone's weights add up to the total that I asked for.
 13. Keeping thin routes changes only weights. The flows, and all else in the plan, are the same with it and without it.
-14. My routers together never send a zone more than its flows and one unit of its busiest sender's weight, apart from thin routes that I asked to keep.
+14. My routers together never send a zone more than its flows and one unit of its busiest sender's weight, apart from thin routes that I asked to keep. The sender of such a route doesn't count as the busiest.
 15. The times in the README hold when capacities are nearly tied.
 
 ## Other rules

@@ -1,22 +1,7 @@
 // Examples of what the weights send a destination, through the public interface alone.
 
-import traffic { Amount, Plan, Route, Zone }
-
-fn zone(name: Str, demand: Amount, capacity: Amount, fallbacks: List<List<Text>> = []) -> Zone {
-  Zone { name, demand, capacity, fallbacks }
-}
-
-fn routes(plan: Plan, name: Str) -> List<Route> {
-  (plan.outcome(name) else panic("the test names a zone")).weights.routes
-}
-
-fn weight(plan: Plan, from: Str, to: Str) -> Amount {
-  routes(plan, from).first_where(route => route.to == to)?.weight else 0
-}
-
-fn rows(plan: Plan, from: Str) -> Text {
-  plan.flows.filter(flow => flow.from == from).map(flow => "{flow.to} {flow.amount}").join(", ")
-}
+import traffic { Amount, Plan, Zone }
+import ./helpers { rows, weight, weights, zone }
 
 // Each has a row of 11 to x, and its demand is ten times the total, so its weight for x is 1 or 2.
 fn small_senders(count: Size, demand: Amount) -> List<Zone> {
@@ -25,7 +10,7 @@ fn small_senders(count: Size, demand: Amount) -> List<Zone> {
 
 fn weights_for_x(plan: Plan, senders: [Zone]) -> List<Amount> {
   for sender in senders {
-    expect rows(plan, sender.name) == "x 11, y {sender.demand - 11}"
+    expect rows(plan, sender.name) == "{sender.name}>x 11, {sender.name}>y {sender.demand - 11}"
     expect weight(plan, sender.name, "x") is 1 | 2
   }
 
@@ -52,7 +37,7 @@ test "weights that keep the limit when they're rounded in order of name stand" {
   small = small_senders(20, 1000)
   plan = plan_out_of_100(small, "t")
   expect weights_for_x(plan, small) == [1, 1, 1, 1, 2, 1, 1, 1, 1, 1, 1, 1, 1, 1, 2, 1, 1, 1, 1, 1]
-  expect routes(plan, "t") == [Route { to: "t", weight: 99 }, Route { to: "y", weight: 1 }]
+  expect weights(plan, "t") == "t 99, y 1"
 }
 
 test "keeping thin routes doesn't overload a zone that has none" {
@@ -61,10 +46,7 @@ test "keeping thin routes doesn't overload a zone that has none" {
   zones = thin + small + [zone("x", 0, 110), zone("y", 0, 100_000)]
   plan = traffic.plan(zones, weight_total: 100, keep_thin_routes: true)
   expect weights_for_x(plan, small).sum() <= 12
-  for sender in thin {
-    expect routes(plan, sender.name)
-      == [Route { to: sender.name, weight: 99 }, Route { to: "y", weight: 1 }]
-  }
+  for sender in thin { expect weights(plan, sender.name) == "{sender.name} 99, y 1" }
 }
 
 test "rounding doesn't pile up among equal senders that are laid out like a knockout tournament" {
@@ -81,10 +63,11 @@ test "rounding doesn't pile up among equal senders that are laid out like a knoc
 
   plan = traffic.plan(senders + destinations)
   for sender in senders {
+    name = sender.name
     tier = sender.fallbacks[0]
-    expect rows(plan, sender.name) == "{sender.name} 99990, {tier[0]} 5, {tier[1]} 5"
-    expect weight(plan, sender.name, sender.name) == 9999
-    expect tier.sum(to => weight(plan, sender.name, to)) == 1
+    expect rows(plan, name) == "{name}>{name} 99990, {name}>{tier[0]} 5, {name}>{tier[1]} 5"
+    expect weight(plan, name, name) == 9999
+    expect tier.sum(to => weight(plan, name, to)) == 1
   }
 
   for to in destinations {

@@ -1,39 +1,14 @@
 // Examples of reserves, through the public interface alone.
 
-import traffic { Amount, Crossing, Hosts, Percent, Plan, Zone }
-
-fn zone(
-  name: Str,
-  demand: Amount,
-  capacity: Amount,
-  reserve_percent: Percent = 0,
-  fallbacks: List<List<Text>> = [],
-) -> Zone {
-  Zone { name, demand, capacity, reserve_percent, fallbacks }
-}
+import traffic { Amount, Crossing, Hosts, Zone }
+import ./helpers { rows, tiers, weights, zone }
 
 fn down(name: Str, demand: Amount, fallbacks: List<List<Text>>) -> Zone {
   Zone { name, demand, capacity: 1000, health: :down, fallbacks }
 }
 
-// A number in parentheses is the part of a row that's on reserve.
-fn rows(plan: Plan) -> Text {
-  texts = plan.flows.map(flow => {
-    on_reserve = if flow.on_reserve > 0 { " ({flow.on_reserve})" } else { "" }
-    "{flow.from}>{flow.to} {flow.amount}{on_reserve}"
-  })
-
-  texts.join(", ")
-}
-
-fn weights(plan: Plan, name: Str) -> Text {
-  outcome = plan.outcome(name) else panic("the test names a zone")
-  routes = outcome.weights.routes.map(route => "{route.to} {route.weight}")
-  (routes + ["rejected {outcome.weights.rejected}"]).join(", ")
-}
-
 test "a zone spills before it spends its own reserve" {
-  a = Zone { ..zone("a", 900, 1000, 15, [["b"]]), headroom_percent: 5 }
+  a = Zone { ..zone("a", 900, 1000, [["b"]], reserve_percent: 15), headroom_percent: 5 }
   cool = traffic.plan([a, zone("b", 0, 500)])
   expect rows(cool) == "a>a 800, a>b 100" and cool.reserve_spent == 0
 
@@ -44,11 +19,11 @@ test "a zone spills before it spends its own reserve" {
 }
 
 test "a later tier's ordinary capacity comes before an earlier tier's reserve" {
-  others = [zone("b", 350, 500, 20), zone("c", 0, 200, 10)]
+  others = [zone("b", 350, 500, reserve_percent: 20), zone("c", 0, 200, reserve_percent: 10)]
   plan = traffic.plan([down("a", 300, [["b"], ["c"]])] + others, weight_total: 100)
   expect rows(plan) == "a>b 120 (70), a>c 180, b>b 350"
-  expect plan.flows.map(flow => flow.tier) == [1, 2, 0]
-  expect weights(plan, "a") == "b 40, c 60, rejected 0"
+  expect tiers(plan) == [1, 2, 0]
+  expect weights(plan, "a") == "b 40, c 60"
 
   busier = traffic.plan([down("a", 400, [["b"], ["c"]])] + others)
   expect rows(busier) == "a>b 150 (100), a>c 200 (20), b>b 350"
@@ -56,7 +31,7 @@ test "a later tier's ordinary capacity comes before an earlier tier's reserve" {
 }
 
 test "visitors only get the reserve that the locals leave" {
-  plan = traffic.plan([down("a", 100, [["b"]]), zone("b", 950, 1000, 20)])
+  plan = traffic.plan([down("a", 100, [["b"]]), zone("b", 950, 1000, reserve_percent: 20)])
   expect rows(plan) == "a>b 50 (50), b>b 950 (150)"
   expect plan.outcomes.map(each => (each.unserved, each.reserve_spent)) == [(50, 0), (0, 200)]
 }
@@ -65,7 +40,7 @@ test "a reserve is divided by what's still unserved, and never over a forbidden 
   zones = [
     down("a", 200, [["x"], ["y"]]),
     down("b", 200, [["x"]]),
-    zone("x", 0, 200, 50),
+    zone("x", 0, 200, reserve_percent: 50),
     zone("y", 0, 100),
   ]
   plan = traffic.plan(zones)
@@ -78,7 +53,7 @@ test "a reserve is divided by what's still unserved, and never over a forbidden 
 }
 
 test "visitors may spend the reserve of a zone that has spilled, and don't move its flows" {
-  zones = [zone("a", 900, 1000, 20, [["b"]]), zone("b", 0, 100)]
+  zones = [zone("a", 900, 1000, [["b"]], reserve_percent: 20), zone("b", 0, 100)]
   expect rows(traffic.plan(zones)) == "a>a 800, a>b 100"
 
   plan = traffic.plan(zones + [down("c", 300, [["a"]])])
@@ -88,7 +63,7 @@ test "visitors may spend the reserve of a zone that has spilled, and don't move 
 
 test "the health report scales the reserve, and headroom is never spent" {
   a = Zone {
-    ..zone("a", 1000, 1010, 15),
+    ..zone("a", 1000, 1010, reserve_percent: 15),
     health: :partly_up(Hosts { healthy: 3, total: 4 }),
     headroom_percent: 5,
   }
@@ -103,45 +78,54 @@ fn idle_weights(idle: Zone, others: [Zone]) -> Text {
 }
 
 test "an idle zone's weights try ordinary capacity, then its own reserve, then other reserves" {
-  s = zone("s", 0, 100, 100, [["b"]])
-  expect idle_weights(s, [zone("b", 50, 100, 20)]) == "b 100, rejected 0"
-  expect idle_weights(s, [zone("b", 80, 100, 20)]) == "s 100, rejected 0"
-  expect idle_weights(Zone { ..s, health: :down }, [zone("b", 80, 100, 20)]) == "b 100, rejected 0"
-  expect idle_weights(Zone { ..s, health: :down }, [zone("b", 100, 100, 20)]) == "rejected 100"
+  s = zone("s", 0, 100, [["b"]], reserve_percent: 100)
+  expect idle_weights(s, [zone("b", 50, 100, reserve_percent: 20)]) == "b 100"
+  expect idle_weights(s, [zone("b", 80, 100, reserve_percent: 20)]) == "s 100"
+  expect idle_weights(Zone { ..s, health: :down }, [zone("b", 80, 100, reserve_percent: 20)])
+    == "b 100"
+  expect idle_weights(Zone { ..s, health: :down }, [zone("b", 100, 100, reserve_percent: 20)])
+    == "rejected 100"
 }
 
 test "an idle zone's weights are in proportion to one kind of capacity" {
   s = down("s", 0, [["a", "b"], ["c", "d"]])
-  first = [zone("a", 90, 100, 20), zone("b", 70, 100, 30)]
-  expect idle_weights(s, first + [zone("c", 0, 100, 90), zone("d", 0, 40)])
-    == "c 20, d 80, rejected 0"
-  expect idle_weights(s, first + [zone("c", 10, 100, 90), zone("d", 40, 40)])
-    == "a 25, b 75, rejected 0"
+  first = [zone("a", 90, 100, reserve_percent: 20), zone("b", 70, 100, reserve_percent: 30)]
+  expect idle_weights(s, first + [zone("c", 0, 100, reserve_percent: 90), zone("d", 0, 40)])
+    == "c 20, d 80"
+  expect idle_weights(s, first + [zone("c", 10, 100, reserve_percent: 90), zone("d", 40, 40)])
+    == "a 25, b 75"
 }
 
 test "an idle zone's weights lead home even when visitors have spent its reserve" {
-  others = [down("v", 500, [["s"]]), zone("b", 80, 100, 20)]
-  expect idle_weights(zone("s", 0, 100, each(50, 100), [["b"]]), others) == "s 100, rejected 0"
+  others = [down("v", 500, [["s"]]), zone("b", 80, 100, reserve_percent: 20)]
+  expect idle_weights(zone("s", 0, 100, [["b"]], reserve_percent: each(50, 100)), others) == "s 100"
 }
 
 test "headroom and reserve may come to 100%, and no more" {
-  a = Zone { ..zone("a", 50, 100, 40), headroom_percent: 60 }
+  a = Zone { ..zone("a", 50, 100, reserve_percent: 40), headroom_percent: 60 }
   plan = traffic.plan([a])
   expect rows(plan) == "a>a 40 (40)" and plan.unserved == 10
   expect traffic.plan([Zone { ..a, reserve_percent: 41 }]) fails :too_much_reserve("a")
 }
 
 test "a destination that's listed in two tiers has one row for both rounds" {
-  plan = traffic.plan([zone("a", 500, 100, 50, [["a", "b"], ["b"]]), zone("b", 0, 100, 30)])
+  plan = traffic.plan([
+    zone("a", 500, 100, [["a", "b"], ["b"]], reserve_percent: 50),
+    zone("b", 0, 100, reserve_percent: 30),
+  ])
   expect rows(plan) == "a>a 100 (50), a>b 100 (30)"
-  expect plan.flows.map(flow => flow.tier) == [0, 1]
+  expect tiers(plan) == [0, 1]
 }
 
 test "the largest Int works as a demand, and as any number of reserves" {
   most = Int.max_value()
-  expect rows(traffic.plan([zone("a", most, most, 50)])) == "a>a {most} ({most / 2 + 1})"
-  plan =
-    traffic.plan([down("a", most, [["b", "c"]]), zone("b", 0, most, 100), zone("c", 0, most, 100)])
+  expect rows(traffic.plan([zone("a", most, most, reserve_percent: 50)]))
+    == "a>a {most} ({most / 2 + 1})"
+  plan = traffic.plan([
+    down("a", most, [["b", "c"]]),
+    zone("b", 0, most, reserve_percent: 100),
+    zone("c", 0, most, reserve_percent: 100),
+  ])
   expect plan.flows.map(flow => flow.on_reserve) == [most / 2 + 1, most / 2]
   expect plan.reserve_spent == most
 }

@@ -1,27 +1,12 @@
 // Examples of keeping thin routes, through the public interface alone.
 
-import traffic { Amount, Plan, WeightTotal, Zone }
-
-fn zone(name: Str, demand: Amount, capacity: Amount, fallbacks: List<List<Text>> = []) -> Zone {
-  Zone { name, demand, capacity, fallbacks }
-}
+import traffic { Plan, WeightTotal, Zone }
+import ./helpers { rows, spare_zones, weights, zone }
 
 fn off(zones: [Zone], total: WeightTotal = 100) -> Plan { traffic.plan(zones, weight_total: total) }
 
 fn on(zones: [Zone], total: WeightTotal = 100) -> Plan {
   traffic.plan(zones, weight_total: total, keep_thin_routes: true)
-}
-
-fn rows(plan: Plan) -> Text {
-  plan.flows.map(flow => "{flow.from}>{flow.to} {flow.amount}").join(", ")
-}
-
-// The rejected weight is left out if it's 0.
-fn weights(plan: Plan, name: Str) -> Text {
-  outcome = plan.outcome(name) else panic("the test names a zone")
-  var texts = outcome.weights.routes.map(route => "{route.to} {route.weight}")
-  if outcome.weights.rejected > 0 { texts.push("rejected {outcome.weights.rejected}") }
-  texts.join(", ")
 }
 
 test "a thin row gets a route, and a fallback with no row doesn't" {
@@ -60,8 +45,8 @@ test "the rejected weight isn't raised for being small" {
 }
 
 test "a row that's at home and on reserve can be thin, and keeps its place" {
-  zones = [Zone { ..zone("a", 1000, 4, [["b"]]), reserve_percent: 100 }, zone("b", 0, 996)]
-  expect rows(on(zones)) == "a>a 4, a>b 996" and on(zones).flows[0].on_reserve == 4
+  zones = [zone("a", 1000, 4, [["b"]], reserve_percent: 100), zone("b", 0, 996)]
+  expect rows(on(zones)) == "a>a 4 (4), a>b 996"
   expect weights(off(zones), "a") == "b 100"
   expect weights(on(zones), "a") == "a 1, b 99"
 }
@@ -80,14 +65,10 @@ test "a zone with no demand has no thin routes" {
 }
 
 test "a row of exactly one unit isn't thin, though its part on reserve is less" {
-  b = Zone { ..zone("b", 0, 10), reserve_percent: 30 }
+  b = zone("b", 0, 10, reserve_percent: 30)
   plan = on([zone("a", 1000, 987, [["b"], ["c"]]), b, zone("c", 0, 3)])
-  expect rows(plan) == "a>a 987, a>b 10, a>c 3" and plan.reserve_spent == 3
+  expect rows(plan) == "a>a 987, a>b 10 (3), a>c 3" and plan.reserve_spent == 3
   expect weights(plan, "a") == "a 98, b 1, c 1"
-}
-
-fn small_zones(count: Size, capacity: Amount) -> List<Zone> {
-  List.filled_by(count, at => zone("small {at.zero_pad(3)}", 0, capacity))
 }
 
 test "no weight goes below its share rounded down to pay for a thin route" {
@@ -95,11 +76,11 @@ test "no weight goes below its share rounded down to pay for a thin route" {
   expect weights(on(zones), "a") == "a 99, b 1"
   expect weights(on(zones, 1000), "a") == "a 990, b 5, c 5"
 
-  forty = small_zones(40, 4)
-  tiers = [forty.map(each => each.name)]
+  forty = spare_zones(40, 4)
+  fallbacks = [forty.map(each => each.name)]
   sixteen = forty[..16].map(each => "{each.name} 1").join(", ")
-  expect weights(on([zone("a", 1000, 840, tiers)] + forty), "a") == "a 84, {sixteen}"
-  expect weights(on([zone("a", 1000, 0, tiers)] + forty), "a") == "{sixteen}, rejected 84"
+  expect weights(on([zone("a", 1000, 840, fallbacks)] + forty), "a") == "a 84, {sixteen}"
+  expect weights(on([zone("a", 1000, 0, fallbacks)] + forty), "a") == "{sixteen}, rejected 84"
 }
 
 test "if only some thin routes fit, they still come before any other rounding up" {
@@ -115,7 +96,7 @@ test "zones that can't keep all their thin routes keep different ones" {
 }
 
 test "the weights add up even if there are more thin rows than the total" {
-  many = small_zones(125, 8)
+  many = spare_zones(125, 8)
   plan = on([zone("a", 1000, 0, [many.map(each => each.name)])] + many)
   expect weights(plan, "a") == many[..100].map(each => "{each.name} 1").join(", ")
 }

@@ -34,6 +34,14 @@ test "contested capacity is divided by the need that's left, and not by demand" 
   expect result.outcomes.map(each => each.unserved) == [40, 20, 0]
 }
 
+test "names sort by bytes, for ties and for the outcomes" {
+  senders = ["é", "b", "a", "B"].map(name => zone(name, 1, 0, [["x"]]))
+  result = plan(senders + [zone("x", 0, 2)])
+  expect rows(result) == "B>x 1, a>x 1"
+  expect result.outcomes.map(each => "{each.name} {each.unserved}")
+    == ["B 0", "a 0", "b 1", "x 0", "é 1"]
+}
+
 test "one zone's first tier comes before another's second" {
   result = plan([zone("a", 900, 0, [[], ["c"]]), zone("b", 40, 0, [["c"]]), zone("c", 0, 50)])
   expect rows(result) == "a>c 10, b>c 40" and tiers(result) == [2, 1]
@@ -91,6 +99,17 @@ test "the largest Int works as a demand, and as any number of capacities" {
 
 test "bad input is refused" {
   expect plan([zone("a", 1, 1, [["x"]])]) fails :unknown_fallback(_)
+}
+
+test "input with several faults is refused for a name, a reserve, a crossing and then a fallback" {
+  a = zone("a", 0, 0)
+  b = zone("b", 0, 0, [["q"]])
+  c = Zone { ..zone("c", 0, 0), headroom_percent: 60, reserve_percent: 41 }
+  forbidden = [Crossing { from: "a", to: "a" }]
+  expect plan([a, a, b, c], forbidden) fails :duplicate_zone("a")
+  expect plan([a, b, c], forbidden) fails :too_much_reserve("c")
+  expect plan([a, b], forbidden) fails :forbidden_home("a")
+  expect plan([a, b]) fails :unknown_fallback(Crossing { from: "b", to: "q" })
 }
 
 test "weights follow the flows, and include the demand to turn away" {

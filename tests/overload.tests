@@ -49,6 +49,15 @@ test "keeping thin routes doesn't overload a zone that has none" {
   for sender in thin { expect weights(plan, sender.name) == "{sender.name} 99, y 1" }
 }
 
+test "the sender of a thin route that's kept doesn't count as the busiest" {
+  small = small_senders(20, 1000)
+  large = [zone("a", 100_000, 99_400, [["y"]]), zone("w", 100_000, 99_000, [["x"]])]
+  zones = small + large + [zone("x", 0, 231), zone("y", 0, 100_000)]
+  plan = traffic.plan(zones, weight_total: 100, keep_thin_routes: true)
+  expect rows(plan, "w") == "w>w 99000, w>x 11" and weights(plan, "w") == "w 99, x 1"
+  expect weights_for_x(plan, small).sum() == 22
+}
+
 test "rounding doesn't pile up among equal senders that are laid out like a knockout tournament" {
   var destinations = List.filled_by(64, at => zone("x{at.zero_pad(4)}", 0, 0))
   var senders = List<Zone>()

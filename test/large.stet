@@ -1,7 +1,10 @@
-// Plans large networks of several shapes, checks each plan's totals, and prints how long it took.
+// Plans large networks of several shapes, and prints how long each took. It fails if a plan's
+// totals are wrong, or if its weights send a zone more than its rows and one unit of its busiest
+// sender's weight.
 
 import random
 import traffic { Plan, Zone }
+import ./support/large_plans { name_of, timed_plan }
 
 table Shape         | zone_count: Size {
   one_tier_of_all   | 1000
@@ -11,8 +14,6 @@ table Shape         | zone_count: Size {
   separate_pairs    | 10_000
   nested_first_tier | 1000
 }
-
-fn name_of(at: Int) -> Text { "zone {at.zero_pad(5)}" }
 
 fn fallbacks(shape: Shape, at: Size, edit rng: random.Rng) -> List<List<Text>> {
   count = shape.zone_count
@@ -80,10 +81,7 @@ fn overloading_zones() -> List<Zone> {
 }
 
 fn check(title: Str, zones: [Zone], keep_thin_routes: Bool = false) -> Bool {
-  start = Clock.monotonic()
-  plan = traffic.plan(zones, keep_thin_routes: keep_thin_routes)
-  took = Clock.monotonic() - start
-  Console.print("{title}: {zones.size} zones, {plan.flows.size} flows, {took.ms()} ms")
+  (plan, _) = timed_plan(title, zones, keep_thin_routes)
   is_sound(zones, plan) and (keep_thin_routes or keeps_limit(zones, plan))
 }
 

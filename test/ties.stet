@@ -2,10 +2,9 @@
 
 import random
 import traffic { Amount, Plan, Zone }
+import ./support/large_plans { name_of, timed_plan }
 
 const time_limit = 10s
-
-fn name_of(at: Int) -> Text { "z{at.zero_pad(5)}" }
 
 // Even zones have demand, and one tier of the zones from `behind` before them to `ahead` after.
 // Odd ones have capacity.
@@ -30,10 +29,7 @@ fn network(count: Size, behind: Size, ahead: Size, amount_at: fn(Size) -> Amount
 }
 
 fn plan_in_time(title: Str, zones: [Zone]) -> Plan? {
-  start = Clock.monotonic()
-  plan = traffic.plan(zones)
-  took = Clock.monotonic() - start
-  Console.print("{title}: {zones.size} zones, {took.ms()} ms")
+  (plan, took) = timed_plan(title, zones)
   if took <= time_limit { plan } else { none }
 }
 

@@ -6,7 +6,7 @@
 
 part proofs/balance
 
-import ./flows { End, Link }
+import ./links { End, Link }
 import ./zones { Amount }
 
 must only panic explicitly

@@ -3,7 +3,7 @@
 part proofs/ledger, proofs/contests
 
 import ./apportion { is_fair }
-import ./flows { Link, are_distinct, are_within, fits, through, total }
+import ./links { Link, LinkFlow, are_distinct, are_within, fits, is_balanced, through, total }
 import ./network { Network, have_distinct_names, is_tier_of }
 import ./tier { Rival, divide, is_maximum, is_shared_by_need }
 import ./zones { Amount, Crossing, Round, Zone }

@@ -4,7 +4,7 @@
 part proofs/limit
 
 import ./balance { Entry, are_moved_from, balance, is_near, node_of, total_at }
-import ./flows { End, Link }
+import ./links { End, Link }
 import ./ledger { Flow, flows_of, sent }
 import ./network { Network, has_zone }
 import ./rounds { Placement }

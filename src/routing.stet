@@ -5,14 +5,14 @@
 
 part proofs/routing, proofs/progress
 
-import ./flows { End, Flow, Link, are_distinct, are_within, is_balanced, through }
+import ./links { End, Link, LinkFlow, are_distinct, are_within, is_balanced, through }
 import ./zones { Amount }
 
 must only panic explicitly
 
 // `unsent` and `room` have an entry for each zone.
 pub type Routing {
-  pub readonly flows: List<Flow>,
+  pub readonly flows: List<LinkFlow>,
   pub readonly unsent: List<Amount>,
   pub readonly room: List<Amount>,
   pub readonly links: ProofOnly<List<Link>>,
@@ -61,7 +61,7 @@ pub fn route(
     links: proof_only(links),
     supply: proof_only(supply),
     first_room: proof_only(room),
-    flows: links.map(link => Flow { link, amount: 0 }),
+    flows: links.map(link => LinkFlow { link, amount: 0 }),
     unsent: supply,
     room,
   }
@@ -94,7 +94,7 @@ pub fn Routing.slack(self) -> Slack {
   claim @has_slack(result)
 
   links = @flows.map(flow => flow.link.reversed())
-  flows = @flows.map(flow => Flow { link: flow.link.reversed(), amount: flow.amount })
+  flows = @flows.map(flow => LinkFlow { link: flow.link.reversed(), amount: flow.amount })
   mirror = Routing {
     links: proof_only(links),
     supply: @first_room,

@@ -3,7 +3,7 @@
 part proofs/tier, proofs/fairness
 
 import ./apportion { apportion, is_fair, sum_of }
-import ./flows { End, Flow, Link, are_distinct, are_within, fits, is_balanced, through, total }
+import ./links { End, Link, LinkFlow, are_distinct, are_within, fits, is_balanced, through, total }
 import ./routing { Reach, Routing, Slack, route }
 import ./zones { Amount }
 
@@ -22,13 +22,13 @@ data Parts { crowded: List<Link>, tight: List<Link>, loose: List<Link> }
 // and the others are tight: they have just enough. Each of the three is then divided on its own.
 // Left with the rest, the tight zones would be offered more and turn out crowded, a few at each
 // attempt.
-pub fn divide(links: [Link], need: [Amount], spare: [Amount]) -> List<Flow> {
+pub fn divide(links: [Link], need: [Amount], spare: [Amount]) -> List<LinkFlow> {
   proved require is_tier(links, need, spare)
   claim fits(result, links, need, spare) and result.all_distinct(flow => flow.link)
   claim is_maximum(result, links, need, spare) and is_fairest(result, links, need, spare)
   claim is_shared_by_need(result, links, need)
 
-  var flows = List<Flow>(), groups: List<Group> = [Group { links }]
+  var flows = List<LinkFlow>(), groups: List<Group> = [Group { links }]
   proof whole_is_waiting(links, need, spare)
 
   // The parts of a split share no link, and each is smaller than the whole, which bounds the
@@ -158,17 +158,17 @@ pub spec fn is_tier(links: [Link], need: [Amount], spare: [Amount]) -> Bool {
 }
 
 // Any list of flows, with no limit on its size.
-pub spec data Rival { flows: List<Flow> }
+pub spec data Rival { flows: List<LinkFlow> }
 
 // No other way to use these links would serve more.
-pub spec fn is_maximum(flows: [Flow], links: [Link], need: [Amount], spare: [Amount]) -> Bool {
+pub spec fn is_maximum(flows: [LinkFlow], links: [Link], need: [Amount], spare: [Amount]) -> Bool {
   every rival: Rival {
     if fits(rival.flows, links, need, spare) { total(rival.flows) <= total(flows) }
   }
 }
 
 // Beside the other origin, this one has no more than its share for its need.
-pub spec fn is_fair_to(flows: [Flow], need: [Amount], origin: Int, other: Int) -> Bool {
+pub spec fn is_fair_to(flows: [LinkFlow], need: [Amount], origin: Int, other: Int) -> Bool {
   0 <= origin < need.size
     and 0 <= other < need.size
     and is_fair(
@@ -181,7 +181,7 @@ pub spec fn is_fair_to(flows: [Flow], need: [Amount], origin: Int, other: Int) -
 
 // Any other way to use these links that gives one origin more takes from another that's no better
 // off.
-pub spec fn is_fairest(flows: [Flow], links: [Link], need: [Amount], spare: [Amount]) -> Bool {
+pub spec fn is_fairest(flows: [LinkFlow], links: [Link], need: [Amount], spare: [Amount]) -> Bool {
   opaque
 
   every rival: Rival {
@@ -193,18 +193,23 @@ pub spec fn is_fairest(flows: [Flow], links: [Link], need: [Amount], spare: [Amo
   }
 }
 
-pub spec fn has_less(flows: [Flow], other: [Flow], origin: Int) -> Bool {
+pub spec fn has_less(flows: [LinkFlow], other: [LinkFlow], origin: Int) -> Bool {
   through(flows, :origin, origin) < through(other, :origin, origin)
 }
 
-pub spec fn has_poorer_loser(flows: [Flow], rival: [Flow], need: [Amount], gainer: Int) -> Bool {
+pub spec fn has_poorer_loser(
+  flows: [LinkFlow],
+  rival: [LinkFlow],
+  need: [Amount],
+  gainer: Int,
+) -> Bool {
   any loser in 0..need.size {
     has_less(rival, flows, loser) and is_fair_to(flows, need, loser, gainer)
   }
 }
 
 // An origin that uses a destination has no more than its share beside any other that could use it.
-pub spec fn is_shared_by_need(flows: [Flow], links: [Link], need: [Amount]) -> Bool {
+pub spec fn is_shared_by_need(flows: [LinkFlow], links: [Link], need: [Amount]) -> Bool {
   every flow in flows {
     every link in links {
       if flow.amount > 0 and link.destination == flow.link.destination {

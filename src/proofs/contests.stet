@@ -113,7 +113,7 @@ spec fn is_spilled(
   network: Network,
   rank: Int,
   links: [Link],
-  shares: [flows.Flow],
+  shares: [LinkFlow],
 ) -> Bool {
   rank >= 0
     and start.is_kept_for(network)
@@ -132,8 +132,8 @@ proof fn new_row_is_earned(
   network: Network,
   rank: Int,
   links: [Link],
-  shares: [flows.Flow],
-  share: flows.Flow,
+  shares: [LinkFlow],
+  share: LinkFlow,
   flow: Flow,
 ) {
   require is_spilled(after, start, network, rank, links, shares)
@@ -189,7 +189,7 @@ proof fn tier_is_fair(
   network: Network,
   rank: Int,
   links: [Link],
-  shares: [flows.Flow],
+  shares: [LinkFlow],
 ) {
   require is_spilled(after, start, network, rank, links, shares), start.is_fair_for(network)
   require after.has_rows_for(shares, start, network, rank + 1)

@@ -19,7 +19,7 @@ spec fn are_in_proportion(supply: [Amount], links: [Link], need: [Amount]) -> Bo
   }
 }
 
-spec fn fills(flows: [Flow], links: [Link], spare: [Amount]) -> Bool {
+spec fn fills(flows: [LinkFlow], links: [Link], spare: [Amount]) -> Bool {
   every link in links {
     link.destination < spare.size
       and through(flows, :destination, link.destination) == spare[link.destination]
@@ -28,7 +28,7 @@ spec fn fills(flows: [Flow], links: [Link], spare: [Amount]) -> Bool {
 
 // The mirror image of `is_fairest`. Any way to fill the destinations that takes from one origin
 // gives to another that's no worse off.
-spec fn favors_nobody(flows: [Flow], links: [Link], need: [Amount], spare: [Amount]) -> Bool {
+spec fn favors_nobody(flows: [LinkFlow], links: [Link], need: [Amount], spare: [Amount]) -> Bool {
   opaque
 
   every rival: Rival {
@@ -42,15 +42,20 @@ spec fn favors_nobody(flows: [Flow], links: [Link], need: [Amount], spare: [Amou
   }
 }
 
-spec fn has_richer_gainer(flows: [Flow], rival: [Flow], need: [Amount], loser: Int) -> Bool {
+spec fn has_richer_gainer(
+  flows: [LinkFlow],
+  rival: [LinkFlow],
+  need: [Amount],
+  loser: Int,
+) -> Bool {
   any gainer in 0..need.size {
     has_less(flows, rival, gainer) and is_fair_to(flows, need, loser, gainer)
   }
 }
 
 proof fn find_loser(
-  flows: [Flow],
-  other: [Flow],
+  flows: [LinkFlow],
+  other: [LinkFlow],
   links: [Link],
   need: [Amount],
   spare: [Amount],
@@ -62,8 +67,8 @@ proof fn find_loser(
 }
 
 proof fn find_gainer(
-  flows: [Flow],
-  other: [Flow],
+  flows: [LinkFlow],
+  other: [LinkFlow],
   links: [Link],
   need: [Amount],
   spare: [Amount],
@@ -76,7 +81,7 @@ proof fn find_gainer(
   claim has_richer_gainer(flows, other, need, loser)
 }
 
-proof fn senders_are_linked(flows: [Flow], links: [Link]) {
+proof fn senders_are_linked(flows: [LinkFlow], links: [Link]) {
   require every flow in flows { links.has(flow.link) }
   claim every origin: Size {
     through(flows, :origin, origin) == 0 or is_linked(links, origin)
@@ -90,7 +95,7 @@ proof fn fairness_chains(a: Int, a_need: Int, low: Int, high: Int, need: Int, b:
   claim is_fair(a, a_need, b, b_need)
 }
 
-proof fn gap_is_in_total(low: [Flow], high: [Flow], zone: Int, count: Int) {
+proof fn gap_is_in_total(low: [LinkFlow], high: [LinkFlow], zone: Int, count: Int) {
   require count >= 0, every each in 0..count { not has_less(high, low, each) }
   claim total_below(high, :origin, count) - total_below(low, :origin, count)
     >= if 0 <= zone < count {
@@ -109,7 +114,7 @@ proof fn gap_is_in_total(low: [Flow], high: [Flow], zone: Int, count: Int) {
 }
 
 // If the total doesn't grow, then one origin's gain is another's loss.
-proof fn someone_loses(before: [Flow], after: [Flow], gainer: Int, count: Int) {
+proof fn someone_loses(before: [LinkFlow], after: [LinkFlow], gainer: Int, count: Int) {
   require every flow in before { flow.link.origin < count }
   require every flow in after { flow.link.origin < count }
   require total(after) <= total(before), 0 <= gainer < count, has_less(before, after, gainer)
@@ -173,8 +178,8 @@ spec data Split {
   spare: List<Amount>,
   inside: List<Link>,
   outside: List<Link>,
-  inner: List<Flow>,
-  outer: List<Flow>,
+  inner: List<LinkFlow>,
+  outer: List<LinkFlow>,
 }
 
 spec fn Split.is_sound(self) -> Bool {
@@ -185,7 +190,7 @@ spec fn Split.is_sound(self) -> Bool {
 }
 
 // The flows on the links inside the crowd, or on those outside it.
-spec fn Split.part(self, flows: [Flow], is_in: Bool) -> [Flow] {
+spec fn Split.part(self, flows: [LinkFlow], is_in: Bool) -> [LinkFlow] {
   flows.filter(
     flow => @crowded.has(:origin, flow.link.origin) == is_in
       and @crowded.has(:destination, flow.link.destination) == is_in
@@ -193,7 +198,7 @@ spec fn Split.part(self, flows: [Flow], is_in: Bool) -> [Flow] {
 }
 
 // Nothing goes from outside into the crowd.
-spec fn Split.is_respected_by(self, flows: [Flow]) -> Bool {
+spec fn Split.is_respected_by(self, flows: [LinkFlow]) -> Bool {
   every flow in flows {
     flow.amount == 0
       or @crowded.has(:origin, flow.link.origin)
@@ -202,7 +207,7 @@ spec fn Split.is_respected_by(self, flows: [Flow]) -> Bool {
 }
 
 // Taking a part leaves these zones' totals as they were.
-spec fn Split.keeps_totals(self, flows: [Flow], end: End, is_in: Bool) -> Bool {
+spec fn Split.keeps_totals(self, flows: [LinkFlow], end: End, is_in: Bool) -> Bool {
   every zone in 0..@need.size {
     if @crowded.has(end, zone) == is_in {
       through(@part(flows, is_in), end, zone) == through(flows, end, zone)
@@ -210,7 +215,7 @@ spec fn Split.keeps_totals(self, flows: [Flow], end: End, is_in: Bool) -> Bool {
   }
 }
 
-proof fn parts_are_rivals(split: Split, flows: [Flow]) {
+proof fn parts_are_rivals(split: Split, flows: [LinkFlow]) {
   require split.is_sound(), fits(flows, split.links, split.need, split.spare)
   claim fits(split.part(flows, true), split.inside, split.need, split.spare)
   claim fits(split.part(flows, false), split.outside, split.need, split.spare)
@@ -363,7 +368,7 @@ proof fn outside_is_served(split: Split, origin: Int) {
 }
 
 // If the crowd's destinations only get what its origins send, then nothing comes from outside.
-proof fn nothing_crosses(split: Split, flows: [Flow]) {
+proof fn nothing_crosses(split: Split, flows: [LinkFlow]) {
   require split.is_sound(), every flow in flows { split.links.has(flow.link) }
   require side(flows, :destination, split.crowded, true)
     <= side(flows, :origin, split.crowded, true)
@@ -372,7 +377,7 @@ proof fn nothing_crosses(split: Split, flows: [Flow]) {
 
 // If the crowd fills its destinations, then a rival that takes nothing from it can't send there
 // from outside.
-proof fn crowd_keeps_its_destinations(split: Split, rival: [Flow]) {
+proof fn crowd_keeps_its_destinations(split: Split, rival: [LinkFlow]) {
   require split.is_sound(), fits(rival, split.links, split.need, split.spare)
   require is_at_limit(split.routing.first_room, :destination, split.links, split.spare)
   require every zone in 0..split.need.size {
@@ -396,7 +401,7 @@ proof fn crowd_keeps_its_destinations(split: Split, rival: [Flow]) {
 
 // If a rival fills the destinations outside, and gives no more to the origins there, they have
 // nothing left for the crowd's.
-proof fn outside_keeps_to_itself(split: Split, rival: [Flow]) {
+proof fn outside_keeps_to_itself(split: Split, rival: [LinkFlow]) {
   require split.is_sound(),
     fits(rival, split.links, split.need, split.spare),
     fills(rival, split.links, split.spare)
@@ -415,7 +420,7 @@ proof fn outside_keeps_to_itself(split: Split, rival: [Flow]) {
   nothing_crosses(split, rival)
 }
 
-proof fn gain_has_a_loser(split: Split, rival: [Flow], gainer: Int) {
+proof fn gain_has_a_loser(split: Split, rival: [LinkFlow], gainer: Int) {
   require split.is_sound(), fits(rival, split.links, split.need, split.spare)
   require 0 <= gainer < split.need.size, has_less(split.inner + split.outer, rival, gainer)
   claim has_poorer_loser(split.inner + split.outer, rival, split.need, gainer)
@@ -438,7 +443,7 @@ proof fn gain_has_a_loser(split: Split, rival: [Flow], gainer: Int) {
   }
 }
 
-proof fn loss_has_a_gainer(split: Split, rival: [Flow], loser: Int) {
+proof fn loss_has_a_gainer(split: Split, rival: [LinkFlow], loser: Int) {
   require split.is_sound(),
     fits(rival, split.links, split.need, split.spare),
     fills(rival, split.links, split.spare)
@@ -493,7 +498,7 @@ proof fn parts_are_fairest(split: Split) {
 
 // Handing one unit of a flow to another origin that could use its destination makes a rival.
 proof fn unit_is_fairly_held(
-  flows: [Flow],
+  flows: [LinkFlow],
   links: [Link],
   need: [Amount],
   spare: [Amount],
@@ -510,14 +515,19 @@ proof fn unit_is_fairly_held(
   holder = flows[at].link.origin
   got = through(flows, :origin, link.origin)
   if holder != link.origin and got < need[link.origin] {
-    rival = flows.with_item_at(at, Flow { link: flows[at].link, amount: flows[at].amount - 1 })
-      + [Flow { link, amount: 1 }]
+    rival = flows.with_item_at(at, LinkFlow { link: flows[at].link, amount: flows[at].amount - 1 })
+      + [LinkFlow { link, amount: 1 }]
 
     find_loser(flows, rival, links, need, spare, link.origin)
   }
 }
 
-proof fn fairest_is_shared_by_need(flows: [Flow], links: [Link], need: [Amount], spare: [Amount]) {
+proof fn fairest_is_shared_by_need(
+  flows: [LinkFlow],
+  links: [Link],
+  need: [Amount],
+  spare: [Amount],
+) {
   require is_tier(links, need, spare),
     fits(flows, links, need, spare),
     is_fairest(flows, links, need, spare)

@@ -96,11 +96,11 @@ spec fn Ledger.are_open_links(
     }
 }
 
-spec fn Ledger.is_after(self, start: Ledger, shares: [flows.Flow]) -> Bool {
+spec fn Ledger.is_after(self, start: Ledger, shares: [LinkFlow]) -> Bool {
   @demand == start.demand
     and @capacity == start.capacity
-    and flows.is_balanced(shares, :origin, @need, start.need)
-    and flows.is_balanced(shares, :destination, @spare, start.spare)
+    and is_balanced(shares, :origin, @need, start.need)
+    and is_balanced(shares, :destination, @spare, start.spare)
 }
 
 spec fn Ledger.has_only_tiers_before(self, tier: Int) -> Bool {
@@ -117,7 +117,7 @@ spec fn Flow.follows(self, link: Link, network: Network) -> Bool {
 // The flows that were added since the start are each the row for one of the shares.
 spec fn Ledger.has_rows_for(
   self,
-  shares: [flows.Flow],
+  shares: [LinkFlow],
   start: Ledger,
   network: Network,
   tier: Int,
@@ -134,7 +134,7 @@ proof fn next_share_is_new(
   start: Ledger,
   network: Network,
   tier: Int,
-  shares: [flows.Flow],
+  shares: [LinkFlow],
   at: Int,
 ) {
   require 0 <= at < shares.size, shares.all_distinct(share => share.link)
@@ -157,7 +157,7 @@ pub proof fn need_fits(ledger: Ledger, network: Network) {
 proof fn next_share_fits(
   ledger: Ledger,
   start: Ledger,
-  shares: [flows.Flow],
+  shares: [LinkFlow],
   at: Int,
   links: [Link],
 ) {
@@ -177,7 +177,7 @@ proof fn link_is_closed(
   after: Ledger,
   start: Ledger,
   links: [Link],
-  shares: [flows.Flow],
+  shares: [LinkFlow],
   link: Link,
 ) {
   require after.is_after(start, shares), links.has(link)
@@ -187,7 +187,7 @@ proof fn link_is_closed(
   claim after.need[link.origin] == 0 or after.spare[link.destination] == 0
 
   if after.need[link.origin] > 0 and after.spare[link.destination] > 0 {
-    rival = Rival { flows: shares + [flows.Flow { link, amount: 1 }] }
+    rival = Rival { flows: shares + [LinkFlow { link, amount: 1 }] }
     prove fits(rival.flows, links, start.need, start.spare)
     prove total(rival.flows) == total(shares) + 1
   }
@@ -199,7 +199,7 @@ proof fn tier_is_settled(
   network: Network,
   rank: Int,
   links: [Link],
-  shares: [flows.Flow],
+  shares: [LinkFlow],
 ) {
   require rank >= 0, start.is_settled_before(network, rank + 1), after.is_after(start, shares)
   require start.are_open_links(links, network, rank, network.zones.size)

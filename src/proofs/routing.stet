@@ -54,7 +54,7 @@ spec fn Reach.has_unsent(self, unsent: [Amount]) -> Bool {
   }
 }
 
-spec fn Reach.has_senders(self, flows: [Flow]) -> Bool {
+spec fn Reach.has_senders(self, flows: [LinkFlow]) -> Bool {
   every flow in flows {
     if flow.amount > 0 and @has(:destination, flow.link.destination) {
       @has(:origin, flow.link.origin)

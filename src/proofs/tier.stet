@@ -50,11 +50,11 @@ spec fn is_split(crowded: Reach, links: [Link], inside: [Link], outside: [Link])
 }
 
 // The total of the flows whose zone at one end is in reach, or of those where it isn't.
-spec fn side(flows: [Flow], end: End, reach: Reach, is_in: Bool) -> Int {
+spec fn side(flows: [LinkFlow], end: End, reach: Reach, is_in: Bool) -> Int {
   flows.sum(flow => if reach.has(end, flow.link.zone_at(end)) == is_in { flow.amount } else { 0 })
 }
 
-spec fn side_below(flows: [Flow], end: End, reach: Reach, is_in: Bool, count: Int) -> Int {
+spec fn side_below(flows: [LinkFlow], end: End, reach: Reach, is_in: Bool, count: Int) -> Int {
   flows.sum(
     flow => if flow.link.zone_at(end) < count and reach.has(end, flow.link.zone_at(end)) == is_in {
       flow.amount
@@ -64,15 +64,15 @@ spec fn side_below(flows: [Flow], end: End, reach: Reach, is_in: Bool, count: In
   )
 }
 
-proof fn side_grows(flows: [Flow], end: End, reach: Reach, is_in: Bool, zone: Int) {
+proof fn side_grows(flows: [LinkFlow], end: End, reach: Reach, is_in: Bool, zone: Int) {
   claim side_below(flows, end, reach, is_in, zone + 1)
     == side_below(flows, end, reach, is_in, zone)
       + if reach.has(end, zone) == is_in { through(flows, end, zone) } else { 0 }
 }
 
 proof fn sides_compare_below(
-  low: [Flow],
-  high: [Flow],
+  low: [LinkFlow],
+  high: [LinkFlow],
   end: End,
   reach: Reach,
   is_in: Bool,
@@ -94,8 +94,8 @@ proof fn sides_compare_below(
 
 // If the attempt takes every linked zone on one side to its limit, no rival does more on that side.
 proof fn full_side_is_best(
-  rival: [Flow],
-  flows: [Flow],
+  rival: [LinkFlow],
+  flows: [LinkFlow],
   links: [Link],
   limits: [Amount],
   end: End,
@@ -117,15 +117,21 @@ proof fn full_side_is_best(
   sides_compare_below(rival, flows, end, reach, is_in, limits.size)
 }
 
-proof fn sides_add_up(flows: [Flow], end: End, reach: Reach) {
+proof fn sides_add_up(flows: [LinkFlow], end: End, reach: Reach) {
   claim total(flows) == side(flows, end, reach, true) + side(flows, end, reach, false)
 }
 
-spec fn total_below(flows: [Flow], end: End, count: Int) -> Int {
+spec fn total_below(flows: [LinkFlow], end: End, count: Int) -> Int {
   flows.sum(flow => if flow.link.zone_at(end) < count { flow.amount } else { 0 })
 }
 
-proof fn balances_add_up(flows: [Flow], end: End, left: [Amount], limits: [Amount], count: Int) {
+proof fn balances_add_up(
+  flows: [LinkFlow],
+  end: End,
+  left: [Amount],
+  limits: [Amount],
+  count: Int,
+) {
   require is_balanced(flows, end, left, limits), 0 <= count <= limits.size
   claim total_below(flows, end, count) + left[..count].sum() == limits[..count].sum()
   decreases count
@@ -218,8 +224,8 @@ proof fn parts_fit(
   spare: [Amount],
   inside: [Link],
   outside: [Link],
-  inner: [Flow],
-  outer: [Flow],
+  inner: [LinkFlow],
+  outer: [LinkFlow],
 ) {
   require is_attempt(routing, crowded, links, need, spare),
     is_split(crowded, links, inside, outside)
@@ -242,7 +248,7 @@ proof fn parts_fit(
 
 // Some of a list's flows, taken alone, are a rival to the best division of their links.
 proof fn side_is_a_rival(
-  flows: [Flow],
+  flows: [LinkFlow],
   links: [Link],
   need: [Amount],
   spare: [Amount],
@@ -250,7 +256,7 @@ proof fn side_is_a_rival(
   reach: Reach,
   is_in: Bool,
   part_links: [Link],
-  best: [Flow],
+  best: [LinkFlow],
 ) {
   require fits(flows, links, need, spare), is_maximum(best, part_links, need, spare)
   require every link in links {
@@ -275,8 +281,8 @@ proof fn parts_are_best(
   spare: [Amount],
   inside: [Link],
   outside: [Link],
-  inner: [Flow],
-  outer: [Flow],
+  inner: [LinkFlow],
+  outer: [LinkFlow],
 ) {
   require is_attempt(routing, crowded, links, need, spare),
     is_split(crowded, links, inside, outside)
@@ -312,7 +318,7 @@ spec fn most_attempts(groups: [List<Link>]) -> Int {
 }
 
 // What's shown of each group's flows, and so of the whole.
-spec fn is_best(flows: [Flow], links: [Link], need: [Amount], spare: [Amount]) -> Bool {
+spec fn is_best(flows: [LinkFlow], links: [Link], need: [Amount], spare: [Amount]) -> Bool {
   fits(flows, links, need, spare)
     and flows.all_distinct(flow => flow.link)
     and is_maximum(flows, links, need, spare)
@@ -329,14 +335,14 @@ spec fn Answers.are_best(self, groups: [List<Link>], need: [Amount], spare: [Amo
 }
 
 // The last group is divided first.
-spec fn joined(parts: [Rival]) -> [Flow] {
+spec fn joined(parts: [Rival]) -> [LinkFlow] {
   last = parts.last() else return []
   last.flows + joined(parts[..parts.size - 1])
 }
 
 // The whole will be divided best if each of the waiting groups is.
 spec fn leads_to_best(
-  done: [Flow],
+  done: [LinkFlow],
   groups: [List<Link>],
   links: [Link],
   need: [Amount],
@@ -354,7 +360,7 @@ proof fn whole_is_waiting(links: [Link], need: [Amount], spare: [Amount]) {
 }
 
 proof fn nothing_is_waiting(
-  done: [Flow],
+  done: [LinkFlow],
   groups: [List<Link>],
   links: [Link],
   need: [Amount],
@@ -368,9 +374,9 @@ proof fn nothing_is_waiting(
 }
 
 proof fn group_is_done(
-  done: [Flow],
+  done: [LinkFlow],
   groups: [List<Link>],
-  flows: [Flow],
+  flows: [LinkFlow],
   links: [Link],
   need: [Amount],
   spare: [Amount],
@@ -391,7 +397,7 @@ proof fn group_is_done(
 }
 
 proof fn group_is_split(
-  done: [Flow],
+  done: [LinkFlow],
   groups: [List<Link>],
   routing: Routing,
   crowded: Reach,
@@ -475,7 +481,7 @@ proof fn rest_is_an_attempt(
 }
 
 proof fn rest_is_split(
-  done: [Flow],
+  done: [LinkFlow],
   groups: [List<Link>],
   routing: Routing,
   crowded: Reach,
@@ -529,7 +535,7 @@ spec fn Parts.are_split_from(self, links: [Link], crowded: Reach, slack: Slack) 
 }
 
 proof fn group_is_split_in_three(
-  done: [Flow],
+  done: [LinkFlow],
   groups: [List<Link>],
   routing: Routing,
   crowded: Reach,

@@ -1,4 +1,4 @@
-// Traffic between zones, which are known here by their positions in a list.
+// Links between zones, which are known here by their positions in a list.
 
 import ./zones { Amount }
 
@@ -7,12 +7,13 @@ pub data Link { origin: Size, destination: Size }
 
 pub fn Link.reversed(self) -> Link { Link { origin: @destination, destination: @origin } }
 
-pub data Flow { link: Link, amount: Amount }
+// An amount of traffic on a link.
+pub data LinkFlow { link: Link, amount: Amount }
 
-// What follows is only for claims. It treats a link's two ends alike, so that each lemma serves
-// origins and destinations both.
-
+// One end of a link. It lets a function or a lemma serve origins and destinations both.
 pub type End = origin | destination
+
+// The rest is for claims.
 
 pub spec fn Link.zone_at(self, end: End) -> Int {
   if end is :origin { @origin } else { @destination }
@@ -25,22 +26,22 @@ pub spec fn are_within(links: [Link], zone_count: Int) -> Bool {
 pub spec fn are_distinct(links: [Link]) -> Bool { links.all_distinct(link => link) }
 
 // How much a zone sends, or how much it receives.
-pub spec fn through(flows: [Flow], end: End, zone: Int) -> Int {
+pub spec fn through(flows: [LinkFlow], end: End, zone: Int) -> Int {
   claim result >= 0
 
   flows.sum(flow => if flow.link.zone_at(end) == zone { flow.amount } else { 0 })
 }
 
 // At one end, each zone's flows and what it has left add up to its limit.
-pub spec fn is_balanced(flows: [Flow], end: End, left: [Amount], limits: [Amount]) -> Bool {
+pub spec fn is_balanced(flows: [LinkFlow], end: End, left: [Amount], limits: [Amount]) -> Bool {
   left.size == limits.size
     and every zone in 0..limits.size { through(flows, end, zone) + left[zone] == limits[zone] }
 }
 
-pub spec fn total(flows: [Flow]) -> Int { flows.sum(flow => flow.amount) }
+pub spec fn total(flows: [LinkFlow]) -> Int { flows.sum(flow => flow.amount) }
 
 // The flows only use these links, and no zone sends more than its need or gets more than its spare.
-pub spec fn fits(flows: [Flow], links: [Link], need: [Amount], spare: [Amount]) -> Bool {
+pub spec fn fits(flows: [LinkFlow], links: [Link], need: [Amount], spare: [Amount]) -> Bool {
   (every flow in flows { links.has(flow.link) })
     and (every zone in 0..need.size { through(flows, :origin, zone) <= need[zone] })
     and every zone in 0..spare.size { through(flows, :destination, zone) <= spare[zone] }

@@ -5,13 +5,13 @@ pub module
 part src/proofs/traffic
 
 import ./src/apportion { sum_of }
-import ./src/ledger {
-  demand_in, flows_of, has_one_row_per_pair, kept_home, need_before, placed_in, received, sent,
-  spare_in,
-}
 import ./src/limit { keeps_limit_at, weights_within_limit }
 import ./src/network { Network, is_valid }
 import ./src/rounds { Placement }
+import ./src/table {
+  demand_in, flows_of, has_one_row_per_pair, kept_home, need_before, placed_in, received, sent,
+  spare_in,
+}
 import ./src/weights
 import ./src/zones
 
@@ -26,7 +26,7 @@ pub type Health = zones.Health
 pub type Zone = zones.Zone
 pub type Crossing = zones.Crossing
 pub type Problem = network.Problem
-pub type Flow = ledger.Flow
+pub type Flow = table.Flow
 pub type Route = weights.Route
 pub type Weights = weights.Weights
 pub type WeightTotal = weights.WeightTotal

@@ -5,9 +5,9 @@ part proofs/limit
 
 import ./balance { Entry, are_moved_from, balance, is_near, node_of, total_at }
 import ./links { End, Link }
-import ./ledger { Flow, flows_of, sent }
 import ./network { Network, has_zone }
 import ./rounds { Placement }
+import ./table { Flow, flows_of, sent }
 import ./weights { Holding, WeightTotal, Weights, are_all_for, gain_by_rounding, heed }
 import ./zones { Amount }
 

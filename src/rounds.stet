@@ -2,11 +2,11 @@
 
 part proofs/rounds
 
-import ./ledger {
-  Flow, Ledger, demand_in, has_one_row_per_pair, kept_home, placed_in, received, sent, settle,
-  spare_in,
-}
+import ./ledger { Ledger, settle }
 import ./network { Network }
+import ./table {
+  Flow, demand_in, has_one_row_per_pair, kept_home, placed_in, received, sent, spare_in,
+}
 import ./zones { Amount, Round, Zone }
 
 must only panic explicitly

@@ -2,12 +2,12 @@
 
 part proofs/weights
 
-import ./ledger { Flow, flows_of, has_one_row_per_pair, sent, spare_in }
 import ./network { Network, is_tier_of }
 import ./rounding {
   Loss, held_are_down, is_held, others_are_up, is_within_a_unit, only_kept_are_up, round_shares,
 }
 import ./rounds { Placement }
+import ./table { Flow, flows_of, has_one_row_per_pair, sent, spare_in }
 import ./zones { Amount, Crossing, Round, Zone }
 
 must only panic explicitly

@@ -139,7 +139,7 @@ proof fn new_row_is_earned(
   require is_spilled(after, start, network, rank, links, shares)
   require shares.has(share),
     share.amount > 0,
-    flow.follows(share.link, network),
+    is_row_for(flow, share.link, network),
     flow.tier == rank + 1
   claim after.is_earned(flow, network)
 
@@ -198,7 +198,7 @@ proof fn tier_is_fair(
   prove every at, flow in after.flows { after.is_earned(flow, network) } by {
     if at < start.flows.size {
       old_row_stays_earned(after, start, network, rank + 1, flow)
-    } else if shares.first_where(each => each.amount > 0 and flow.follows(each.link, network))
+    } else if shares.first_where(each => each.amount > 0 and is_row_for(flow, each.link, network))
         is some(share) {
       new_row_is_earned(after, start, network, rank, links, shares, share, flow)
     }

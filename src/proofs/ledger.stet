@@ -107,11 +107,11 @@ spec fn Ledger.has_only_tiers_before(self, tier: Int) -> Bool {
   every flow in @flows { flow.tier < tier }
 }
 
-spec fn Flow.follows(self, link: Link, network: Network) -> Bool {
+spec fn is_row_for(flow: Flow, link: Link, network: Network) -> Bool {
   link.origin < network.zones.size
     and link.destination < network.zones.size
-    and @from == network.zones[link.origin].name
-    and @to == network.zones[link.destination].name
+    and flow.from == network.zones[link.origin].name
+    and flow.to == network.zones[link.destination].name
 }
 
 // The flows that were added since the start are each the row for one of the shares.
@@ -123,8 +123,9 @@ spec fn Ledger.has_rows_for(
   tier: Int,
 ) -> Bool {
   start.flows.is_prefix_of(@flows) and every at in start.flows.size..@flows.size {
-    @flows[at].tier == tier
-      and any share in shares { share.amount > 0 and @flows[at].follows(share.link, network) }
+    @flows[at].tier == tier and any share in shares {
+      share.amount > 0 and is_row_for(@flows[at], share.link, network)
+    }
   }
 }
 
@@ -144,7 +145,7 @@ proof fn next_share_is_new(
   require shares[at].amount <= start.need[shares[at].link.origin]
   require shares[at].amount <= start.spare[shares[at].link.destination]
   claim shares[at].amount == 0
-    or every flow in ledger.flows { not flow.follows(shares[at].link, network) }
+    or every flow in ledger.flows { not is_row_for(flow, shares[at].link, network) }
 }
 
 pub proof fn need_fits(ledger: Ledger, network: Network) {

@@ -310,7 +310,7 @@ proof fn shares_carry_over(
   require placed.is_kept_for(network), placed.is_final_for(network)
   require 0 <= at < network.zones.size, 0 <= rival < network.zones.size
   require placed.ledger(round).is_fair_in_tier(network, at, rival, tier)
-  claim ledger.is_fair_in_tier(placed.flows, network.zones[at], network.zones[rival], round, tier)
+  claim table.is_fair_in_tier(placed.flows, network.zones[at], network.zones[rival], round, tier)
 
   need_carries_over(placed, network, round, at, tier)
 }
@@ -333,7 +333,7 @@ proof fn fairness_carries_over(finished: Plan, placed: Placement, network: Netwo
               and flow.part_in(round).amount > 0
               and origin.name == flow.from
               and rival.allows(flow.to, flow.tier, network.forbidden) {
-            ledger.is_fair_in_tier(placed.flows, origin, rival, round, flow.tier)
+            table.is_fair_in_tier(placed.flows, origin, rival, round, flow.tier)
           }
         }
       }

@@ -5,6 +5,7 @@ pub module
 part src/proofs/traffic
 
 import ./src/apportion { sum_of }
+import ./src/idle
 import ./src/limit { keeps_limit_at, weights_within_limit }
 import ./src/network { Network, is_valid }
 import ./src/rounds { Placement }

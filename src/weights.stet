@@ -2,7 +2,8 @@
 
 part proofs/weights
 
-import ./network { Network, is_tier_of }
+import ./idle
+import ./network { Network }
 import ./rounding {
   Loss, held_are_down, is_held, others_are_up, is_within_a_unit, only_kept_are_up, round_shares,
 }
@@ -149,68 +150,15 @@ fn of_zone(
 
   proof own_flows_are_sound(flows, placed, network, at)
   unserved = placed.reserve.need[at]
-  if flows.is_empty() and unserved == 0 {
-    return of_idle_zone(network, at, placed, :ordinary, total)
-      else of_idle_zone(network, at, placed, :reserve, total)
-      else Weights { routes: [], rejected: total }
-  }
+  if flows.is_empty() and unserved == 0 { return idle.weights_for(network, at, placed, total) }
 
   routes = flows.map(flow => Route { to: flow.to, weight: flow.amount })
 
   scaled(routes, unserved, total, shortfalls, keep_thin_routes, held)
 }
 
-// A zone with no demand has no flows, but a request may still arrive before the next plan. It stays
-// home if the zone has any of one round's capacity, and otherwise goes to the first tier that has
-// some of that to spare. Returns none if there's no such tier.
-fn of_idle_zone(
-  network: Network,
-  at: Size,
-  placed: Placement,
-  round: Round,
-  total: WeightTotal,
-) -> Weights? {
-  proved require at < network.zones.size and placed.is_kept_for(network)
-  claim (result is not none)
-    == has_choice(network.zones[at], round, network.zones, network.forbidden, placed.flows)
-  claim if result is some(weights) {
-    weights.is_sound_for(network.zones[at], network.forbidden, total)
-      and weights.only_lead_to_usable(network.zones)
-      and weights.suit_idle_in(
-        network.zones[at],
-        round,
-        network.zones,
-        network.forbidden,
-        placed.flows,
-        total,
-      )
-  }
-
-  zone = network.zones[at]
-  ledger = placed.ledger(round)
-  if ledger.capacity[at] > 0 {
-    return scaled([Route { to: zone.name, weight: 1 }], 0, total)
-  }
-
-  for rank, tier in network.tiers[at] {
-    invariant every earlier in 1..rank + 1 {
-      not has_offer(zone, round, earlier, network.zones, network.forbidden, placed.flows)
-    }
-
-    routes = tier.map(to => Route { to: network.zones[to].name, weight: ledger.spare[to] })
-    proof routes_are_offers(routes, network, placed, round, at, rank)
-    if routes.any(route => route.weight > 0) {
-      weights = scaled(routes, 0, total)
-      proof offers_are_shared(weights, routes, network, placed, round, at, rank, total)
-      return weights
-    }
-  }
-
-  none
-}
-
 // Scales weights so that they add up to the total, and drops the routes that are left with none.
-fn scaled(
+pub fn scaled(
   routes: [Route],
   rejected: Amount,
   total: WeightTotal,
@@ -320,7 +268,7 @@ pub spec fn Weights.is_sound_for(self, zone: Zone, forbidden: [Crossing], total:
   @add_up_to(total) and every route in @routes { may_use(zone, route.to, forbidden) }
 }
 
-spec fn Weights.add_up_to(self, total: Int) -> Bool {
+internal spec fn Weights.add_up_to(self, total: Int) -> Bool {
   @routes.sum(route => route.weight) + @rejected == total
     and @routes.all_distinct(route => route.to)
     and every route in @routes { route.weight > 0 }
@@ -339,7 +287,7 @@ pub spec fn Weights.follow(self, flows: [Flow], unserved: Int, total: Int) -> Bo
 
 // The weights are in proportion to the exact ones. Nothing is given weight if it had none, and
 // rounding puts each out by less than one unit, however many routes there are.
-spec fn Weights.are_scaled_from(self, exact: [Route], rejected: Int, total: Int) -> Bool {
+internal spec fn Weights.are_scaled_from(self, exact: [Route], rejected: Int, total: Int) -> Bool {
   whole = exact.sum(route => route.weight) + rejected
   (every kept in @routes {
     any route in exact { route.to == kept.to and route.weight > 0 }

@@ -75,10 +75,8 @@ proof fn weights_carry_over(
         or outcome.weights.suit_idle(zone, zones, network.forbidden, finished.flows, total))
   } by {
     if finished.outcome(zone.name) is some(found) {
-      weights.order_is_ignored(
-        found.weights, zone, :ordinary, network, zones, finished.flows, total,
-      )
-      weights.order_is_ignored(found.weights, zone, :reserve, network, zones, finished.flows, total)
+      idle.order_is_ignored(found.weights, zone, :ordinary, network, zones, finished.flows, total)
+      idle.order_is_ignored(found.weights, zone, :reserve, network, zones, finished.flows, total)
     }
   }
 }

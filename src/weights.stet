@@ -4,7 +4,7 @@ part proofs/weights
 
 import ./idle
 import ./network { Network }
-import ./rounding {
+import ./shares {
   Loss, held_are_down, is_held, others_are_up, is_within_a_unit, only_kept_are_up, round_shares,
 }
 import ./rounds { Placement }

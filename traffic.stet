@@ -6,6 +6,7 @@ part src/proofs/traffic
 
 import ./src/apportion { sum_of }
 import ./src/idle
+import ./src/in_turn { are_for }
 import ./src/limit { keeps_limit_at, weights_within_limit }
 import ./src/network { Network, is_valid }
 import ./src/rounds { Placement }

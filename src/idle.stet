@@ -4,9 +4,10 @@
 part proofs/idle
 
 import ./network { Network, is_tier_of }
+import ./rounding { scaled }
 import ./rounds { Placement }
 import ./table { Flow }
-import ./weights { Route, WeightTotal, Weights, has_choice, has_offer, offer, scaled }
+import ./weights { Route, WeightTotal, Weights, has_choice, has_offer, offer }
 import ./zones { Round, Zone }
 
 must only panic explicitly

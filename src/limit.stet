@@ -4,11 +4,13 @@
 part proofs/limit
 
 import ./balance { Entry, are_moved_from, balance, is_near, node_of, total_at }
+import ./in_turn { are_all_for, weights_in_turn }
 import ./links { End, Link }
 import ./network { Network, has_zone }
+import ./rounding { Holding, gain_by_rounding, heed }
 import ./rounds { Placement }
 import ./table { Flow, flows_of, sent }
-import ./weights { Holding, WeightTotal, Weights, are_all_for, gain_by_rounding, heed }
+import ./weights { WeightTotal, Weights }
 import ./zones { Amount }
 
 must only panic explicitly
@@ -34,7 +36,7 @@ pub fn weights_within_limit(
   rows = counted_rows(network, placed.flows, total, keep_thin_routes)
   proof rows_are_sound(rows, network, placed, total, keep_thin_routes)
   none_held = List.filled(network.zones.size, Set<Text>())
-  first = weights.of_zones(network, placed, total, keep_thin_routes, none_held)
+  first = weights_in_turn(network, placed, total, keep_thin_routes, none_held)
   proof rows_are_rounded(first, rows, network, placed, total, keep_thin_routes)
   if is_within_limit(first, rows, network, total) {
     proof limit_holds_by_name(first, rows, network, placed, total, keep_thin_routes)
@@ -42,7 +44,7 @@ pub fn weights_within_limit(
   }
 
   held = routes_to_hold(rows, network, total)
-  second = weights.of_zones(network, placed, total, keep_thin_routes, held)
+  second = weights_in_turn(network, placed, total, keep_thin_routes, held)
   proof holding_keeps_limit(second, rows, held, network, placed, total, keep_thin_routes)
   proof limit_holds_by_name(second, rows, network, placed, total, keep_thin_routes)
   second

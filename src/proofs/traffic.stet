@@ -24,7 +24,7 @@ spec fn Outcome.has_weights_for(
   total: Int,
   keep_thin_routes: Bool,
 ) -> Bool {
-  weights.are_for(@weights, zone, @unserved, network, flows, total, keep_thin_routes)
+  are_for(@weights, zone, @unserved, network, flows, total, keep_thin_routes)
 }
 
 proof fn totals_carry_over(

@@ -266,8 +266,10 @@ fn outcomes_of(
       == placed.reserve.capacity.sum() - placed.reserve.spare.sum()
   claim every at in 0..result.size {
     result[at].accounts_for(network.zones[at], placed.flows)
-      and result[at].has_weights_for(
+      and are_for(
+        result[at].weights,
         network.zones[at],
+        result[at].unserved,
         network,
         placed.flows,
         weight_total,

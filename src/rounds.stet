@@ -44,6 +44,8 @@ fn capacities(network: Network, round: Round) -> List<Amount> {
   claim result.size == network.zones.size
   claim every at, zone in network.zones { result[at] == zone.capacity_in(round) }
 
+  // With a `map`, the prover couldn't show that a plan terminates, since a closure would then make
+  // these calls, which have a `proved require`.
   var amounts = List<Amount>()
   for zone in network.zones {
     amounts.push(match round {

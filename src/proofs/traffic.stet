@@ -16,17 +16,6 @@ spec fn position_of(zone: Zone, network: Network) -> Int {
   network.zones.find_where(each => each == zone) else -1
 }
 
-spec fn Outcome.has_weights_for(
-  self,
-  zone: Zone,
-  network: Network,
-  flows: [Flow],
-  total: Int,
-  keep_thin_routes: Bool,
-) -> Bool {
-  are_for(@weights, zone, @unserved, network, flows, total, keep_thin_routes)
-}
-
 proof fn totals_carry_over(
   finished: Plan,
   placed: Placement,
@@ -38,8 +27,10 @@ proof fn totals_carry_over(
   require is_made_from(finished, placed, network, zones), finished.outcomes.size == zones.size
   require every at in 0..zones.size {
     finished.outcomes[at].accounts_for(network.zones[at], finished.flows)
-      and finished.outcomes[at].has_weights_for(
+      and are_for(
+        finished.outcomes[at].weights,
         network.zones[at],
+        finished.outcomes[at].unserved,
         network,
         finished.flows,
         weight_total,
@@ -50,7 +41,10 @@ proof fn totals_carry_over(
   claim every zone in zones {
     finished.outcome(zone.name) is some(outcome)
       and outcome.accounts_for(zone, finished.flows)
-      and outcome.has_weights_for(zone, network, finished.flows, weight_total, keep_thin_routes)
+      and are_for(
+        outcome.weights, zone, outcome.unserved, network, finished.flows, weight_total,
+        keep_thin_routes,
+      )
   }
 }
 
@@ -65,7 +59,9 @@ proof fn weights_carry_over(
   require is_made_from(finished, placed, network, zones)
   require every zone in zones {
     finished.outcome(zone.name) is some(outcome)
-      and outcome.has_weights_for(zone, network, finished.flows, total, keep_thin_routes)
+      and are_for(
+        outcome.weights, zone, outcome.unserved, network, finished.flows, total, keep_thin_routes,
+      )
   }
 
   claim every zone in zones {

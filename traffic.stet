@@ -9,6 +9,7 @@ import ./src/idle
 import ./src/in_turn { are_for }
 import ./src/limit { keeps_limit_at, weights_within_limit }
 import ./src/network { Network, is_valid }
+import ./src/rounding { Options }
 import ./src/rounds { Placement }
 import ./src/table {
   demand_in, flows_of, has_one_row_per_pair, kept_home, need_before, placed_in, received, sent,
@@ -232,7 +233,8 @@ pub fn plan(
 
   network = Network.of(zones, forbidden)
   placed = rounds.place(network)
-  outcomes = outcomes_of(network, placed, weight_total, keep_thin_routes)
+  options = Options { total: weight_total, keep_thin_routes }
+  outcomes = outcomes_of(network, placed, options)
 
   spec whole = placed
   finished = Plan {
@@ -242,9 +244,9 @@ pub fn plan(
     reserve_spent: Amount(sum_of(placed.reserve.capacity) - sum_of(placed.reserve.spare)),
   }
 
-  proof totals_carry_over(finished, whole, network, zones, weight_total, keep_thin_routes)
-  proof weights_carry_over(finished, whole, network, zones, weight_total, keep_thin_routes)
-  proof limit_carries_over(finished, whole, network, zones, weight_total, keep_thin_routes)
+  proof totals_carry_over(finished, whole, network, zones, options)
+  proof weights_carry_over(finished, whole, network, zones, options)
+  proof limit_carries_over(finished, whole, network, zones, options)
   proof home_carries_over(finished, whole, network, zones)
   proof fullness_carries_over(finished, whole, network, zones)
   proof tiers_carry_over(finished, whole, network, zones)
@@ -253,12 +255,7 @@ pub fn plan(
   finished
 }
 
-fn outcomes_of(
-  network: Network,
-  placed: Placement,
-  weight_total: WeightTotal,
-  keep_thin_routes: Bool,
-) -> List<Outcome> {
+fn outcomes_of(network: Network, placed: Placement, options: Options) -> List<Outcome> {
   proved require placed.is_kept_for(network)
   claim result.size == network.zones.size
     and result.sum(outcome => outcome.unserved) == placed.reserve.need.sum()
@@ -272,8 +269,7 @@ fn outcomes_of(
         result[at].unserved,
         network,
         placed.flows,
-        weight_total,
-        keep_thin_routes,
+        options,
       )
   }
 
@@ -283,12 +279,11 @@ fn outcomes_of(
       result.map(outcome => outcome.weights),
       network,
       placed.flows,
-      weight_total,
-      keep_thin_routes,
+      options,
     )
   }
 
-  all_weights = weights_within_limit(network, placed, weight_total, keep_thin_routes)
+  all_weights = weights_within_limit(network, placed, options)
   var outcomes = List<Outcome>()
   for at, zone in network.zones {
     invariant outcomes.size == at

@@ -5,7 +5,7 @@ part proofs/in_turn
 
 import ./idle
 import ./network { Network }
-import ./rounding { Holding, heed, scaled }
+import ./rounding { Holding, Options, heed, scaled }
 import ./rounds { Placement }
 import ./shares { Loss }
 import ./table { Flow, flows_of, has_one_row_per_pair, sent }
@@ -62,17 +62,16 @@ fn Shortfalls.add(edit self, demand: Amount, flows: [Flow], weights: Weights, to
 pub fn weights_in_turn(
   network: Network,
   placed: Placement,
-  total: WeightTotal,
-  keep_thin_routes: Bool,
+  options: Options,
   held: [Set<Text>],
 ) -> List<Weights> {
   proved require placed.is_kept_for(network) and held.size == network.zones.size
-  claim are_all_for(result, network.zones.size, network, placed, total, keep_thin_routes)
+  claim are_all_for(result, network.zones.size, network, placed, options)
   claim every at, zone in network.zones {
     heed(result[at], flows_of(placed.flows, zone.name), Holding {
       demand: zone.demand,
-      total,
-      keep_thin_routes,
+      total: options.total,
+      keep_thin_routes: options.keep_thin_routes,
       held: held[at],
     })
   }
@@ -80,12 +79,12 @@ pub fn weights_in_turn(
   flows_from = placed.flows.group_by(flow => flow.from)
   var all = List<Weights>(), shortfalls = Shortfalls.new()
   for at, zone in network.zones {
-    invariant are_all_for(all, at, network, placed, total, keep_thin_routes)
+    invariant are_all_for(all, at, network, placed, options)
     invariant every done in 0..at {
       heed(all[done], flows_of(placed.flows, network.zones[done].name), Holding {
         demand: network.zones[done].demand,
-        total,
-        keep_thin_routes,
+        total: options.total,
+        keep_thin_routes: options.keep_thin_routes,
         held: held[done],
       })
     }
@@ -94,9 +93,17 @@ pub fn weights_in_turn(
 
     flows = flows_from.get(zone.name) else []
     prove flows == flows_of(placed.flows, zone.name)
-    weights =
-      weights_of_zone(network, at, flows, placed, total, shortfalls, keep_thin_routes, held[at])
-    shortfalls.add(zone.demand, flows, weights, total)
+    weights = weights_of_zone(
+      network,
+      at,
+      flows,
+      placed,
+      options.total,
+      shortfalls,
+      options.keep_thin_routes,
+      held[at],
+    )
+    shortfalls.add(zone.demand, flows, weights, options.total)
     all.push(weights)
   }
 
@@ -158,22 +165,13 @@ pub spec fn are_all_for(
   count: Int,
   network: Network,
   placed: Placement,
-  total: Int,
-  keep_thin_routes: Bool,
+  options: Options,
 ) -> Bool {
   all.size == count
     and count <= network.zones.size
     and count <= placed.reserve.need.size
     and every at in 0..count {
-      are_for(
-        all[at],
-        network.zones[at],
-        placed.reserve.need[at],
-        network,
-        placed.flows,
-        total,
-        keep_thin_routes,
-      )
+      are_for(all[at], network.zones[at], placed.reserve.need[at], network, placed.flows, options)
     }
 }
 
@@ -184,14 +182,14 @@ pub spec fn are_for(
   unserved: Int,
   network: Network,
   flows: [Flow],
-  total: Int,
-  keep_thin_routes: Bool,
+  options: Options,
 ) -> Bool {
+  total = options.total
   weights.is_sound_for(zone, network.forbidden, total)
     and weights.only_lead_to_usable(network.zones)
     and if zone.demand > 0 {
       weights.follow(flows_of(flows, zone.name), unserved, total)
-        and (not keep_thin_routes
+        and (not options.keep_thin_routes
           or weights.keep_thin_flows(flows_of(flows, zone.name), unserved, total))
     } else {
       weights.suit_idle(zone, network.zones, network.forbidden, flows, total)

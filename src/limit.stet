@@ -7,7 +7,7 @@ import ./balance { Entry, are_moved_from, balance, is_near, node_of, total_at }
 import ./in_turn { are_all_for, weights_in_turn }
 import ./links { End, Link }
 import ./network { Network, has_zone }
-import ./rounding { Holding, gain_by_rounding, heed }
+import ./rounding { Holding, Options, gain_by_rounding, heed }
 import ./rounds { Placement }
 import ./table { Flow, flows_of, sent }
 import ./weights { WeightTotal, Weights }
@@ -24,49 +24,43 @@ data Row { link: Link, amount: Amount, demand: Amount }
 pub fn weights_within_limit(
   network: Network,
   placed: Placement,
-  total: WeightTotal,
-  keep_thin_routes: Bool,
+  options: Options,
 ) -> List<Weights> {
   proved require placed.is_kept_for(network)
-  claim are_all_for(result, network.zones.size, network, placed, total, keep_thin_routes)
+  claim are_all_for(result, network.zones.size, network, placed, options)
   claim every zone in network.zones {
-    keeps_limit_at(zone.name, result, network, placed.flows, total, keep_thin_routes)
+    keeps_limit_at(zone.name, result, network, placed.flows, options)
   }
 
-  rows = counted_rows(network, placed.flows, total, keep_thin_routes)
-  proof rows_are_sound(rows, network, placed, total, keep_thin_routes)
+  rows = counted_rows(network, placed.flows, options)
+  proof rows_are_sound(rows, network, placed, options)
   none_held = List.filled(network.zones.size, Set<Text>())
-  first = weights_in_turn(network, placed, total, keep_thin_routes, none_held)
-  proof rows_are_rounded(first, rows, network, placed, total, keep_thin_routes)
-  if is_within_limit(first, rows, network, total) {
-    proof limit_holds_by_name(first, rows, network, placed, total, keep_thin_routes)
+  first = weights_in_turn(network, placed, options, none_held)
+  proof rows_are_rounded(first, rows, network, placed, options)
+  if is_within_limit(first, rows, network, options.total) {
+    proof limit_holds_by_name(first, rows, network, placed, options)
     return first
   }
 
-  held = routes_to_hold(rows, network, total)
-  second = weights_in_turn(network, placed, total, keep_thin_routes, held)
-  proof holding_keeps_limit(second, rows, held, network, placed, total, keep_thin_routes)
-  proof limit_holds_by_name(second, rows, network, placed, total, keep_thin_routes)
+  held = routes_to_hold(rows, network, options.total)
+  second = weights_in_turn(network, placed, options, held)
+  proof holding_keeps_limit(second, rows, held, network, placed, options)
+  proof limit_holds_by_name(second, rows, network, placed, options)
   second
 }
 
 // Returns the rows that the limit is about, which are all but the thin ones that are kept.
-fn counted_rows(
-  network: Network,
-  flows: [Flow],
-  total: WeightTotal,
-  keep_thin_routes: Bool,
-) -> List<Row> {
+fn counted_rows(network: Network, flows: [Flow], options: Options) -> List<Row> {
   proved require every flow in flows { is_between_zones(flow, network) }
-  claim result == rows_of(flows, network, total, keep_thin_routes)
+  claim result == rows_of(flows, network, options)
 
   var rows = List<Row>()
   for at, flow in flows {
-    invariant rows == rows_of(flows[..at], network, total, keep_thin_routes)
+    invariant rows == rows_of(flows[..at], network, options)
 
     origin = network.position_of(flow.from)
     demand = network.zones[origin].demand
-    if keep_thin_routes and i128(flow.amount) * total < demand { continue }
+    if options.keeps_as_thin(flow.amount, demand) { continue }
     link = Link { origin, destination: network.position_of(flow.to) }
     rows.push(Row { link, amount: flow.amount, demand })
   }
@@ -138,18 +132,18 @@ pub spec fn keeps_limit_at(
   all: [Weights],
   network: Network,
   flows: [Flow],
-  total: Int,
-  keep_thin_routes: Bool,
+  options: Options,
 ) -> Bool {
-  rows = flows.filter(flow => flow.to == to and counts(flow, network, total, keep_thin_routes))
+  rows = flows.filter(flow => flow.to == to and is_subject_to_limit(flow, network, options))
   excess = rows.sum(
-    flow => demand_of(flow.from, network) * weight_of(flow, all, network) - flow.amount * total
+    flow => demand_of(flow.from, network) * weight_of(flow, all, network)
+      - flow.amount * options.total
   )
   excess <= 0 or any flow in rows { excess <= demand_of(flow.from, network) }
 }
 
-pub spec fn counts(flow: Flow, network: Network, total: Int, keep_thin_routes: Bool) -> Bool {
-  not (keep_thin_routes and flow.amount * total < demand_of(flow.from, network))
+pub spec fn is_subject_to_limit(flow: Flow, network: Network, options: Options) -> Bool {
+  not options.exempts(flow.amount, demand_of(flow.from, network))
 }
 
 pub spec fn demand_of(name: Text, network: Network) -> Amount {

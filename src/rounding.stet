@@ -11,6 +11,14 @@ import ./zones { Amount }
 
 must only panic explicitly
 
+// What the caller asked of all the zones' weights.
+pub data Options { total: WeightTotal, keep_thin_routes: Bool = false }
+
+// A row is thin if its exact share of the total is less than one unit.
+pub fn Options.keeps_as_thin(self, amount: Amount, demand: i128) -> Bool {
+  @keep_thin_routes and i128(amount) * @total < demand
+}
+
 // Scales weights so that they add up to the total, and drops the routes that are left with none.
 pub fn scaled(
   routes: [Route],
@@ -64,6 +72,11 @@ pub fn scaled(
 }
 
 // The rest is for claims.
+
+// A thin row that's kept is exempt from being held down, and from the limit on the weights.
+pub spec fn Options.exempts(self, amount: Int, demand: Int) -> Bool {
+  @keep_thin_routes and amount * @total < demand
+}
 
 // How one zone is asked to round its weights.
 pub spec data Holding { demand: Int, total: Int, keep_thin_routes: Bool, held: Set<Text> }

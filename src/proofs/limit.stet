@@ -9,9 +9,9 @@ spec fn row_of(flow: Flow, network: Network) -> Row {
   Row { link, amount: flow.amount, demand: demand_of(flow.from, network) }
 }
 
-spec fn rows_of(flows: [Flow], network: Network, total: Int, keep_thin_routes: Bool) -> [Row] {
+spec fn rows_of(flows: [Flow], network: Network, options: Options) -> [Row] {
   flows
-    .filter(flow => counts(flow, network, total, keep_thin_routes))
+    .filter(flow => is_subject_to_limit(flow, network, options))
     .map(flow => row_of(flow, network))
 }
 
@@ -61,19 +61,12 @@ proof fn flows_are_sound(placed: Placement, network: Network) {
   }
 }
 
-proof fn rows_are_sound(
-  rows: [Row],
-  network: Network,
-  placed: Placement,
-  total: Int,
-  keep_thin_routes: Bool,
-) {
-  require placed.is_kept_for(network),
-    rows == rows_of(placed.flows, network, total, keep_thin_routes)
+proof fn rows_are_sound(rows: [Row], network: Network, placed: Placement, options: Options) {
+  require placed.is_kept_for(network), rows == rows_of(placed.flows, network, options)
   claim are_rows_in(rows, network)
 
   flows_are_sound(placed, network)
-  counted = placed.flows.filter(flow => counts(flow, network, total, keep_thin_routes))
+  counted = placed.flows.filter(flow => is_subject_to_limit(flow, network, options))
   prove counted.all_distinct(flow => (flow.from, flow.to))
   prove every flow in counted {
     is_between_zones(flow, network) and demand_of(flow.from, network) > 0
@@ -85,13 +78,12 @@ proof fn row_is_rounded(
   flow: Flow,
   network: Network,
   placed: Placement,
-  total: Int,
-  keep_thin_routes: Bool,
+  options: Options,
 ) {
   require placed.is_kept_for(network), placed.flows.has(flow)
-  require are_all_for(all, network.zones.size, network, placed, total, keep_thin_routes)
+  require are_all_for(all, network.zones.size, network, placed, options)
   claim -demand_of(flow.from, network)
-    < row_of(flow, network).gain(all, network, total)
+    < row_of(flow, network).gain(all, network, options.total)
     < demand_of(flow.from, network)
 
   flows_are_sound(placed, network)
@@ -99,9 +91,9 @@ proof fn row_is_rounded(
   own = flows_of(placed.flows, flow.from)
   prove placed.is_balanced_at(origin, network.zones[origin])
   prove own.sum(each => each.amount) + placed.reserve.need[origin] == demand_of(flow.from, network)
-  weights.flow_is_followed(all[origin], own, placed.reserve.need[origin], total, flow)
-  prove row_of(flow, network).gain(all, network, total)
-    == all[origin].weight_to(flow.to) * demand_of(flow.from, network) - total * flow.amount
+  weights.flow_is_followed(all[origin], own, placed.reserve.need[origin], options.total, flow)
+  prove row_of(flow, network).gain(all, network, options.total)
+    == all[origin].weight_to(flow.to) * demand_of(flow.from, network) - options.total * flow.amount
 }
 
 proof fn rows_are_rounded(
@@ -109,20 +101,18 @@ proof fn rows_are_rounded(
   rows: [Row],
   network: Network,
   placed: Placement,
-  total: Int,
-  keep_thin_routes: Bool,
+  options: Options,
 ) {
-  require placed.is_kept_for(network),
-    rows == rows_of(placed.flows, network, total, keep_thin_routes)
-  require are_all_for(all, network.zones.size, network, placed, total, keep_thin_routes)
-  claim are_rounded(all, rows, network, total)
+  require placed.is_kept_for(network), rows == rows_of(placed.flows, network, options)
+  require are_all_for(all, network.zones.size, network, placed, options)
+  claim are_rounded(all, rows, network, options.total)
 
   prove every flow in placed.flows {
     -demand_of(flow.from, network)
-      < row_of(flow, network).gain(all, network, total)
+      < row_of(flow, network).gain(all, network, options.total)
       < demand_of(flow.from, network)
   } by {
-    row_is_rounded(all, flow, network, placed, total, keep_thin_routes)
+    row_is_rounded(all, flow, network, placed, options)
   }
 }
 
@@ -240,14 +230,13 @@ spec fn all_heed(
   held: [Set<Text>],
   network: Network,
   flows: [Flow],
-  total: Int,
-  keep_thin_routes: Bool,
+  options: Options,
 ) -> Bool {
   all.size == network.zones.size and held.size == all.size and every at, zone in network.zones {
     heed(all[at], flows_of(flows, zone.name), Holding {
       demand: zone.demand,
-      total,
-      keep_thin_routes,
+      total: options.total,
+      keep_thin_routes: options.keep_thin_routes,
       held: held[at],
     })
   }
@@ -259,26 +248,21 @@ proof fn enough_may_rise(
   network: Network,
   flows: [Flow],
   origin: Int,
+  options: Options,
   holding: Holding,
 ) {
   require every flow in flows { is_between_zones(flow, network) }
-  require 0 <= origin < network.zones.size, held.size == network.zones.size, holding.total > 0
+  require 0 <= origin < network.zones.size, held.size == network.zones.size
+  require holding.total == options.total, holding.keep_thin_routes == options.keep_thin_routes
   require holding.demand == network.zones[origin].demand, identical(holding.held, held[origin])
   claim flows_of(flows, network.zones[origin].name)
       .sum(flow => holding.most_gain(flow.to, flow.amount))
-    >= most_gain_at(
-      :origin,
-      origin,
-      held,
-      rows_of(flows, network, holding.total, holding.keep_thin_routes),
-      network,
-      holding.total,
-    )
+    >= most_gain_at(:origin, origin, held, rows_of(flows, network, options), network, holding.total)
 
   name = network.zones[origin].name
   sum_le(
     flows,
-    flow => if counts(flow, network, holding.total, holding.keep_thin_routes)
+    flow => if is_subject_to_limit(flow, network, options)
         and network.position(flow.from) == origin {
       row_of(flow, network).most_gain(held, network, holding.total)
     } else {
@@ -294,35 +278,29 @@ proof fn row_gains_its_most(
   held: [Set<Text>],
   network: Network,
   placed: Placement,
-  total: Int,
-  keep_thin_routes: Bool,
+  options: Options,
 ) {
-  require placed.is_kept_for(network), placed.flows.has(flow), total > 0
-  require counts(flow, network, total, keep_thin_routes)
-  require all_heed(all, held, network, placed.flows, total, keep_thin_routes)
-  require are_well_held(
-    held,
-    rows_of(placed.flows, network, total, keep_thin_routes),
-    network,
-    total,
-  )
-  claim row_of(flow, network).gain(all, network, total)
-    <= row_of(flow, network).most_gain(held, network, total)
+  require placed.is_kept_for(network), placed.flows.has(flow)
+  require is_subject_to_limit(flow, network, options)
+  require all_heed(all, held, network, placed.flows, options)
+  require are_well_held(held, rows_of(placed.flows, network, options), network, options.total)
+  claim row_of(flow, network).gain(all, network, options.total)
+    <= row_of(flow, network).most_gain(held, network, options.total)
 
   flows_are_sound(placed, network)
   origin = network.position(flow.from)
   holding = Holding {
     demand: network.zones[origin].demand,
-    total,
-    keep_thin_routes,
+    total: options.total,
+    keep_thin_routes: options.keep_thin_routes,
     held: held[origin],
   }
 
   own = flows_of(placed.flows, flow.from)
-  enough_may_rise(held, network, placed.flows, origin, holding)
+  enough_may_rise(held, network, placed.flows, origin, options, holding)
   prove own.has(flow) and heed(all[origin], own, holding)
   prove own.sum(each => holding.most_gain(each.to, each.amount)) > -holding.demand
-  prove all[origin].weight_to(flow.to) * holding.demand - flow.amount * total
+  prove all[origin].weight_to(flow.to) * holding.demand - flow.amount * options.total
     <= holding.most_gain(flow.to, flow.amount)
 }
 
@@ -332,28 +310,25 @@ proof fn holding_keeps_limit(
   held: [Set<Text>],
   network: Network,
   placed: Placement,
-  total: Int,
-  keep_thin_routes: Bool,
+  options: Options,
 ) {
-  require placed.is_kept_for(network),
-    rows == rows_of(placed.flows, network, total, keep_thin_routes),
-    total > 0
-  require all_heed(all, held, network, placed.flows, total, keep_thin_routes)
-  require are_well_held(held, rows, network, total)
-  claim keeps_limit(all, rows, network, total)
+  require placed.is_kept_for(network), rows == rows_of(placed.flows, network, options)
+  require all_heed(all, held, network, placed.flows, options)
+  require are_well_held(held, rows, network, options.total)
+  claim keeps_limit(all, rows, network, options.total)
 
   prove every flow in placed.flows {
-    if counts(flow, network, total, keep_thin_routes) {
-      row_of(flow, network).gain(all, network, total)
-        <= row_of(flow, network).most_gain(held, network, total)
+    if is_subject_to_limit(flow, network, options) {
+      row_of(flow, network).gain(all, network, options.total)
+        <= row_of(flow, network).most_gain(held, network, options.total)
     }
   } by {
-    row_gains_its_most(all, flow, held, network, placed, total, keep_thin_routes)
+    row_gains_its_most(all, flow, held, network, placed, options)
   }
 
   prove every to in 0..network.zones.size {
-    excess_at(to, all, rows, network, total)
-      <= most_gain_at(:destination, to, held, rows, network, total)
+    excess_at(to, all, rows, network, options.total)
+      <= most_gain_at(:destination, to, held, rows, network, options.total)
   }
 }
 
@@ -362,16 +337,14 @@ proof fn limit_holds_by_name(
   rows: [Row],
   network: Network,
   placed: Placement,
-  total: Int,
-  keep_thin_routes: Bool,
+  options: Options,
 ) {
-  require placed.is_kept_for(network),
-    rows == rows_of(placed.flows, network, total, keep_thin_routes)
-  require keeps_limit(all, rows, network, total)
+  require placed.is_kept_for(network), rows == rows_of(placed.flows, network, options)
+  require keeps_limit(all, rows, network, options.total)
   claim every zone in network.zones {
-    keeps_limit_at(zone.name, all, network, placed.flows, total, keep_thin_routes)
+    keeps_limit_at(zone.name, all, network, placed.flows, options)
   } by {
-    limit_holds_at(all, network, placed.flows, total, keep_thin_routes, network.position(zone.name))
+    limit_holds_at(all, network, placed.flows, options, network.position(zone.name))
   }
 }
 
@@ -379,21 +352,21 @@ proof fn limit_holds_at(
   all: [Weights],
   network: Network,
   flows: [Flow],
-  total: Int,
-  keep_thin_routes: Bool,
+  options: Options,
   to: Int,
 ) {
   require 0 <= to < network.zones.size, every flow in flows { is_between_zones(flow, network) }
-  require keeps_limit(all, rows_of(flows, network, total, keep_thin_routes), network, total)
-  claim keeps_limit_at(network.zones[to].name, all, network, flows, total, keep_thin_routes)
+  require keeps_limit(all, rows_of(flows, network, options), network, options.total)
+  claim keeps_limit_at(network.zones[to].name, all, network, flows, options)
 
   name = network.zones[to].name
-  rows = rows_of(flows, network, total, keep_thin_routes)
-  own = flows.filter(flow => flow.to == name and counts(flow, network, total, keep_thin_routes))
+  rows = rows_of(flows, network, options)
+  own = flows.filter(flow => flow.to == name and is_subject_to_limit(flow, network, options))
   prove every flow in flows { (flow.to == name) == (network.position(flow.to) == to) }
   prove own.sum(
-    flow => demand_of(flow.from, network) * weight_of(flow, all, network) - flow.amount * total
-  ) == excess_at(to, all, rows, network, total)
+    flow => demand_of(flow.from, network) * weight_of(flow, all, network)
+      - flow.amount * options.total
+  ) == excess_at(to, all, rows, network, options.total)
   prove every row in rows {
     row.link.destination != to or any flow in own { demand_of(flow.from, network) == row.demand }
   }

@@ -21,8 +21,7 @@ proof fn totals_carry_over(
   placed: Placement,
   network: Network,
   zones: [Zone],
-  weight_total: Int,
-  keep_thin_routes: Bool,
+  options: Options,
 ) {
   require is_made_from(finished, placed, network, zones), finished.outcomes.size == zones.size
   require every at in 0..zones.size {
@@ -33,18 +32,14 @@ proof fn totals_carry_over(
         finished.outcomes[at].unserved,
         network,
         finished.flows,
-        weight_total,
-        keep_thin_routes,
+        options,
       )
   }
 
   claim every zone in zones {
     finished.outcome(zone.name) is some(outcome)
       and outcome.accounts_for(zone, finished.flows)
-      and are_for(
-        outcome.weights, zone, outcome.unserved, network, finished.flows, weight_total,
-        keep_thin_routes,
-      )
+      and are_for(outcome.weights, zone, outcome.unserved, network, finished.flows, options)
   }
 }
 
@@ -53,26 +48,27 @@ proof fn weights_carry_over(
   placed: Placement,
   network: Network,
   zones: [Zone],
-  total: Int,
-  keep_thin_routes: Bool,
+  options: Options,
 ) {
   require is_made_from(finished, placed, network, zones)
   require every zone in zones {
     finished.outcome(zone.name) is some(outcome)
-      and are_for(
-        outcome.weights, zone, outcome.unserved, network, finished.flows, total, keep_thin_routes,
-      )
+      and are_for(outcome.weights, zone, outcome.unserved, network, finished.flows, options)
   }
 
   claim every zone in zones {
     finished.outcome(zone.name) is some(outcome)
       and outcome.weights.only_lead_to_usable(zones)
       and (zone.demand > 0
-        or outcome.weights.suit_idle(zone, zones, network.forbidden, finished.flows, total))
+        or outcome.weights.suit_idle(zone, zones, network.forbidden, finished.flows, options.total))
   } by {
     if finished.outcome(zone.name) is some(found) {
-      idle.order_is_ignored(found.weights, zone, :ordinary, network, zones, finished.flows, total)
-      idle.order_is_ignored(found.weights, zone, :reserve, network, zones, finished.flows, total)
+      idle.order_is_ignored(
+        found.weights, zone, :ordinary, network, zones, finished.flows, options.total,
+      )
+      idle.order_is_ignored(
+        found.weights, zone, :reserve, network, zones, finished.flows, options.total,
+      )
     }
   }
 }
@@ -82,8 +78,7 @@ proof fn limit_carries_over(
   placed: Placement,
   network: Network,
   zones: [Zone],
-  total: Int,
-  keep_thin_routes: Bool,
+  options: Options,
 ) {
   require is_made_from(finished, placed, network, zones), finished.outcomes.size == zones.size
   require every at in 0..zones.size {
@@ -96,17 +91,20 @@ proof fn limit_carries_over(
       finished.outcomes.map(outcome => outcome.weights),
       network,
       placed.flows,
-      total,
-      keep_thin_routes,
+      options,
     )
   }
 
-  claim every zone in zones { finished.keeps_limit_at(zone.name, total, keep_thin_routes) }
+  claim every zone in zones {
+    finished.keeps_limit_at(zone.name, options.total, options.keep_thin_routes)
+  }
 
   all = finished.outcomes.map(outcome => outcome.weights)
 
-  prove every zone in zones { finished.keeps_limit_at(zone.name, total, keep_thin_routes) } by {
-    limits_agree(finished, all, network, zone.name, total, keep_thin_routes)
+  prove every zone in zones {
+    finished.keeps_limit_at(zone.name, options.total, options.keep_thin_routes)
+  } by {
+    limits_agree(finished, all, network, zone.name, options)
   }
 }
 
@@ -115,29 +113,29 @@ proof fn limits_agree(
   all: [Weights],
   network: Network,
   to: Text,
-  total: Int,
-  keep_thin_routes: Bool,
+  options: Options,
 ) {
-  require keeps_limit_at(to, all, network, finished.flows, total, keep_thin_routes)
+  require keeps_limit_at(to, all, network, finished.flows, options)
   require every flow in finished.flows {
     finished.demand_of(flow.from) == limit.demand_of(flow.from, network)
       and finished.weight_of(flow) == limit.weight_of(flow, all, network)
   }
 
-  claim finished.keeps_limit_at(to, total, keep_thin_routes)
+  claim finished.keeps_limit_at(to, options.total, options.keep_thin_routes)
 
   rows = finished.flows.filter(
-    flow => flow.to == to and limit.counts(flow, network, total, keep_thin_routes)
+    flow => flow.to == to and limit.is_subject_to_limit(flow, network, options)
   )
   prove rows == finished.flows.filter(
     row => row.to == to
-      and not (keep_thin_routes and row.amount * total < finished.demand_of(row.from))
+      and not (options.keep_thin_routes
+        and row.amount * options.total < finished.demand_of(row.from))
   )
   sum_same(
     rows,
-    row => finished.demand_of(row.from) * finished.weight_of(row) - row.amount * total,
+    row => finished.demand_of(row.from) * finished.weight_of(row) - row.amount * options.total,
     row => limit.demand_of(row.from, network) * limit.weight_of(row, all, network)
-      - row.amount * total,
+      - row.amount * options.total,
   )
 }
 

@@ -4,7 +4,7 @@
 part proofs/idle
 
 import ./network { Network, is_tier_of }
-import ./rounding { scaled }
+import ./rounding { Options, Rounding }
 import ./rounds { Placement }
 import ./table { Flow }
 import ./weights { Route, WeightTotal, Weights, has_choice, has_offer, offer }
@@ -52,9 +52,8 @@ fn weights_in_round(
 
   zone = network.zones[at]
   ledger = placed.ledger(round)
-  if ledger.capacity[at] > 0 {
-    return scaled([Route { to: zone.name, weight: 1 }], 0, total)
-  }
+  rounding = Rounding { options: Options { total } }  // With no rows, none is thin or held.
+  if ledger.capacity[at] > 0 { return rounding.scale([Route { to: zone.name, weight: 1 }]) }
 
   for rank, tier in network.tiers[at] {
     invariant every earlier in 1..rank + 1 {
@@ -64,7 +63,7 @@ fn weights_in_round(
     routes = tier.map(to => Route { to: network.zones[to].name, weight: ledger.spare[to] })
     proof routes_are_offers(routes, network, placed, round, at, rank)
     if routes.any(route => route.weight > 0) {
-      weights = scaled(routes, 0, total)
+      weights = rounding.scale(routes)
       proof offers_are_shared(weights, routes, network, placed, round, at, rank, total)
       return weights
     }

@@ -5,7 +5,7 @@ part proofs/in_turn
 
 import ./idle
 import ./network { Network }
-import ./rounding { Holding, Options, heed, scaled }
+import ./rounding { Options, Rounding }
 import ./rounds { Placement }
 import ./shares { Loss }
 import ./table { Flow, flows_of, has_one_row_per_pair, sent }
@@ -57,53 +57,25 @@ fn Shortfalls.add(edit self, demand: Amount, flows: [Flow], weights: Weights, to
   @demand = proof_only(@demand + demand)
 }
 
-// Returns every zone's weights, which are rounded in order of name. A zone rounds down its routes
-// to the destinations that are `held` for it, as far as it can.
+// Returns every zone's weights, which are rounded in order of name, each zone by its own rounding.
 pub fn weights_in_turn(
   network: Network,
   placed: Placement,
-  options: Options,
-  held: [Set<Text>],
+  roundings: [Rounding],
 ) -> List<Weights> {
-  proved require placed.is_kept_for(network) and held.size == network.zones.size
-  claim are_all_for(result, network.zones.size, network, placed, options)
-  claim every at, zone in network.zones {
-    heed(result[at], flows_of(placed.flows, zone.name), Holding {
-      demand: zone.demand,
-      total: options.total,
-      keep_thin_routes: options.keep_thin_routes,
-      held: held[at],
-    })
-  }
+  proved require placed.is_kept_for(network) and roundings.size == network.zones.size
+  claim result.size == network.zones.size and are_rounded_by(result, roundings, network, placed)
 
   flows_from = placed.flows.group_by(flow => flow.from)
   var all = List<Weights>(), shortfalls = Shortfalls.new()
   for at, zone in network.zones {
-    invariant are_all_for(all, at, network, placed, options)
-    invariant every done in 0..at {
-      heed(all[done], flows_of(placed.flows, network.zones[done].name), Holding {
-        demand: network.zones[done].demand,
-        total: options.total,
-        keep_thin_routes: options.keep_thin_routes,
-        held: held[done],
-      })
-    }
-
+    invariant all.size == at and are_rounded_by(all, roundings, network, placed)
     invariant shortfalls.demand == network.zones[..at].sum(each => each.demand)
 
     flows = flows_from.get(zone.name) else []
     prove flows == flows_of(placed.flows, zone.name)
-    weights = weights_of_zone(
-      network,
-      at,
-      flows,
-      placed,
-      options.total,
-      shortfalls,
-      options.keep_thin_routes,
-      held[at],
-    )
-    shortfalls.add(zone.demand, flows, weights, options.total)
+    weights = weights_of_zone(network, at, flows, placed, roundings[at], shortfalls)
+    shortfalls.add(zone.demand, flows, weights, roundings[at].options.total)
     all.push(weights)
   }
 
@@ -116,39 +88,29 @@ fn weights_of_zone(
   at: Size,
   flows: [Flow],
   placed: Placement,
-  total: WeightTotal,
+  rounding: Rounding,
   shortfalls: Shortfalls,
-  keep_thin_routes: Bool,
-  held: Set<Text>,
 ) -> Weights {
   proved require at < network.zones.size and placed.is_kept_for(network)
   proved require flows == flows_of(placed.flows, network.zones[at].name)
-  claim result.is_sound_for(network.zones[at], network.forbidden, total)
-  claim result.only_lead_to_usable(network.zones)
-  claim if network.zones[at].demand > 0 {
-    result.follow(flows, placed.reserve.need[at], total)
-  } else {
-    result.suit_idle(network.zones[at], network.zones, network.forbidden, placed.flows, total)
-  }
-
-  claim if keep_thin_routes and network.zones[at].demand > 0 {
-    result.keep_thin_flows(flows, placed.reserve.need[at], total)
-  }
-
-  claim heed(result, flows, Holding {
-    demand: network.zones[at].demand,
-    total,
-    keep_thin_routes,
-    held,
-  })
+  claim are_for(
+    result,
+    network.zones[at],
+    placed.reserve.need[at],
+    network,
+    placed.flows,
+    rounding.options,
+  )
+  claim rounding.holds_flows_down(result, flows, network.zones[at].demand)
 
   proof own_flows_are_sound(flows, placed, network, at)
   unserved = placed.reserve.need[at]
-  if flows.is_empty() and unserved == 0 { return idle.weights_for(network, at, placed, total) }
+  if flows.is_empty() and unserved == 0 {
+    return idle.weights_for(network, at, placed, rounding.options.total)
+  }
 
-  routes = flows.map(flow => Route { to: flow.to, weight: flow.amount })
-
-  scaled(routes, unserved, total, shortfalls.losses, keep_thin_routes, held)
+  exact = flows.map(flow => Route { to: flow.to, weight: flow.amount })
+  rounding.scale(exact, unserved, shortfalls.losses)
 }
 
 // The rest is for claims.
@@ -159,19 +121,20 @@ spec fn are_at_most(losses: Map<Text, Loss>, most_lost: Int, most_gained: Int) -
     and every _, loss in losses { -most_gained <= loss <= most_lost }
 }
 
-// These are weights for the first `count` zones.
-pub spec fn are_all_for(
+// These are weights for the first zones, or for all of them, and each follows its zone's rounding.
+pub spec fn are_rounded_by(
   all: [Weights],
-  count: Int,
+  roundings: [Rounding],
   network: Network,
   placed: Placement,
-  options: Options,
 ) -> Bool {
-  all.size == count
-    and count <= network.zones.size
-    and count <= placed.reserve.need.size
-    and every at in 0..count {
-      are_for(all[at], network.zones[at], placed.reserve.need[at], network, placed.flows, options)
+  all.size <= network.zones.size
+    and all.size <= roundings.size
+    and all.size <= placed.reserve.need.size
+    and every at, weights in all {
+      zone = network.zones[at]
+      are_for(weights, zone, placed.reserve.need[at], network, placed.flows, roundings[at].options)
+        and roundings[at].holds_flows_down(weights, flows_of(placed.flows, zone.name), zone.demand)
     }
 }
 

@@ -4,10 +4,10 @@
 part proofs/limit
 
 import ./balance { Entry, are_moved_from, balance, is_near, node_of, total_at }
-import ./in_turn { are_all_for, weights_in_turn }
+import ./in_turn { are_for, are_rounded_by, weights_in_turn }
 import ./links { End, Link }
 import ./network { Network, has_zone }
-import ./rounding { Holding, Options, gain_by_rounding, heed }
+import ./rounding { Options, Rounding, gain_by_rounding }
 import ./rounds { Placement }
 import ./table { Flow, flows_of, sent }
 import ./weights { WeightTotal, Weights }
@@ -27,30 +27,30 @@ pub fn weights_within_limit(
   options: Options,
 ) -> List<Weights> {
   proved require placed.is_kept_for(network)
-  claim are_all_for(result, network.zones.size, network, placed, options)
+  claim are_all_for(result, network, placed, options)
   claim every zone in network.zones {
     keeps_limit_at(zone.name, result, network, placed.flows, options)
   }
 
-  rows = counted_rows(network, placed.flows, options)
+  rows = rows_subject_to_limit(network, placed.flows, options)
   proof rows_are_sound(rows, network, placed, options)
-  none_held = List.filled(network.zones.size, Set<Text>())
-  first = weights_in_turn(network, placed, options, none_held)
+  none_held = List.filled(network.zones.size, Rounding { options })
+  first = weights_in_turn(network, placed, none_held)
   proof rows_are_rounded(first, rows, network, placed, options)
   if is_within_limit(first, rows, network, options.total) {
     proof limit_holds_by_name(first, rows, network, placed, options)
     return first
   }
 
-  held = routes_to_hold(rows, network, options.total)
-  second = weights_in_turn(network, placed, options, held)
-  proof holding_keeps_limit(second, rows, held, network, placed, options)
+  roundings = roundings_within_limit(rows, network, options)
+  second = weights_in_turn(network, placed, roundings)
+  proof holding_keeps_limit(second, rows, roundings, network, placed, options)
   proof limit_holds_by_name(second, rows, network, placed, options)
   second
 }
 
 // Returns the rows that the limit is about, which are all but the thin ones that are kept.
-fn counted_rows(network: Network, flows: [Flow], options: Options) -> List<Row> {
+fn rows_subject_to_limit(network: Network, flows: [Flow], options: Options) -> List<Row> {
   proved require every flow in flows { is_between_zones(flow, network) }
   claim result == rows_of(flows, network, options)
 
@@ -94,27 +94,29 @@ fn is_within_limit(all: [Weights], rows: [Row], network: Network, total: WeightT
   every to, over in excess { over <= unit[to] }
 }
 
-// Returns, for each zone, the destinations whose weights it has to round down. The limit is kept
-// even if it rounds up all the rest, and those are enough for its weights to reach the total.
-fn routes_to_hold(rows: [Row], network: Network, total: WeightTotal) -> List<Set<Text>> {
+// Returns a rounding for each zone, which holds some of its routes down. The limit is kept even if
+// the zone rounds up all the rest, and those are enough for its weights to reach the total.
+fn roundings_within_limit(rows: [Row], network: Network, options: Options) -> List<Rounding> {
   proved require are_rows_in(rows, network)
-  claim result.size == network.zones.size and are_well_held(result, rows, network, total)
+  claim result.size == network.zones.size and every each in result { each.options == options }
+  claim are_well_held(result, rows, network, options.total)
 
-  remainders = rows.map(row => row.remainder(total))
+  remainders = rows.map(row => row.remainder(options.total))
   balanced = balance(remainders, network.zones.size)
-  var held = List.filled(network.zones.size, Set<Text>())
+  var roundings = List.filled(network.zones.size, Rounding { options })
   for at, entry in balanced {
+    invariant every each in roundings { each.options == options }
     invariant every i, row in rows {
-      row.is_in(held, network) == (i < at and balanced[i].amount == 0)
+      row.is_held(roundings, network) == (i < at and balanced[i].amount == 0)
     }
 
     if entry.amount == 0 {
-      held[entry.link.origin].add(network.zones[entry.link.destination].name)
+      roundings[entry.link.origin].held.add(network.zones[entry.link.destination].name)
     }
   }
 
-  proof balanced_is_well_held(held, balanced, remainders, rows, network, total)
-  held
+  proof balanced_is_well_held(roundings, balanced, remainders, rows, network, options.total)
+  roundings
 }
 
 // What the row would lose if its weight were rounded down.
@@ -125,6 +127,20 @@ fn Row.remainder(self, total: WeightTotal) -> Entry {
 }
 
 // The rest is for claims.
+
+// There are weights for each zone, which keep all the rules for one zone's.
+pub spec fn are_all_for(
+  all: [Weights],
+  network: Network,
+  placed: Placement,
+  options: Options,
+) -> Bool {
+  all.size == network.zones.size
+    and all.size == placed.reserve.need.size
+    and every at, zone in network.zones {
+      are_for(all[at], zone, placed.reserve.need[at], network, placed.flows, options)
+    }
+}
 
 // The weights send a zone no more than its rows and one unit of its busiest sender's weight.
 pub spec fn keeps_limit_at(

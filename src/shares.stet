@@ -8,158 +8,116 @@ must only panic explicitly
 // What's been lost by rounding down, in the units of total * amount. It's negative for a gain.
 pub type Loss = i128 where -(1 << 126) <= it <= 1 << 126
 
-// A share that isn't a whole number, and all that it will have lost if it's rounded down.
-data Remainder { at: Size, lost: i128, is_kept: Bool, is_held: Bool } where lost > i128.min_value()
+// When a share gets its turn to be rounded up.
+pub type Priority = first | normal | last
 
-// Returns a share of the total for each amount. All are rounded down, and then those that lost the
-// most, counting what each had lost before, are rounded up instead. A tie goes to the earlier one.
-//
-// Among the first `keep_count` amounts, a share of less than one unit is rounded up ahead of all
-// others. There may be too few units for all of those, since no share goes further down to pay.
-// Any other share whose position is in `held` is only rounded up if all the rest have been.
+// An amount that's to get a share of the total.
+pub data Part { amount: Amount, lost_before: Loss = 0, priority: Priority = :normal }
+
+// A share that isn't a whole number, and all that it will have lost if it's rounded down.
+data Remainder { at: Size, priority: Priority, lost: i128 } where lost > i128.min_value()
+
+// Returns a share of the total for each part. All are rounded down, and then some are rounded up
+// instead: in order of priority, and then those that lost the most, counting what each had lost
+// before. A tie goes to the earlier one. There may be too few units even for the first priority,
+// since no share goes further down to pay for another.
 //
 // `apportion` wouldn't do here: what many small shares lose by rounding, it gives to a large one.
-pub fn round_shares(
-  total: Amount,
-  amounts: [Amount],
-  lost_before: [Loss],
-  keep_count: Size = 0,
-  held: Set<Size> = Set(),
-) -> List<Amount> {
-  proved require amounts.sum() > 0 and lost_before.size == amounts.size
-  claim result.size == amounts.size and result.sum() == total
-  claim every at, share in result { is_within_a_unit(share, total, amounts[at], amounts.sum()) }
-  claim total == 0
-    or (every at, share in result { at >= keep_count or amounts[at] == 0 or share > 0 })
-    or only_kept_are_up(result, total, amounts, keep_count)
-  claim held_are_down(result, total, amounts, keep_count, held)
-    or others_are_up(result, total, amounts, keep_count, held)
+pub fn round_shares(total: Amount, parts: [Part]) -> List<Amount> {
+  proved require whole_of(parts) > 0
+  claim result.size == parts.size and result.sum() == total
+  claim every at, share in result {
+    is_within_a_unit(share, total, parts[at].amount, whole_of(parts))
+  }
 
-  whole = sum_of(amounts)
+  claim are_up_by_priority(result, total, parts)
+
+  whole = parts.sum(part => i128(part.amount))
   var shares = List<Amount>(), remainders = List<Remainder>()
-  for at, amount in amounts {
+  for at, part in parts {
     invariant shares.size == at and remainders.all_distinct(each => each.at)
 
     // Rounding down loses less than one unit.
-    invariant every done in 0..at { is_within_a_unit(shares[done], total, amounts[done], whole) }
-    invariant every each in remainders {
-      each.at < at and shares[each.at] * whole < total * amounts[each.at]
-    }
-
-    invariant every each in remainders {
-      each.is_kept == (each.at < keep_count and shares[each.at] == 0)
-        and each.is_held == is_held(each.at, total, amounts, keep_count, held)
-    }
-
-    invariant every each in remainders { not (each.is_kept and each.is_held) }
     invariant every done in 0..at {
-      shares[done] * whole == total * amounts[done] or any each in remainders { each.at == done }
+      is_within_a_unit(shares[done], total, parts[done].amount, whole)
     }
 
-    invariant 0 <= total * amounts[..at].sum() - shares.sum() * whole <= remainders.size * whole
+    invariant every each in remainders {
+      each.at < at
+        and shares[each.at] * whole < total * parts[each.at].amount
+        and each.priority == parts[each.at].priority
+    }
 
-    exact = i128(total) * amount
+    invariant every done in 0..at {
+      shares[done] * whole == total * parts[done].amount
+        or any each in remainders { each.at == done }
+    }
+
+    invariant 0 <= total * whole_of(parts[..at]) - shares.sum() * whole <= remainders.size * whole
+
+    exact = i128(total) * part.amount
     shares.push(Amount(exact / whole))
     if exact % whole > 0 {
-      is_kept = at < keep_count and exact < whole
-      lost = lost_before[at] + exact % whole
-      remainders.push(Remainder { at, lost, is_kept, is_held: not is_kept and held.has(at) })
+      lost = part.lost_before + exact % whole
+      remainders.push(Remainder { at, priority: part.priority, lost })
     }
   }
 
   left_over = Size(total - sum_of(shares))
-  ranked = remainders.sorted_by(each => (not each.is_kept, each.is_held, -each.lost))
+  ranked = remainders.sorted_by(each => (Int(each.priority), -each.lost))
   spec rounded_down = shares
   for turn in 0..left_over {
-    invariant shares.size == amounts.size and shares.sum() == total - left_over + turn
+    invariant shares.size == parts.size and shares.sum() == total - left_over + turn
 
     // Only a share that lost something is rounded up, and only once.
-    invariant every at, share in shares { is_within_a_unit(share, total, amounts[at], whole) }
+    invariant every at, share in shares { is_within_a_unit(share, total, parts[at].amount, whole) }
     invariant every later in turn..ranked.size {
       shares[ranked[later].at] == rounded_down[ranked[later].at]
     }
 
-    // The kept shares have their turns first.
-    invariant every at, share in shares { share >= rounded_down[at] }
-    invariant every earlier in 0..turn { shares[ranked[earlier].at] > 0 }
-
-    // So until one that isn't kept has had a turn, nothing else has gone up.
-    invariant (turn > 0 and not ranked[turn - 1].is_kept)
-      or only_kept_are_up(shares, total, amounts, keep_count)
-
-    // The held shares have theirs last.
+    // The shares that have gone up are just those that have had their turns.
     invariant every earlier in 0..turn {
       shares[ranked[earlier].at] > rounded_down[ranked[earlier].at]
     }
 
-    invariant (turn > 0 and ranked[turn - 1].is_held)
-      or held_are_down(shares, total, amounts, keep_count, held)
+    invariant every at, share in shares {
+      share == rounded_down[at] or any earlier in 0..turn { ranked[earlier].at == at }
+    }
 
     shares[ranked[turn].at] += 1
   }
 
-  prove if left_over > 0 and ranked[left_over - 1].is_held {
-    every each in ranked { each.is_held or shares[each.at] > rounded_down[each.at] }
+  prove every at, share in shares {
+    share * whole <= total * parts[at].amount
+      or any earlier in 0..left_over { ranked[earlier].at == at }
   }
 
   prove every at, share in shares {
-    share == rounded_down[at] or share * whole >= total * amounts[at]
+    share * whole >= total * parts[at].amount
+      or any later in left_over..ranked.size { ranked[later].at == at }
   }
 
   shares
 }
+
+// The rest is for claims.
+
+pub spec fn whole_of(parts: [Part]) -> Int { parts.sum(part => part.amount) }
 
 // The share is total * amount / whole, rounded either down or up.
 pub spec fn is_within_a_unit(share: Int, total: Int, amount: Int, whole: Int) -> Bool {
   -whole < share * whole - total * amount < whole
 }
 
-// No share is more than its exact value, unless it's a kept one that has a single unit.
-pub spec fn only_kept_are_up(
-  shares: [Amount],
-  total: Int,
-  amounts: [Amount],
-  keep_count: Int,
-) -> Bool {
-  shares.size == amounts.size and every at, share in shares {
-    share * amounts.sum() <= total * amounts[at] or (at < keep_count and share == 1)
-  }
-}
-
-pub spec fn is_held(
-  at: Size,
-  total: Int,
-  amounts: [Amount],
-  keep_count: Int,
-  held: Set<Size>,
-) -> Bool {
-  at < amounts.size
-    and held.has(at)
-    and not (at < keep_count and total * amounts[at] < amounts.sum())
-}
-
-pub spec fn held_are_down(
-  shares: [Amount],
-  total: Int,
-  amounts: [Amount],
-  keep_count: Int,
-  held: Set<Size>,
-) -> Bool {
-  shares.size == amounts.size and every at, share in shares {
-    if is_held(at, total, amounts, keep_count, held) {
-      share * amounts.sum() <= total * amounts[at]
+// No share is rounded up while one that has an earlier priority is rounded down.
+pub spec fn are_up_by_priority(shares: [Amount], total: Int, parts: [Part]) -> Bool {
+  whole = whole_of(parts)
+  shares.size == parts.size and every up, raised in parts {
+    every down, lowered in parts {
+      if shares[up] * whole > total * raised.amount
+          and shares[down] * whole < total * lowered.amount {
+        Int(raised.priority) <= Int(lowered.priority)
+      }
     }
-  }
-}
-
-pub spec fn others_are_up(
-  shares: [Amount],
-  total: Int,
-  amounts: [Amount],
-  keep_count: Int,
-  held: Set<Size>,
-) -> Bool {
-  shares.size == amounts.size and every at, share in shares {
-    is_held(at, total, amounts, keep_count, held) or share * amounts.sum() >= total * amounts[at]
   }
 }

@@ -51,8 +51,8 @@ pub spec fn Weights.follow(self, flows: [Flow], unserved: Int, total: Int) -> Bo
 // rounding puts each out by less than one unit, however many routes there are.
 internal spec fn Weights.are_scaled_from(self, exact: [Route], rejected: Int, total: Int) -> Bool {
   whole = exact.sum(route => route.weight) + rejected
-  (every kept in @routes {
-    any route in exact { route.to == kept.to and route.weight > 0 }
+  (every given in @routes {
+    any route in exact { route.to == given.to and route.weight > 0 }
   })
     and (rejected > 0 or @rejected == 0)
     and is_within_a_unit(@rejected, total, rejected, whole)
@@ -65,8 +65,8 @@ pub spec fn Weights.keep_thin_flows(self, flows: [Flow], unserved: Int, total: I
   @keep_thin(flows.map(flow => Route { to: flow.to, weight: flow.amount }), unserved, total)
 }
 
-// Every route is kept, unless there's no unit left to give it: nothing has been rounded up, except
-// routes from 0 to 1.
+// Every exact route has some weight, unless there's no unit left to give it: nothing has been
+// rounded up, except routes from 0 to 1.
 internal spec fn Weights.keep_thin(self, exact: [Route], rejected: Int, total: Int) -> Bool {
   whole = exact.sum(route => route.weight) + rejected
   (every route in exact { route.weight == 0 or @weight_to(route.to) > 0 })

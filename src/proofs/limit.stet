@@ -81,7 +81,7 @@ proof fn row_is_rounded(
   options: Options,
 ) {
   require placed.is_kept_for(network), placed.flows.has(flow)
-  require are_all_for(all, network.zones.size, network, placed, options)
+  require are_all_for(all, network, placed, options)
   claim -demand_of(flow.from, network)
     < row_of(flow, network).gain(all, network, options.total)
     < demand_of(flow.from, network)
@@ -104,7 +104,7 @@ proof fn rows_are_rounded(
   options: Options,
 ) {
   require placed.is_kept_for(network), rows == rows_of(placed.flows, network, options)
-  require are_all_for(all, network.zones.size, network, placed, options)
+  require are_all_for(all, network, placed, options)
   claim are_rounded(all, rows, network, options.total)
 
   prove every flow in placed.flows {
@@ -116,35 +116,39 @@ proof fn rows_are_rounded(
   }
 }
 
-spec fn Row.is_in(self, held: [Set<Text>], network: Network) -> Bool {
-  held.get(@link.origin) is some(names) and names.has(@to(network))
+spec fn Row.is_held(self, roundings: [Rounding], network: Network) -> Bool {
+  roundings.get(@link.origin) is some(own) and own.held.has(@to(network))
 }
 
-spec fn Row.most_gain(self, held: [Set<Text>], network: Network, total: Int) -> Int {
-  gain_by_rounding(@amount * total, @demand, is_down: @is_in(held, network))
+spec fn Row.most_gain(self, roundings: [Rounding], network: Network, total: Int) -> Int {
+  gain_by_rounding(@amount * total, @demand, is_down: @is_held(roundings, network))
 }
 
 // What a zone's rows gain in all, if every one that isn't held is rounded up.
 spec fn most_gain_at(
   end: End,
   zone: Int,
-  held: [Set<Text>],
+  roundings: [Rounding],
   rows: [Row],
   network: Network,
   total: Int,
 ) -> Int {
   rows.sum(row => if row.link.zone_at(end) == zone {
-    row.most_gain(held, network, total)
+    row.most_gain(roundings, network, total)
   } else {
     0
   })
 }
 
 // That leaves no origin a whole unit short, and no destination over its limit.
-spec fn are_well_held(held: [Set<Text>], rows: [Row], network: Network, total: Int) -> Bool {
+spec fn are_well_held(roundings: [Rounding], rows: [Row], network: Network, total: Int) -> Bool {
   every at, zone in network.zones {
-    (zone.demand == 0 or most_gain_at(:origin, at, held, rows, network, total) > -zone.demand)
-      and is_within_a_sender(most_gain_at(:destination, at, held, rows, network, total), at, rows)
+    (zone.demand == 0 or most_gain_at(:origin, at, roundings, rows, network, total) > -zone.demand)
+      and is_within_a_sender(
+        most_gain_at(:destination, at, roundings, rows, network, total),
+        at,
+        rows,
+      )
   }
 }
 
@@ -152,7 +156,7 @@ spec fn are_well_held(held: [Set<Text>], rows: [Row], network: Network, total: I
 spec fn are_gains_of(
   balanced: [Entry],
   given: [Entry],
-  held: [Set<Text>],
+  roundings: [Rounding],
   rows: [Row],
   network: Network,
   total: Int,
@@ -161,14 +165,14 @@ spec fn are_gains_of(
     balanced[at].link == row.link
       and given[at].link == row.link
       and given[at].unit == row.demand
-      and balanced[at].amount - given[at].amount == row.most_gain(held, network, total)
+      and balanced[at].amount - given[at].amount == row.most_gain(roundings, network, total)
   }
 }
 
 proof fn gains_are_moves(
   balanced: [Entry],
   given: [Entry],
-  held: [Set<Text>],
+  roundings: [Rounding],
   rows: [Row],
   network: Network,
   total: Int,
@@ -176,19 +180,19 @@ proof fn gains_are_moves(
   zone: Int,
   count: Int,
 ) {
-  require are_gains_of(balanced, given, held, rows, network, total), 0 <= count <= rows.size
-  claim most_gain_at(end, zone, held, rows[..count], network, total)
+  require are_gains_of(balanced, given, roundings, rows, network, total), 0 <= count <= rows.size
+  claim most_gain_at(end, zone, roundings, rows[..count], network, total)
     == total_at(balanced[..count], node_of(end, zone))
       - total_at(given[..count], node_of(end, zone))
   decreases count
 
   if count > 0 {
-    gains_are_moves(balanced, given, held, rows, network, total, end, zone, count - 1)
+    gains_are_moves(balanced, given, roundings, rows, network, total, end, zone, count - 1)
   }
 }
 
 proof fn balanced_is_well_held(
-  held: [Set<Text>],
+  roundings: [Rounding],
   balanced: [Entry],
   given: [Entry],
   rows: [Row],
@@ -208,127 +212,122 @@ proof fn balanced_is_well_held(
       and is_near(balanced, given, node_of(:destination, zone))
   }
 
-  require every at, row in rows { row.is_in(held, network) == (balanced[at].amount == 0) }
-  claim are_well_held(held, rows, network, total)
+  require every at, row in rows {
+    row.is_held(roundings, network) == (balanced[at].amount == 0)
+  }
 
-  prove are_gains_of(balanced, given, held, rows, network, total)
+  claim are_well_held(roundings, rows, network, total)
+
+  prove are_gains_of(balanced, given, roundings, rows, network, total)
   prove every at, zone in network.zones {
-    zone.demand == 0 or most_gain_at(:origin, at, held, rows, network, total) > -zone.demand
+    zone.demand == 0 or most_gain_at(:origin, at, roundings, rows, network, total) > -zone.demand
   } by {
-    gains_are_moves(balanced, given, held, rows, network, total, :origin, at, rows.size)
+    gains_are_moves(balanced, given, roundings, rows, network, total, :origin, at, rows.size)
   }
 
   prove every at in 0..network.zones.size {
-    is_within_a_sender(most_gain_at(:destination, at, held, rows, network, total), at, rows)
+    is_within_a_sender(most_gain_at(:destination, at, roundings, rows, network, total), at, rows)
   } by {
-    gains_are_moves(balanced, given, held, rows, network, total, :destination, at, rows.size)
+    gains_are_moves(balanced, given, roundings, rows, network, total, :destination, at, rows.size)
   }
 }
 
-spec fn all_heed(
-  all: [Weights],
-  held: [Set<Text>],
-  network: Network,
-  flows: [Flow],
-  options: Options,
-) -> Bool {
-  all.size == network.zones.size and held.size == all.size and every at, zone in network.zones {
-    heed(all[at], flows_of(flows, zone.name), Holding {
-      demand: zone.demand,
-      total: options.total,
-      keep_thin_routes: options.keep_thin_routes,
-      held: held[at],
-    })
-  }
-}
-
-// A zone's kept thin rows can only add to what its counted rows gain.
+// A zone's kept thin rows can only add to what its other rows gain.
 proof fn enough_may_rise(
-  held: [Set<Text>],
+  roundings: [Rounding],
   network: Network,
   flows: [Flow],
   origin: Int,
   options: Options,
-  holding: Holding,
 ) {
   require every flow in flows { is_between_zones(flow, network) }
-  require 0 <= origin < network.zones.size, held.size == network.zones.size
-  require holding.total == options.total, holding.keep_thin_routes == options.keep_thin_routes
-  require holding.demand == network.zones[origin].demand, identical(holding.held, held[origin])
+  require 0 <= origin < network.zones.size, roundings.size == network.zones.size
+  require roundings[origin].options == options
   claim flows_of(flows, network.zones[origin].name)
-      .sum(flow => holding.most_gain(flow.to, flow.amount))
-    >= most_gain_at(:origin, origin, held, rows_of(flows, network, options), network, holding.total)
+      .sum(flow => roundings[origin].most_gain(flow.to, flow.amount, network.zones[origin].demand))
+    >= most_gain_at(
+      :origin,
+      origin,
+      roundings,
+      rows_of(flows, network, options),
+      network,
+      options.total,
+    )
 
   name = network.zones[origin].name
+  demand = network.zones[origin].demand
   sum_le(
     flows,
     flow => if is_subject_to_limit(flow, network, options)
         and network.position(flow.from) == origin {
-      row_of(flow, network).most_gain(held, network, holding.total)
+      row_of(flow, network).most_gain(roundings, network, options.total)
     } else {
       0
     },
-    flow => if flow.from == name { holding.most_gain(flow.to, flow.amount) } else { 0 },
+    flow => if flow.from == name {
+      roundings[origin].most_gain(flow.to, flow.amount, demand)
+    } else {
+      0
+    },
   )
 }
 
 proof fn row_gains_its_most(
   all: [Weights],
   flow: Flow,
-  held: [Set<Text>],
+  roundings: [Rounding],
   network: Network,
   placed: Placement,
   options: Options,
 ) {
   require placed.is_kept_for(network), placed.flows.has(flow)
   require is_subject_to_limit(flow, network, options)
-  require all_heed(all, held, network, placed.flows, options)
-  require are_well_held(held, rows_of(placed.flows, network, options), network, options.total)
+  require all.size == network.zones.size, roundings.size == all.size
+  require are_rounded_by(all, roundings, network, placed)
+  require every each in roundings { each.options == options }
+  require are_well_held(roundings, rows_of(placed.flows, network, options), network, options.total)
   claim row_of(flow, network).gain(all, network, options.total)
-    <= row_of(flow, network).most_gain(held, network, options.total)
+    <= row_of(flow, network).most_gain(roundings, network, options.total)
 
   flows_are_sound(placed, network)
   origin = network.position(flow.from)
-  holding = Holding {
-    demand: network.zones[origin].demand,
-    total: options.total,
-    keep_thin_routes: options.keep_thin_routes,
-    held: held[origin],
-  }
-
+  rounding = roundings[origin]
+  demand = network.zones[origin].demand
   own = flows_of(placed.flows, flow.from)
-  enough_may_rise(held, network, placed.flows, origin, options, holding)
-  prove own.has(flow) and heed(all[origin], own, holding)
-  prove own.sum(each => holding.most_gain(each.to, each.amount)) > -holding.demand
-  prove all[origin].weight_to(flow.to) * holding.demand - flow.amount * options.total
-    <= holding.most_gain(flow.to, flow.amount)
+  enough_may_rise(roundings, network, placed.flows, origin, options)
+  prove own.has(flow) and rounding.holds_flows_down(all[origin], own, demand)
+  prove own.sum(each => rounding.most_gain(each.to, each.amount, demand)) > -demand
+  prove all[origin].weight_to(flow.to) * demand - flow.amount * options.total
+    <= rounding.most_gain(flow.to, flow.amount, demand)
 }
 
 proof fn holding_keeps_limit(
   all: [Weights],
   rows: [Row],
-  held: [Set<Text>],
+  roundings: [Rounding],
   network: Network,
   placed: Placement,
   options: Options,
 ) {
   require placed.is_kept_for(network), rows == rows_of(placed.flows, network, options)
-  require all_heed(all, held, network, placed.flows, options)
-  require are_well_held(held, rows, network, options.total)
+  require all.size == network.zones.size, roundings.size == all.size
+  require are_rounded_by(all, roundings, network, placed)
+  require every each in roundings { each.options == options }
+  require are_well_held(roundings, rows, network, options.total)
   claim keeps_limit(all, rows, network, options.total)
 
   prove every flow in placed.flows {
     if is_subject_to_limit(flow, network, options) {
       row_of(flow, network).gain(all, network, options.total)
-        <= row_of(flow, network).most_gain(held, network, options.total)
+        <= row_of(flow, network).most_gain(roundings, network, options.total)
     }
   } by {
-    row_gains_its_most(all, flow, held, network, placed, options)
+    row_gains_its_most(all, flow, roundings, network, placed, options)
   }
 
   prove every to in 0..network.zones.size {
     excess_at(to, all, rows, network, options.total)
-      <= most_gain_at(:destination, to, held, rows, network, options.total)
+      <= most_gain_at(:destination, to, roundings, rows, network, options.total)
   }
 }
 

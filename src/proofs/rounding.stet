@@ -1,47 +1,75 @@
 part of rounding
 
 // There's a route for each share that isn't 0.
-spec fn are_kept(kept: [Route], routes: [Route], shares: [Amount]) -> Bool {
-  shares.size == routes.size
-    and kept.sum(route => route.weight) == shares.sum()
-    and kept.all_distinct(route => route.to)
-    and (every route in kept {
-      route.weight > 0 and any at in 0..routes.size { routes[at].to == route.to and shares[at] > 0 }
+spec fn are_routes_of(routes: [Route], exact: [Route], shares: [Amount]) -> Bool {
+  shares.size == exact.size
+    and routes.sum(route => route.weight) == shares.sum()
+    and routes.all_distinct(route => route.to)
+    and (every route in routes {
+      route.weight > 0 and any at in 0..exact.size { exact[at].to == route.to and shares[at] > 0 }
     })
-    and every at, route in routes { weight_in(kept, route.to) == shares[at] }
+    and every at, route in exact { weight_in(routes, route.to) == shares[at] }
+}
+
+// There's a part for each route, with the priority that the rounding gives it, and then one for
+// `rejected`.
+spec fn are_parts_of(parts: [Part], rounding: Rounding, exact: [Route], rejected: Amount) -> Bool {
+  parts.size == exact.size + 1
+    and whole_of(parts) == exact.sum(route => route.weight) + rejected
+    and parts[exact.size].amount == rejected
+    and parts[exact.size].priority == :normal
+    and every at, route in exact {
+      is_exempt = rounding.options.exempts(route.weight, whole_of(parts))
+      parts[at].amount == route.weight
+        and (parts[at].priority == :first) == is_exempt
+        and (parts[at].priority == :last) == (rounding.held.has(route.to) and not is_exempt)
+    }
+}
+
+// The weights are the parts' shares, as `round_shares` gives them.
+spec fn is_made_from(
+  rounded: Weights,
+  exact: [Route],
+  shares: [Amount],
+  parts: [Part],
+  total: Int,
+) -> Bool {
+  shares.size == exact.size + 1
+    and shares.sum() == total
+    and are_up_by_priority(shares, total, parts)
+    and (every at, share in shares {
+      is_within_a_unit(share, total, parts[at].amount, whole_of(parts))
+    })
+    and are_routes_of(rounded.routes, exact, shares[..exact.size])
+    and rounded.rejected == shares[exact.size]
 }
 
 proof fn shares_are_scaled(
+  rounding: Rounding,
   rounded: Weights,
-  routes: [Route],
+  exact: [Route],
   rejected: Amount,
   shares: [Amount],
-  weights: [Amount],
+  parts: [Part],
 ) {
-  require weights == routes.map(route => route.weight) + [rejected], shares.size == weights.size
-  require every at, share in shares {
-    is_within_a_unit(share, shares.sum(), weights[at], weights.sum())
-  }
-
-  require are_kept(rounded.routes, routes, shares[..routes.size]),
-    rounded.rejected == shares[routes.size]
-  claim rounded.add_up_to(shares.sum()) and rounded.are_scaled_from(routes, rejected, shares.sum())
+  require are_parts_of(parts, rounding, exact, rejected)
+  require is_made_from(rounded, exact, shares, parts, rounding.options.total)
+  claim rounded.add_up_to(rounding.options.total)
+    and rounded.are_scaled_from(exact, rejected, rounding.options.total)
 }
 
 proof fn thin_shares_are_kept(
+  rounding: Rounding,
   rounded: Weights,
-  routes: [Route],
+  exact: [Route],
   rejected: Amount,
   shares: [Amount],
-  weights: [Amount],
-  total: Int,
+  parts: [Part],
 ) {
-  require weights == routes.map(route => route.weight) + [rejected], shares.size == weights.size
-  require are_kept(rounded.routes, routes, shares[..routes.size]),
-    rounded.rejected == shares[routes.size]
-  claim if (every at, share in shares { at >= routes.size or weights[at] == 0 or share > 0 })
-      or only_kept_are_up(shares, total, weights, routes.size) {
-    rounded.keep_thin(routes, rejected, total)
+  require are_parts_of(parts, rounding, exact, rejected)
+  require is_made_from(rounded, exact, shares, parts, rounding.options.total)
+  claim if rounding.options.keep_thin_routes {
+    rounded.keep_thin(exact, rejected, rounding.options.total)
   }
 }
 
@@ -52,56 +80,50 @@ proof fn gain_is_by_rounding(share: Int, total: Int, amount: Int, whole: Int) {
 }
 
 // If every route gains its most, and one of them a whole unit more, so does their sum.
-proof fn gains_add_up(routes: [Route], shares: [Amount], holding: Holding, over: Int, count: Int) {
-  require 0 <= count <= routes.size, routes.size <= shares.size, 0 <= over < routes.size
-  require every at, route in routes {
-    shares[at] * holding.demand - route.weight * holding.total
-      >= holding.most_gain(route.to, route.weight) + if at == over { holding.demand } else { 0 }
+proof fn gains_add_up(
+  rounding: Rounding,
+  exact: [Route],
+  shares: [Amount],
+  demand: Int,
+  over: Int,
+  count: Int,
+) {
+  require 0 <= count <= exact.size, exact.size <= shares.size, 0 <= over < exact.size
+  require every at, route in exact {
+    shares[at] * demand - route.weight * rounding.options.total
+      >= rounding.most_gain(route.to, route.weight, demand) + if at == over { demand } else { 0 }
   }
 
-  claim shares[..count].sum() * holding.demand
-      - routes[..count].sum(route => route.weight) * holding.total
-    >= routes[..count].sum(route => holding.most_gain(route.to, route.weight))
-      + if over < count { holding.demand } else { 0 }
+  claim shares[..count].sum() * demand
+      - exact[..count].sum(route => route.weight) * rounding.options.total
+    >= exact[..count].sum(route => rounding.most_gain(route.to, route.weight, demand))
+      + if over < count { demand } else { 0 }
   decreases count
 
-  if count > 0 { gains_add_up(routes, shares, holding, over, count - 1) }
+  if count > 0 {
+    gains_add_up(rounding, exact, shares, demand, over, count - 1)
+  }
 }
 
 // A held share only goes up once all the others have, and the gains of all the shares add up to 0.
 proof fn held_shares_are_down(
+  rounding: Rounding,
   rounded: Weights,
-  routes: [Route],
+  exact: [Route],
   rejected: Amount,
   shares: [Amount],
-  weights: [Amount],
-  held_at: Set<Size>,
-  keep_count: Int,
-  holding: Holding,
+  parts: [Part],
 ) {
-  require weights == routes.map(route => route.weight) + [rejected], shares.size == weights.size
-  require weights.size <= 1 << 56
-  require holding.demand == weights.sum(), holding.total == shares.sum()
-  require keep_count == if holding.keep_thin_routes { routes.size } else { 0 }
-  require every at, share in shares {
-    is_within_a_unit(share, holding.total, weights[at], holding.demand)
-  }
+  require are_parts_of(parts, rounding, exact, rejected)
+  require is_made_from(rounded, exact, shares, parts, rounding.options.total)
+  claim rounding.holds_routes_down(rounded, exact, whole_of(parts))
 
-  require every at: Size {
-    held_at.has(at) == (at < routes.size and holding.held.has(routes[at].to))
-  }
-
-  require held_are_down(shares, holding.total, weights, keep_count, held_at)
-    or others_are_up(shares, holding.total, weights, keep_count, held_at)
-  require are_kept(rounded.routes, routes, shares[..routes.size])
-  claim heed_in(rounded, routes, holding)
-
-  whole = holding.demand
-  total = holding.total
-  prove every at, route in routes {
+  whole = whole_of(parts)
+  total = rounding.options.total
+  prove every at, route in exact {
     gain = shares[at] * whole - route.weight * total
-    most = holding.most_gain(route.to, route.weight)
-    if is_held(at, total, weights, keep_count, held_at) {
+    most = rounding.most_gain(route.to, route.weight, whole)
+    if parts[at].priority == :last {
       gain == most + if gain > 0 { whole } else { 0 }
     } else {
       gain <= most and (gain < 0 or gain == most)
@@ -110,15 +132,19 @@ proof fn held_shares_are_down(
     gain_is_by_rounding(shares[at], total, route.weight, whole)
   }
 
-  prove every at, route in routes {
-    if shares[at] * whole - route.weight * total > holding.most_gain(route.to, route.weight) {
-      routes.sum(each => holding.most_gain(each.to, each.weight)) <= -whole
+  prove every at, route in exact {
+    if shares[at] * whole - route.weight * total
+        > rounding.most_gain(route.to, route.weight, whole) {
+      exact.sum(each => rounding.most_gain(each.to, each.weight, whole)) <= -whole
     }
   } by {
-    prove others_are_up(shares, total, weights, keep_count, held_at)
-    prove shares[routes.size] * whole >= total * rejected
-    gains_add_up(routes, shares, holding, at, routes.size)
-    prove shares[..routes.size].sum() == total - shares[routes.size]
-    prove routes.sum(each => each.weight) == whole - rejected
+    prove every i, part in parts {
+      part.priority == :last or shares[i] * whole >= total * part.amount
+    }
+
+    prove shares[exact.size] * whole >= total * rejected
+    gains_add_up(rounding, exact, shares, whole, at, exact.size)
+    prove shares[..exact.size].sum() == total - shares[exact.size]
+    prove exact.sum(each => each.weight) == whole - rejected
   }
 }

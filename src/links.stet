@@ -13,7 +13,30 @@ pub data LinkFlow { link: Link, amount: Amount }
 // One end of a link. It lets a function or a lemma serve origins and destinations both.
 pub type End = origin | destination
 
+// Some of the zones. For each zone, it says whether that's inside as an origin, and whether it's
+// inside as a destination.
+pub data Region { origins: List<Bool>, destinations: List<Bool> }
+
 // The rest is for claims.
+
+pub spec fn Region.has(self, end: End, zone: Int) -> Bool {
+  if end is :origin {
+    0 <= zone < @origins.size and @origins[zone]
+  } else {
+    0 <= zone < @destinations.size and @destinations[zone]
+  }
+}
+
+// The amounts, but for those of the zones in the region.
+pub spec fn Region.cleared(self, end: End, amounts: [Amount]) -> [Amount] {
+  claim result.size == amounts.size
+  claim every zone in 0..amounts.size {
+    result[zone] == if @has(end, zone) { 0 } else { amounts[zone] }
+  }
+
+  range_list(0, amounts.size)
+    .map(zone => if @has(end, zone) { Amount(0) } else { amounts.get(zone) else 0 })
+}
 
 pub spec fn Link.zone_at(self, end: End) -> Int {
   if end is :origin { @origin } else { @destination }

@@ -5,7 +5,7 @@
 
 part proofs/routing, proofs/progress
 
-import ./links { End, Link, LinkFlow, are_distinct, are_within, is_balanced, through }
+import ./links { End, Link, LinkFlow, Region, are_distinct, are_within, is_balanced, through }
 import ./zones { Amount }
 
 must only panic explicitly
@@ -28,11 +28,6 @@ pub type Routing {
 // do its destinations. Another origin that sends to one of those has depth 1, since it could make
 // way, and so do its other destinations, and so on. A zone that's out of reach has no depth.
 pub data Reach { origin_depth: List<Size?>, destination_depth: List<Size?>, origins: List<Size> }
-
-// For each zone, whether it could get at the room that's left, as an origin and as a destination.
-// That's a destination with room, an origin that's linked to one, a destination that such an origin
-// could leave, and so on.
-pub data Slack { origins: List<Bool>, destinations: List<Bool> }
 
 // For each zone, the positions of the flows that leave it and that enter it.
 data Index { outgoing: List<List<Size>>, incoming: List<List<Size>> }
@@ -89,9 +84,12 @@ pub fn route(
 
 pub fn Routing.has_sent_all(self) -> Bool { @unsent.all(unsent => unsent == 0) }
 
-// This is the search from the origins with something unsent, with every link turned around.
-pub fn Routing.slack(self) -> Slack {
-  claim @has_slack(result)
+// Returns the zones that can't get at the room that's left. The ones that can are a destination
+// with room, an origin that's linked to one, a destination that such an origin could leave, and so
+// on. So `search` finds them, if every link is turned around and room takes the place of what's
+// unsent.
+pub fn Routing.tight_zones(self) -> Region {
+  claim @is_full_in(result) and @is_confined_to(result)
 
   links = @flows.map(flow => flow.link.reversed())
   flows = @flows.map(flow => LinkFlow { link: flow.link.reversed(), amount: flow.amount })
@@ -105,9 +103,23 @@ pub fn Routing.slack(self) -> Slack {
   }
 
   reach = mirror.search(Index.of(links, @room.size))
-  Slack {
-    origins: reach.destination_depth.map(depth => depth is not none),
-    destinations: reach.origin_depth.map(depth => depth is not none),
+  Region {
+    origins: reach.destination_depth.map(depth => depth is none),
+    destinations: reach.origin_depth.map(depth => depth is none),
+  }
+}
+
+// Returns the zones that are in reach, at any depth.
+pub fn Reach.zones(self) -> Region {
+  claim result.origins.size == @origin_depth.size
+    and result.destinations.size == @destination_depth.size
+  claim every end: End {
+    every zone: Int { result.has(end, zone) == @has(end, zone) }
+  }
+
+  Region {
+    origins: @origin_depth.map(depth => depth is not none),
+    destinations: @destination_depth.map(depth => depth is not none),
   }
 }
 
@@ -152,9 +164,9 @@ fn Routing.search(self, index: Index) -> Reach {
     if unsent > 0 { reach.add_origin(origin, 0) }
   }
 
-  // These move in the opposite order, so those with the fewest links go first. Otherwise origins
-  // that have a choice would fill the others' destinations, and take hundreds of rounds to make
-  // way.
+  // `advance_all` moves the origins from the end of this list to its start, so this order lets
+  // those with the fewest links move first. Otherwise origins that have a choice would fill the
+  // others' destinations, and take hundreds of rounds to make way.
   reach.origins.sort_by_int(origin => -index.outgoing[origin].size)
 
   // The list grows as it's read, but has each zone once at most.
@@ -391,19 +403,32 @@ pub spec fn Routing.is_enclosed_by(self, reach: Reach) -> Bool {
     }
 }
 
-// Every destination with room has slack, and no link or flow leads any further.
-pub spec fn Routing.has_slack(self, slack: Slack) -> Bool {
-  slack.origins.size == @room.size
-    and slack.destinations.size == @room.size
-    and (every zone, room in @room { room == 0 or slack.destinations[zone] })
+// The region's origins are only linked to its destinations, and nobody else sends to those.
+pub spec fn Routing.is_confined_to(self, region: Region) -> Bool {
+  region.origins.size == @unsent.size
+    and region.destinations.size == @unsent.size
     and (every link in @links {
-      slack.origins[link.origin] or not slack.destinations[link.destination]
+      if region.has(:origin, link.origin) { region.has(:destination, link.destination) }
     })
     and every flow in @flows {
-      flow.amount == 0
-        or slack.destinations[flow.link.destination]
-        or not slack.origins[flow.link.origin]
+      if flow.amount > 0 and region.has(:destination, flow.link.destination) {
+        region.has(:origin, flow.link.origin)
+      }
     }
+}
+
+// None of the region's destinations has room.
+pub spec fn Routing.is_full_in(self, region: Region) -> Bool {
+  every zone in 0..@room.size {
+    if region.has(:destination, zone) { @room[zone] == 0 }
+  }
+}
+
+// The region is cut off from the room that's left, and has every origin with something unsent.
+pub spec fn Routing.is_stuck_in(self, region: Region) -> Bool {
+  @is_confined_to(region) and @is_full_in(region) and every zone in 0..@unsent.size {
+    if @unsent[zone] > 0 { region.has(:origin, zone) }
+  }
 }
 
 pub spec fn Reach.has(self, end: End, zone: Int) -> Bool {

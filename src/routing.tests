@@ -65,10 +65,10 @@ test "it sends as much as any routing could" (
   expect routing.flows.sum(flow => Int(flow.amount)) == least
 }
 
-test "only the zones that could get at the room that's left have slack" {
+test "the tight zones are all but those that could get at the room that's left" {
   pairs: List<(Size, Size)> = [(0, 3), (1, 3), (1, 4), (2, 4), (2, 5), (2, 6)]
   (routing, _) = route(links_of(pairs), [9, 5, 5, 0, 0, 0, 0], [0, 0, 0, 4, 5, 0, 10])
-  slack = routing.slack()
-  expect slack.origins == [false, false, true, false, false, false, false]
-  expect slack.destinations == [false, false, false, false, false, false, true]
+  tight = routing.tight_zones()
+  expect tight.origins == [true, true, false, true, true, true, true]
+  expect tight.destinations == [true, true, true, true, true, true, false]
 }

@@ -3,16 +3,16 @@
 part proofs/tier, proofs/fairness
 
 import ./apportion { apportion, is_fair, sum_of }
-import ./links { End, Link, LinkFlow, are_distinct, are_within, fits, is_balanced, through, total }
-import ./routing { Reach, Routing, Slack, route }
+import ./links {
+  End, Link, LinkFlow, Region, are_distinct, are_within, fits, is_balanced, through, total,
+}
+import ./routing { Reach, Routing, route }
 import ./zones { Amount }
 
 must only panic explicitly
 
 // Some links that are waiting to be divided, and any amounts that their routing can start from.
 data Group { links: List<Link>, head_start: List<Amount> = [] } where head_start.size <= links.size
-
-data Parts { crowded: List<Link>, tight: List<Link>, loose: List<Link> }
 
 // Serves as much need as the links allow. As far as they allow that too, every origin gets the same
 // fraction of its need, and every destination gives the same fraction of its spare capacity.
@@ -39,30 +39,33 @@ pub fn divide(links: [Link], need: [Amount], spare: [Amount]) -> List<LinkFlow> 
     invariant leads_to_best(flows, links_of(groups), links, need, spare)
 
     spec waiting = links_of(groups)
-    Group { links: group, head_start } = groups.pop() else break
-    if group.is_empty() {
+    group = groups.pop() else break
+    if group.links.is_empty() {
       proof nothing_is_best(need, spare)
       proof group_is_done(flows, waiting, [], links, need, spare)
       continue
     }
 
-    (routing, crowded) = try_even_shares(group, head_start, need, spare)
+    (routing, reach) = group.try_even_shares(need, spare)
     if routing.has_sent_all() {
-      proof even_shares_are_best(routing, crowded, group, need, spare)
-      proof even_shares_are_fairest(routing, crowded, group, need, spare)
+      proof even_shares_are_best(routing, reach.zones(), group.links, need, spare)
+      proof even_shares_are_fairest(routing, reach.zones(), group.links, need, spare)
       proof group_is_done(flows, waiting, routing.flows, links, need, spare)
       flows.extend(routing.flows)
       continue
     }
 
-    slack = routing.slack()
-    parts = split(group, crowded, slack)
+    crowded = reach.zones()
+    tight = routing.tight_zones()
+    (crowded_links, other_links) = split(group.links, crowded)
+    (tight_links, loose_links) = split(other_links, tight)
     proof group_is_split_in_three(
-      flows, waiting, routing, crowded, slack, parts, links, need, spare,
+      flows, waiting, routing, crowded, tight, crowded_links, other_links, tight_links, loose_links,
+      links, need, spare,
     )
-    groups.push(Group.after(routing, parts.loose))
-    groups.push(Group.after(routing, parts.tight))
-    groups.push(Group.after(routing, parts.crowded))
+    groups.push(Group.after(routing, loose_links))
+    groups.push(Group.after(routing, tight_links))
+    groups.push(Group.after(routing, crowded_links))
   }
 
   proof nothing_is_waiting(flows, links_of(groups), links, need, spare)
@@ -70,35 +73,31 @@ pub fn divide(links: [Link], need: [Amount], spare: [Amount]) -> List<LinkFlow> 
   flows
 }
 
-fn try_even_shares(
-  links: [Link],
-  head_start: [Amount],
-  need: [Amount],
-  spare: [Amount],
-) -> (Routing, Reach) {
-  proved require is_tier(links, need, spare) and head_start.size <= links.size
-  claim is_attempt(result.0, result.1, links, need, spare)
+// Routes the group's even shares as far as they go, and returns the reach of what's left unsent.
+fn Group.try_even_shares(self, need: [Amount], spare: [Amount]) -> (Routing, Reach) {
+  proved require is_tier(@links, need, spare)
+  claim is_attempt(result.0, result.1.zones(), @links, need, spare)
   claim result.0.supply.sum() == result.0.first_room.sum()
 
-  (supply, room) = even_shares(links, need, spare)
-  if not head_start.is_empty() {
+  (supply, room) = even_shares(@links, need, spare)
+  if not @head_start.is_empty() {
     // A head start is only for finding the next split. Flows that are kept start from nothing, so
     // that they're spread evenly, and not shaped by zones that have been split off.
-    (routing, crowded) = route(links, supply, room, head_start)
-    if not routing.has_sent_all() { return (routing, crowded) }
+    (routing, reach) = route(@links, supply, room, @head_start)
+    if not routing.has_sent_all() { return (routing, reach) }
   }
 
-  route(links, supply, room)
+  route(@links, supply, room)
 }
 
-// If an attempt only missed by a few units, a part that has nearly all of its links starts from its
-// flows. Otherwise a run of splits that each take off a few zones would route much the same traffic
-// over and over. In any other case, mending those flows can take longer than starting again.
+// Makes a group of some of a failed attempt's links, with its flows as a head start if they'd help.
+// Without that, a run of splits that each take off a few zones would route much the same traffic
+// over and over.
 fn Group.after(attempt: Routing, take links: List<Link>) -> Group {
   claim result.links == old links
 
   var head_start = List<Amount>()
-  if 8 * links.size > 7 * attempt.flows.size and sum_of(attempt.unsent) < links.size {
+  if is_worth_mending(attempt, links.size) {
     // The links are in the same order as the flows.
     for flow in attempt.flows {
       if links.get(head_start.size) == flow.link { head_start.push(flow.amount) }
@@ -108,20 +107,24 @@ fn Group.after(attempt: Routing, take links: List<Link>) -> Group {
   Group { links, head_start }
 }
 
-// A link from one part into a part that's worse off is dropped.
-fn split(links: [Link], crowded: Reach, slack: Slack) -> Parts {
-  proved require are_within(links, crowded.origin_depth.size)
-    and are_within(links, crowded.destination_depth.size)
-  proved require are_within(links, slack.origins.size)
-    and are_within(links, slack.destinations.size)
-  claim result.are_split_from(links, crowded, slack)
+// Mending an attempt's flows only beats starting again if little has changed, so the group has to
+// have nearly all of its links, and it has to have missed by only a few units. Seven eighths was
+// found by timing. At three quarters, some dense networks took 700 rounds to mend, where routing
+// from nothing takes one.
+fn is_worth_mending(attempt: Routing, link_count: Size) -> Bool {
+  8 * link_count > 7 * attempt.flows.size and sum_of(attempt.unsent) < link_count
+}
 
-  rest = links.filter(link => crowded.destination_depth[link.destination] is none)
-  Parts {
-    crowded: links.filter(link => crowded.origin_depth[link.origin] is not none),
-    tight: rest.filter(link => not slack.origins[link.origin]),
-    loose: rest.filter(link => slack.destinations[link.destination]),
-  }
+// Returns the links from a region's origins, and the links to the destinations outside it. A link
+// from outside into the region is dropped, since the zones inside are worse off.
+fn split(links: [Link], region: Region) -> (List<Link>, List<Link>) {
+  proved require are_within(links, region.origins.size)
+    and are_within(links, region.destinations.size)
+  claim is_split(region, links, result.0, result.1)
+
+  inside = links.filter(link => region.origins[link.origin])
+  outside = links.filter(link => not region.destinations[link.destination])
+  (inside, outside)
 }
 
 // Returns what each linked zone would send and receive if every origin could use every destination.

@@ -127,7 +127,7 @@ proof fn someone_loses(before: [LinkFlow], after: [LinkFlow], gainer: Int, count
 
 proof fn even_shares_are_fairest(
   routing: Routing,
-  crowded: Reach,
+  crowded: Region,
   links: [Link],
   need: [Amount],
   spare: [Amount],
@@ -172,7 +172,7 @@ proof fn even_shares_are_fairest(
 // An attempt that failed, and the best division of each of its sides.
 spec data Split {
   routing: Routing,
-  crowded: Reach,
+  crowded: Region,
   links: List<Link>,
   need: List<Amount>,
   spare: List<Amount>,

@@ -80,39 +80,28 @@ spec fn Reach.extends(self, earlier: Reach) -> Bool {
     }
 }
 
-// The amounts, but for those of the zones in reach.
-pub spec fn Reach.cleared(self, end: End, amounts: [Amount]) -> [Amount] {
-  claim result.size == amounts.size
-  claim every zone in 0..amounts.size {
-    result[zone] == if @has(end, zone) { 0 } else { amounts[zone] }
-  }
+// What's left of a routing without the zones in a region.
+pub spec fn Routing.beyond(self, region: Region) -> Routing {
+  require @is_confined_to(region)
+  claim result.links == @links.filter(link => not region.has(:destination, link.destination))
 
-  range_list(0, amounts.size)
-    .map(zone => if @has(end, zone) { Amount(0) } else { amounts.get(zone) else 0 })
-}
-
-// What's left of a routing without the zones in reach.
-pub spec fn Routing.beyond(self, reach: Reach) -> Routing {
-  require @is_enclosed_by(reach)
-  claim result.links == @links.filter(link => not reach.has(:destination, link.destination))
-
-  flows = @flows.filter(flow => not reach.has(:destination, flow.link.destination))
+  flows = @flows.filter(flow => not region.has(:destination, flow.link.destination))
   prove @links == @flows.map(flow => flow.link)
   prove flows.map(flow => flow.link)
-    == @links.filter(link => not reach.has(:destination, link.destination))
+    == @links.filter(link => not region.has(:destination, link.destination))
   prove every zone in 0..@room.size {
     through(flows, :origin, zone)
-        == (if reach.has(:origin, zone) { 0 } else { through(@flows, :origin, zone) })
+        == (if region.has(:origin, zone) { 0 } else { through(@flows, :origin, zone) })
       and through(flows, :destination, zone)
-        == if reach.has(:destination, zone) { 0 } else { through(@flows, :destination, zone) }
+        == if region.has(:destination, zone) { 0 } else { through(@flows, :destination, zone) }
   }
 
   Routing {
     flows,
-    unsent: reach.cleared(:origin, @unsent),
-    room: reach.cleared(:destination, @room),
+    unsent: region.cleared(:origin, @unsent),
+    room: region.cleared(:destination, @room),
     links: proof_only(flows.map(flow => flow.link)),
-    supply: proof_only(reach.cleared(:origin, @supply)),
-    first_room: proof_only(reach.cleared(:destination, @first_room)),
+    supply: proof_only(region.cleared(:origin, @supply)),
+    first_room: proof_only(region.cleared(:destination, @first_room)),
   }
 }

@@ -30,7 +30,7 @@ spec fn are_even_shares(
 // What's known once the even shares have been routed as far as they go.
 spec fn is_attempt(
   routing: Routing,
-  crowded: Reach,
+  crowded: Region,
   links: [Link],
   need: [Amount],
   spare: [Amount],
@@ -38,25 +38,22 @@ spec fn is_attempt(
   is_tier(links, need, spare)
     and routing.links == links
     and are_even_shares(routing.supply, routing.first_room, links, need, spare)
-    and routing.is_enclosed_by(crowded)
-    and every zone in 0..routing.room.size {
-      if crowded.has(:destination, zone) { routing.room[zone] == 0 }
-    }
+    and routing.is_stuck_in(crowded)
 }
 
-spec fn is_split(crowded: Reach, links: [Link], inside: [Link], outside: [Link]) -> Bool {
+spec fn is_split(crowded: Region, links: [Link], inside: [Link], outside: [Link]) -> Bool {
   inside == links.filter(link => crowded.has(:origin, link.origin))
     and outside == links.filter(link => not crowded.has(:destination, link.destination))
 }
 
-// The total of the flows whose zone at one end is in reach, or of those where it isn't.
-spec fn side(flows: [LinkFlow], end: End, reach: Reach, is_in: Bool) -> Int {
-  flows.sum(flow => if reach.has(end, flow.link.zone_at(end)) == is_in { flow.amount } else { 0 })
+// The total of the flows whose zone at one end is in the region, or of those where it isn't.
+spec fn side(flows: [LinkFlow], end: End, region: Region, is_in: Bool) -> Int {
+  flows.sum(flow => if region.has(end, flow.link.zone_at(end)) == is_in { flow.amount } else { 0 })
 }
 
-spec fn side_below(flows: [LinkFlow], end: End, reach: Reach, is_in: Bool, count: Int) -> Int {
+spec fn side_below(flows: [LinkFlow], end: End, region: Region, is_in: Bool, count: Int) -> Int {
   flows.sum(
-    flow => if flow.link.zone_at(end) < count and reach.has(end, flow.link.zone_at(end)) == is_in {
+    flow => if flow.link.zone_at(end) < count and region.has(end, flow.link.zone_at(end)) == is_in {
       flow.amount
     } else {
       0
@@ -64,31 +61,31 @@ spec fn side_below(flows: [LinkFlow], end: End, reach: Reach, is_in: Bool, count
   )
 }
 
-proof fn side_grows(flows: [LinkFlow], end: End, reach: Reach, is_in: Bool, zone: Int) {
-  claim side_below(flows, end, reach, is_in, zone + 1)
-    == side_below(flows, end, reach, is_in, zone)
-      + if reach.has(end, zone) == is_in { through(flows, end, zone) } else { 0 }
+proof fn side_grows(flows: [LinkFlow], end: End, region: Region, is_in: Bool, zone: Int) {
+  claim side_below(flows, end, region, is_in, zone + 1)
+    == side_below(flows, end, region, is_in, zone)
+      + if region.has(end, zone) == is_in { through(flows, end, zone) } else { 0 }
 }
 
 proof fn sides_compare_below(
   low: [LinkFlow],
   high: [LinkFlow],
   end: End,
-  reach: Reach,
+  region: Region,
   is_in: Bool,
   count: Int,
 ) {
   require count >= 0
   require every zone in 0..count {
-    if reach.has(end, zone) == is_in { through(low, end, zone) <= through(high, end, zone) }
+    if region.has(end, zone) == is_in { through(low, end, zone) <= through(high, end, zone) }
   }
 
-  claim side_below(low, end, reach, is_in, count) <= side_below(high, end, reach, is_in, count)
+  claim side_below(low, end, region, is_in, count) <= side_below(high, end, region, is_in, count)
   decreases count
 
   if count > 0 {
-    sides_compare_below(low, high, end, reach, is_in, count - 1)
-    side_grows(low, end, reach, is_in, count - 1)
+    sides_compare_below(low, high, end, region, is_in, count - 1)
+    side_grows(low, end, region, is_in, count - 1)
   }
 }
 
@@ -99,7 +96,7 @@ proof fn full_side_is_best(
   links: [Link],
   limits: [Amount],
   end: End,
-  reach: Reach,
+  region: Region,
   is_in: Bool,
 ) {
   require are_within(links, limits.size)
@@ -107,18 +104,18 @@ proof fn full_side_is_best(
   require every flow in flows { links.has(flow.link) }
   require every zone in 0..limits.size { through(rival, end, zone) <= limits[zone] }
   require every link in links {
-    if reach.has(end, link.zone_at(end)) == is_in {
+    if region.has(end, link.zone_at(end)) == is_in {
       through(flows, end, link.zone_at(end)) == limits[link.zone_at(end)]
     }
   }
 
-  claim side(rival, end, reach, is_in) <= side(flows, end, reach, is_in)
+  claim side(rival, end, region, is_in) <= side(flows, end, region, is_in)
 
-  sides_compare_below(rival, flows, end, reach, is_in, limits.size)
+  sides_compare_below(rival, flows, end, region, is_in, limits.size)
 }
 
-proof fn sides_add_up(flows: [LinkFlow], end: End, reach: Reach) {
-  claim total(flows) == side(flows, end, reach, true) + side(flows, end, reach, false)
+proof fn sides_add_up(flows: [LinkFlow], end: End, region: Region) {
+  claim total(flows) == side(flows, end, region, true) + side(flows, end, region, false)
 }
 
 spec fn total_below(flows: [LinkFlow], end: End, count: Int) -> Int {
@@ -141,7 +138,7 @@ proof fn balances_add_up(
 
 proof fn attempt_fits(
   routing: Routing,
-  crowded: Reach,
+  crowded: Region,
   links: [Link],
   need: [Amount],
   spare: [Amount],
@@ -157,7 +154,7 @@ proof fn attempt_fits(
 // If every origin has sent its share, then every destination has got its own.
 proof fn even_shares_are_best(
   routing: Routing,
-  crowded: Reach,
+  crowded: Region,
   links: [Link],
   need: [Amount],
   spare: [Amount],
@@ -187,7 +184,7 @@ proof fn even_shares_are_best(
 // An origin with something unsent has a link inside. There's as much room left, and that's outside.
 proof fn split_is_proper(
   routing: Routing,
-  crowded: Reach,
+  crowded: Region,
   links: [Link],
   need: [Amount],
   spare: [Amount],
@@ -218,7 +215,7 @@ proof fn split_is_proper(
 // No zone is on both sides, so neither side uses up what the other was given.
 proof fn parts_fit(
   routing: Routing,
-  crowded: Reach,
+  crowded: Region,
   links: [Link],
   need: [Amount],
   spare: [Amount],
@@ -253,19 +250,19 @@ proof fn side_is_a_rival(
   need: [Amount],
   spare: [Amount],
   end: End,
-  reach: Reach,
+  region: Region,
   is_in: Bool,
   part_links: [Link],
   best: [LinkFlow],
 ) {
   require fits(flows, links, need, spare), is_maximum(best, part_links, need, spare)
   require every link in links {
-    if reach.has(end, link.zone_at(end)) == is_in { part_links.has(link) }
+    if region.has(end, link.zone_at(end)) == is_in { part_links.has(link) }
   }
 
-  claim side(flows, end, reach, is_in) <= total(best)
+  claim side(flows, end, region, is_in) <= total(best)
 
-  rival = Rival { flows: flows.filter(flow => reach.has(end, flow.link.zone_at(end)) == is_in) }
+  rival = Rival { flows: flows.filter(flow => region.has(end, flow.link.zone_at(end)) == is_in) }
 
   prove fits(rival.flows, part_links, need, spare)
 }
@@ -275,7 +272,7 @@ proof fn side_is_a_rival(
 // itself.
 proof fn parts_are_best(
   routing: Routing,
-  crowded: Reach,
+  crowded: Region,
   links: [Link],
   need: [Amount],
   spare: [Amount],
@@ -400,7 +397,7 @@ proof fn group_is_split(
   done: [LinkFlow],
   groups: [List<Link>],
   routing: Routing,
-  crowded: Reach,
+  crowded: Region,
   inside: List<Link>,
   outside: List<Link>,
   links: [Link],
@@ -443,28 +440,20 @@ proof fn group_is_split(
 
 proof fn nothing_is_best(need: [Amount], spare: [Amount]) { claim is_best([], [], need, spare) }
 
-// The zones without slack, as if they were a crowd.
-spec fn tight_zones(slack: Slack) -> Reach {
-  Reach {
-    origin_depth: slack.origins.map(has_slack => if has_slack { none } else { Size(0) }),
-    destination_depth: slack.destinations.map(has_slack => if has_slack { none } else { Size(0) }),
-    origins: [],
-  }
-}
-
 // Without the crowd, what's left of an attempt is an attempt too, where the tight zones are
 // enclosed.
 proof fn rest_is_an_attempt(
   routing: Routing,
-  crowded: Reach,
-  slack: Slack,
+  crowded: Region,
+  tight: Region,
   rest: [Link],
   need: [Amount],
   spare: [Amount],
 ) {
-  require is_attempt(routing, crowded, routing.links, need, spare), routing.has_slack(slack)
+  require is_attempt(routing, crowded, routing.links, need, spare)
+  require routing.is_confined_to(tight), routing.is_full_in(tight)
   require rest == routing.links.filter(link => not crowded.has(:destination, link.destination))
-  claim is_attempt(routing.beyond(crowded), tight_zones(slack), rest, need, spare)
+  claim is_attempt(routing.beyond(crowded), tight, rest, need, spare)
 
   beyond = routing.beyond(crowded)
   prove is_tier(rest, need, spare)
@@ -484,29 +473,30 @@ proof fn rest_is_split(
   done: [LinkFlow],
   groups: [List<Link>],
   routing: Routing,
-  crowded: Reach,
-  slack: Slack,
+  crowded: Region,
+  tight: Region,
   inside: List<Link>,
   rest: List<Link>,
-  tight: List<Link>,
-  loose: List<Link>,
+  tight_links: List<Link>,
+  loose_links: List<Link>,
   links: [Link],
   need: [Amount],
   spare: [Amount],
 ) {
-  require is_attempt(routing, crowded, routing.links, need, spare), routing.has_slack(slack)
+  require is_attempt(routing, crowded, routing.links, need, spare)
+  require routing.is_confined_to(tight), routing.is_full_in(tight)
   require is_split(crowded, routing.links, inside, rest),
-    is_split(tight_zones(slack), rest, tight, loose)
+    is_split(tight, rest, tight_links, loose_links)
   require leads_to_best(done, groups + [rest] + [inside], links, need, spare)
-  claim leads_to_best(done, groups + [loose] + [tight] + [inside], links, need, spare)
-  claim tight.size + loose.size <= rest.size
-    and is_tier(tight, need, spare)
-    and is_tier(loose, need, spare)
+  claim leads_to_best(done, groups + [loose_links] + [tight_links] + [inside], links, need, spare)
+  claim tight_links.size + loose_links.size <= rest.size
+    and is_tier(tight_links, need, spare)
+    and is_tier(loose_links, need, spare)
 
-  rest_is_an_attempt(routing, crowded, slack, rest, need, spare)
+  rest_is_an_attempt(routing, crowded, tight, rest, need, spare)
   last = groups.size
   prove every answers: Answers {
-    if answers.are_best(groups + [loose] + [tight] + [inside], need, spare) {
+    if answers.are_best(groups + [loose_links] + [tight_links] + [inside], need, spare) {
       is_best(done + joined(answers.parts), links, need, spare)
     }
   } by {
@@ -517,67 +507,65 @@ proof fn rest_is_split(
       done + inner,
       groups + [rest],
       routing.beyond(crowded),
-      tight_zones(slack),
       tight,
-      loose,
+      tight_links,
+      loose_links,
       links,
       need,
       spare,
     )
-    prove fewer.are_best(groups + [loose] + [tight], need, spare)
+    prove fewer.are_best(groups + [loose_links] + [tight_links], need, spare)
     prove done + inner + joined(fewer.parts) == done + joined(answers.parts)
   }
-}
-
-spec fn Parts.are_split_from(self, links: [Link], crowded: Reach, slack: Slack) -> Bool {
-  rest = links.filter(link => not crowded.has(:destination, link.destination))
-  is_split(crowded, links, @crowded, rest) and is_split(tight_zones(slack), rest, @tight, @loose)
 }
 
 proof fn group_is_split_in_three(
   done: [LinkFlow],
   groups: [List<Link>],
   routing: Routing,
-  crowded: Reach,
-  slack: Slack,
-  parts: Parts,
+  crowded: Region,
+  tight: Region,
+  crowded_links: List<Link>,
+  rest: List<Link>,
+  tight_links: List<Link>,
+  loose_links: List<Link>,
   links: [Link],
   need: [Amount],
   spare: [Amount],
 ) {
   require groups.size > 0, leads_to_best(done, groups, links, need, spare)
-  require is_attempt(routing, crowded, groups[groups.size - 1], need, spare),
-    routing.has_slack(slack)
+  require is_attempt(routing, crowded, groups[groups.size - 1], need, spare)
+  require routing.is_confined_to(tight), routing.is_full_in(tight)
   require routing.supply.sum() == routing.first_room.sum(),
     any unsent in routing.unsent { unsent > 0 }
-  require parts.are_split_from(groups[groups.size - 1], crowded, slack)
+  require is_split(crowded, groups[groups.size - 1], crowded_links, rest)
+  require is_split(tight, rest, tight_links, loose_links)
   claim leads_to_best(
     done,
-    groups[..groups.size - 1] + [parts.loose] + [parts.tight] + [parts.crowded],
+    groups[..groups.size - 1] + [loose_links] + [tight_links] + [crowded_links],
     links,
     need,
     spare,
   )
-  claim most_attempts(groups[..groups.size - 1] + [parts.loose] + [parts.tight] + [parts.crowded])
+  claim most_attempts(groups[..groups.size - 1] + [loose_links] + [tight_links] + [crowded_links])
     < most_attempts(groups)
-  claim is_tier(parts.crowded, need, spare)
-    and is_tier(parts.tight, need, spare)
-    and is_tier(parts.loose, need, spare)
+  claim is_tier(crowded_links, need, spare)
+    and is_tier(tight_links, need, spare)
+    and is_tier(loose_links, need, spare)
 
   last = groups.size - 1
-  rest = groups[last].filter(link => not crowded.has(:destination, link.destination))
-  split_is_proper(routing, crowded, groups[last], need, spare, parts.crowded, rest)
-  group_is_split(done, groups, routing, crowded, parts.crowded, rest, links, need, spare)
+  split_is_proper(routing, crowded, groups[last], need, spare, crowded_links, rest)
+  group_is_split(done, groups, routing, crowded, crowded_links, rest, links, need, spare)
   rest_is_split(
     done,
     groups[..last],
     routing,
     crowded,
-    slack,
-    parts.crowded,
+    tight,
+    crowded_links,
     rest,
-    parts.tight,
-    parts.loose,
+    tight_links,
+    loose_links,
     links,
     need,
     spare,

@@ -1,5 +1,10 @@
 // Rounds the entries of a table up or down together, so that no zone's total moves by a whole unit.
 //
+// A plan needs this when rounding its zones' weights one after another overloads a destination,
+// since an early zone's choice can leave a later one none. There's an entry for each row, with what
+// the row would lose if its weight were rounded down, and limit.stet holds down the routes whose
+// entries end up at nothing.
+//
 // Traffic is shifted along a trail of entries that aren't whole yet, adding to one and taking from
 // the next, until one of them is whole. That leaves the totals as they were, except at the trail's
 // two ends. So a trail is either a cycle, or ends at zones that have no other entry left to round.
@@ -10,6 +15,15 @@ import ./links { End, Link }
 import ./zones { Amount }
 
 must only panic explicitly
+
+// No list is longer than this, so it limits no network. It tells the prover that a node's number,
+// which is about twice its zone's, can't overflow.
+const most_zones = 1 << 48
+
+// How many of a node's entries a walk takes turns to leave by. With just one, it could go all
+// around a large ring for every entry, and with all of them it would stray far in a dense network.
+// Another small number would keep the limit too, but would change which weights are rounded up.
+const exits_in_turn = 4
 
 // An amount on a link, which has to be rounded to nothing or to one unit.
 pub data Entry { link: Link, amount: Amount, unit: Amount } where amount <= unit
@@ -29,8 +43,10 @@ data Walker {
   place: List<Size>,
 }
 
+// Returns the entries with each amount rounded to nothing or to its unit. What a zone sends in all,
+// and what it receives, each move by less than the largest unit among those entries.
 pub fn balance(given: [Entry], zone_count: Size) -> List<Entry> {
-  proved require zone_count <= 1 << 48 and are_within(given, 2 * zone_count)
+  proved require zone_count <= most_zones and have_nodes_below(given, 2 * zone_count)
   claim are_moved_from(result, given) and every entry in result { not entry.is_open() }
   claim every zone in 0..zone_count {
     is_near(result, given, node_of(:origin, zone))
@@ -66,13 +82,15 @@ pub fn balance(given: [Entry], zone_count: Size) -> List<Entry> {
 pub fn Entry.is_open(self) -> Bool { 0 < @amount < @unit }
 
 fn Entry.node_at(self, end: End) -> Node {
-  proved require @link.origin < 1 << 48 and @link.destination < 1 << 48
+  proved require @link.origin < most_zones and @link.destination < most_zones
 
   if end is :origin { 2 * @link.origin } else { 2 * @link.destination + 1 }
 }
 
+fn is_origin(node: Node) -> Bool { node % 2 == 0 }
+
 fn Walker.of(entries: [Entry], node_count: Size) -> Walker {
-  proved require node_count <= 1 << 49 and are_within(entries, node_count)
+  proved require node_count <= 2 * most_zones and have_nodes_below(entries, node_count)
   claim result.is_of(entries, node_count)
 
   var entries_at = List.filled(node_count, List<Size>())
@@ -106,7 +124,7 @@ fn Walker.walk(edit self, entries: [Entry], start: Node) -> List<Step> {
     take_turns(edit @entries_at[node])
     at = last_open(edit @entries_at[node], entries, @trail.last()?.at)
       else return replace(edit @trail, [])
-    next = entries[at].node_at(if node % 2 == 0 { :destination } else { :origin })
+    next = entries[at].node_at(if is_origin(node) { :destination } else { :origin })
     proof trail_goes_on(@trail, entries, first, Step { at, from: node, to: next })
     @trail.push(Step { at, from: node, to: next })
     place = @place[next]
@@ -118,13 +136,12 @@ fn Walker.walk(edit self, entries: [Entry], start: Node) -> List<Step> {
   never
 }
 
-// Rotates the last few positions. A walk that always left a node the same way could go all around a
-// large ring for every entry, and one that chose among them all would stray far in a dense network.
+// Rotates a node's last few positions, so that a walk leaves by another entry than last time.
 fn take_turns(edit positions: List<Size>) {
   claim every at: Size { positions.has(at) == (old positions).has(at) }
 
   last = positions.pop() else return
-  positions.insert(max(positions.size - 3, 0), last)
+  positions.insert(max(positions.size + 1 - exits_in_turn, 0), last)
 }
 
 // Returns one of the positions whose entry is open, and drops the closed ones that it comes across.
@@ -189,7 +206,7 @@ fn Entry.to_whole(self) -> Int {
 fn Step.signed(self, change: Int) -> Int {
   proved require change > Int.min_value()
 
-  if @from % 2 == 0 { change } else { -change }
+  if is_origin(@from) { change } else { -change }
 }
 
 // The rest is for claims.
@@ -202,7 +219,7 @@ pub spec fn Entry.touches(self, node: Int) -> Bool {
   node == node_of(:origin, @link.origin) or node == node_of(:destination, @link.destination)
 }
 
-pub spec fn are_within(entries: [Entry], node_count: Int) -> Bool {
+pub spec fn have_nodes_below(entries: [Entry], node_count: Int) -> Bool {
   every entry in entries {
     node_of(:origin, entry.link.origin) < node_count
       and node_of(:destination, entry.link.destination) < node_count

@@ -3,7 +3,7 @@
 part proofs/ledger, proofs/contests
 
 import ./apportion { is_fair }
-import ./links { Link, LinkFlow, are_distinct, are_within, fits, is_balanced, through, total }
+import ./links { Link, LinkFlow, adds_up_to_limits, are_distinct, are_within, fits, through, total }
 import ./network { Network, have_distinct_names, is_tier_of }
 import ./table { Flow, has_one_row_per_pair, kept_home, received, sent, sent_before }
 import ./tier { Rival, divide, is_maximum, is_shared_by_need }
@@ -57,7 +57,7 @@ fn Ledger.at_home(network: Network, demand: [Amount], capacity: [Amount]) -> Led
     invariant ledger.need.size == at and ledger.spare.size == at
     invariant demand[..at].sum() - ledger.need.sum() == capacity[..at].sum() - ledger.spare.sum()
     invariant has_one_row_per_pair(ledger.flows)
-    invariant every done in 0..at { ledger.is_balanced_at(done, network.zones[done]) }
+    invariant every done in 0..at { ledger.adds_up_at(done, network.zones[done]) }
     invariant every flow in ledger.flows {
       flow.tier == 0
         and flow.amount > 0

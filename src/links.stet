@@ -56,7 +56,12 @@ pub spec fn through(flows: [LinkFlow], end: End, zone: Int) -> Int {
 }
 
 // At one end, each zone's flows and what it has left add up to its limit.
-pub spec fn is_balanced(flows: [LinkFlow], end: End, left: [Amount], limits: [Amount]) -> Bool {
+pub spec fn adds_up_to_limits(
+  flows: [LinkFlow],
+  end: End,
+  left: [Amount],
+  limits: [Amount],
+) -> Bool {
   left.size == limits.size
     and every zone in 0..limits.size { through(flows, end, zone) + left[zone] == limits[zone] }
 }

@@ -27,7 +27,7 @@ pub fn place(network: Network) -> Placement {
   second = in_order(reserve.flows)
   proof rounds_can_merge(first, second, ordinary, reserve, network)
   placed = Placement { ordinary, reserve, flows: merged(first, second) }
-  proof table_is_balanced(placed, network)
+  proof table_adds_up(placed, network)
   proof rows_are_allowed(placed, network)
   proof pairs_are_distinct(placed, network)  // Merging only joins rows that are in the same tier.
   placed

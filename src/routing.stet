@@ -5,7 +5,7 @@
 
 part proofs/routing, proofs/progress
 
-import ./links { End, Link, LinkFlow, Region, are_distinct, are_within, is_balanced, through }
+import ./links { End, Link, LinkFlow, Region, adds_up_to_limits, are_distinct, are_within, through }
 import ./zones { Amount }
 
 must only panic explicitly
@@ -21,8 +21,8 @@ pub type Routing {
 }
   claim @room.size == @unsent.size and are_within(@links, @unsent.size) and are_distinct(@links)
   claim @flows.size == @links.size and every at in 0..@flows.size { @flows[at].link == @links[at] }
-  claim is_balanced(@flows, :origin, @unsent, @supply)
-  claim is_balanced(@flows, :destination, @room, @first_room)
+  claim adds_up_to_limits(@flows, :origin, @unsent, @supply)
+  claim adds_up_to_limits(@flows, :destination, @room, @first_room)
 
 // The zones that the origins with something unsent compete with. Such an origin has depth 0, and so
 // do its destinations. Another origin that sends to one of those has depth 1, since it could make

@@ -4,7 +4,7 @@ part proofs/tier, proofs/fairness
 
 import ./apportion { apportion, is_fair, sum_of }
 import ./links {
-  End, Link, LinkFlow, Region, are_distinct, are_within, fits, is_balanced, through, total,
+  End, Link, LinkFlow, Region, adds_up_to_limits, are_distinct, are_within, fits, through, total,
 }
 import ./routing { Reach, Routing, route }
 import ./zones { Amount }

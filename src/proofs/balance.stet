@@ -11,7 +11,7 @@ spec fn lists_open(positions: [Size], entries: [Entry], node: Int) -> Bool {
 spec fn Walker.is_of(self, entries: [Entry], node_count: Int) -> Bool {
   @entries_at.size == node_count
     and @place.size == node_count
-    and are_within(entries, node_count)
+    and have_nodes_below(entries, node_count)
     and every node in 0..node_count { lists_open(@entries_at[node], entries, node) }
     and is_trail(@trail, entries)
     and every i, step in @trail {

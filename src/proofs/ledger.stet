@@ -15,7 +15,7 @@ pub spec fn Ledger.is_kept_for(self, network: Network) -> Bool {
   @has_sizes(network.zones.size)
     and @demand.sum() <= Int.max_value()
     and @demand.sum() - @need.sum() == @capacity.sum() - @spare.sum()
-    and (every at in 0..network.zones.size { @is_balanced_at(at, network.zones[at]) })
+    and (every at in 0..network.zones.size { @adds_up_at(at, network.zones[at]) })
     and has_one_row_per_pair(@flows)
     and every flow in @flows { @is_justified(flow, network) }
 }
@@ -31,7 +31,7 @@ pub spec fn Ledger.is_final_for(self, network: Network) -> Bool {
   }
 }
 
-pub spec fn Ledger.is_balanced_at(self, at: Int, zone: Zone) -> Bool {
+pub spec fn Ledger.adds_up_at(self, at: Int, zone: Zone) -> Bool {
   0 <= at < @need.size
     and at < @spare.size
     and at < @demand.size
@@ -99,8 +99,8 @@ spec fn Ledger.are_open_links(
 spec fn Ledger.is_after(self, start: Ledger, shares: [LinkFlow]) -> Bool {
   @demand == start.demand
     and @capacity == start.capacity
-    and is_balanced(shares, :origin, @need, start.need)
-    and is_balanced(shares, :destination, @spare, start.spare)
+    and adds_up_to_limits(shares, :origin, @need, start.need)
+    and adds_up_to_limits(shares, :destination, @spare, start.spare)
 }
 
 spec fn Ledger.has_only_tiers_before(self, tier: Int) -> Bool {

@@ -89,7 +89,7 @@ proof fn row_is_rounded(
   flows_are_sound(placed, network)
   origin = network.position(flow.from)
   own = flows_of(placed.flows, flow.from)
-  prove placed.is_balanced_at(origin, network.zones[origin])
+  prove placed.adds_up_at(origin, network.zones[origin])
   prove own.sum(each => each.amount) + placed.reserve.need[origin] == demand_of(flow.from, network)
   weights.flow_is_followed(all[origin], own, placed.reserve.need[origin], options.total, flow)
   prove row_of(flow, network).gain(all, network, options.total)

@@ -3,7 +3,7 @@ part of rounds
 // How the table agrees with the ledgers, and with the zones.
 pub spec fn Placement.is_kept_for(self, network: Network) -> Bool {
   @has_sizes(network.zones.size)
-    and (every at, zone in network.zones { @is_balanced_at(at, zone) })
+    and (every at, zone in network.zones { @adds_up_at(at, zone) })
     and has_one_row_per_pair(@flows)
     and is_in_order(@flows)
     and every flow in @flows {
@@ -17,7 +17,7 @@ pub spec fn Placement.has_sizes(self, size: Int) -> Bool {
   @ordinary.has_sizes(size) and @reserve.has_sizes(size)
 }
 
-pub spec fn Placement.is_balanced_at(self, at: Int, zone: Zone) -> Bool {
+pub spec fn Placement.adds_up_at(self, at: Int, zone: Zone) -> Bool {
   0 <= at < @reserve.need.size
     and @has_sizes(@reserve.need.size)
     and sent(@flows, zone.name) + @reserve.need[at] == zone.demand
@@ -113,7 +113,7 @@ pub proof fn part_is_in_ledger(placed: Placement, network: Network, round: Round
   claim placed.ledger(round).is_earned(flow.part_in(round), network)
 }
 
-proof fn table_is_balanced(placed: Placement, network: Network) {
+proof fn table_adds_up(placed: Placement, network: Network) {
   require placed.is_final_for(network), every flow in placed.flows { flow.is_well_formed() }
   require placed.has_sizes(network.zones.size)
   require every at, zone in network.zones {
@@ -122,7 +122,7 @@ proof fn table_is_balanced(placed: Placement, network: Network) {
       and placed.reserve.capacity[at] == zone.capacity_in(:reserve)
   }
 
-  claim every at, zone in network.zones { placed.is_balanced_at(at, zone) } by {
+  claim every at, zone in network.zones { placed.adds_up_at(at, zone) } by {
     parts_add_up(placed.flows, zone.name)
     sorting_keeps_totals(placed_in(placed.flows, :ordinary), placed.ordinary.flows, zone.name)
     sorting_keeps_totals(placed_in(placed.flows, :reserve), placed.reserve.flows, zone.name)

@@ -122,18 +122,12 @@ spec fn total_below(flows: [LinkFlow], end: End, count: Int) -> Int {
   flows.sum(flow => if flow.link.zone_at(end) < count { flow.amount } else { 0 })
 }
 
-proof fn balances_add_up(
-  flows: [LinkFlow],
-  end: End,
-  left: [Amount],
-  limits: [Amount],
-  count: Int,
-) {
-  require is_balanced(flows, end, left, limits), 0 <= count <= limits.size
+proof fn zones_add_up(flows: [LinkFlow], end: End, left: [Amount], limits: [Amount], count: Int) {
+  require adds_up_to_limits(flows, end, left, limits), 0 <= count <= limits.size
   claim total_below(flows, end, count) + left[..count].sum() == limits[..count].sum()
   decreases count
 
-  if count > 0 { balances_add_up(flows, end, left, limits, count - 1) }
+  if count > 0 { zones_add_up(flows, end, left, limits, count - 1) }
 }
 
 proof fn attempt_fits(
@@ -147,8 +141,8 @@ proof fn attempt_fits(
   claim fits(routing.flows, links, need, spare)
   claim routing.supply.sum() - routing.unsent.sum() == routing.first_room.sum() - routing.room.sum()
 
-  balances_add_up(routing.flows, :origin, routing.unsent, routing.supply, need.size)
-  balances_add_up(routing.flows, :destination, routing.room, routing.first_room, need.size)
+  zones_add_up(routing.flows, :origin, routing.unsent, routing.supply, need.size)
+  zones_add_up(routing.flows, :destination, routing.room, routing.first_room, need.size)
 }
 
 // If every origin has sent its share, then every destination has got its own.

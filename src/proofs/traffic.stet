@@ -146,7 +146,7 @@ proof fn home_is_first(placed: Placement, network: Network, round: Round, at: In
 
   zone = network.zones[at]
   rounds.sorting_keeps_totals(placed_in(placed.flows, round), placed.ledger(round).flows, zone.name)
-  prove placed.is_balanced_at(at, zone) and placed.ledger(round).is_balanced_at(at, zone)
+  prove placed.adds_up_at(at, zone) and placed.ledger(round).adds_up_at(at, zone)
 }
 
 proof fn visits_count(flows: [Flow], flow: Flow) {
@@ -164,7 +164,7 @@ proof fn zone_is_put_first(finished: Plan, placed: Placement, network: Network, 
   home_is_first(placed, network, :ordinary, at)
   home_is_first(placed, network, :reserve, at)
   rounds.parts_add_up(placed.flows, zone.name)
-  prove placed.is_balanced_at(at, zone)
+  prove placed.adds_up_at(at, zone)
   prove kept_home(placed_in(placed.flows, :reserve), zone.name) >= 0
   if sent(placed.flows, zone.name) != zone.demand {
     prove kept_home(placed_in(placed.flows, :ordinary), zone.name)

@@ -463,6 +463,16 @@ proof fn rest_is_an_attempt(
   prove are_even_shares(beyond.supply, beyond.first_room, rest, need, spare)
 }
 
+// No link is on both sides, since the region's origins are only linked to its own destinations.
+proof fn split_adds_no_links(region: Region, links: [Link], inside: [Link], outside: [Link]) {
+  require is_split(region, links, inside, outside)
+  require every link in links {
+    if region.has(:origin, link.origin) { region.has(:destination, link.destination) }
+  }
+
+  claim inside.size + outside.size <= links.size
+}
+
 proof fn rest_is_split(
   done: [LinkFlow],
   groups: [List<Link>],
@@ -488,6 +498,7 @@ proof fn rest_is_split(
     and is_tier(loose_links, need, spare)
 
   rest_is_an_attempt(routing, crowded, tight, rest, need, spare)
+  split_adds_no_links(tight, rest, tight_links, loose_links)
   last = groups.size
   prove every answers: Answers {
     if answers.are_best(groups + [loose_links] + [tight_links] + [inside], need, spare) {

@@ -102,25 +102,43 @@ pub fn Routing.tight_zones(self) -> Region {
     room: @unsent,
   }
 
-  reach = mirror.search(Index.of(links, @room.size))
+  loose = mirror.search(Index.of(links, @room.size)).zones()
   Region {
-    origins: reach.destination_depth.map(depth => depth is none),
-    destinations: reach.origin_depth.map(depth => depth is none),
+    origins: loose.destinations.map(is_loose => not is_loose),
+    destinations: loose.origins.map(is_loose => not is_loose),
   }
 }
 
 // Returns the zones that are in reach, at any depth.
 pub fn Reach.zones(self) -> Region {
+  proved require @is_sound(@origin_depth.size)
   claim result.origins.size == @origin_depth.size
     and result.destinations.size == @destination_depth.size
   claim every end: End {
     every zone: Int { result.has(end, zone) == @has(end, zone) }
   }
 
-  Region {
-    origins: @origin_depth.map(depth => depth is not none),
-    destinations: @destination_depth.map(depth => depth is not none),
+  // Every split pays for this, and in a large network most zones are out of reach. Marking the few
+  // that aren't is faster than a `map`.
+  var origins = List.filled(@origin_depth.size, false)
+  var destinations = List.filled(@destination_depth.size, false)
+  for done, origin in @origins {
+    invariant every zone, is_in in origins {
+      is_in == any i in 0..done { @origins[i] == zone }
+    }
+
+    origins[origin] = true
   }
+
+  for destination, depth in @destination_depth {
+    invariant every zone, is_in in destinations {
+      is_in == (zone < destination and @has(:destination, zone))
+    }
+
+    if depth is not none { destinations[destination] = true }
+  }
+
+  Region { origins, destinations }
 }
 
 fn Index.of(links: [Link], zone_count: Size) -> Index {

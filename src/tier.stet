@@ -76,7 +76,7 @@ pub fn divide(links: [Link], need: [Amount], spare: [Amount]) -> List<LinkFlow> 
 // Routes the group's even shares as far as they go, and returns the reach of what's left unsent.
 fn Group.try_even_shares(self, need: [Amount], spare: [Amount]) -> (Routing, Reach) {
   proved require is_tier(@links, need, spare)
-  claim is_attempt(result.0, result.1.zones(), @links, need, spare)
+  claim result.1.is_sound(need.size) and is_attempt(result.0, result.1.zones(), @links, need, spare)
   claim result.0.supply.sum() == result.0.first_room.sum()
 
   (supply, room) = even_shares(@links, need, spare)

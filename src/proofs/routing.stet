@@ -26,7 +26,7 @@ spec fn Index.is_of(self, links: [Link], zone_count: Int) -> Bool {
 }
 
 // The list of origins has just those that have a depth, once each, and is longer than any depth.
-spec fn Reach.is_sound(self, zone_count: Int) -> Bool {
+pub spec fn Reach.is_sound(self, zone_count: Int) -> Bool {
   @origin_depth.size == zone_count
     and @destination_depth.size == zone_count
     and @origins.all_distinct(origin => origin)

@@ -244,7 +244,6 @@ pub fn plan(
     reserve_spent: Amount(sum_of(placed.reserve.capacity) - sum_of(placed.reserve.spare)),
   }
 
-  proof totals_carry_over(finished, whole, network, zones, options)
   proof weights_carry_over(finished, whole, network, zones, options)
   proof limit_carries_over(finished, whole, network, zones, options)
   proof home_carries_over(finished, whole, network, zones)

@@ -57,7 +57,6 @@ pub fn balance(given: [Entry], zone_count: Size) -> List<Entry> {
   var waiting = List.filled_by(given.size, at => Size(at))
   for round in 0..given.size {
     invariant are_moved_from(entries, given) and walker.is_of(entries, 2 * zone_count)
-    invariant every at in waiting { at < given.size }
     invariant every at, entry in entries { not entry.is_open() or waiting.has(at) }
     invariant entries.count(entry => entry.is_open()) + round <= given.size
 

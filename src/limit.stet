@@ -45,6 +45,8 @@ pub fn weights_within_limit(
   roundings = roundings_within_limit(rows, network, options)
   second = weights_in_turn(network, placed, roundings)
   proof holding_keeps_limit(second, rows, roundings, network, placed, options)
+
+  // As above, the limit for each position is the limit for each name.
   proof limit_holds_by_name(second, rows, network, placed, options)
   second
 }

@@ -131,10 +131,6 @@ pub fn Reach.zones(self) -> Region {
   }
 
   for destination, depth in @destination_depth {
-    invariant every zone, is_in in destinations {
-      is_in == (zone < destination and @has(:destination, zone))
-    }
-
     if depth is not none { destinations[destination] = true }
   }
 

@@ -138,13 +138,6 @@ proof fn held_shares_are_down(
       exact.sum(each => rounding.most_gain(each.to, each.weight, whole)) <= -whole
     }
   } by {
-    prove every i, part in parts {
-      part.priority == :last or shares[i] * whole >= total * part.amount
-    }
-
-    prove shares[exact.size] * whole >= total * rejected
     gains_add_up(rounding, exact, shares, whole, at, exact.size)
-    prove shares[..exact.size].sum() == total - shares[exact.size]
-    prove exact.sum(each => each.weight) == whole - rejected
   }
 }

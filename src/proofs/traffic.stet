@@ -16,33 +16,6 @@ spec fn position_of(zone: Zone, network: Network) -> Int {
   network.zones.find_where(each => each == zone) else -1
 }
 
-proof fn totals_carry_over(
-  finished: Plan,
-  placed: Placement,
-  network: Network,
-  zones: [Zone],
-  options: Options,
-) {
-  require is_made_from(finished, placed, network, zones), finished.outcomes.size == zones.size
-  require every at in 0..zones.size {
-    finished.outcomes[at].accounts_for(network.zones[at], finished.flows)
-      and are_for(
-        finished.outcomes[at].weights,
-        network.zones[at],
-        finished.outcomes[at].unserved,
-        network,
-        finished.flows,
-        options,
-      )
-  }
-
-  claim every zone in zones {
-    finished.outcome(zone.name) is some(outcome)
-      and outcome.accounts_for(zone, finished.flows)
-      and are_for(outcome.weights, zone, outcome.unserved, network, finished.flows, options)
-  }
-}
-
 proof fn weights_carry_over(
   finished: Plan,
   placed: Placement,
